@@ -1,0 +1,15 @@
+# Notes
+
+## Open questions
+- SPEC.md doesn't say where in a cell the chair stands, or what happens between two heading steps. The safer reading is taken: a heading is clear only if the chair fits with its pivot anywhere in the cell, at any angle within the step. So a gap that the chair would only just pass can be refused. Smaller cells narrow that difference.
+- SPEC.md doesn't say how many headings there are. There are 64, of 5.625° each.
+- "Turn around" is taken to mean half a turn on the spot, to either side. A three-point turn can be checked as a maneuver, but isn't searched for.
+
+## Rules that must always hold
+1. If I'm told that a heading is clear, no part of my chair or its margin is on a blocked cell, an unknown cell or anything past the floor's edge.
+2. A turn is approved only if every heading on the way is clear, including when it passes zero.
+3. The turning limit that I'm given is exact: I can turn that far, and no further.
+4. A maneuver is approved only if the chair is clear all along it, and not just where it stops.
+5. If I'm sent somewhere to turn around, I can turn around there.
+6. Packing the map changes no answer, and each distinct set of arcs is stored once.
+7. I'm not refused room that I plainly have.
