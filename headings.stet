@@ -1,0 +1,181 @@
+// The set of headings that are clear at one cell, and how far they let the chair turn.
+//
+// Angles are in thousandths of a degree, counterclockwise from the x axis, so a positive turn is to
+// the left. Any Int is an angle, and those that are a full turn apart are the same.
+
+must not panic
+
+pub const heading_count = 64
+pub const full_turn = 360_000
+pub const half_turn = 180_000
+pub const heading_step = full_turn / heading_count
+
+// A heading stands for all the angles within half a step of `heading * heading_step`.
+pub type Heading = Int where 0 <= it < heading_count
+
+// The headings from `first` counterclockwise to `last`. It passes zero if `last` is the smaller.
+pub data Arc { first: Heading, last: Heading }
+
+// The largest angles that the chair can turn through, to each side.
+pub data Limits { left: Int, right: Int }
+
+// With `blocked`, the chair isn't clear even as it stands.
+pub type Room = blocked | limited(Limits) | full_circle
+
+// Bit h is set if heading h is clear, so an arc is a run of ones, which may wrap around the word.
+pub data Headings { bits: u64 }
+
+// The heading that an angle is nearest to, in exact arithmetic.
+spec fn nearest_heading(angle: Int) -> Int { (angle + 2_812).floor_div(5_625).floor_mod(64) }
+
+// What the claims mean by "this angle is clear".
+pub spec fn Headings.allows(self, angle: Int) -> Bool { @has(nearest_heading(angle)) }
+
+pub fn heading_of(angle: Int) -> Heading {
+  claim result == nearest_heading(angle)
+
+  from_first_edge(angle) / heading_step
+}
+
+// Measures an angle from the clockwise edge of heading 0.
+fn from_first_edge(angle: Int) -> Int {
+  (angle.floor_mod(full_turn) + heading_step / 2) % full_turn
+}
+
+pub fn Headings.has(self, heading: Heading) -> Bool { (@bits >> heading) & 1 == 1 }
+
+// Counts the clear headings in a row, going counterclockwise and starting with `from` itself.
+fn Headings.count_leftward(self, from: Heading) -> Int {
+  claim 0 <= result <= 64
+  claim every step in 0..result { @has((from + step) % 64) } by {
+    right_rotation_moves_bits(self, from, step)
+  }
+
+  claim result == 64 or not @has((from + result) % 64) by {
+    right_rotation_moves_bits(self, from, result % 64)
+  }
+
+  claim (result == 64) == (@bits == u64.max_value())
+
+  count_low_ones(@bits.rotate_right(from))
+}
+
+fn count_low_ones(word: u64) -> Int {
+  claim every bit in 0..64 {
+    if bit < result { (word >> bit) & 1 == 1 }
+  } by bits
+
+  claim result == 64 or (word >> result) & 1 == 0 by bits
+
+  (~word).trailing_zeros()
+}
+
+proof fn right_rotation_moves_bits(clear: Headings, from: Heading, step: Heading) {
+  claim clear.has((from + step) % 64) == ((clear.bits.rotate_right(from) >> step) & 1 == 1) by bits
+}
+
+spec fn to_the_right(from: Int, steps: Int) -> Int { (from + 64 - steps) % 64 }
+
+// The same, going clockwise.
+fn Headings.count_rightward(self, from: Heading) -> Int {
+  claim 0 <= result <= 64
+  claim every step in 0..result { @has(to_the_right(from, step)) } by {
+    left_rotation_moves_bits(self, from, step)
+  }
+
+  claim result == 64 or not @has(to_the_right(from, result)) by {
+    left_rotation_moves_bits(self, from, result % 64)
+  }
+
+  claim (result == 64) == (@bits == u64.max_value())
+
+  count_high_ones(@bits.rotate_left(63 - from))
+}
+
+fn count_high_ones(word: u64) -> Int {
+  claim every bit in 0..64 {
+    if bit < result { (word >> (63 - bit)) & 1 == 1 }
+  } by bits
+
+  claim result == 64 or (word >> (63 - result)) & 1 == 0 by bits
+
+  (~word).leading_zeros()
+}
+
+proof fn left_rotation_moves_bits(clear: Headings, from: Heading, step: Heading) {
+  claim clear.has(to_the_right(from, step))
+    == ((clear.bits.rotate_left(63 - from) >> (63 - step)) & 1 == 1) by bits
+}
+
+// Says how far the chair can turn from an angle.
+pub fn Headings.room(self, angle: Int) -> Room {
+  claim (result is :blocked) == not @allows(angle)
+  claim if result is :full_circle {
+    every any_angle: Int { @allows(any_angle) }
+  }
+
+  claim if result is :limited(limits) {
+    limits.left >= 0
+      and limits.right >= 0
+      and not @allows(angle + limits.left + 1)
+      and not @allows(angle - limits.right - 1)
+  }
+
+  claim if result is :limited(limits) {
+    every passed in angle - limits.right..=angle + limits.left { @allows(passed) }
+  }
+
+  position = from_first_edge(angle)
+  heading = position / heading_step
+  into_heading = position % heading_step
+  leftward = @count_leftward(heading)
+  if leftward == 0 { return :blocked }
+  if leftward == heading_count { return :full_circle }
+  rightward = @count_rightward(heading)
+  prove every passed in angle..angle + leftward * heading_step - into_heading {
+    @allows(passed)
+  } by {
+    spec step = (passed - angle + into_heading) / heading_step
+    prove 0 <= step < leftward
+    prove nearest_heading(passed) == (heading + step) % 64
+  }
+
+  prove every passed in angle - (rightward - 1) * heading_step - into_heading..angle {
+    @allows(passed)
+  } by {
+    spec step = (angle - into_heading + heading_step - 1 - passed) / heading_step
+    prove 0 <= step < rightward
+    prove nearest_heading(passed) == to_the_right(heading, step)
+  }
+
+  :limited(Limits {
+    left: leftward * heading_step - into_heading - 1,
+    right: (rightward - 1) * heading_step + into_heading,
+  })
+}
+
+// Says whether the chair can turn on the spot from an angle, by any amount to either side.
+pub fn Headings.can_turn(self, angle: Int, turn: Int) -> Bool {
+  claim result == every passed in angle + min(turn, 0)..=angle + max(turn, 0) { @allows(passed) }
+
+  match @room(angle) {
+    :blocked => false
+    :limited(limits) => -limits.right <= turn <= limits.left
+    :full_circle => true
+  }
+}
+
+// Lists the clear arcs in order of their first headings. A full circle is one arc, from 0 to 63.
+pub fn Headings.arcs(self) -> List<Arc> {
+  if @bits == u64.max_value() { return [Arc { first: 0, last: heading_count - 1 }] }
+
+  firsts = Headings { bits: @bits & ~@bits.rotate_left(1) }
+  var arcs = List<Arc>()
+  for first in 0..heading_count {
+    if firsts.has(first) {
+      arcs.push(Arc { first, last: (first + @count_leftward(first) - 1).floor_mod(heading_count) })
+    }
+  }
+
+  arcs
+}
