@@ -2,7 +2,14 @@
 
 pub module
 
+import ./floor
 import ./headings
+
+pub type Floor = floor.Floor
+pub type Ground = floor.Ground
+pub type CellCount = floor.CellCount
+pub type CellSize = floor.CellSize
+pub type BadDrawing = floor.BadDrawing
 
 pub type Heading = headings.Heading
 pub type Headings = headings.Headings

@@ -1,0 +1,93 @@
+// The grid of cells that a map is made from.
+
+// A map counts its runs in 32 bits, which is enough for a floor of this many cells each way.
+pub type CellCount = Int where 1 <= it <= 65_535
+
+// The length of a cell's side, in millimeters.
+pub type CellSize = Int where 1 <= it <= 65_535
+
+pub type Ground = free | blocked | unknown
+
+// Cell (0, 0) reaches from the origin to (cell_size, cell_size). Seen from above, columns count to
+// the right along x, and rows count upward along y.
+pub type Floor {
+  pub readonly columns: CellCount,
+  pub readonly rows: CellCount,
+  pub readonly cell_size: CellSize,
+  cells: List<Ground>,
+} where cells.size == columns * rows
+
+// Lines and characters are counted from 1.
+pub type BadDrawing = bad_size | uneven_line(Int) | bad_character(Int, Int)
+
+BadDrawing is Shown {
+  fn text(self) -> Text {
+    match self {
+      :bad_size => "a floor needs from 1 to 65,535 cells each way"
+      :uneven_line(line) => "line {line} isn't as long as the first"
+      :bad_character(line, at) => "character {at} of line {line} isn't '.', '#' or '?'"
+    }
+  }
+}
+
+// Makes a floor whose cells are all unknown.
+pub fn Floor.new(columns: CellCount, rows: CellCount, cell_size: CellSize) -> Floor {
+  Floor { columns, rows, cell_size, cells: List.filled(columns * rows, Ground.unknown) }
+}
+
+// Reads a drawing as seen from above, so its last line is row 0. A `.` is free, a `#` is blocked
+// and a `?` is unknown.
+pub fn Floor.parse(drawing: Str, cell_size: CellSize) -> Floor fails BadDrawing {
+  lines = drawing.lines()
+  rows = CellCount.of(lines.size) else fail :bad_size
+  columns = CellCount.of(lines[0].size) else fail :bad_size
+  for index, line in lines {
+    if line.bytes.find_where(symbol => symbol is not ('.' | '#' | '?')) is some(at) {
+      fail :bad_character(index + 1, at + 1)
+    }
+
+    if line.size != columns { fail :uneven_line(index + 1) }
+  }
+
+  var floor = Floor.new(columns, rows, cell_size)
+  for index, line in lines {
+    for column, symbol in line.bytes {
+      if symbol != '?' {
+        floor.set(column, rows - 1 - index, if symbol == '.' { :free } else { :blocked })
+      }
+    }
+  }
+
+  floor
+}
+
+// Everything past the floor's edges is unknown.
+pub fn Floor.get(self, column: Int, row: Int) -> Ground {
+  if 0 <= column < @columns and 0 <= row < @rows {
+    @cells[row * @columns + column]
+  } else {
+    :unknown
+  }
+}
+
+pub fn Floor.set(edit self, column: Int, row: Int, ground: Ground) {
+  require 0 <= column < @columns, 0 <= row < @rows
+
+  @cells[row * @columns + column] = ground
+}
+
+// Sets a rectangle of cells, given its lowest column and row. It has to be inside the floor.
+pub fn Floor.fill(edit self, column: Int, row: Int, columns: Size, rows: Size, ground: Ground) {
+  require 0 <= column <= @columns - columns, 0 <= row <= @rows - rows
+
+  for filled_row in row..row + rows {
+    start = filled_row * @columns + column
+    @cells[start..start + columns].fill(ground)
+  }
+}
+
+pub fn Floor.row(self, row: Int) -> [Ground] {
+  require 0 <= row < @rows
+
+  @cells[row * @columns..(row + 1) * @columns]
+}

@@ -1,0 +1,24 @@
+test "a drawing's last line is row 0" {
+  floor = Floor.parse("#?.\n..#\n", 50)
+  expect floor.columns == 3 and floor.rows == 2 and floor.cell_size == 50
+  expect floor.row(0) == [:free, :free, :blocked]
+  expect floor.row(1) == [:blocked, :unknown, :free]
+}
+
+test "a bad drawing is refused, with where it went wrong" {
+  expect Floor.parse("", 50) fails :bad_size
+  expect Floor.parse(".".repeat(65_536), 50) fails :bad_size
+  expect Floor.parse("..\n.\n", 50) fails :uneven_line(2)
+  expect Floor.parse("...\n..é\n", 50) fails :bad_character(2, 3)
+}
+
+test "what hasn't been set is unknown, and so is everything past the edges" {
+  var floor = Floor.new(4, 3, 50)
+  floor.fill(1, 1, 3, 2, :free)
+  floor.set(2, 1, :blocked)
+  expect floor == Floor.parse("?...\n?.#.\n????", 50)
+  expect floor.get(3, 1) == :free and floor.get(2, 1) == :blocked
+
+  (column, row) = each((4, 1), (-1, 2), (1, 3), (1, -1), (Int.max_value(), Int.min_value()))
+  expect floor.get(column, row) == :unknown
+}
