@@ -2,8 +2,13 @@
 
 pub module
 
+import ./chair
 import ./floor
 import ./headings
+
+pub type Chair = chair.Chair
+pub type Corner = chair.Corner
+pub type BadOutline = chair.BadOutline
 
 pub type Floor = floor.Floor
 pub type Ground = floor.Ground
