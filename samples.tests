@@ -1,5 +1,6 @@
 // Chairs and floors that several modules' tests use.
 
+import random
 import ./chair { Chair, Corner }
 
 pub fn corners(points: [(Int, Int)]) -> List<Corner> {
@@ -12,3 +13,17 @@ pub fn power_chair(margin: u16 = 30) -> Chair {
   right_half = left_half.reversed().map(((forward, left)) => (forward, -left))
   Chair.new(corners(left_half) + corners(right_half), margin)
 }
+
+// Makes a jagged outline that reaches up to `size` from its pivot, with deep notches.
+pub fn random_chair(edit rng: random.Rng, size: Int) -> Chair {
+  count = rng.between(4, 9)
+  points = List.filled_by(count, i => {
+    direction = ((F64(i) + 0.8 * rng.float()) * 360.0 / F64(count)).to_radians()
+    distance = F64(size) * (0.15 + 0.85 * rng.float())
+    (rounded(distance * direction.cos()), rounded(distance * direction.sin()))
+  })
+
+  Chair.new(corners(points), if rng.chance(0.3) { 0 } else { u16(rng.below(size / 4)) })
+}
+
+pub fn rounded(number: F64) -> Int { number.round().to_int() else panic("not a finite number") }
