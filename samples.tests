@@ -2,6 +2,7 @@
 
 import random
 import ./chair { Chair, Corner }
+import ./floor { Floor }
 
 pub fn corners(points: [(Int, Int)]) -> List<Corner> {
   points.map(((forward, left)) => Corner { forward: i16(forward), left: i16(left) })
@@ -27,3 +28,27 @@ pub fn random_chair(edit rng: random.Rng, size: Int) -> Chair {
 }
 
 pub fn rounded(number: F64) -> Int { number.round().to_int() else panic("not a finite number") }
+
+// Makes an open floor with a few small obstacles, some blocked and some unknown.
+pub fn random_floor(
+  edit rng: random.Rng,
+  columns: Int,
+  rows: Int,
+  cell_size: Int,
+  obstacles: Int,
+) -> Floor {
+  var floor = open_floor(columns, rows, cell_size)
+  for _ in 0..obstacles {
+    (column, row) = (rng.below(columns), rng.below(rows))
+    (width, height) = (rng.between(1, min(3, columns - column)), rng.between(1, min(3, rows - row)))
+    floor.fill(column, row, width, height, if rng.chance(0.5) { :blocked } else { :unknown })
+  }
+
+  floor
+}
+
+pub fn open_floor(columns: Int, rows: Int, cell_size: Int) -> Floor {
+  var floor = Floor.new(columns, rows, cell_size)
+  floor.fill(0, 0, columns, rows, :free)
+  floor
+}

@@ -1,0 +1,62 @@
+import random
+import ./samples { corners, open_floor, power_chair, random_chair, random_floor }
+
+fn fitted(floor: Floor, chair: Chair) -> List<u64> {
+  var clear = List<u64>()
+  each_row(floor, chair, row => clear.extend(row))
+  clear
+}
+
+// Looks at every cell of every footprint, from every pivot.
+fn plain_fitted(floor: Floor, chair: Chair) -> List<u64> {
+  var clear = List.filled(floor.columns * floor.rows, u64(0))
+  for heading in 0..64 {
+    spans = footprint(chair, floor.cell_size, heading)
+    for cell in 0..clear.size {
+      if is_free(floor, spans, cell % floor.columns, cell / floor.columns) {
+        clear[cell] |= u64(1) << heading
+      }
+    }
+  }
+
+  clear
+}
+
+fn is_free(floor: Floor, spans: [Span], column: Int, row: Int) -> Bool {
+  for span in spans {
+    for offset in span.first..=span.last {
+      if floor.get(column + offset, row + span.row) is not :free { return false }
+    }
+  }
+
+  true
+}
+
+test "matches a plain version" (seed: u32) {
+  var rng = random.new(seed)
+  floor = random_floor(edit rng, rng.between(1, 80), rng.between(1, 20), 100, rng.below(8))
+  chair = random_chair(edit rng, rng.between(100, 700))
+  expect fitted(floor, chair) == plain_fitted(floor, chair)
+}
+
+test "matches it at the edges of words and tiles" {
+  columns = each(63, 64, 65, tile_cells - 1, tile_cells, tile_cells + 1, 2 * tile_cells + 70)
+  var rng = random.new(columns)
+  floor = random_floor(edit rng, columns, 10, 200, columns / 20)
+  clear = fitted(floor, power_chair())
+  expect clear == plain_fitted(floor, power_chair()) and clear.any(bits => bits != 0)
+}
+
+test "matches it for spans that are longer than a word" {
+  (front, back) = each((60, 1), (63, 63), (62, 64), (140, 130), (2, 280))
+  pole = Chair.new(corners([(front, 1), (-back, 1), (-back, -1), (front, -1)]), 0)
+  var floor = open_floor(tile_cells, 38, 1)
+  floor.set(60, 19, :blocked)
+  clear = fitted(floor, pole)
+  expect clear == plain_fitted(floor, pole) and clear.any(bits => bits != 0)
+}
+
+test "a chair that's larger than the floor fits nowhere" {
+  (columns, rows) = each((1, 1), (3, 200), (200, 3), (64, 1), (tile_cells, 1))
+  expect fitted(open_floor(columns, rows, 25), power_chair()).all(bits => bits == 0)
+}
