@@ -1,6 +1,7 @@
 // Slow, obvious geometry for a chair at one exact pose. It shares no code with the package.
 
 import ./chair { Chair }
+import ./floor { Floor }
 
 pub data Point { x: F64, y: F64 }
 pub data Square { x: F64, y: F64, side: F64 }
@@ -12,6 +13,40 @@ pub fn placed(chair: Chair, x: F64, y: F64, degrees: F64) -> List<Point> {
     direction = F64(corner.left).atan2(F64(corner.forward)) + degrees.to_radians()
     Point { x: x + distance * direction.cos(), y: y + distance * direction.sin() }
   })
+}
+
+// Returns the distance from the chair to the nearest cell that isn't free, or `limit` if that's
+// less.
+pub fn clearance(floor: Floor, outline: [Point], limit: F64) -> F64 {
+  side = F64(floor.cell_size)
+  (first_column, last_column) = cell_range(outline.map(point => point.x), limit, side)
+  (first_row, last_row) = cell_range(outline.map(point => point.y), limit, side)
+  var least = limit
+  for row in first_row..=last_row {
+    for column in first_column..=last_column {
+      if floor.get(column, row) is :free { continue }
+      least = min(least, gap(outline, Square { x: F64(column) * side, y: F64(row) * side, side }))
+    }
+  }
+
+  least
+}
+
+// Says whether a chair at an exact pose keeps more than its margin from every such cell.
+pub fn keeps_margin(floor: Floor, chair: Chair, x: F64, y: F64, degrees: F64) -> Bool {
+  margin = F64(chair.margin)
+  clearance(floor, placed(chair, x, y, degrees), margin + 1.0) > margin
+}
+
+fn cell_range(positions: [F64], padding: F64, side: F64) -> (Int, Int) {
+  cells = positions
+    .flat_map(at => [at - padding, at + padding])
+    .map(at => {
+      (at / side).floor().to_int() else panic("not a finite number")
+    })
+    .sorted()
+
+  (cells[0], cells[cells.size - 1])
 }
 
 // Returns the distance between a polygon and a square, which is 0 if they overlap.

@@ -52,3 +52,13 @@ pub fn open_floor(columns: Int, rows: Int, cell_size: Int) -> Floor {
   floor.fill(0, 0, columns, rows, :free)
   floor
 }
+
+// Makes a corridor that's 1 m wide and runs along y = 1,500, from x = 0 to a room that starts at
+// x = 4,000 and is 3 m square. Its cells are 25 mm.
+pub fn corridor_and_room() -> Floor {
+  var floor = Floor.new(280, 120, 25)
+  floor.fill(0, 0, 160, 120, :blocked)
+  floor.fill(0, 40, 160, 40, :free)
+  floor.fill(160, 0, 120, 120, :free)
+  floor
+}

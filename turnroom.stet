@@ -1,10 +1,15 @@
 // A map of the headings that a wheelchair can take at every spot on a floor.
+//
+// Lengths are in millimeters. Angles are in thousandths of a degree, counterclockwise from the x
+// axis, so a positive turn is to the left.
 
 pub module
 
 import ./chair
+import ./fit
 import ./floor
 import ./headings
+import ./runs
 
 pub type Chair = chair.Chair
 pub type Corner = chair.Corner
@@ -25,3 +30,67 @@ pub type Room = headings.Room
 pub const full_turn = headings.full_turn
 pub const half_turn = headings.half_turn
 pub const heading_step = headings.heading_step
+
+pub type Usage = runs.Usage
+
+// Where the chair's pivot is, and which way the chair faces.
+pub data Pose { x: Int, y: Int, angle: Int }
+
+pub type TurnMap { pub readonly cell_size: CellSize, cells: runs.Runs }
+
+// The map is for this chair and this floor as they are now. If either changes, make a new one.
+pub fn TurnMap.new(floor: Floor, chair: Chair) -> TurnMap {
+  var packer = runs.Packer.new(floor.columns)
+  fit.each_row(floor, chair, row => packer.add_row(row))
+  TurnMap { cell_size: floor.cell_size, cells: packer.finish() }
+}
+
+// Returns the headings that are clear in a cell. Off the floor there are none.
+pub fn TurnMap.headings_in_cell(self, column: Int, row: Int) -> Headings {
+  claim never allocates
+  claim result.bits == 0 or (0 <= column < @cells.columns and 0 <= row < @cells.rows)
+
+  is_on_floor = 0 <= column < @cells.columns and 0 <= row < @cells.rows
+  Headings { bits: if is_on_floor { @cells.get(column, row) } else { 0 } }
+}
+
+// Returns the headings that are clear in the cell that holds a point.
+pub fn TurnMap.headings_at(self, x: Int, y: Int) -> Headings {
+  claim never allocates
+
+  @headings_in_cell(x.floor_div(@cell_size), y.floor_div(@cell_size))
+}
+
+// Says whether the whole chair, with its margin, is on free cells.
+pub fn TurnMap.is_clear(self, pose: Pose) -> Bool {
+  claim never allocates
+  claim result == @headings_at(pose.x, pose.y).allows(pose.angle)
+
+  @headings_at(pose.x, pose.y).has(headings.heading_of(pose.angle))
+}
+
+// Says how far the chair can turn on the spot, to each side.
+pub fn TurnMap.room(self, pose: Pose) -> Room {
+  claim never allocates
+  claim every turn: Int {
+    @can_turn(pose, turn) == match result {
+      :blocked => false
+      :limited(limits) => -limits.right <= turn <= limits.left
+      :full_circle => true
+    }
+  }
+
+  @headings_at(pose.x, pose.y).room(pose.angle)
+}
+
+// Says whether a turn on the spot is clear all the way.
+pub fn TurnMap.can_turn(self, pose: Pose, turn: Int) -> Bool {
+  claim never allocates
+  claim result == every passed in pose.angle + min(turn, 0)..=pose.angle + max(turn, 0) {
+    @headings_at(pose.x, pose.y).allows(passed)
+  }
+
+  @headings_at(pose.x, pose.y).can_turn(pose.angle, turn)
+}
+
+pub fn TurnMap.usage(self) -> Usage { @cells.usage() }
