@@ -5,6 +5,8 @@
 
 pub module
 
+part maneuver
+
 import ./chair
 import ./fit
 import ./floor

@@ -1,6 +1,8 @@
 import random
 import ./plain
-import ./samples { corners, corridor_and_room, open_floor, power_chair, random_chair, random_floor }
+import ./samples {
+  corners, corridor_and_room, open_floor, power_chair, random_chair, random_floor, rounded,
+}
 
 test "a corridor fits the chair facing along it, but not turning in it" {
   map = TurnMap(corridor_and_room(), power_chair())
@@ -86,4 +88,165 @@ test "a longer corridor needs no more sets or runs" {
   short = TurnMap(open_floor(40, 100, 25), power_chair()).usage()
   long = TurnMap(open_floor(40, 1_000, 25), power_chair()).usage()
   expect long.sets == short.sets and long.runs == short.runs
+}
+
+// Maneuvers.
+
+data Place { x: F64, y: F64, degrees: F64 }
+
+// Returns places all along a move, by going around the center of its circle.
+fn places_along(start: Place, move: Move, count: Int) -> List<Place> {
+  (distance, degrees) = match move {
+    :drive(length) => (F64(length), 0.0)
+    :turn(angle) => (0.0, F64(angle) / 1_000.0)
+    :curve(length, angle) => (F64(length), F64(angle) / 1_000.0)
+  }
+
+  List.filled_by(count + 1, i => {
+    share = F64(i) / F64(count)
+    now = start.degrees + degrees * share
+    (a, b) = (start.degrees.to_radians(), now.to_radians())
+    (dx, dy) = if degrees == 0.0 {
+      (distance * share * a.cos(), distance * share * a.sin())
+    } else {
+      radius = distance / degrees.to_radians()
+      (radius * (b.sin() - a.sin()), radius * (a.cos() - b.cos()))
+    }
+
+    Place { x: start.x + dx, y: start.y + dy, degrees: now }
+  })
+}
+
+fn Place.pose(self, dx: F64 = 0.0, dy: F64 = 0.0, degrees: F64 = 0.0) -> Pose {
+  Pose {
+    x: rounded((@x + dx).floor()),
+    y: rounded((@y + dy).floor()),
+    angle: rounded((@degrees + degrees) * 1_000.0),
+  }
+}
+
+fn random_move(edit rng: random.Rng) -> Move {
+  distance = rng.between(-700, 700) / (if rng.chance(0.2) { 50 } else { 1 })
+  turn = rng.between(-100_000, 100_000) * (if rng.chance(0.2) { 8 } else { 1 })
+  match rng.below(3) {
+    0 => :drive(distance)
+    1 => :turn(turn)
+    else => :curve(distance, turn)
+  }
+}
+
+// Makes a map by hand, in which every heading is clear apart from in the given cells.
+fn map_with(cell_size: Int, exceptions: [(Int, Int, u64)]) -> TurnMap {
+  var packer = runs.Packer.new(40)
+  for row in 0..40 {
+    var cells = List.filled(40, u64.max_value())
+    for (at_column, at_row, bits) in exceptions {
+      if at_row == row { cells[at_column] = bits }
+    }
+
+    packer.add_row(cells)
+  }
+
+  TurnMap { cell_size, cells: packer.finish() }
+}
+
+test "the chair has to reach the room before it turns around" {
+  map = TurnMap(corridor_and_room(), power_chair())
+  start = Pose { x: 2_000, y: 1_500, angle: 0 }
+  expect map.check_maneuver(start, []) == :clear
+  expect map.check_maneuver(start, [:drive(3_500), :turn(half_turn), :drive(3_500)]) == :clear
+  expect map.check_maneuver(start, [:drive(1_000), :turn(half_turn)]) == :blocked(1)
+  expect map.check_maneuver(start, [:drive(-1_500)]) == :clear
+  expect map.check_maneuver(start, [:drive(-1_700)]) == :blocked(0)
+  expect map.check_maneuver(Pose { ..start, angle: 90_000 }, []) == :start_blocked
+}
+
+test "a drive is refused if it goes through a post, though both ends are clear" {
+  var floor = open_floor(200, 60, 25)
+  floor.set(100, 30, :blocked)
+  map = TurnMap(floor, power_chair())
+  start = Pose { x: 1_000, y: 750, angle: 0 }
+  expect map.is_clear(Pose { ..start, x: 4_000 })
+  expect map.check_maneuver(start, [:drive(3_000)]) == :blocked(0)
+}
+
+test "a path that clips a cell's corner by a millimeter is refused" {
+  map = map_with(100, [(5, 4, 0)])
+  along = each(0..50)
+  expect map.check_maneuver(Pose { x: 301 + along, y: 300 + along, angle: 45_000 }, [:drive(500)])
+    == :blocked(0)
+}
+
+test "so is a curve that only bulges into a cell" {
+  // It's one piece, which starts and ends 10 mm below row 6 and rises 30 mm in between.
+  start = Pose { x: 10_000, y: 59_990, angle: 1_400 }
+  expect map_with(10_000, []).check_maneuver(start, [:curve(5_000, -2_800)]) == :clear
+  expect map_with(10_000, [(1, 6, 0)]).check_maneuver(start, [:curve(5_000, -2_800)]) == :blocked(0)
+}
+
+test "a tight curve needs every heading that it passes" {
+  map = map_with(1_000, [(5, 5, ~(u64(1) << each(1..64)))])
+  start = Pose { x: 5_500, y: 5_500, angle: 0 }
+  expect map.check_maneuver(start, [:curve(10, each(-359_000, 359_000))]) == :blocked(0)
+}
+
+test "a drive along an axis stays in its own row or column" {
+  map = map_with(100, [(19, 15, 0), (19, 25, 0), (15, 19, 0), (25, 19, 0)])
+  start = Pose { x: 2_000, y: 2_000, angle: each(0, 90_000, 180_000, 270_000) }
+  expect map.check_maneuver(start, [:drive(1_000), :drive(-2_000)]) == :clear
+}
+
+test "the longest moves end quickly" {
+  map = map_with(100, [])
+  start = Pose { x: 2_000, y: 2_000, angle: each(0, Int.min_value(), Int.max_value()) }
+  most = each(-1, 1) * ((1 << 31) - 1)
+  expect map.check_maneuver(start, [:turn(most), :curve(1_000_000, most)]) == :clear
+  expect map.check_maneuver(start, [:drive(most)]) == :blocked(0)
+  expect map.check_maneuver(start, [:curve(most, each(1, most))]) == :blocked(0)
+}
+
+test "a maneuver is followed as a plain version follows it" (seed: u32) {
+  var rng = random.new(seed)
+  floor = random_floor(edit rng, 60, 60, 60, rng.below(8))
+  chair = random_chair(edit rng, 600)
+  map = TurnMap(floor, chair)
+  for _ in 0..20 {
+    start = Pose {
+      x: rng.between(600, 3_000),
+      y: rng.between(600, 3_000),
+      angle: rng.below(full_turn),
+    }
+
+    moves = List.filled_by(3, _ => random_move(edit rng))
+    verdict = map.check_maneuver(start, moves)
+    if verdict is :start_blocked { continue }
+
+    var place = Place { x: F64(start.x), y: F64(start.y), degrees: F64(start.angle) / 1_000.0 }
+    for index, move in moves {
+      places = places_along(place, move, 400)
+
+      // A refusal needs a pose that isn't clear, within about half a cell and half a heading.
+      if verdict == :blocked(index) {
+        expect places.any(near => is_near_trouble(map, near))
+        break
+      }
+
+      for i, passed in places {
+        if i % 16 == 0 {
+          expect plain.keeps_margin(floor, chair, passed.x, passed.y, passed.degrees)
+        }
+
+        expect map.is_clear(passed.pose(1e-6, 1e-6))
+      }
+
+      place = places[400]
+    }
+  }
+}
+
+fn is_near_trouble(map: TurnMap, place: Place) -> Bool {
+  reach = 0.5 * F64(map.cell_size) + 2.0
+  [-reach, reach].any(dx => [-reach, reach].any(dy => {
+    [-2.8, 0.0, 2.8].any(degrees => not map.is_clear(place.pose(dx, dy, degrees)))
+  }))
 }
