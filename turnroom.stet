@@ -5,7 +5,7 @@
 
 pub module
 
-part maneuver
+part maneuver, turnaround
 
 import ./chair
 import ./fit

@@ -250,3 +250,106 @@ fn is_near_trouble(map: TurnMap, place: Place) -> Bool {
     [-2.8, 0.0, 2.8].any(degrees => not map.is_clear(place.pose(dx, dy, degrees)))
   }))
 }
+
+// Turning around.
+
+test "half a turn goes to whichever side is clear" {
+  pose = Pose { x: 50, y: 50, angle: 0 }
+  left_half = (u64(1) << 33) - 1
+  expect map_with(100, []).turnaround(pose) == half_turn
+  expect map_with(100, [(0, 0, left_half)]).turnaround(pose) == half_turn
+  expect map_with(100, [(0, 0, left_half.rotate_left(32))]).turnaround(pose) == -half_turn
+  expect map_with(100, [(0, 0, left_half >> 1)]).turnaround(pose) is none
+  expect map_with(100, [(0, 0, ~u64(1))]).turnaround(pose) is none
+}
+
+test "the way out of a corridor is forward or in reverse, whichever leads to the room" {
+  map = TurnMap(corridor_and_room(), power_chair())
+  (angle, way) = each((0, 1), (half_turn, -1))
+  start = Pose { x: 2_000, y: 1_500, angle }
+  found = map.find_turnaround(start, 5_000) else panic("the room is in reach")
+  length = found.distance * way
+  expect 2_000 < length < 2_800
+  expect map.turnaround(Pose { ..start, x: 2_000 + length }) == found.turn
+  for shorter in 0..=length - 12 {
+    expect map.turnaround(Pose { ..start, x: 2_000 + shorter }) is none
+  }
+
+  expect map.find_turnaround(start, length) == found
+  expect map.find_turnaround(start, length - 1) is none
+}
+
+test "a chair that has room turns around where it is" {
+  expect map_with(100, []).find_turnaround(Pose { x: 500, y: 500, angle: 7 }, 0)
+    == Turnaround { distance: 0, turn: half_turn }
+}
+
+test "a room behind a closed door is listed, but never driven to" {
+  var floor = corridor_and_room()
+  floor.fill(159, 40, 1, 40, :blocked)
+  map = TurnMap(floor, power_chair())
+  start = Pose { x: 2_000, y: 1_500, angle: 0 }
+  expect map.find_turnaround(start, (1 << 31) - 1) is none
+  expect not map.turnaround_spots(start, 4_000).is_empty()
+}
+
+test "nor is one past a corner that lies between two stops" {
+  only_diagonal = u64(1) << 8
+  start = Pose { x: 451, y: 450, angle: 45_000 }
+  tight = [(3, 3, u64(0)), (4, 4, only_diagonal)]
+  expect map_with(100, tight).find_turnaround(start, 1_000) is not none
+  expect map_with(100, tight + [(5, 4, u64(0))]).find_turnaround(start, 1_000) is none
+}
+
+test "a turnaround that's found keeps the margin all the way" (seed: u32) {
+  var rng = random.new(seed)
+  floor = random_floor(edit rng, 60, 60, 60, 12)
+  chair = random_chair(edit rng, 700)
+  map = TurnMap(floor, chair)
+  for _ in 0..20 {
+    start = Pose { x: rng.below(3_600), y: rng.below(3_600), angle: rng.below(full_turn) }
+    found = map.find_turnaround(start, 3_000) else continue
+    place = Place { x: F64(start.x), y: F64(start.y), degrees: F64(start.angle) / 1_000.0 }
+    drive = places_along(place, :drive(found.distance), 15)
+    for passed in drive + places_along(drive[15], :turn(found.turn), 25) {
+      expect plain.keeps_margin(floor, chair, passed.x, passed.y, passed.degrees)
+    }
+  }
+}
+
+test "the spots are all those within reach, nearest first" (seed: u32) {
+  var rng = random.new(seed)
+  size = rng.between(60, 90)
+  map = TurnMap(random_floor(edit rng, 30, 25, size, 2), random_chair(edit rng, 300))
+  near = Pose {
+    x: rng.between(-500, 3_000),
+    y: rng.between(-500, 3_000),
+    angle: rng.below(full_turn),
+  }
+
+  reach = rng.below(2_000)
+  var expected = List<(Int, Pose)>()
+  for cell in 0..30 * 25 {
+    spot = Pose {
+      x: cell % 30 * size + size / 2,
+      y: cell / 30 * size + size / 2,
+      angle: near.angle,
+    }
+
+    squared = (spot.x - near.x) * (spot.x - near.x) + (spot.y - near.y) * (spot.y - near.y)
+    if squared <= reach * reach
+        and (map.can_turn(spot, half_turn) or map.can_turn(spot, -half_turn)) {
+      expected.push((squared, spot))
+    }
+  }
+
+  expect map.turnaround_spots(near, reach) == expected.sorted_by(pair => pair.0).map(pair => pair.1)
+}
+
+test "a search from far off the floor doesn't overflow" {
+  (map, most) = (map_with(65_535, []), (1 << 31) - 1)
+  far = each(Int.min_value(), -most, most + 2_000_000, Int.max_value())
+  expect map.turnaround_spots(Pose { x: far, y: far, angle: 0 }, most) == []
+  expect map.find_turnaround(Pose { x: far, y: far, angle: 0 }, most) is none
+  expect map.turnaround_spots(Pose { x: 0, y: 0, angle: 0 }, most).size == 40 * 40
+}
