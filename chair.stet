@@ -35,6 +35,16 @@ pub fn Chair.new(corners: [Corner], margin: u16) -> Chair fails BadOutline {
   Chair { outline, margin }
 }
 
+// Returns the distance from the pivot to the furthest corner.
+pub fn Chair.radius(self) -> F64 {
+  var radius = 0.0
+  for corner in @outline {
+    radius = max(radius, F64(corner.forward).hypot(F64(corner.left)))
+  }
+
+  radius
+}
+
 // Returns the two ends of the edge that starts at a corner.
 pub fn edge<T: Copy>(corners: [T], index: Size) -> (T, T) {
   require index < corners.size

@@ -9,7 +9,7 @@
 import ./chair { Chair }
 import ./floor { Floor, Ground }
 import ./footprint { Span, footprint }
-import ./headings { heading_count }
+import ./headings { Heading, heading_count }
 
 // A tile is as many words of a row as are worked on together.
 const tile_words = 8
@@ -26,18 +26,7 @@ type Shift = Int where 0 <= it < 64
 
 // Calls `visit` with each row in turn, from row 0. It gets the bits of a Headings for each cell.
 pub fn each_row(floor: Floor, chair: Chair, visit: fn([u64])) {
-  footprints = List.filled_by(heading_count, heading => {
-    spans = footprint(chair, floor.cell_size, heading)
-
-    // A chair that reaches off the floor from every cell needs no border as large as itself. A span
-    // as wide as the floor gives the same answer.
-    if spans.all(span => can_be_on(floor, span)) {
-      spans
-    } else {
-      [Span { row: 0, first: 0, last: floor.columns }]
-    }
-  })
-
+  footprints = List.filled_by(heading_count, heading => spans_to_test(floor, chair, heading))
   obstacles = Obstacles.new(floor, footprints.flatten())
   probes = footprints.map(spans => spans.flat_map(span => obstacles.probes(span)))
   var clear = List.filled(floor.columns.round_up(tile_cells), u64(0))
@@ -49,6 +38,18 @@ pub fn each_row(floor: Floor, chair: Chair, visit: fn([u64])) {
 
     visit(clear[..floor.columns])
   }
+}
+
+// A chair that reaches off the floor from every cell needs no footprint or border as large as
+// itself. One span that's wider than the floor gives the same answers.
+fn spans_to_test(floor: Floor, chair: Chair, heading: Heading) -> List<Span> {
+  diagonal = F64(floor.columns).hypot(F64(floor.rows)) * F64(floor.cell_size)
+  if chair.radius() + F64(chair.margin) <= diagonal {
+    spans = footprint(chair, floor.cell_size, heading)
+    if spans.all(span => can_be_on(floor, span)) { return spans }
+  }
+
+  [Span { row: 0, first: 0, last: floor.columns }]
 }
 
 fn can_be_on(floor: Floor, span: Span) -> Bool {

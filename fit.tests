@@ -60,3 +60,8 @@ test "a chair that's larger than the floor fits nowhere" {
   (columns, rows) = each((1, 1), (3, 200), (200, 3), (64, 1), (tile_cells, 1))
   expect fitted(open_floor(columns, rows, 25), power_chair()).all(bits => bits == 0)
 }
+
+test "the largest chair, on the smallest cells, isn't drawn for a floor that can't hold it" {
+  widest = corners([(-32_768, -32_768), (32_767, -32_768), (32_767, 32_767), (-32_768, 32_767)])
+  expect fitted(open_floor(100, 100, 1), Chair.new(widest, 65_535)).all(bits => bits == 0)
+}

@@ -25,11 +25,7 @@ type Canvas { cell_size: F64, reach: Int, rows: List<List<Span>> }
 
 // Returns the spans in order of row and column. No two of them touch.
 pub fn footprint(chair: Chair, cell_size: CellSize, heading: Heading) -> List<Span> {
-  var radius = 0.0
-  for corner in chair.outline {
-    radius = max(radius, F64(corner.forward).hypot(F64(corner.left)))
-  }
-
+  radius = chair.radius()
   margin = F64(chair.margin) + allowance
   reach = whole(((radius + margin) / F64(cell_size)).ceil()) + 1
   var canvas = Canvas { cell_size: F64(cell_size), reach, rows: List.filled(2 * reach + 1, []) }
