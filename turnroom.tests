@@ -40,6 +40,21 @@ test "a post that lies between two headings stops a turn" {
   expect not TurnMap(floor, needle).can_turn(Pose { x: 750, y: 750, angle: -20_000 }, 40_000)
 }
 
+test "a cell holds its lower edges, and not its upper ones" {
+  map = map_with(100, [(1, 1, 0)])
+  for (at, is_clear) in [
+    (-1, false),
+    (0, true),
+    (99, true),
+    (100, false),
+    (199, false),
+    (200, true),
+  ] {
+    expect map.is_clear(Pose { x: at, y: 150, angle: 0 }) == is_clear
+    expect map.is_clear(Pose { x: 150, y: at, angle: 0 }) == is_clear
+  }
+}
+
 test "nothing is clear off the floor" {
   map = TurnMap(open_floor(20, 20, 100), power_chair())
   outside = each(-1, 2_000, Int.min_value(), Int.max_value())
@@ -178,8 +193,8 @@ test "a path that clips a cell's corner by a millimeter is refused" {
 }
 
 test "so is a curve that only bulges into a cell" {
-  // It's one piece, which starts and ends 10 mm below row 6 and rises 30 mm in between.
-  start = Pose { x: 10_000, y: 59_990, angle: 1_400 }
+  // It's one piece, which starts and ends 29 mm below row 6 and rises 30 mm in between.
+  start = Pose { x: 10_000, y: 59_971, angle: 1_400 }
   expect map_with(10_000, []).check_maneuver(start, [:curve(5_000, -2_800)]) == :clear
   expect map_with(10_000, [(1, 6, 0)]).check_maneuver(start, [:curve(5_000, -2_800)]) == :blocked(0)
 }
@@ -282,6 +297,16 @@ test "the way out of a corridor is forward or in reverse, whichever leads to the
 test "a chair that has room turns around where it is" {
   expect map_with(100, []).find_turnaround(Pose { x: 500, y: 500, angle: 7 }, 0)
     == Turnaround { distance: 0, turn: half_turn }
+}
+
+test "the shorter drive wins, and a tie goes forward" {
+  map = map_with(100, [(5, 5, u64(1)), (4, 5, u64(1)), (6, 5, u64(1))])
+  expect map.find_turnaround(Pose { x: 575, y: 550, angle: 0 }, 500)?.distance == 150
+  expect map.find_turnaround(Pose { x: 549, y: 550, angle: 0 }, 500)?.distance == -150
+
+  // From the middle of this cell, it takes two stops to leave it either way.
+  odd = map_with(101, [(5, 5, u64(1))])
+  expect odd.find_turnaround(Pose { x: 555, y: 555, angle: 0 }, 500)?.distance == 100
 }
 
 test "a room behind a closed door is listed, but never driven to" {
