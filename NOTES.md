@@ -13,3 +13,13 @@
 5. If I'm sent somewhere to turn around, I can turn around there.
 6. Packing the map changes no answer, and each distinct set of arcs is stored once.
 7. I'm not refused room that I plainly have.
+
+## Other rules
+- An outline is refused if it has fewer than three corners, crosses or touches itself, or doesn't have the pivot strictly inside it. Its corners may go either way around, and repeats in a row are dropped.
+- A corner is at most 32,767 mm from the pivot along each axis, and a margin or a cell at most 65,535 mm.
+- Something that's exactly the margin away counts as touching it.
+- A point on the line between two cells belongs to the one with the higher column or row.
+- If the chair isn't clear as it stands, nothing is approved, not even a move away from the obstacle.
+- If both sides are clear for turning around, the left is chosen. If forward and reverse are equally far, forward is.
+- `find_turnaround` tries a stop every half cell, so it can miss a place where the path only clips a suitable cell.
+- A map doesn't follow later changes to its floor, and can't be saved. It's made again from the floor and the chair.
