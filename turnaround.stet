@@ -11,7 +11,7 @@ pub data Turnaround { distance: Distance, turn: Turn }
 // Returns half a turn to a side that's clear, or none if neither is. It prefers the left.
 pub fn TurnMap.turnaround(self, pose: Pose) -> Turn? {
   claim never allocates
-  claim if result is some(turn) { turn.abs() == half_turn and @can_turn(pose, turn) }
+  claim if result is some(turn) { turn.abs() == 180_000 and @can_turn(pose, turn) }
   claim if result is none {
     not @can_turn(pose, half_turn) and not @can_turn(pose, -half_turn)
   }
@@ -35,7 +35,7 @@ pub fn TurnMap.find_turnaround(self, start: Pose, reach: Reach) -> Turnaround? {
   claim never allocates
   claim if result is some(found) {
     found.distance.abs() <= reach
-      and found.turn.abs() == half_turn
+      and found.turn.abs() == 180_000
       and @check_maneuver(start, [:drive(found.distance), :turn(found.turn)]) is :clear
   }
 
