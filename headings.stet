@@ -83,9 +83,7 @@ fn Headings.count_rightward(self, from: Heading) -> Int {
     left_rotation_moves_bits(self, from, step)
   }
 
-  claim result == 64 or not @has(to_the_right(from, result)) by {
-    left_rotation_moves_bits(self, from, result % 64)
-  }
+  claim result == 64 or not @has(to_the_right(from, result))
 
   claim (result == 64) == (@bits == u64.max_value())
 
@@ -136,7 +134,6 @@ pub fn Headings.room(self, angle: Int) -> Room {
     @allows(passed)
   } by {
     spec step = (passed - angle + into_heading) / heading_step
-    prove 0 <= step < leftward
     prove nearest_heading(passed) == (heading + step) % 64
   }
 

@@ -75,8 +75,6 @@ pub fn TurnMap.turnaround_spots(self, near: Pose, reach: Reach) -> List<Pose> {
     invariant every found in spots { @turnaround(found) is not none }
 
     for column in first_column..last_column + 1 {
-      invariant every found in spots { @turnaround(found) is not none }
-
       spot = Pose { x: @middle_of(column), y: @middle_of(row), angle: near.angle }
       if squared_distance(spot, near) <= reach * reach and @turnaround(spot) is not none {
         spots.push(spot)
