@@ -1,47 +1,68 @@
 // Finds the headings at which a chair fits, for every cell of a floor.
 //
-// The floor is turned into rows of bits, with a 1 for each cell that isn't free. Each row is kept
-// at several levels, where a bit of level k says whether any of the 2^k cells from there on isn't
-// free. Two such bits cover any span of a footprint, and shifting a row of them tests that span for
-// hundreds of pivots at once. That gives a row of bits for each heading, which is then transposed
-// into a word of headings for each cell.
+// The floor is worked on in regions, side by side. A region is turned into planes of bytes, each of
+// which has a bit for each of 8 cells in a column, set if the cell isn't free. There's a byte for
+// every cell, so any 64 by 8 cells take one read, with no shifting. In the plane of level k, a bit
+// says whether any of the 2^k cells from there to the right isn't free. So two reads test a span of
+// a footprint for a block of 512 pivots. That gives a row of bits for each heading, which is then
+// transposed into a word of headings for each cell.
 
+import parallel
 import ./chair { Chair }
 import ./floor { Floor, Ground }
 import ./footprint { Span, footprint }
 import ./headings { Heading, heading_count }
+import ./runs { Block, Packer, Patch, Runs, block_columns, block_tiles, tile_side }
 
-// A tile is as many words of a row as are worked on together.
-const tile_words = 8
-const tile_cells = 64 * tile_words
+const region_columns = 512
 
-// The floor's bits, with a border of unknown cells that's wide enough for every footprint. The
-// words are in order of row, then level, then column.
-type Obstacles { words: List<u64>, border: Border, level_words: Size, row_words: Size }
-data Border { words: Size, rows: Size }
+// This many regions are worked on while those before them are packed.
+const wave_regions = 32
 
-// Where to read the bit for half of a span, when the pivot is in cell (0, 0).
-data Probe { word: Size, shift: Shift }
-type Shift = Int where 0 <= it < 64
+// The size of a region, and how its planes are laid out. They have a border that's wide enough for
+// every footprint. The bytes are in order of level, then row, then column.
+data Layout { columns: Size, rows: Size, border: Border, levels: Size, stride: Size, plane: Size }
+data Border { columns: Size, rows: Size }
 
-// Calls `visit` with each row in turn, from row 0. It gets the bits of a Headings for each cell.
-pub fn each_row(floor: Floor, chair: Chair, visit: fn([u64])) {
-  footprints = List.filled_by(heading_count, heading => spans_to_test(floor, chair, heading))
-  obstacles = Obstacles.new(floor, footprints.flatten())
-  probes = footprints.map(spans => spans.flat_map(span => obstacles.probes(span)))
-  var clear = List.filled(floor.columns.round_up(tile_cells), u64(0))
-  for row in 0..floor.rows {
-    for column in 0..floor.columns by tile_cells {
-      from_pivot = obstacles.words[row * obstacles.row_words + column / 64..]
-      fit_tile(from_pivot, probes, edit clear[column..column + tile_cells])
-    }
+// Where to read the two halves of a span, when the pivot is in a region's first cell.
+data Probe { left: Size, right: Size }
 
-    visit(clear[..floor.columns])
+// Knowing the furthest read saves testing each one against the end of the planes.
+type Probes { all: List<Probe>, furthest: Size }
+  where every probe in all { probe.left <= furthest and probe.right <= furthest }
+
+// A heading has no probes if the chair is too large to fit at it anywhere. `core` is for the cells
+// that are under the chair at every heading.
+type Plan { layout: Layout, probes: List<Probes>, core: Probes }
+
+// Returns the bits of a Headings for each cell.
+pub fn clear_headings(floor: Floor, chair: Chair) -> Runs {
+  plan =
+    Plan.new(floor, List.filled_by(heading_count, heading => spans_to_test(floor, chair, heading)))
+  (columns, rows) = (plan.layout.columns, plan.layout.rows)
+  across = floor.columns.ceil_div(columns)
+  regions = across * floor.rows.ceil_div(rows)
+  var packer = Packer.new(floor.columns, floor.rows), ready = List<Patch>()
+  for first in 0..regions by wave_regions {
+    (_, next) = parallel.both_complete(
+      () => {
+        for patch in ready { packer.add(patch) }
+      },
+      () => parallel.filled_by(min(wave_regions, regions - first), index => {
+        region = first + index
+        fit_region(floor, plan, region % across * columns, region / across * rows)
+      }),
+    )
+
+    ready = next
   }
+
+  for patch in ready { packer.add(patch) }
+  packer.finish()
 }
 
 // A chair that reaches off the floor from every cell needs no footprint or border as large as
-// itself. One span that's wider than the floor gives the same answers.
+// itself, and gets no spans.
 fn spans_to_test(floor: Floor, chair: Chair, heading: Heading) -> List<Span> {
   diagonal = F64(floor.columns).hypot(F64(floor.rows)) * F64(floor.cell_size)
   if chair.radius() + F64(chair.margin) <= diagonal {
@@ -49,7 +70,7 @@ fn spans_to_test(floor: Floor, chair: Chair, heading: Heading) -> List<Span> {
     if spans.all(span => can_be_on(floor, span)) { return spans }
   }
 
-  [Span { row: 0, first: 0, last: floor.columns }]
+  []
 }
 
 fn can_be_on(floor: Floor, span: Span) -> Bool {
@@ -59,109 +80,223 @@ fn can_be_on(floor: Floor, span: Span) -> Bool {
 // The level whose bits each cover at least half of a span, and no more than all of it.
 fn level_for(span: Span) -> Int { u64(span.last - span.first + 1).bit_width() - 1 }
 
-fn Obstacles.new(floor: Floor, spans: [Span]) -> Obstacles {
-  var border = Border { words: 0, rows: 0 }, levels = 1
-  for span in spans {
-    border.words = max(border.words, max(-span.first, span.last).ceil_div(64))
-    border.rows = max(border.rows, span.row.abs())
-    levels = max(levels, level_for(span) + 1)
-  }
-
-  // A shifted read takes its top bits from one more word.
-  level_words = floor.columns.round_up(tile_cells) / 64 + 2 * border.words + 1
-  row_words = levels * level_words
-  var words = List.filled((floor.rows + 2 * border.rows) * row_words, u64.max_value())
-  for row in 0..floor.rows {
-    start = (row + border.rows) * row_words
-    pack_row(floor.row(row), edit words[start + border.words..start + level_words])
-    for level in 1..levels {
-      at = start + level * level_words
-      widen(words[at - level_words..at], 1 << (level - 1), edit words[at..at + level_words])
+fn Plan.new(floor: Floor, footprints: [List<Span>]) -> Plan {
+  var border = Border { columns: 0, rows: 0 }, levels = 1
+  for spans in footprints {
+    for span in spans {
+      border.columns = max(border.columns, max(-span.first, span.last))
+      border.rows = max(border.rows, span.row.abs())
+      levels = max(levels, level_for(span) + 1)
     }
   }
 
-  Obstacles { words, border, level_words, row_words }
+  // Tall regions waste less on their borders, but a small floor needs enough to share out.
+  columns = min(region_columns, floor.columns.round_up(block_columns))
+  rows = max((floor.rows / 8).clamp(32, 64), border.rows / 4).round_up(tile_side)
+  stride = (columns + 2 * border.columns).round_up(64)
+  layout = Layout {
+    columns,
+    rows,
+    border,
+    levels,
+    stride,
+    plane: stride * (rows + 2 * border.rows),
+  }
+
+  Plan {
+    layout,
+    probes: footprints.map(spans => layout.probes(spans)),
+    core: layout.probes(common_spans(footprints)),
+  }
 }
 
-// Clears the bit of each free cell.
-simd fn pack_row(cells: [Ground], edit words: [u64]) {
-  for word in 0..cells.size / 64 {
-    group = cells[64 * word..64 * word + 64]
-    var free = u64(0)
-    for bit in 0..64 {
-      free |= if group[bit] is :free { u64(1) << bit } else { 0 }
+// Returns the cells around the pivot's column that are in all of the footprints.
+fn common_spans(footprints: [List<Span>]) -> List<Span> {
+  var common = List<Span>(), is_first = true
+  for spans in footprints {
+    if spans.is_empty() { continue }
+    if is_first { common = spans.filter(span => span.first <= 0 <= span.last) }
+    is_first = false
+
+    var kept = 0, at = 0
+    for index in 0..common.size {
+      span = common[index]
+      while at < spans.size and (spans[at].row, spans[at].last) < (span.row, 0) { at += 1 }
+      if spans.get(at) is some(other) and other.row == span.row and other.first <= 0 {
+        common[kept] = Span {
+          ..span,
+          first: max(span.first, other.first),
+          last: min(span.last, other.last),
+        }
+
+        kept += 1
+      }
     }
 
-    words[word] &= ~free
+    common.truncate(kept)
   }
 
-  for column in cells.size / 64 * 64..cells.size {
-    if cells[column] is :free { words[column / 64] &= ~(u64(1) << (column % 64)) }
-  }
+  common
 }
 
-// Makes a level from the one below, whose bits each cover `width` cells. The last words stay as
-// they were, all ones, since what they cover reaches past the border.
-fn widen(narrow: [u64], width: Size, edit wide: [u64]) {
-  require wide.size == narrow.size
-
-  skip = width / 64
-  for word in 0..narrow.size - skip - 1 {
-    wide[word] = narrow[word] | shifted(narrow[word + skip], narrow[word + skip + 1], width % 64)
-  }
+fn Layout.probes(self, spans: [Span]) -> Probes {
+  all = spans.map(span => @probe(span))
+  var furthest = 0
+  for probe in all { furthest = max(furthest, probe.right) }
+  Probes { all, furthest }
 }
 
-// Returns the 64 bits that start `shift` bits into a pair of words.
-inline fn shifted(low: u64, high: u64, shift: Shift) -> u64 {
-  (low >> shift) | ((high <<% 1) <<% (63 - shift))
-}
-
-// Returns a probe for each end of a span. They overlap in its middle.
-fn Obstacles.probes(self, span: Span) -> List<Probe> {
+// The two halves overlap in the span's middle.
+fn Layout.probe(self, span: Span) -> Probe {
   level = level_for(span)
-  start = (span.row + @border.rows) * @row_words + level * @level_words + @border.words
-  var columns: List<Int> = [span.first, span.last + 1 - (1 << level)]
-  columns.dedup()
-  columns.map(column => Probe { word: start + column.floor_div(64), shift: column.floor_mod(64) })
+  start = level * @plane + (span.row + @border.rows) * @stride + @border.columns
+  Probe { left: start + span.first, right: start + span.last + 1 - (1 << level) }
 }
 
-simd fn fit_tile(words: [u64], probes: [List<Probe>], edit clear: [u64]) {
-  require probes.size == heading_count, clear.size == tile_cells
+simd fn fit_region(floor: Floor, plan: Plan, column: Size, row: Size) -> Patch {
+  columns = min(plan.layout.columns, floor.columns - column)
+  planes = planes_of(floor, plan.layout, column, row)
+  var patch = Patch.new(column, row, columns), block: Block = [[0; block_tiles]; 64]
+  for up in 0..min(plan.layout.rows, floor.rows - row) by tile_side {
+    for across in 0..columns by block_columns {
+      from_pivot = planes[up * plan.layout.stride + across..]
+      if is_empty(clear_pivots(from_pivot, plan.core)) {
+        patch.add_empty_block()
+        continue
+      }
 
-  var bits = [[u64(0); tile_words]; 64]
-  for heading in 0..heading_count {
-    var hits = [u64(0); tile_words]
-    for probe in probes[heading] {
-      read = words[probe.word..probe.word + tile_words + 1]
-      for k in 0..tile_words { hits[k] |= shifted(read[k], read[k + 1], probe.shift) }
+      for heading, probes in plan.probes { block[heading] = clear_pivots(from_pivot, probes) }
+      transpose(edit block)
+      patch.add_block(block)
+    }
+  }
+
+  patch
+}
+
+inline fn is_empty(bits: [u64; block_tiles]) -> Bool {
+  var any_bits = u64(0)
+  for k in 0..block_tiles { any_bits |= bits[k] }
+  any_bits == 0
+}
+
+// Returns a bit for each pivot of a block, which is set if there are probes and they all miss.
+inline fn clear_pivots(from_pivot: [u8], probes: Probes) -> [u64; block_tiles] {
+  require probes.furthest + 64 <= from_pivot.size
+
+  var hits = [if probes.all.is_empty() { u64.max_value() } else { 0 }; block_tiles]
+  for probe in probes.all {
+    (left, right) =
+      (from_pivot[probe.left..probe.left + 64], from_pivot[probe.right..probe.right + 64])
+    for k in 0..block_tiles { hits[k] |= left.load_le64(8 * k) | right.load_le64(8 * k) }
+  }
+
+  for k in 0..block_tiles { hits[k] = ~hits[k] }
+  hits
+}
+
+simd fn planes_of(floor: Floor, layout: Layout, column: Size, row: Size) -> List<u8> {
+  Layout { border, stride, plane, levels, .. } = layout
+  var planes = List.filled(levels * plane, u8(0))
+
+  // Each row of bytes is the one below, with one more row of cells shifted in at the top.
+  var bytes = List.filled(stride, u8.max_value())
+  left = column - border.columns
+  (from, to) = (max(left, 0), min(left + stride, floor.columns))
+  for plane_row in 1 - tile_side..layout.rows + 2 * border.rows + 1 - tile_side {
+    top = row - border.rows + plane_row + tile_side - 1
+    edit on_floor = bytes[from - left..to - left]
+    if 0 <= top < floor.rows {
+      shift_in(floor.row(top)[from..to], edit on_floor)
+    } else {
+      for edit byte in on_floor { byte = (byte >> 1) | 0x80 }
     }
 
-    for k in 0..tile_words { bits[heading][k] = ~hits[k] }
+    if plane_row >= 0 { planes.chunk(plane_row, stride).copy_from(bytes) }
   }
 
-  transpose(edit bits)
-  for k in 0..tile_words {
-    for bit in 0..64 { clear[64 * k + bit] = bits[bit][k] }
+  for level in 1..levels {
+    at = level * plane
+    widen(planes[at - plane..at], 1 << (level - 1), edit planes[at..at + plane])
   }
+
+  planes
+}
+
+inline fn shift_in(cells: [Ground], edit bytes: [u8]) {
+  require cells.size == bytes.size
+
+  for i in 0..bytes.size {
+    bytes[i] = (bytes[i] >> 1) | if cells[i] is :free { 0 } else { 0x80 }
+  }
+}
+
+// Makes a level from the one below, whose bits each cover `width` cells. The last bytes of each row
+// take in some of the next row, but no probe reads those.
+inline fn widen(narrow: [u8], width: Size, edit wide: [u8]) {
+  require wide.size == narrow.size, width <= narrow.size
+
+  further = narrow[width..]
+  for i in 0..further.size { wide[i] = narrow[i] | further[i] }
 }
 
 // Transposes a square of 64 by 64 bits in each lane, by swapping ever smaller corners.
-inline fn transpose(edit bits: [[u64; tile_words]; 64]) {
-  swap_corners(edit bits, 32, 0x0000_0000_ffff_ffff)
-  swap_corners(edit bits, 16, 0x0000_ffff_0000_ffff)
-  swap_corners(edit bits, 8, 0x00ff_00ff_00ff_00ff)
-  swap_corners(edit bits, 4, 0x0f0f_0f0f_0f0f_0f0f)
-  swap_corners(edit bits, 2, 0x3333_3333_3333_3333)
-  swap_corners(edit bits, 1, 0x5555_5555_5555_5555)
+inline fn transpose(edit bits: Block) {
+  for first in 0..8 {
+    swap_within_eight(
+      edit bits,
+      first,
+      8,
+      0x0000_0000_ffff_ffff,
+      0x0000_ffff_0000_ffff,
+      0x00ff_00ff_00ff_00ff,
+    )
+  }
+
+  for group in 0..8 {
+    swap_within_eight(
+      edit bits,
+      8 * group,
+      1,
+      0x0f0f_0f0f_0f0f_0f0f,
+      0x3333_3333_3333_3333,
+      0x5555_5555_5555_5555,
+    )
+  }
 }
 
-inline fn swap_corners(edit bits: [[u64; tile_words]; 64], size: Shift, low_halves: u64) {
-  for pair in 0..32 {
-    upper = pair + (pair & -size)
-    (a, b) = (bits[upper], bits[upper + size])
-    var swapped = [u64(0); tile_words]
-    for k in 0..tile_words { swapped[k] = ((a[k] >> size) ^ b[k]) & low_halves }
-    for k in 0..tile_words { bits[upper][k] = a[k] ^ (swapped[k] <<% size) }
-    for k in 0..tile_words { bits[upper + size][k] = b[k] ^ swapped[k] }
+// Does three rounds of swaps on eight rows that are `gap` apart, while they're in registers.
+inline fn swap_within_eight(
+  edit bits: Block,
+  first: Size,
+  gap: Size,
+  large: u64,
+  medium: u64,
+  small: u64,
+) {
+  var rows = [[u64(0); block_tiles]; 8]
+  for i in 0..8 { rows[i] = bits[first + i * gap] }
+  swap_corners(edit rows, 4, 4 * gap, large)
+  swap_corners(edit rows, 2, 2 * gap, medium)
+  swap_corners(edit rows, 1, gap, small)
+  for i in 0..8 { bits[first + i * gap] = rows[i] }
+}
+
+inline fn swap_corners(
+  edit rows: [[u64; block_tiles]; 8],
+  apart: Size,
+  size: Size,
+  low_halves: u64,
+) {
+  for pair in 0..4 {
+    upper = pair + (pair & -apart)
+    (a, b) = (rows[upper], rows[upper + apart])
+    for k in 0..block_tiles {
+      rows[upper][k] = (a[k] & low_halves) | ((b[k] <<% size) & ~low_halves)
+    }
+
+    for k in 0..block_tiles {
+      rows[upper + apart][k] = ((a[k] >> size) & low_halves) | (b[k] & ~low_halves)
+    }
   }
 }

@@ -2,9 +2,8 @@ import random
 import ./samples { corners, open_floor, power_chair, random_chair, random_floor }
 
 fn fitted(floor: Floor, chair: Chair) -> List<u64> {
-  var clear = List<u64>()
-  each_row(floor, chair, row => clear.extend(row))
-  clear
+  clear = clear_headings(floor, chair)
+  List.filled_by(floor.columns * floor.rows, i => clear.get(i % floor.columns, i / floor.columns))
 }
 
 // Looks at every cell of every footprint, from every pivot.
@@ -39,10 +38,25 @@ test "matches a plain version" (seed: u32) {
   expect fitted(floor, chair) == plain_fitted(floor, chair)
 }
 
-test "matches it at the edges of words and tiles" {
-  columns = each(63, 64, 65, tile_cells - 1, tile_cells, tile_cells + 1, 2 * tile_cells + 70)
+test "matches it at the edges of blocks and regions" {
+  columns = each(
+    63,
+    64,
+    65,
+    region_columns - 1,
+    region_columns,
+    region_columns + 1,
+    2 * region_columns + 70,
+  )
   var rng = random.new(columns)
   floor = random_floor(edit rng, columns, 10, 200, columns / 20)
+  clear = fitted(floor, power_chair())
+  expect clear == plain_fitted(floor, power_chair()) and clear.any(bits => bits != 0)
+}
+
+test "matches it on a floor of more regions than are worked on together" {
+  var rng = random.new(1)
+  floor = random_floor(edit rng, 12, 64 * wave_regions + 70, 400, 150)
   clear = fitted(floor, power_chair())
   expect clear == plain_fitted(floor, power_chair()) and clear.any(bits => bits != 0)
 }
@@ -50,14 +64,14 @@ test "matches it at the edges of words and tiles" {
 test "matches it for spans that are longer than a word" {
   (front, back) = each((60, 1), (63, 63), (62, 64), (140, 130), (2, 280))
   pole = Chair.new(corners([(front, 1), (-back, 1), (-back, -1), (front, -1)]), 0)
-  var floor = open_floor(tile_cells, 38, 1)
+  var floor = open_floor(region_columns, 38, 1)
   floor.set(60, 19, :blocked)
   clear = fitted(floor, pole)
   expect clear == plain_fitted(floor, pole) and clear.any(bits => bits != 0)
 }
 
 test "a chair that's larger than the floor fits nowhere" {
-  (columns, rows) = each((1, 1), (3, 200), (200, 3), (64, 1), (tile_cells, 1))
+  (columns, rows) = each((1, 1), (3, 200), (200, 3), (64, 1), (region_columns, 1))
   expect fitted(open_floor(columns, rows, 25), power_chair()).all(bits => bits == 0)
 }
 

@@ -1,113 +1,263 @@
 // Packs a grid of 64-bit sets, so that any cell's set takes three reads and no search.
 //
-//   blocks  One for each 32 cells of a row. It marks the cells where a run starts, and says where
-//           its first run is. A block that equals the one in the row before shares its runs.
-//   runs    The number of each run's set, in only as many bits as the largest number needs.
+//   tiles   One for each 8 by 8 cells. A path winds through them, along either the rows or the
+//           columns, whichever makes fewer runs. The tile marks where on that path each run starts,
+//           and says where its first run is. One that equals the tile below shares its runs.
+//   runs    The number of each run's set, in only as many bytes as the largest number needs.
 //   sets    Each distinct set, once.
 
 import ./floor { CellCount }
 
-const block_cells = 32
+pub const tile_side = 8
 
-// Bit n of `starts` is set if the block's cell n starts a run, as its cell 0 always does.
-data Block { starts: u32, first_run: u32 }
+// A block is a row of tiles that are worked on together, one in each lane. Item `8 * x + y` has the
+// sets of each tile's cell (x, y).
+pub const block_tiles = 8
+pub const block_columns = block_tiles * tile_side
+pub type Block = [[u64; block_tiles]; 64]
 
-type NumberWidth = Int where 0 <= it <= 32
+// Bit n of a tile's `starts` is set if step n of its path starts a run. Step 0 always does, so its
+// bit says instead whether the path goes along the rows.
+type Step = Int where 0 <= it < 64
 
-pub type Runs {
-  pub readonly columns: CellCount,
-  pub readonly rows: Size,
-  row_blocks: Size,
-  blocks: List<Block>,
-  run_count: Size,
-  number_width: NumberWidth,
-  packed_numbers: List<u8>,
-  sets: List<u64>,
+// Returns the block's item at a step. The path doubles back at the end of each row or column.
+inline fn item_at(step: Step, is_along_rows: Bool) -> Step {
+  (line, along) = (step >> 3, (step ^ (7 * ((step >> 3) & 1))) & 7)
+  if is_along_rows { 8 * along + line } else { 8 * line + along }
 }
 
-// `bytes` is the size of the three tables.
-pub data Usage { sets: Size, runs: Size, bytes: Size }
+// These are the paths along the columns and then along the rows, as a table each way.
+const items_by_step: [u8; 128] = path_table(false)
+const steps_by_item: [u8; 128] = path_table(true)
 
-pub fn Runs.get(self, column: Int, row: Int) -> u64 {
-  require 0 <= column < @columns, 0 <= row < @rows
-
-  block = @blocks[row * @row_blocks + column / block_cells]
-  starts_so_far = (block.starts <<% (block_cells - 1 - column % block_cells)).count_ones()
-  bit = (Int(block.first_run) + starts_so_far - 1) * @number_width
-  number = (@packed_numbers.load_le64(bit >> 3) >> (bit & 7)) & ((u64(1) << @number_width) - 1)
-  @sets[Int(number)]
-}
-
-pub fn Runs.usage(self) -> Usage {
-  bytes = 8 * @blocks.size + @packed_numbers.size + 8 * @sets.size
-  Usage { sets: @sets.size, runs: @run_count, bytes }
-}
-
-// Takes a grid one row at a time, so that the whole of it is never held unpacked.
-pub type Packer {
-  columns: CellCount,
-  rows: Size = 0,
-  last_row: List<u64>,
-  blocks: List<Block> = [],
-  numbers: List<u32> = [],
-  number_of_set: Map<u64, u32> = Map(),
-}
-
-pub fn Packer.new(columns: CellCount) -> Packer {
-  Packer { columns, last_row: List.filled(columns, u64(0)) }
-}
-
-pub fn Packer.add_row(edit self, row: [u64]) {
-  require row.size == @columns
-
-  row_blocks = @columns.ceil_div(block_cells)
-  for start in 0..row.size by block_cells {
-    end = min(start + block_cells, row.size)
-    if @rows > 0 and row[start..end] == @last_row[start..end] {
-      @blocks.push(@blocks[@blocks.size - row_blocks])
-    } else {
-      @add_block(row[start..end])
-      @last_row[start..end].copy_from(row[start..end])
+fn path_table(is_inverse: Bool) -> [u8; 128] {
+  var entries = [u8(0); 128]
+  for path in 0..2 {
+    for step in 0..64 {
+      item = item_at(step, path == 1)
+      (from, to) = if is_inverse { (item, step) } else { (step, item) }
+      entries[64 * path + from] = u8(to)
     }
   }
 
-  @rows += 1
+  entries
 }
 
-fn Packer.add_block(edit self, cells: [u64]) {
-  require cells.size <= block_cells
+// A list of numbers, each in as few bytes as the largest one needs.
+type Numbers {
+  size: Size = 0,
+  width: NumberWidth = 1,
+  mask: u32 = 0xff,
+  bytes: List<u8> = [0, 0, 0],
+}
 
-  var block = Block { starts: 0, first_run: u32(@numbers.size) }
-  for index, set in cells {
-    if index > 0 and set == cells[index - 1] { continue }
-    block.starts |= u32(1) << index
-    next_number = u32(@number_of_set.size)
-    @numbers.push(@number_of_set.get_or_insert(set, next_number))
+type NumberWidth = Int where 1 <= it <= 4
+
+inline fn Numbers.get(self, index: Size) -> u32 { @bytes.load_le32(index * @width) & @mask }
+
+// Three spare bytes at the end let any number be read or written as four.
+fn Numbers.extend(edit self, numbers: [u32]) {
+  @bytes.grow_by(numbers.size * @width, 0)
+  for index, number in numbers { @bytes.store_le32((@size + index) * @width, number) }
+  @size += numbers.size
+}
+
+fn Numbers.make_room_for(edit self, largest: u32) {
+  if largest <= @mask { return }
+  width: NumberWidth = largest.bit_width().ceil_div(8)
+  var wider = List.filled(@size * width + 3, u8(0))
+  for index in 0..@size { wider.store_le32(index * width, @get(index)) }
+  (@bytes, @width, @mask) = (wider, width, u32((1 << (8 * width)) - 1))
+}
+
+pub type Runs {
+  pub readonly columns: CellCount,
+  pub readonly rows: CellCount,
+  row_tiles: CellCount,
+  starts: List<u64>,
+  first_runs: List<u32>,
+  numbers: Numbers,
+  sets: List<u64>,
+}
+
+// `bytes` is the size of all the tables.
+pub data Usage { sets: Size, runs: Size, bytes: Size }
+
+pub inline fn Runs.get(self, column: Int, row: Int) -> u64 {
+  require 0 <= column < @columns, 0 <= row < @rows
+
+  tile = (row >> 3) * @row_tiles + (column >> 3)
+  starts = @starts[tile]
+  step = Int(steps_by_item[64 * Int(starts & 1) + 8 * (column & 7) + (row & 7)]) & 63
+  later_runs = ((starts >> 1) & ((u64(1) << step) - 1)).count_ones()
+  @sets[Int(@numbers.get(Int(@first_runs[tile]) + later_runs))]
+}
+
+pub fn Runs.usage(self) -> Usage {
+  bytes = 12 * @starts.size + @numbers.bytes.size + 8 * @sets.size
+  Usage { sets: @sets.size, runs: @numbers.size, bytes }
+}
+
+// The runs of a rectangle of tiles, whose sets have no numbers yet. Patches can be made side by
+// side.
+pub type Patch {
+  first_column: Size,
+  first_row: Size,
+  row_tiles: Size,
+  starts: List<u64> = [],
+  sets: List<u64> = [],
+}
+
+// The first cell has to be the corner of a tile.
+pub fn Patch.new(column: Size, row: Size, columns: Size) -> Patch {
+  Patch {
+    first_column: column / tile_side,
+    first_row: row / tile_side,
+    row_tiles: columns.ceil_div(tile_side),
+  }
+}
+
+// Adds the next block, in order of row and column. Lanes past the end of a row are left out.
+pub inline fn Patch.add_block(edit self, block: Block) {
+  (by_columns, by_rows) = (run_starts(block, false), run_starts(block, true))
+  for lane in 0..@lanes_wanted() {
+    is_along_rows = by_rows[lane].count_ones() < by_columns[lane].count_ones()
+    starts = if is_along_rows { by_rows[lane] } else { by_columns[lane] }
+    @starts.push(starts | u64(Int(is_along_rows)))
+
+    path = 64 * Int(is_along_rows)
+    var left = starts | 1
+    while left != 0 {
+      @sets.push(block[Int(items_by_step[path + (left.trailing_zeros() & 63)]) & 63][lane])
+      left &= left - 1
+    }
+  }
+}
+
+// Adds a block whose sets are all empty.
+pub fn Patch.add_empty_block(edit self) {
+  lanes = @lanes_wanted()
+  @starts.grow_by(lanes, 0)
+  @sets.grow_by(lanes, 0)
+}
+
+inline fn Patch.lanes_wanted(self) -> Int {
+  min(block_tiles, @row_tiles - @starts.size % @row_tiles)
+}
+
+inline fn run_starts(block: Block, is_along_rows: Bool) -> [u64; block_tiles] {
+  var starts = [u64(0); block_tiles]
+  for step in 1..64 {
+    (here, before) = (block[item_at(step, is_along_rows)], block[item_at(step - 1, is_along_rows)])
+    for k in 0..block_tiles {
+      starts[k] |= if here[k] != before[k] { u64(1) << step } else { 0 }
+    }
   }
 
-  @blocks.push(block)
+  starts
+}
+
+// Gives each distinct set a number, by a hash table with open addressing. A slot holds one more
+// than a set's number, or 0 if it's free.
+type Numbering { sets: List<u64> = [], slots: List<u32> = [], shift: Step = 0 }
+
+inline fn slot_for(set: u64, shift: Step) -> Int {
+  Int(((set ^ (set >> 29)) *% 0x9e37_79b9_7f4a_7c15) >> shift)
+}
+
+// Keeps at least half of the slots free, even if this many more sets are new.
+fn Numbering.make_room_for(edit self, more: Size) {
+  wanted = 2 * (@sets.size + more)
+  if wanted <= @slots.size { return }
+  slot_bits = u64(wanted).bit_width()
+  @slots = []
+  (@slots, @shift) = (List.filled(1 << slot_bits, u32(0)), 64 - slot_bits)
+  for number, set in @sets {
+    if @sets.get(number + 16) is some(later) { @slots.prefetch(slot_for(later, @shift)) }
+    var slot = slot_for(set, @shift)
+    while @slots[slot] != 0 { slot = (slot + 1) & (@slots.size - 1) }
+    @slots[slot] = u32(number + 1)
+  }
+}
+
+fn Numbering.numbers_of(edit self, sets: [u64]) -> List<u32> {
+  @make_room_for(sets.size)
+  var numbers = List.filled(sets.size, u32(0))
+  for index, set in sets {
+    if sets.get(index + 16) is some(later) { @slots.prefetch(slot_for(later, @shift)) }
+    var slot = slot_for(set, @shift)
+    while @slots[slot] != 0 and @sets[Int(@slots[slot]) - 1] != set {
+      slot = (slot + 1) & (@slots.size - 1)
+    }
+
+    if @slots[slot] == 0 {
+      @sets.push(set)
+      @slots[slot] = u32(@sets.size)
+    }
+
+    numbers[index] = @slots[slot] - 1
+  }
+
+  numbers
+}
+
+// Takes a grid a patch at a time, so that the whole of it is never held unpacked.
+pub type Packer { runs: Runs, numbering: Numbering }
+
+pub fn Packer.new(columns: CellCount, rows: CellCount) -> Packer {
+  row_tiles = columns.ceil_div(tile_side)
+  tiles = row_tiles * rows.ceil_div(tile_side)
+  runs = Runs {
+    columns,
+    rows,
+    row_tiles,
+    starts: List.filled(tiles, u64(0)),
+    first_runs: List.filled(tiles, u32(0)),
+    numbers: Numbers {},
+    sets: [],
+  }
+
+  Packer { runs, numbering: Numbering {} }
+}
+
+// The patch below this one has to have been added.
+pub simd fn Packer.add(edit self, patch: Patch) {
+  numbers = @numbering.numbers_of(patch.sets)
+  @runs.numbers.make_room_for(u32(@numbering.sets.size - 1))
+  var at = 0, unshared = 0
+  for row in 0..patch.starts.size / patch.row_tiles {
+    first_tile = (patch.first_row + row) * @runs.row_tiles + patch.first_column
+    for column, starts in patch.starts.chunk(row, patch.row_tiles) {
+      (tile, count) = (first_tile + column, (starts | 1).count_ones())
+      below = tile - @runs.row_tiles
+      @runs.starts[tile] = starts
+      if below >= 0 and @runs.has_runs(below, starts, numbers[at..at + count]) {
+        @runs.first_runs[tile] = @runs.first_runs[below]
+        if unshared < at { @runs.numbers.extend(numbers[unshared..at]) }
+        unshared = at + count
+      } else {
+        @runs.first_runs[tile] = u32(@runs.numbers.size + at - unshared)
+      }
+
+      at += count
+    }
+
+    @runs.numbers.extend(numbers[unshared..at])
+    unshared = at
+  }
+}
+
+inline fn Runs.has_runs(self, tile: Size, starts: u64, numbers: [u32]) -> Bool {
+  if @starts[tile] != starts { return false }
+  for index, number in numbers {
+    if @numbers.get(Int(@first_runs[tile]) + index) != number { return false }
+  }
+
+  true
 }
 
 pub fn Packer.finish(take self) -> Runs {
-  require @rows > 0
-
-  // With eight spare bytes, even the last number can be read or written as part of a whole word.
-  number_width: NumberWidth = u64(@number_of_set.size - 1).bit_width()
-  var packed_numbers = List.filled(@numbers.size * number_width / 8 + 8, u8(0))
-  for run, number in @numbers {
-    bit = run * number_width
-    word = packed_numbers.load_le64(bit / 8) | (u64(number) << (bit % 8))
-    packed_numbers.store_le64(bit / 8, word)
-  }
-
-  Runs {
-    columns: @columns,
-    rows: @rows,
-    row_blocks: @columns.ceil_div(block_cells),
-    run_count: @numbers.size,
-    number_width,
-    packed_numbers,
-    sets: @number_of_set.keys(),
-    blocks: take @blocks,
-  }
+  var runs = take @runs
+  runs.sets = take @numbering.sets
+  runs
 }

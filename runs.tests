@@ -1,10 +1,5 @@
 import random
-
-fn packed(cells: [u64], columns: Int) -> Runs {
-  var packer = Packer.new(columns)
-  for row in cells.chunks(columns) { packer.add_row(row) }
-  packer.finish()
-}
+import ./samples { packed }
 
 fn expect_same_cells(cells: [u64], columns: Int) {
   runs = packed(cells, columns)
@@ -14,17 +9,20 @@ fn expect_same_cells(cells: [u64], columns: Int) {
 }
 
 test "the tables, worked by hand" {
-  runs = packed([7, 7, 9, 7, 7, 9, 5, 7, 7], 3)
+  // The left tile's first two columns differ from the rest, and the right tile's first row does.
+  row: List<u64> = [7, 7, 9, 9, 9, 9, 9, 9]
+  cells = row + List.filled(8, u64(5)) + (row + List.filled(8, u64(7))).repeat(7)
+  runs = packed(cells + cells, 16)
   expect runs.sets == [7, 9, 5]
-  expect runs.blocks.map(block => (block.starts, block.first_run))
-    == [(0b101, 0), (0b101, 0), (0b011, 2)]
-  expect runs.number_width == 2 and runs.packed_numbers[0] == 0b00_10_01_00
-  expect runs.usage() == Usage { sets: 3, runs: 4, bytes: 24 + 9 + 24 }
+  expect runs.starts == [1 << 16, (1 << 8) | 1, 1 << 16, (1 << 8) | 1]
+  expect runs.first_runs == [0, 2, 0, 2]
+  expect runs.numbers.bytes == [0, 1, 2, 0, 0, 0, 0]
+  expect runs.usage() == Usage { sets: 3, runs: 4, bytes: 48 + 7 + 24 }
 }
 
 test "every cell reads back, and each set is stored once" (seed: u32) {
   var rng = random.new(seed), cells = List<u64>()
-  (columns, rows, kinds) = (rng.between(1, 100), rng.between(1, 8), rng.between(1, 40))
+  (columns, rows, kinds) = (rng.between(1, 150), rng.between(1, 26), rng.between(1, 40))
   change_chance = rng.float().powi(3)
   for i in 0..columns * rows {
     cells.push(

@@ -3,6 +3,7 @@
 import random
 import ./chair { Chair, Corner }
 import ./floor { Floor }
+import ./runs { Block, Packer, Patch, Runs }
 
 pub fn corners(points: [(Int, Int)]) -> List<Corner> {
   points.map(((forward, left)) => Corner { forward: i16(forward), left: i16(left) })
@@ -61,4 +62,31 @@ pub fn corridor_and_room() -> Floor {
   floor.fill(0, 40, 160, 40, :free)
   floor.fill(160, 0, 120, 120, :free)
   floor
+}
+
+// Packs a grid that was made by hand, in patches of 128 by 16 cells. Its edges are repeated to fill
+// the last tiles.
+pub fn packed(cells: [u64], columns: Int) -> Runs {
+  rows = cells.size / columns
+  var packer = Packer.new(columns, rows)
+  for first_row in 0..rows by 16 {
+    for first_column in 0..columns by 128 {
+      var patch = Patch.new(first_column, first_row, min(128, columns - first_column))
+      for row in first_row..min(first_row + 16, rows) by 8 {
+        for column in first_column..min(first_column + 128, columns) by 64 {
+          var block: Block = [[0; 8]; 64]
+          for cell in 0..512 {
+            (x, y) = (min(column + cell / 8, columns - 1), min(row + cell % 8, rows - 1))
+            block[cell % 64][cell / 64] = cells[y * columns + x]
+          }
+
+          patch.add_block(block)
+        }
+      }
+
+      packer.add(patch)
+    }
+  }
+
+  packer.finish()
 }

@@ -42,9 +42,7 @@ pub type TurnMap { pub readonly cell_size: CellSize, cells: runs.Runs }
 
 // The map is for this chair and this floor as they are now. If either changes, make a new one.
 pub fn TurnMap.new(floor: Floor, chair: Chair) -> TurnMap {
-  var packer = runs.Packer.new(floor.columns)
-  fit.each_row(floor, chair, row => packer.add_row(row))
-  TurnMap { cell_size: floor.cell_size, cells: packer.finish() }
+  TurnMap { cell_size: floor.cell_size, cells: fit.clear_headings(floor, chair) }
 }
 
 // Returns the headings that are clear in a cell. Off the floor there are none.

@@ -1,7 +1,7 @@
 import random
 import ./plain
 import ./samples {
-  corners, corridor_and_room, open_floor, power_chair, random_chair, random_floor, rounded,
+  corners, corridor_and_room, open_floor, packed, power_chair, random_chair, random_floor, rounded,
 }
 
 test "a corridor fits the chair facing along it, but not turning in it" {
@@ -100,7 +100,8 @@ test "turning to a limit keeps the margin all the way" (seed: u32) {
 }
 
 test "a longer corridor needs no more sets or runs" {
-  short = TurnMap(open_floor(40, 100, 25), power_chair()).usage()
+  // Both are a whole number of tiles long, so their far ends are cut into the same runs.
+  short = TurnMap(open_floor(40, 104, 25), power_chair()).usage()
   long = TurnMap(open_floor(40, 1_000, 25), power_chair()).usage()
   expect long.sets == short.sets and long.runs == short.runs
 }
@@ -152,17 +153,9 @@ fn random_move(edit rng: random.Rng) -> Move {
 
 // Makes a map by hand, in which every heading is clear apart from in the given cells.
 fn map_with(cell_size: Int, exceptions: [(Int, Int, u64)]) -> TurnMap {
-  var packer = runs.Packer.new(40)
-  for row in 0..40 {
-    var cells = List.filled(40, u64.max_value())
-    for (at_column, at_row, bits) in exceptions {
-      if at_row == row { cells[at_column] = bits }
-    }
-
-    packer.add_row(cells)
-  }
-
-  TurnMap { cell_size, cells: packer.finish() }
+  var cells = List.filled(40 * 40, u64.max_value())
+  for (column, row, bits) in exceptions { cells[40 * row + column] = bits }
+  TurnMap { cell_size, cells: packed(cells, 40) }
 }
 
 test "the chair has to reach the room before it turns around" {
