@@ -2,6 +2,8 @@
 
 part of turnroom
 
+import hint
+
 // Up to 2,147 km, and up to 5,965 full turns.
 pub type Distance = Int where -(1 << 31) < it < 1 << 31
 pub type Turn = Int where -(1 << 31) < it < 1 << 31
@@ -22,17 +24,26 @@ const quarter_turn = 90_000.0
 // Says whether the chair is clear at the start and throughout each of the moves.
 pub fn TurnMap.check_maneuver(self, start: Pose, moves: [Move]) -> Verdict {
   claim never allocates
-  claim (result is :start_blocked) == not @is_clear(start)
+  tested claim (result is :start_blocked) == not @is_clear(start)
 
+  @estimate_maneuver(start, moves) else @follow_maneuver(start, moves)
+}
+
+inline fn distance_and_turn(move: Move) -> (Distance, Turn) {
+  match move {
+    :drive(length) => (length, 0)
+    :turn(angle) => (0, angle)
+    :curve(length, angle) => (length, angle)
+  }
+}
+
+// Follows a maneuver piece by piece. This defines the answer, and decides the close calls.
+fn TurnMap.follow_maneuver(self, start: Pose, moves: [Move]) -> Verdict {
+  hint.no_inline()
   if not @is_clear(start) { return :start_blocked }
   var pose = ExactPose.of(start)
   for index, move in moves {
-    (distance, turn) = match move {
-      :drive(length) => (length, 0)
-      :turn(angle) => (0, angle)
-      :curve(length, angle) => (length, angle)
-    }
-
+    (distance, turn) = distance_and_turn(move)
     if not @is_move_clear(pose, distance, turn) { return :blocked(index) }
     pose = pose.after(F64(distance), turn)
   }

@@ -5,10 +5,13 @@
 //           and says where its first run is. One that equals the tile below shares its runs.
 //   runs    The number of each run's set, in only as many bytes as the largest number needs.
 //   sets    Each distinct set, once.
+//
+// There's also a coarse grid of quads, each with the bits that are in all of 4 by 4 cells.
 
 import ./floor { CellCount }
 
 pub const tile_side = 8
+pub const quad_side = 4
 
 // A block is a row of tiles that are worked on together, one in each lane. Item `8 * x + y` has the
 // sets of each tile's cell (x, y).
@@ -78,7 +81,11 @@ pub type Runs {
   first_runs: List<u32>,
   numbers: Numbers,
   sets: List<u64>,
+  pub readonly quads: Quads,
 }
+
+// The quads at the floor's edges are empty, so they can stand for everything past them.
+pub data Quads { last_column: u16, last_row: u16, stride: u16, bits: List<u64> }
 
 // `bytes` is the size of all the tables.
 pub data Usage { sets: Size, runs: Size, bytes: Size }
@@ -94,7 +101,7 @@ pub inline fn Runs.get(self, column: Int, row: Int) -> u64 {
 }
 
 pub fn Runs.usage(self) -> Usage {
-  bytes = 12 * @starts.size + @numbers.bytes.size + 8 * @sets.size
+  bytes = 12 * @starts.size + @numbers.bytes.size + 8 * @sets.size + 8 * @quads.bits.size
   Usage { sets: @sets.size, runs: @numbers.size, bytes }
 }
 
@@ -106,6 +113,7 @@ pub type Patch {
   row_tiles: Size,
   starts: List<u64> = [],
   sets: List<u64> = [],
+  quads: List<[u64; 4]> = [],
 }
 
 // The first cell has to be the corner of a tile.
@@ -120,7 +128,9 @@ pub fn Patch.new(column: Size, row: Size, columns: Size) -> Patch {
 // Adds the next block, in order of row and column. Lanes past the end of a row are left out.
 pub inline fn Patch.add_block(edit self, block: Block) {
   (by_columns, by_rows) = (run_starts(block, false), run_starts(block, true))
+  quads = quads_of(block)
   for lane in 0..@lanes_wanted() {
+    @quads.push([quads[0][lane], quads[1][lane], quads[2][lane], quads[3][lane]])
     is_along_rows = by_rows[lane].count_ones() < by_columns[lane].count_ones()
     starts = if is_along_rows { by_rows[lane] } else { by_columns[lane] }
     @starts.push(starts | u64(Int(is_along_rows)))
@@ -139,6 +149,7 @@ pub fn Patch.add_empty_block(edit self) {
   lanes = @lanes_wanted()
   @starts.grow_by(lanes, 0)
   @sets.grow_by(lanes, 0)
+  @quads.grow_by(lanes, [0; 4])
 }
 
 inline fn Patch.lanes_wanted(self) -> Int {
@@ -155,6 +166,17 @@ inline fn run_starts(block: Block, is_along_rows: Bool) -> [u64; block_tiles] {
   }
 
   starts
+}
+
+// Returns each tile's quads, in order of row and column.
+inline fn quads_of(block: Block) -> [[u64; block_tiles]; 4] {
+  var quads = [[u64.max_value(); block_tiles]; 4]
+  for item in 0..64 {
+    quad = item / 32 + 2 * (item / 4 % 2)
+    for k in 0..block_tiles { quads[quad][k] &= block[item][k] }
+  }
+
+  quads
 }
 
 // Gives each distinct set a number, by a hash table with open addressing. A slot holds one more
@@ -215,6 +237,12 @@ pub fn Packer.new(columns: CellCount, rows: CellCount) -> Packer {
     first_runs: List.filled(tiles, u32(0)),
     numbers: Numbers {},
     sets: [],
+    quads: Quads {
+      last_column: u16((columns - 1) / quad_side),
+      last_row: u16((rows - 1) / quad_side),
+      stride: u16(2 * row_tiles),
+      bits: List.filled(4 * tiles, u64(0)),
+    },
   }
 
   Packer { runs, numbering: Numbering {} }
@@ -244,6 +272,31 @@ pub simd fn Packer.add(edit self, patch: Patch) {
 
     @runs.numbers.extend(numbers[unshared..at])
     unshared = at
+    @runs.quads.set_row(
+      patch.first_column,
+      patch.first_row + row,
+      patch.quads.chunk(row, patch.row_tiles),
+    )
+  }
+}
+
+// Sets the quads of some tiles in a row.
+fn Quads.set_row(edit self, first_tile: Size, tile_row: Size, tiles: [[u64; 4]]) {
+  for half in 0..2 {
+    start = (2 * tile_row + half) * @stride + 2 * first_tile
+    edit row = @bits[start..start + 2 * tiles.size]
+    for index, quads in tiles {
+      (row[2 * index], row[2 * index + 1]) = (quads[2 * half], quads[2 * half + 1])
+    }
+  }
+}
+
+fn Quads.empty_edges(edit self) {
+  for row in 0..=Int(@last_row) {
+    edit bits = @bits.chunk(row, @stride)
+    if row == 0 or row == @last_row { bits.fill(0) }
+    bits[0] = 0
+    bits[@last_column] = 0
   }
 }
 
@@ -259,5 +312,6 @@ inline fn Runs.has_runs(self, tile: Size, starts: u64, numbers: [u32]) -> Bool {
 pub fn Packer.finish(take self) -> Runs {
   var runs = take @runs
   runs.sets = take @numbering.sets
+  runs.quads.empty_edges()
   runs
 }

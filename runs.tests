@@ -6,6 +6,19 @@ fn expect_same_cells(cells: [u64], columns: Int) {
   expect runs.rows * runs.columns == cells.size
   expect List.filled_by(cells.size, i => runs.get(i % columns, i / columns)) == cells
   expect runs.sets.sorted() == Set.of(cells).keys().sorted()
+
+  quads = runs.quads
+  for row in 0..=Int(quads.last_row) {
+    for column in 0..=Int(quads.last_column) {
+      is_inner = 0 < column < quads.last_column and 0 < row < quads.last_row
+      var common = if is_inner { u64.max_value() } else { 0 }
+      for i in 0..if is_inner { 16 } else { 0 } {
+        common &= cells[(4 * row + i / 4) * columns + 4 * column + i % 4]
+      }
+
+      expect quads.bits[row * quads.stride + column] == common
+    }
+  }
 }
 
 test "the tables, worked by hand" {
@@ -17,7 +30,7 @@ test "the tables, worked by hand" {
   expect runs.starts == [1 << 16, (1 << 8) | 1, 1 << 16, (1 << 8) | 1]
   expect runs.first_runs == [0, 2, 0, 2]
   expect runs.numbers.bytes == [0, 1, 2, 0, 0, 0, 0]
-  expect runs.usage() == Usage { sets: 3, runs: 4, bytes: 48 + 7 + 24 }
+  expect runs.usage() == Usage { sets: 3, runs: 4, bytes: 48 + 7 + 24 + 128 }
 }
 
 test "every cell reads back, and each set is stored once" (seed: u32) {

@@ -5,8 +5,11 @@
 
 pub module
 
-part maneuver, turnaround
+part maneuver, estimate, turnaround
 
+import math { pi }
+import cpu/simd
+import cpu/simd512
 import ./chair
 import ./fit
 import ./floor
@@ -38,15 +41,35 @@ pub type Usage = runs.Usage
 // Where the chair's pivot is, and which way the chair faces.
 pub data Pose { x: Int, y: Int, angle: Int }
 
-pub type TurnMap { pub readonly cell_size: CellSize, cells: runs.Runs }
+// Multiplying by the reciprocals is much faster than dividing by the cell size.
+pub type TurnMap {
+  pub readonly cell_size: CellSize,
+  cells: runs.Runs,
+  reciprocal: u64,
+  cells_per_millimeter: F32,
+}
 
 // The map is for this chair and this floor as they are now. If either changes, make a new one.
 pub fn TurnMap.new(floor: Floor, chair: Chair) -> TurnMap {
-  TurnMap { cell_size: floor.cell_size, cells: fit.clear_headings(floor, chair) }
+  TurnMap.of_cells(floor.cell_size, fit.clear_headings(floor, chair))
+}
+
+fn TurnMap.of_cells(cell_size: CellSize, take cells: runs.Runs) -> TurnMap {
+  TurnMap {
+    cell_size,
+    cells,
+    reciprocal: (u64(1) << 63).ceil_div(u64(cell_size)),
+    cells_per_millimeter: 1.0 / F32(cell_size),
+  }
+}
+
+// Returns the column or row that holds a position. For one that's off the floor, it's off it too.
+inline fn TurnMap.cell_holding(self, position: Int) -> Int {
+  if 0 <= position < 1 << 32 { Int((2 * u64(position)).mul_high(@reciprocal)) } else { -1 }
 }
 
 // Returns the headings that are clear in a cell. Off the floor there are none.
-pub fn TurnMap.headings_in_cell(self, column: Int, row: Int) -> Headings {
+pub inline fn TurnMap.headings_in_cell(self, column: Int, row: Int) -> Headings {
   claim never allocates
   claim result.bits == 0 or (0 <= column < @cells.columns and 0 <= row < @cells.rows)
 
@@ -58,7 +81,7 @@ pub fn TurnMap.headings_in_cell(self, column: Int, row: Int) -> Headings {
 pub fn TurnMap.headings_at(self, x: Int, y: Int) -> Headings {
   claim never allocates
 
-  @headings_in_cell(x.floor_div(@cell_size), y.floor_div(@cell_size))
+  @headings_in_cell(@cell_holding(x), @cell_holding(y))
 }
 
 // Says whether the whole chair, with its margin, is on free cells.

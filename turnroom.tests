@@ -155,7 +155,7 @@ fn random_move(edit rng: random.Rng) -> Move {
 fn map_with(cell_size: Int, exceptions: [(Int, Int, u64)]) -> TurnMap {
   var cells = List.filled(40 * 40, u64.max_value())
   for (column, row, bits) in exceptions { cells[40 * row + column] = bits }
-  TurnMap { cell_size, cells: packed(cells, 40) }
+  TurnMap.of_cells(cell_size, packed(cells, 40))
 }
 
 test "the chair has to reach the room before it turns around" {
@@ -257,6 +257,101 @@ fn is_near_trouble(map: TurnMap, place: Place) -> Bool {
   [-reach, reach].any(dx => [-reach, reach].any(dy => {
     [-2.8, 0.0, 2.8].any(degrees => not map.is_clear(place.pose(dx, dy, degrees)))
   }))
+}
+
+// Makes a map of open ground, in which single cells lack one heading, an arc or all of them. Unlike
+// in a real map, no cell gives away what's in the next, so one that's overlooked changes an answer.
+fn speckled_map(edit rng: random.Rng, cell_size: Int, columns: Int, rows: Int) -> TurnMap {
+  var cells = List.filled(columns * rows, u64.max_value())
+  for _ in 0..cells.size / rng.between(10, 150) {
+    lacking = u64.max_value() >> [0, 32, 48, 60, 63][rng.below(5)]
+    cells[rng.below(cells.size)] = ~lacking.rotate_left(rng.below(64))
+  }
+
+  TurnMap.of_cells(cell_size, packed(cells, columns))
+}
+
+// Half of these are on the edge of a cell or a heading, or along an axis or a diagonal.
+fn awkward_pose(edit rng: random.Rng, map: TurnMap) -> Pose {
+  size = map.cell_size
+  x = rng.below(map.cells.columns) * size + (if rng.chance(0.5) { 0 } else { rng.below(size) })
+  y = rng.below(map.cells.rows) * size + (if rng.chance(0.5) { 0 } else { rng.below(size) })
+  Pose { x, y, angle: awkward_angle(edit rng, full_turn) }
+}
+
+fn awkward_angle(edit rng: random.Rng, most: Int) -> Int {
+  angle = rng.between(-most, most)
+  match rng.below(6) {
+    0 => angle / 45_000 * 45_000
+    1 => angle / 30_000 * 30_000
+    2 => angle / heading_step * heading_step + rng.between(2_812, 2_813)
+    3 => angle / 1_000
+    else => angle
+  }
+}
+
+fn awkward_move(edit rng: random.Rng, cell_size: Int) -> Move {
+  cells = rng.between(-60, 60) / rng.between(1, 12)
+  distance = cells * cell_size + (if rng.chance(0.5) { 0 } else { rng.below(cell_size) })
+  turn = awkward_angle(edit rng, if rng.chance(0.1) { 800_000 } else { half_turn })
+  match rng.below(5) {
+    0 => :turn(turn)
+    1 | 2 => :drive(distance)
+    else => :curve(distance, turn)
+  }
+}
+
+fn any_cell_size(edit rng: random.Rng) -> Int {
+  sizes = [1, 2, 3, 25, 100, 65_535, rng.between(1, 1_000)]
+  sizes[rng.below(sizes.size)]
+}
+
+test "an estimate is the verdict of following every piece, and there usually is one" (seed: u32) {
+  var rng = random.new(seed), estimates = 0
+  (cell_size, columns, rows) = (any_cell_size(edit rng), rng.between(1, 90), rng.between(1, 90))
+  map = speckled_map(edit rng, cell_size, columns, rows)
+  for _ in 0..300 {
+    start = awkward_pose(edit rng, map)
+    moves =
+      List.filled_by(rng.below(11) / rng.between(1, 3), _ => awkward_move(edit rng, map.cell_size))
+    verdict = map.estimate_maneuver(start, moves) else continue
+    expect verdict == map.follow_maneuver(start, moves)
+    estimates += 1
+  }
+
+  expect estimates > 150
+}
+
+test "a path's end is estimated well within its doubt" (seed: u32) {
+  var rng = random.new(seed)
+  for _ in 0..200 {
+    angle = awkward_angle(edit rng, full_turn).floor_mod(full_turn)
+    turn = if rng.chance(0.2) {
+      half_turn - rng.below(100)
+    } else {
+      rng.between(-half_turn, half_turn)
+    }
+
+    (cos, sin) = rough_direction(angle)
+    path = Path {
+      x: 0.0,
+      y: 0.0,
+      ahead_x: cos,
+      ahead_y: sin,
+      radians: F32(turn) * radians_per_angle,
+    }
+
+    ((x, y), exact) = (path.at(1.0), chord(angle, 1.0, F64(turn)))
+    expect (F64(x) - exact.x).hypot(F64(y) - exact.y) < F64(doubt_per_length) / 8.0
+  }
+}
+
+test "a position's cell is found without dividing" (cell_size: CellSize, cell: u16) {
+  map = map_with(cell_size, [])
+  for edge in [Int(cell) * cell_size, 65_535 * cell_size] {
+    expect map.cell_holding(edge) == edge / cell_size
+    expect map.cell_holding(edge - 1) == edge / cell_size - 1
+  }
 }
 
 // Turning around.
