@@ -3,15 +3,16 @@
 // The floor is worked on in regions, side by side. A region is turned into planes of bytes, each of
 // which has a bit for each of 8 cells in a column, set if the cell isn't free. There's a byte for
 // every cell, so any 64 by 8 cells take one read, with no shifting. In the plane of level k, a bit
-// says whether any of the 2^k cells from there to the right isn't free. So two reads test a span of
-// a footprint for a block of 512 pivots. That gives a row of bits for each heading, which is then
-// transposed into a word of headings for each cell.
+// says whether any cell isn't free in the square of side 2^k from there. So one read tests a square
+// of a footprint for a block of 512 pivots. That gives a row of bits for each heading, which is
+// then transposed into a word of headings for each cell.
 
 import parallel
+import ./bitmap { Square }
 import ./chair { Chair }
 import ./floor { Floor, Ground }
-import ./footprint { Span, footprint }
-import ./headings { Heading, heading_count }
+import ./footprint { Footprints }
+import ./headings { heading_count }
 import ./runs { Block, Packer, Patch, Runs, block_columns, block_tiles, tile_side }
 
 const region_columns = 512
@@ -24,12 +25,9 @@ const wave_regions = 32
 data Layout { columns: Size, rows: Size, border: Border, levels: Size, stride: Size, plane: Size }
 data Border { columns: Size, rows: Size }
 
-// Where to read the two halves of a span, when the pivot is in a region's first cell.
-data Probe { left: Size, right: Size }
-
-// Knowing the furthest read saves testing each one against the end of the planes.
-type Probes { all: List<Probe>, furthest: Size }
-  where every probe in all { probe.left <= furthest and probe.right <= furthest }
+// Where to read each of a footprint's squares, when the pivot is in a region's first cell. Knowing
+// the furthest saves testing each one against the end of the planes.
+type Probes { all: List<Size>, furthest: Size } where every probe in all { probe <= furthest }
 
 // A heading has no probes if the chair is too large to fit at it anywhere. `core` is for the cells
 // that are under the chair at every heading.
@@ -37,8 +35,7 @@ type Plan { layout: Layout, probes: List<Probes>, core: Probes }
 
 // Returns the bits of a Headings for each cell.
 pub fn clear_headings(floor: Floor, chair: Chair) -> Runs {
-  plan =
-    Plan.new(floor, List.filled_by(heading_count, heading => spans_to_test(floor, chair, heading)))
+  plan = Plan.new(floor, footprints_on(floor, chair))
   (columns, rows) = (plan.layout.columns, plan.layout.rows)
   across = floor.columns.ceil_div(columns)
   regions = across * floor.rows.ceil_div(rows)
@@ -62,33 +59,39 @@ pub fn clear_headings(floor: Floor, chair: Chair) -> Runs {
 }
 
 // A chair that reaches off the floor from every cell needs no footprint or border as large as
-// itself, and gets no spans.
-fn spans_to_test(floor: Floor, chair: Chair, heading: Heading) -> List<Span> {
+// itself, and gets no squares.
+fn footprints_on(floor: Floor, chair: Chair) -> Footprints {
   diagonal = F64(floor.columns).hypot(F64(floor.rows)) * F64(floor.cell_size)
-  if chair.radius() + F64(chair.margin) <= diagonal {
-    spans = footprint(chair, floor.cell_size, heading)
-    if spans.all(span => can_be_on(floor, span)) { return spans }
+  if chair.radius() + F64(chair.margin) > diagonal {
+    return Footprints { by_heading: List.filled(heading_count, []), core: [] }
   }
 
-  []
-}
-
-fn can_be_on(floor: Floor, span: Span) -> Bool {
-  span.row.abs() < floor.rows and -floor.columns < span.first and span.last < floor.columns
-}
-
-// The level whose bits each cover at least half of a span, and no more than all of it.
-fn level_for(span: Span) -> Int { u64(span.last - span.first + 1).bit_width() - 1 }
-
-fn Plan.new(floor: Floor, footprints: [List<Span>]) -> Plan {
-  var border = Border { columns: 0, rows: 0 }, levels = 1
-  for spans in footprints {
-    for span in spans {
-      border.columns = max(border.columns, max(-span.first, span.last))
-      border.rows = max(border.rows, span.row.abs())
-      levels = max(levels, level_for(span) + 1)
-    }
+  var footprints = Footprints.of(chair, floor.cell_size)
+  for edit squares in footprints.by_heading {
+    border = border_for(squares)
+    if border.columns >= floor.columns or border.rows >= floor.rows { squares.clear() }
   }
+
+  if footprints.by_heading.all(squares => squares.is_empty()) { footprints.core.clear() }
+  footprints
+}
+
+fn border_for(squares: [Square]) -> Border {
+  var border = Border { columns: 0, rows: 0 }
+  for square in squares {
+    last = (1 << square.level) - 1
+    border.columns = max(border.columns, max(-square.column, square.column + last))
+    border.rows = max(border.rows, max(-square.row, square.row + last))
+  }
+
+  border
+}
+
+fn Plan.new(floor: Floor, footprints: Footprints) -> Plan {
+  all_squares = footprints.by_heading.flatten() + footprints.core
+  border = border_for(all_squares)
+  var levels = 1
+  for square in all_squares { levels = max(levels, square.level + 1) }
 
   // Tall regions waste less on their borders, but a small floor needs enough to share out.
   columns = min(region_columns, floor.columns.round_up(block_columns))
@@ -105,52 +108,22 @@ fn Plan.new(floor: Floor, footprints: [List<Span>]) -> Plan {
 
   Plan {
     layout,
-    probes: footprints.map(spans => layout.probes(spans)),
-    core: layout.probes(common_spans(footprints)),
+    probes: footprints.by_heading.map(squares => layout.probes(squares)),
+    core: layout.probes(footprints.core),
   }
 }
 
-// Returns the cells around the pivot's column that are in all of the footprints.
-fn common_spans(footprints: [List<Span>]) -> List<Span> {
-  var common = List<Span>(), is_first = true
-  for spans in footprints {
-    if spans.is_empty() { continue }
-    if is_first { common = spans.filter(span => span.first <= 0 <= span.last) }
-    is_first = false
+fn Layout.probes(self, squares: [Square]) -> Probes {
+  all = squares.map(square => {
+    Size(
+      square.level * @plane
+        + (square.row + @border.rows) * @stride
+        + square.column
+        + @border.columns
+    )
+  })
 
-    var kept = 0, at = 0
-    for index in 0..common.size {
-      span = common[index]
-      while at < spans.size and (spans[at].row, spans[at].last) < (span.row, 0) { at += 1 }
-      if spans.get(at) is some(other) and other.row == span.row and other.first <= 0 {
-        common[kept] = Span {
-          ..span,
-          first: max(span.first, other.first),
-          last: min(span.last, other.last),
-        }
-
-        kept += 1
-      }
-    }
-
-    common.truncate(kept)
-  }
-
-  common
-}
-
-fn Layout.probes(self, spans: [Span]) -> Probes {
-  all = spans.map(span => @probe(span))
-  var furthest = 0
-  for probe in all { furthest = max(furthest, probe.right) }
-  Probes { all, furthest }
-}
-
-// The two halves overlap in the span's middle.
-fn Layout.probe(self, span: Span) -> Probe {
-  level = level_for(span)
-  start = level * @plane + (span.row + @border.rows) * @stride + @border.columns
-  Probe { left: start + span.first, right: start + span.last + 1 - (1 << level) }
+  Probes { furthest: all.max() else 0, all }
 }
 
 simd fn fit_region(floor: Floor, plan: Plan, column: Size, row: Size) -> Patch {
@@ -186,9 +159,8 @@ inline fn clear_pivots(from_pivot: [u8], probes: Probes) -> [u64; block_tiles] {
 
   var hits = [if probes.all.is_empty() { u64.max_value() } else { 0 }; block_tiles]
   for probe in probes.all {
-    (left, right) =
-      (from_pivot[probe.left..probe.left + 64], from_pivot[probe.right..probe.right + 64])
-    for k in 0..block_tiles { hits[k] |= left.load_le64(8 * k) | right.load_le64(8 * k) }
+    read = from_pivot[probe..probe + 64]
+    for k in 0..block_tiles { hits[k] |= read.load_le64(8 * k) }
   }
 
   for k in 0..block_tiles { hits[k] = ~hits[k] }
@@ -217,7 +189,7 @@ simd fn planes_of(floor: Floor, layout: Layout, column: Size, row: Size) -> List
 
   for level in 1..levels {
     at = level * plane
-    widen(planes[at - plane..at], 1 << (level - 1), edit planes[at..at + plane])
+    widen(planes[at - plane..at], 1 << (level - 1), stride, edit planes[at..at + plane])
   }
 
   planes
@@ -231,13 +203,15 @@ inline fn shift_in(cells: [Ground], edit bytes: [u8]) {
   }
 }
 
-// Makes a level from the one below, whose bits each cover `width` cells. The last bytes of each row
-// take in some of the next row, but no probe reads those.
-inline fn widen(narrow: [u8], width: Size, edit wide: [u8]) {
-  require wide.size == narrow.size, width <= narrow.size
+// Makes a level from the one below, whose squares have this side. Squares that reach past the
+// border come out wrong, but no probe reads those.
+inline fn widen(small: [u8], side: Size, stride: Size, edit large: [u8]) {
+  require large.size == small.size, side * stride + side <= small.size
 
-  further = narrow[width..]
-  for i in 0..further.size { wide[i] = narrow[i] | further[i] }
+  count = small.size - side * stride - side
+  (here, right) = (small[..count], small[side..side + count])
+  (above, across) = (small[side * stride..side * stride + count], small[small.size - count..])
+  for i in 0..count { large[i] = here[i] | right[i] | above[i] | across[i] }
 }
 
 // Transposes a square of 64 by 64 bits in each lane, by swapping ever smaller corners.

@@ -1,4 +1,5 @@
 import random
+import ./footprint { Span, footprint }
 import ./samples { corners, open_floor, power_chair, random_chair, random_floor }
 
 fn fitted(floor: Floor, chair: Chair) -> List<u64> {
@@ -21,7 +22,7 @@ fn plain_fitted(floor: Floor, chair: Chair) -> List<u64> {
   clear
 }
 
-fn is_free(floor: Floor, spans: [Span], column: Int, row: Int) -> Bool {
+fn is_free(floor: Floor, spans: [footprint.Span], column: Int, row: Int) -> Bool {
   for span in spans {
     for offset in span.first..=span.last {
       if floor.get(column + offset, row + span.row) is not :free { return false }

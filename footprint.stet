@@ -3,7 +3,11 @@
 // A footprint covers every place in that cell where the pivot could be, and every angle that the
 // heading stands for. So nothing can hide between two cells or between two headings.
 
+part sweep
+
 import math { tau }
+import parallel
+import ./bitmap { Bitmap, Square }
 import ./chair { Chair, Corner, edge }
 import ./floor { CellSize }
 import ./headings { Heading, heading_count }
@@ -23,24 +27,39 @@ data Point { x: F64, y: F64 }
 // Collects the spans of each row, from `-reach` to `reach`.
 type Canvas { cell_size: F64, reach: Int, rows: List<List<Span>> }
 
-// Returns the spans in order of row and column. No two of them touch.
-pub fn footprint(chair: Chair, cell_size: CellSize, heading: Heading) -> List<Span> {
+// How a chair is drawn: with what margin, at how many angles of each heading, and how many cells
+// from the pivot's that can reach.
+data Drawing { margin: F64, angles: Int, reach: Int }
+
+const heading_radians = tau / F64(heading_count)
+
+fn Drawing.of(chair: Chair, cell_size: CellSize) -> Drawing {
   radius = chair.radius()
   margin = F64(chair.margin) + allowance
-  reach = whole(((radius + margin) / F64(cell_size)).ceil()) + 1
+  Drawing {
+    margin,
+    angles: whole((radius * heading_radians / (2.0 * max_drift)).ceil()),
+    reach: whole(((radius + margin) / F64(cell_size)).ceil()) + 1,
+  }
+}
+
+// Returns how far one of the angles is from the heading's middle, in headings.
+fn Drawing.offset(self, angle: Int) -> F64 { (F64(angle) + 0.5) / F64(@angles) - 0.5 }
+
+// Draws every edge at every angle. This defines a footprint, and decides the close calls.
+// The spans are in order of row and column, and no two of them touch.
+pub fn footprint(chair: Chair, cell_size: CellSize, heading: Heading) -> List<Span> {
+  drawing = Drawing.of(chair, cell_size)
+  reach = drawing.reach
   var canvas = Canvas { cell_size: F64(cell_size), reach, rows: List.filled(2 * reach + 1, []) }
 
   // A cell that no edge passes is inside at all of the angles or at none, so one fill is enough.
-  step = tau / F64(heading_count)
-  canvas.fill(turned(chair.outline, F64(heading) * step))
-
-  drawings = whole((radius * step / (2.0 * max_drift)).ceil())
-  for drawing in 0..drawings {
-    offset = (F64(drawing) + 0.5) / F64(drawings) - 0.5
-    points = turned(chair.outline, (F64(heading) + offset) * step)
+  canvas.fill(turned(chair.outline, F64(heading) * heading_radians))
+  for angle in 0..drawing.angles {
+    points = turned(chair.outline, (F64(heading) + drawing.offset(angle)) * heading_radians)
     for i in 0..points.size {
       (a, b) = edge(points, i)
-      canvas.stroke(a, b, margin)
+      canvas.stroke(a, b, drawing.margin)
     }
   }
 

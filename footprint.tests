@@ -1,6 +1,6 @@
 import random
-import ./plain { Square, gap, placed }
-import ./samples { corners, power_chair, random_chair }
+import ./plain { gap, placed }
+import ./samples { cells_of, corners, power_chair, random_chair }
 
 fn covers(spans: [Span], column: Int, row: Int) -> Bool {
   spans.any(span => span.row == row and span.first <= column <= span.last)
@@ -10,7 +10,7 @@ fn covers(spans: [Span], column: Int, row: Int) -> Bool {
 // angles of the heading. Moving the pivot is the same as moving the cell the other way.
 fn least_gap(outlines: [List<plain.Point>], cell_size: Int, column: Int, row: Int) -> F64 {
   side = F64(cell_size)
-  square = Square { x: F64(column - 1) * side, y: F64(row - 1) * side, side: 2.0 * side }
+  square = plain.Square { x: F64(column - 1) * side, y: F64(row - 1) * side, side: 2.0 * side }
   var least = F64.infinity()
   for outline in outlines { least = min(least, gap(outline, square)) }
   least
@@ -73,4 +73,47 @@ test "spans are in order, and don't touch" (seed: u32, heading: Heading) {
   for i in 1..spans.size {
     expect (spans[i - 1].row, spans[i - 1].last + 1) < (spans[i].row, spans[i].first)
   }
+}
+
+// Sweeping.
+
+fn expect_same_as_drawn(chair: Chair, cell_size: CellSize, headings: [Int]) {
+  footprints = Footprints.of(chair, cell_size)
+  for heading in headings {
+    var drawn = Set<(Int, Int)>()
+    for span in footprint(chair, cell_size, heading) {
+      for column in span.first..=span.last { drawn.add((column, span.row)) }
+    }
+
+    expect cells_of(footprints.by_heading[heading]) == drawn
+    expect drawn.has_all(cells_of(footprints.core))
+  }
+}
+
+test "a power chair's sweep has the cells that drawing every angle gives" {
+  expect_same_as_drawn(power_chair(), 25, List.filled_by(16, i => 17 * i % 64))
+}
+
+test "so has any other outline's sweep" (seed: u32, heading: Heading) {
+  var rng = random.new(seed)
+  size = rng.between(20, 500)
+  chair = random_chair(edit rng, size)
+  expect_same_as_drawn(chair, rng.between(size / 20, size) / rng.between(1, 3) + 1, [
+    heading,
+    63 - heading,
+  ])
+}
+
+// A chair this small is drawn at one angle, so at four headings its edges can be exactly level, and
+// its margin can end exactly on the edge of a cell.
+test "a margin that ends exactly on a cell's edge is left to the drawing" {
+  box = Chair.new(corners([(9, 9), (-9, 9), (-9, -9), (9, -9)]), each(0, 1, 2))
+  expect_same_as_drawn(box, each(1, 2, 5, 10), List.filled_by(16, i => 4 * i))
+}
+
+test "only such a tie is" {
+  box = Chair.new(corners([(9, 9), (-9, 9), (-9, -9), (9, -9)]), 0)
+  turns = [Point { x: 1.0, y: 0.0 }]
+  expect swept(box, 10, 0, Drawing.of(box, 10), turns) is none
+  expect swept(box, 7, 0, Drawing.of(box, 7), turns) is not none
 }

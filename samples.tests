@@ -1,6 +1,7 @@
 // Chairs and floors that several modules' tests use.
 
 import random
+import ./bitmap { Square }
 import ./chair { Chair, Corner }
 import ./floor { Floor }
 import ./runs { Block, Packer, Patch, Runs }
@@ -89,4 +90,15 @@ pub fn packed(cells: [u64], columns: Int) -> Runs {
   }
 
   packer.finish()
+}
+
+pub fn cells_of(squares: [Square]) -> Set<(Int, Int)> {
+  var cells = Set<(Int, Int)>()
+  for square in squares {
+    for row in square.row..square.row + (1 << square.level) {
+      for column in square.column..square.column + (1 << square.level) { cells.add((column, row)) }
+    }
+  }
+
+  cells
 }
