@@ -6,7 +6,8 @@
 //   runs    The number of each run's set, in only as many bytes as the largest number needs.
 //   sets    Each distinct set, once.
 //
-// There's also a coarse grid of quads, each with the bits that are in all of 4 by 4 cells.
+// Two summaries let searches pass over many cells at once. A quad has the bits that are in all of 4
+// by 4 cells, and a tile is cramped if none of its sets can have a run of 33 bits, or half a turn.
 
 import ./floor { CellCount }
 
@@ -82,10 +83,21 @@ pub type Runs {
   numbers: Numbers,
   sets: List<u64>,
   pub readonly quads: Quads,
+  cramped: List<Bool>,
 }
 
 // The quads at the floor's edges are empty, so they can stand for everything past them.
 pub data Quads { last_column: u16, last_row: u16, stride: u16, bits: List<u64> }
+
+// Returns the bits that are in all four of a tile's quads.
+pub inline fn Quads.in_tile(self, tile_column: Int, tile_row: Int) -> u64 {
+  first = 2 * (tile_row * @stride + tile_column)
+  @bits[first] & @bits[first + 1] & @bits[first + @stride] & @bits[first + @stride + 1]
+}
+
+pub inline fn Quads.at_cell(self, column: Int, row: Int) -> u64 {
+  @bits[(row >> 2) * @stride + (column >> 2)]
+}
 
 // `bytes` is the size of all the tables.
 pub data Usage { sets: Size, runs: Size, bytes: Size }
@@ -100,8 +112,49 @@ pub inline fn Runs.get(self, column: Int, row: Int) -> u64 {
   @sets[Int(@numbers.get(Int(@first_runs[tile]) + later_runs))]
 }
 
+pub inline fn Runs.is_cramped(self, tile_column: Int, tile_row: Int) -> Bool {
+  @cramped[tile_row * @row_tiles + tile_column]
+}
+
+// Returns a bit for each cell of a tile whose set passes a test. Bit `8 * y + x` is for cell (x,
+// y).
+pub inline fn Runs.cells_where(
+  self,
+  tile_column: Int,
+  tile_row: Int,
+  test: fn(u64) -> Bool,
+) -> u64 {
+  tile = tile_row * @row_tiles + tile_column
+  starts = @starts[tile]
+  var steps = u64(0), left = starts | 1, run = Int(@first_runs[tile])
+  while left != 0 {
+    // Each run overwrites all of the path from its start.
+    onward = left | (0 -% left)
+    passes = test(@sets[Int(@numbers.get(run))])
+    steps = (steps & ~onward) | (onward & (0 -% u64(Int(passes))))
+    left &= left - 1
+    run += 1
+  }
+
+  odd_lines: u64 = 0xff00_ff00_ff00_ff00
+  lines = (steps & ~odd_lines) | (steps.reverse_bits().swap_bytes() & odd_lines)
+  if starts & 1 == 1 { lines } else { transposed(lines) }
+}
+
+// Transposes a square of 8 by 8 bits.
+inline fn transposed(bits: u64) -> u64 {
+  pairs = swap_bits(bits, 7, 0x00aa_00aa_00aa_00aa)
+  swap_bits(swap_bits(pairs, 14, 0x0000_cccc_0000_cccc), 28, 0x0000_0000_f0f0_f0f0)
+}
+
+// Swaps some bits with those that are `apart` places higher.
+inline fn swap_bits(bits: u64, apart: Step, lower: u64) -> u64 {
+  different = (bits ^ (bits >> apart)) & lower
+  bits ^ different ^ (different <<% apart)
+}
+
 pub fn Runs.usage(self) -> Usage {
-  bytes = 12 * @starts.size + @numbers.bytes.size + 8 * @sets.size + 8 * @quads.bits.size
+  bytes = 13 * @starts.size + @numbers.bytes.size + 8 * @sets.size + 8 * @quads.bits.size
   Usage { sets: @sets.size, runs: @numbers.size, bytes }
 }
 
@@ -114,6 +167,7 @@ pub type Patch {
   starts: List<u64> = [],
   sets: List<u64> = [],
   quads: List<[u64; 4]> = [],
+  cramped: List<Bool> = [],
 }
 
 // The first cell has to be the corner of a tile.
@@ -128,8 +182,9 @@ pub fn Patch.new(column: Size, row: Size, columns: Size) -> Patch {
 // Adds the next block, in order of row and column. Lanes past the end of a row are left out.
 pub inline fn Patch.add_block(edit self, block: Block) {
   (by_columns, by_rows) = (run_starts(block, false), run_starts(block, true))
-  quads = quads_of(block)
+  (quads, half_turns) = (quads_of(block), half_turns_in(block))
   for lane in 0..@lanes_wanted() {
+    @cramped.push(half_turns[lane] == 0)
     @quads.push([quads[0][lane], quads[1][lane], quads[2][lane], quads[3][lane]])
     is_along_rows = by_rows[lane].count_ones() < by_columns[lane].count_ones()
     starts = if is_along_rows { by_rows[lane] } else { by_columns[lane] }
@@ -150,6 +205,7 @@ pub fn Patch.add_empty_block(edit self) {
   @starts.grow_by(lanes, 0)
   @sets.grow_by(lanes, 0)
   @quads.grow_by(lanes, [0; 4])
+  @cramped.grow_by(lanes, true)
 }
 
 inline fn Patch.lanes_wanted(self) -> Int {
@@ -177,6 +233,20 @@ inline fn quads_of(block: Block) -> [[u64; block_tiles]; 4] {
   }
 
   quads
+}
+
+// Returns the bits that start a run of 33, among those that are in any of each tile's sets.
+inline fn half_turns_in(block: Block) -> [u64; block_tiles] {
+  var bits = [u64(0); block_tiles]
+  for item in 0..64 {
+    for k in 0..block_tiles { bits[k] |= block[item][k] }
+  }
+
+  for k in 0..block_tiles {
+    for shift in [1, 2, 4, 8, 16, 1] { bits[k] &= bits[k].rotate_right(shift) }
+  }
+
+  bits
 }
 
 // Gives each distinct set a number, by a hash table with open addressing. A slot holds one more
@@ -237,6 +307,7 @@ pub fn Packer.new(columns: CellCount, rows: CellCount) -> Packer {
     first_runs: List.filled(tiles, u32(0)),
     numbers: Numbers {},
     sets: [],
+    cramped: List.filled(tiles, false),
     quads: Quads {
       last_column: u16((columns - 1) / quad_side),
       last_row: u16((rows - 1) / quad_side),
@@ -272,6 +343,9 @@ pub simd fn Packer.add(edit self, patch: Patch) {
 
     @runs.numbers.extend(numbers[unshared..at])
     unshared = at
+    @runs.cramped[first_tile..first_tile + patch.row_tiles].copy_from(
+      patch.cramped.chunk(row, patch.row_tiles)
+    )
     @runs.quads.set_row(
       patch.first_column,
       patch.first_row + row,

@@ -30,7 +30,7 @@ test "the tables, worked by hand" {
   expect runs.starts == [1 << 16, (1 << 8) | 1, 1 << 16, (1 << 8) | 1]
   expect runs.first_runs == [0, 2, 0, 2]
   expect runs.numbers.bytes == [0, 1, 2, 0, 0, 0, 0]
-  expect runs.usage() == Usage { sets: 3, runs: 4, bytes: 48 + 7 + 24 + 128 }
+  expect runs.usage() == Usage { sets: 3, runs: 4, bytes: 52 + 7 + 24 + 128 }
 }
 
 test "every cell reads back, and each set is stored once" (seed: u32) {

@@ -441,22 +441,91 @@ test "the spots are all those within reach, nearest first" (seed: u32) {
   }
 
   reach = rng.below(2_000)
-  var expected = List<(Int, Pose)>()
-  for cell in 0..30 * 25 {
+  expect map.turnaround_spots(near, reach) == map.plain_spots(near, reach)
+}
+
+test "so are those on a speckled or a cramped map, with cells of any size" (seed: u32) {
+  var rng = random.new(seed)
+  (size, angle) = (any_cell_size(edit rng), awkward_angle(edit rng, full_turn))
+  (columns, rows) = (rng.between(1, 150), rng.between(1, 30))
+  map = if rng.chance(0.3) {
+    cramped_map(edit rng, size, headings.heading_of(angle))
+  } else {
+    speckled_map(edit rng, size, columns, rows)
+  }
+
+  away = if rng.chance(0.2) { rng.below(1 << 30) } else { 0 }
+  pose = awkward_pose(edit rng, map)
+  near = Pose { x: pose.x - away, y: pose.y, angle }
+  reach = away + rng.below(150 * size) / rng.between(1, 10)
+  expect map.turnaround_spots(near, reach) == map.plain_spots(near, reach)
+}
+
+// Looks at every cell of the map.
+fn TurnMap.plain_spots(self, near: Pose, reach: Reach) -> List<Pose> {
+  (size, columns) = (@cell_size, @cells.columns)
+  var spots = List<(Int, Pose)>()
+  for cell in 0..columns * @cells.rows {
     spot = Pose {
-      x: cell % 30 * size + size / 2,
-      y: cell / 30 * size + size / 2,
+      x: cell % columns * size + size / 2,
+      y: cell / columns * size + size / 2,
       angle: near.angle,
     }
 
     squared = (spot.x - near.x) * (spot.x - near.x) + (spot.y - near.y) * (spot.y - near.y)
-    if squared <= reach * reach
-        and (map.can_turn(spot, half_turn) or map.can_turn(spot, -half_turn)) {
-      expected.push((squared, spot))
+    if squared <= reach * reach and (@can_turn(spot, half_turn) or @can_turn(spot, -half_turn)) {
+      spots.push((squared, spot))
     }
   }
 
-  expect map.turnaround_spots(near, reach) == expected.sorted_by(pair => pair.0).map(pair => pair.1)
+  spots.sorted_by(pair => pair.0).map(pair => pair.1)
+}
+
+// Tries every stop in turn, and looks each one up by dividing.
+fn TurnMap.plain_find_turnaround(self, start: Pose, reach: Reach) -> Turnaround? {
+  if not @is_clear(start) { return none }
+  pose = ExactPose.of(start)
+  ahead = direction(F64(pose.angle))
+  var is_open = [true, true]
+  for length in 0..=reach by max(@cell_size / 2, 1) {
+    if not is_open[0] and not is_open[1] { break }
+    for way, distance in [length, -length] {
+      if not is_open[way] { continue }
+      stop = pose.at.plus(Vector { x: F64(distance) * ahead.x, y: F64(distance) * ahead.y })
+      clear = @headings_between(stop, stop, 0.0)
+      is_open[way] = clear.has(headings.heading_of(start.angle))
+      turn = clear_half_turn(clear, start.angle) else continue
+      if @follow_maneuver(start, [:drive(distance), :turn(turn)]) is :clear {
+        return Turnaround { distance, turn }
+      }
+    }
+  }
+
+  none
+}
+
+// Makes a map whose cells lack the two headings across a given one, so that the chair can't turn
+// around. A few lack only one of them, or are blocked.
+fn cramped_map(edit rng: random.Rng, cell_size: Int, heading: Heading) -> TurnMap {
+  (left, right) = (u64(1).rotate_left(heading + 16), u64(1).rotate_left(heading + 48))
+  (columns, rows) = (rng.between(1, 70), rng.between(1, 70))
+  var cells = List.filled(columns * rows, ~left & ~right)
+  for _ in 0..cells.size / rng.between(15, 200) {
+    cells[rng.below(cells.size)] = [~left, ~right, 0][rng.below(3)]
+  }
+
+  TurnMap.of_cells(cell_size, packed(cells, columns))
+}
+
+test "a search that skips cramped ground finds what trying every stop does" (seed: u32) {
+  var rng = random.new(seed)
+  (cell_size, angle) = (any_cell_size(edit rng), awkward_angle(edit rng, full_turn))
+  map = cramped_map(edit rng, cell_size, headings.heading_of(angle))
+  for _ in 0..100 {
+    start = Pose { ..awkward_pose(edit rng, map), angle: angle + half_turn * rng.below(2) }
+    reach = rng.below(80 * cell_size)
+    expect map.find_turnaround(start, reach) == map.plain_find_turnaround(start, reach)
+  }
 }
 
 test "a search from far off the floor doesn't overflow" {
