@@ -1,299 +1,398 @@
 // Reaches the verdict of `follow_maneuver` without following every piece of every path.
 //
-// Positions are estimated in single precision, with a bound on their error. Most moves that are
-// blocked are still blocked where they end, so that's looked at first. Then a path is tested
-// against the quads, several pieces at a time, and only those that fail are tested against the
-// cells. If the error could change the verdict, there's no estimate.
+// Positions are estimated, with a bound on their error. Most moves that are blocked are still
+// blocked where they end, so that's looked at first. Then a path is tested against the quads, in
+// stretches of several pieces, and only the stretches that fail are tested against the cells. If
+// the error could change the verdict, there's no estimate.
 
 part of turnroom
 
 const lanes = 8
-type Lanes = [F32; lanes]
-const lane_numbers: Lanes = [0.0, 1.0, 2.0, 3.0, 4.0, 5.0, 6.0, 7.0]
+type Lanes<T> = [T; lanes]
+const lane_numbers: Lanes<F32> = [0.0, 1.0, 2.0, 3.0, 4.0, 5.0, 6.0, 7.0]
 
 // Seven pieces are at most 3.5 cells long, so with padding their box meets 2 by 2 quads at most.
-const stretch_pieces = 7
+const stretch_pieces = lanes - 1
 
-// These bound the rounding errors, several times over. The first two are in cells for each cell of
-// a path's length and of its distance from the origin.
-const doubt_per_length: F32 = 1e-5
-const doubt_per_offset: F32 = 5e-7
+// Positions are counted in ticks from the floor's corner, and a cell's side is 2^14 of them.
+const cell_shift = 14
+const quad_shift = cell_shift + 2
+const tile_shift = cell_shift + 3
+type Ticks = Int where -(1 << 26) < it < (1 << 30) + (1 << 26)
+
+// Each piece of a path adds less than an eighth of a tick to the error, several times over. With
+// more doubt than this, a stretch's box could be wider than a quad.
+const pieces_per_tick = 8
+const max_doubt = 800
+type Doubt = Int where 0 <= it <= max_doubt
+
+// This bounds the rounding error in a count of headings.
 const heading_doubt: F32 = 5e-5
 
-// A column or row of up to 65,535 is rounded by less than this in single precision.
-const floor_rounding: F32 = 0.02
-
-// With any more doubt, a stretch's box could be wider than a quad.
-const max_doubt: F32 = 0.05
-
-type Angle = Int where 0 <= it < full_turn
+// An angle that's measured from the clockwise edge of heading 0.
+type Bearing = Int where 0 <= it < full_turn
 type Outcome = clear | blocked | unsure
 
-// The cell that the maneuver starts in. Positions are in cells, from its lowest corner.
-data Origin { column: Int, row: Int }
-
 // The chair is within `doubt` of (x, y) along each axis.
-data Estimate { x: F32, y: F32, doubt: F32, angle: Angle }
+data Estimate { x: Ticks, y: Ticks, doubt: Doubt, bearing: Bearing }
 
-// A drive or a curve. `ahead` is as long as the path, and points the way that it sets off.
-data Path { x: F32, y: F32, ahead_x: F32, ahead_y: F32, radians: F32 }
+// A drive or a curve, and how it's cut into pieces.
+data Path {
+  x: Ticks,
+  y: Ticks,
+  doubt: Doubt,
+  ahead_x: F32,  // The way that it sets off, as long as the whole path.
+  ahead_y: F32,
+  radians: F32,
+  heading: F32,  // Counted from a full turn before bearing 0, so that it never goes negative.
+  sweep: F32,    // The turn, in headings.
+  share: F32,    // One piece's part of the path.
+  bulge: F32,    // As in `is_path_clear`.
+}
 
-// How a path is cut into pieces. `share` is one piece's part of it. Headings are counted from a
-// full turn before the edge of heading 0, so that they're never negative.
-data Pieces { count: Int, share: F32, bulge: F32, doubt: F32, heading: F32, sweep: F32 }
+// Parts of a path, one in each lane, by what something is at their two ends.
+data Ends<T> { from: Lanes<T>, to: Lanes<T> }
+data Box { left: Int, right: Int, bottom: Int, top: Int }
 
-// The least and the greatest that something is, along part of a path.
-data Range { low: Lanes, high: Lanes }
-
-simd fn TurnMap.estimate_maneuver(self, start: Pose, moves: [Move]) -> Verdict? {
+// The chair has to be clear at the start, where the headings are `at_start`.
+simd fn TurnMap.estimate_maneuver(
+  self,
+  start: Pose,
+  at_start: Headings,
+  moves: [Move],
+) -> Verdict? {
   simd.enable_gathers()
   simd512.enable()
-  origin = Origin { column: @cell_holding(start.x), row: @cell_holding(start.y) }
-  angle: Angle = start.angle.floor_mod(full_turn)
-
-  // These are the headings that are clear wherever the chair may be, and anywhere that it may be.
-  var surely = @headings_in_cell(origin.column, origin.row), maybe = surely
-  if not surely.has(headings.heading_of(angle)) { return :start_blocked }
-  var pose = Estimate {
-    x: F32(start.x - origin.column * @cell_size) * @cells_per_millimeter,
-    y: F32(start.y - origin.row * @cell_size) * @cells_per_millimeter,
-    doubt: doubt_per_length,
-    angle,
-  }
-
+  bearing = headings.from_first_edge(start.angle)
+  var pose = Estimate { x: @ticks(start.x), y: @ticks(start.y), doubt: 0, bearing }
   for index, move in moves {
     (distance, turn) = distance_and_turn(move)
-    end_angle: Angle = (pose.angle + turn).floor_mod(full_turn)
-    if distance == 0 {
-      if not maybe.can_turn(pose.angle, turn) { return :blocked(index) }
-      if surely != maybe and not surely.can_turn(pose.angle, turn) { return none }
-      pose.angle = end_angle
-      continue
+    outcome = if distance != 0 {
+      @estimate_path(edit pose, distance, turn)
+    } else {
+      @estimate_turn(edit pose, turn, at_start)
     }
 
-    length = F32(distance) * @cells_per_millimeter
-    doubt = pose.doubt
-      + doubt_per_length * length.abs()
-      + doubt_per_offset * (pose.x.abs() + pose.y.abs())
-    if turn.abs() > half_turn or doubt > max_doubt { return none }
-
-    (cos, sin) = rough_direction(pose.angle)
-    path = Path {
-      x: pose.x,
-      y: pose.y,
-      ahead_x: length * cos,
-      ahead_y: length * sin,
-      radians: F32(turn) * radians_per_angle,
-    }
-
-    (x, y) = path.at(1.0)
-    (surely, maybe) = @headings_around(origin, x, y, doubt)
-    if not maybe.has(headings.heading_of(end_angle)) { return :blocked(index) }
-
-    count = max(by_length(distance, @cell_size), turn.abs().ceil_div(heading_step / 2))
-    share = 1.0 / F32(count)
-    pieces = Pieces {
-      count,
-      share,
-      bulge: (length * path.radians).abs() * (share * share * 0.125),
-      doubt,
-      heading: (F32(pose.angle) + F32(full_turn) + F32(heading_step) / 2.0) * headings_per_angle,
-      sweep: F32(turn) * headings_per_angle,
-    }
-
-    match @estimate_path(origin, path, pieces) {
-      :clear => pose = Estimate { x, y, doubt, angle: end_angle }
-      :blocked => return :blocked(index)
-      :unsure => return none
-    }
+    if outcome is :blocked { return :blocked(index) }
+    if outcome is :unsure { return none }
   }
 
   :clear
 }
 
-inline fn by_length(distance: Distance, cell_size: CellSize) -> Int {
-  (2 * distance.abs()).ceil_div(cell_size)
+inline fn TurnMap.ticks(self, position: Int) -> Ticks {
+  Int((u64(position) << (cell_shift + 1)).mul_high(@reciprocal))
 }
 
-inline fn TurnMap.headings_around(
+inline fn TurnMap.estimate_turn(
   self,
-  origin: Origin,
-  x: F32,
-  y: F32,
-  doubt: F32,
-) -> (Headings, Headings) {
-  (first_column, last_column) =
-    (origin.column + cell_at(x - doubt), origin.column + cell_at(x + doubt))
-  (first_row, last_row) = (origin.row + cell_at(y - doubt), origin.row + cell_at(y + doubt))
-  one = @headings_in_cell(first_column, first_row)
-  if (first_column == last_column) & (first_row == last_row) { return (one, one) }
-  @headings_in_cells(first_column, last_column, first_row, last_row)
+  edit pose: Estimate,
+  turn: Turn,
+  at_start: Headings,
+) -> Outcome {
+  // Starting a full turn further on keeps both ends positive.
+  from = pose.bearing / heading_step + headings.heading_count
+  to = (pose.bearing + full_turn + turn.clamp(-full_turn, full_turn)) / heading_step
+  passed = (u64.max_value() >> max(63 - (to - from).abs(), 0)).rotate_left(min(from, to) & 63)
+  pose.bearing = (pose.bearing + turn).floor_mod(full_turn)
+
+  // There's no doubt until the chair has moved.
+  if pose.doubt == 0 {
+    return if passed & ~at_start.bits == 0 { :clear } else { :blocked }
+  }
+
+  (in_all, in_any) = @headings_in_box(Box.around(pose.x, pose.y, pose.doubt))
+  if passed & ~in_all == 0 { :clear } else if passed & ~in_any != 0 { :blocked } else { :unsure }
 }
 
-// Returns the headings that are clear in all of some cells, and those that are in any of them.
-fn TurnMap.headings_in_cells(
-  self,
-  first_column: Int,
-  last_column: Int,
-  first_row: Int,
-  last_row: Int,
-) -> (Headings, Headings) {
-  hint.no_inline()
+inline fn Box.around(x: Int, y: Int, padding: Int) -> Box { Box.between(x, y, x, y, padding) }
+
+// Returns the cells that the box between two points meets, when it's padded.
+inline fn Box.between(x: Int, y: Int, other_x: Int, other_y: Int, padding: Int) -> Box {
+  Box {
+    left: (min(x, other_x) - padding) >> cell_shift,
+    right: (max(x, other_x) + padding) >> cell_shift,
+    bottom: (min(y, other_y) - padding) >> cell_shift,
+    top: (max(y, other_y) + padding) >> cell_shift,
+  }
+}
+
+// Returns the headings that are clear in all of a box's cells, and those that are in any.
+inline fn TurnMap.headings_in_box(self, box: Box) -> (u64, u64) {
   var in_all = u64.max_value(), in_any = u64(0)
-  for row in first_row..=last_row {
-    for column in first_column..=last_column {
+  for row in box.bottom..=box.top {
+    for column in box.left..=box.right {
       bits = @headings_in_cell(column, row).bits
       (in_all, in_any) = (in_all & bits, in_any | bits)
     }
   }
 
-  (Headings { bits: in_all }, Headings { bits: in_any })
+  (in_all, in_any)
 }
 
-// `max_doubt` keeps a position far inside this range.
-inline fn cell_at(position: F32) -> i32 {
-  i32(position.floor().to_int_clamped(-1_000_000, 1_000_000))
+// The length is in ticks.
+inline fn Path.new(start: Estimate, length: F32, turn: Turn, pieces: Int) -> Path {
+  (cos, sin) = rough_direction(start.bearing)
+  (share, radians) = (1.0 / F32(pieces), F32(turn) * radians_per_angle)
+  Path {
+    x: start.x,
+    y: start.y,
+    doubt: start.doubt,
+    ahead_x: length * cos,
+    ahead_y: length * sin,
+    radians,
+    heading: (F32(start.bearing + full_turn) + 0.5) * headings_per_angle,
+    sweep: F32(turn) * headings_per_angle,
+    share,
+    bulge: (length * radians * 0.125).abs() * share * share,
+  }
 }
 
-inline fn TurnMap.estimate_path(self, origin: Origin, path: Path, pieces: Pieces) -> Outcome {
-  var first = 0
-  while first < pieces.count {
-    var doubtful = @doubtful_stretches(origin, path, pieces, first)
-    while doubtful != 0 {
-      start = first + stretch_pieces * doubtful.trailing_zeros()
-      if start >= pieces.count { break }
-      outcome = @estimate_stretch(origin, path, pieces, start)
-      if outcome is not :clear { return outcome }
-      doubtful &= doubtful - 1
+// Works back from the path's end, with a stretch in each lane.
+inline fn TurnMap.estimate_path(
+  self,
+  edit pose: Estimate,
+  distance: Distance,
+  turn: Turn,
+) -> Outcome {
+  if turn.abs() > half_turn { return :unsure }
+  pieces = max(@cell_holding(2 * distance.abs() - 1) + 1, turn.abs().ceil_div(heading_step / 2))
+  doubt = Doubt.of(pose.doubt + 3 + pieces / pieces_per_tick) else return :unsure
+  pose.doubt = doubt
+  path = Path.new(pose, F32(distance) * @ticks_per_millimeter, turn, pieces)
+  pose.bearing = (pose.bearing + full_turn + turn) % full_turn
+  var outcome = Outcome.clear, left = pieces
+  while left > 0 {
+    shares = path.shares(left, stretch_pieces)
+    (xs, ys) = path.ends(shares)
+    if left == pieces {
+      (pose.x, pose.y) = (Int(xs.to[0]), Int(ys.to[0]))
+      if @is_tile_blocked(pose) { return :blocked }
     }
 
-    first += lanes * stretch_pieces
+    var doubtful = @doubtful_stretches(path, shares, xs, ys)
+    while doubtful != 0 {
+      lane = doubtful.trailing_zeros() & (lanes - 1)
+      doubtful &= doubtful - 1
+      chord = Chord {
+        from_x: xs.from[lane],
+        from_y: ys.from[lane],
+        to_x: xs.to[lane],
+        to_y: ys.to[lane],
+      }
+
+      match @estimate_stretch(path, left - lane * stretch_pieces, chord) {
+        :clear => {}
+        :blocked => return :blocked
+        :unsure => outcome = :unsure
+      }
+    }
+
+    left -= lanes * stretch_pieces
   }
 
-  :clear
+  outcome
 }
 
-// Returns a bit for each of the next stretches, which is set unless the quads show that it's clear.
+// Says whether the chair is surely in a tile that lacks its heading throughout.
+inline fn TurnMap.is_tile_blocked(self, pose: Estimate) -> Bool {
+  (x, y) = (pose.x - pose.doubt, pose.y - pose.doubt)
+  if ((x ^ (pose.x + pose.doubt)) | (y ^ (pose.y + pose.doubt))) >> tile_shift != 0 { return false }
+  is_on_floor = 0 <= x >> cell_shift < @cells.columns and 0 <= y >> cell_shift < @cells.rows
+  if not is_on_floor { return false }
+  union = Headings { bits: @cells.union_of_tile(x >> tile_shift, y >> tile_shift) }
+  not union.has(pose.bearing / heading_step)
+}
+
+// Returns a bit for each stretch, which is set unless the quads show that it's clear.
 inline fn TurnMap.doubtful_stretches(
   self,
-  origin: Origin,
   path: Path,
-  pieces: Pieces,
-  first: Int,
+  shares: Ends<F32>,
+  xs: Ends<i32>,
+  ys: Ends<i32>,
 ) -> u32 {
-  (xs, ys, turning) = ranges(path, pieces, first, stretch_pieces)
-  quads = @cells.quads
-
   // A stretch bulges by the square of its length, and its pieces' boxes are padded too.
-  padding = F32(stretch_pieces * stretch_pieces + 1) * pieces.bulge + pieces.doubt + floor_rounding
-  (column, row) = (F32(origin.column), F32(origin.row))
-  left = quads_at(xs.low, column - padding, quads.last_column)
-  right = quads_at(xs.high, column + padding, quads.last_column)
-  var below = quads_at(ys.low, row - padding, quads.last_row)
-  var above = quads_at(ys.high, row + padding, quads.last_row)
-  for k in 0..lanes { below[k] *%= i32(quads.stride) }
-  for k in 0..lanes { above[k] *%= i32(quads.stride) }
-
-  var missing = headings_in(turning, heading_doubt)
-  var clear = [u64(0); lanes]
-  for k in 0..lanes { clear[k] = quads.bits[Int(below[k] +% left[k])] }
-  for k in 0..lanes { clear[k] &= quads.bits[Int(below[k] +% right[k])] }
-  for k in 0..lanes { clear[k] &= quads.bits[Int(above[k] +% left[k])] }
-  for k in 0..lanes { clear[k] &= quads.bits[Int(above[k] +% right[k])] }
-  for k in 0..lanes { missing[k] &= ~clear[k] }
-
-  var doubtful = u32(0)
-  for k in 0..lanes {
-    doubtful |= if missing[k] != 0 { u32(1) << k } else { 0 }
-  }
-
-  doubtful
-}
-
-inline fn quads_at(positions: Lanes, offset: F32, last: u16) -> [i32; lanes] {
-  var quads = [i32(0); lanes]
-  for k in 0..lanes {
-    quads[k] = min(i32(((positions[k] + offset) * 0.25).to_int_clamped(0, 65_535)), i32(last))
-  }
-
-  quads
-}
-
-// Tests the pieces of one stretch against the cells.
-inline fn TurnMap.estimate_stretch(
-  self,
-  origin: Origin,
-  path: Path,
-  pieces: Pieces,
-  first: Int,
-) -> Outcome {
-  (xs, ys, turning) = ranges(path, pieces, first, 1)
-  padding = pieces.bulge + pieces.doubt
-  (left, right) = (cells_at(xs.low, -padding), cells_at(xs.high, padding))
-  (below, above) = (cells_at(ys.low, -padding), cells_at(ys.high, padding))
-  needed = headings_in(turning, heading_doubt)
-  for k in 0..min(stretch_pieces, pieces.count - first) {
-    (first_column, last_column) = (origin.column + left[k], origin.column + right[k])
-    (first_row, last_row) = (origin.row + below[k], origin.row + above[k])
-    var clear = @headings_in_cell(first_column, first_row).bits
-      & @headings_in_cell(last_column, last_row).bits
-    if (first_column != last_column) & (first_row != last_row) {
-      clear &= @headings_in_cell(first_column, last_row).bits
-        & @headings_in_cell(last_column, first_row).bits
-    }
-
-    if needed[k] & ~clear != 0 {
-      return if @is_surely_blocked(origin, path, pieces, first + k) { :blocked } else { :unsure }
+  padding = ticks_over(F32(stretch_pieces * stretch_pieces + 1) * path.bulge) +% i32(path.doubt)
+  quads = @cells.quads
+  (first_columns, last_columns) = quads_between(xs, padding, quads.last_column)
+  (below, above) = quads_between(ys, padding, quads.last_row)
+  var clear = [u64.max_value(); lanes]
+  for rows in [below, above] {
+    for columns in [first_columns, last_columns] {
+      for k in 0..lanes {
+        clear[k] &= quads.bits[Int(rows[k] *% i32(quads.stride) +% columns[k])]
+      }
     }
   }
 
-  :clear
-}
-
-// Tests only the cells and headings that a piece needs whatever the errors are.
-fn TurnMap.is_surely_blocked(self, origin: Origin, path: Path, pieces: Pieces, piece: Int) -> Bool {
-  hint.no_inline()
-  (from, to) = (F32(piece) * pieces.share, F32(piece + 1) * pieces.share)
-  ((from_x, from_y), (to_x, to_y)) = (path.at(from), path.at(to))
-  padding = pieces.bulge - pieces.doubt
-  (clear, _) = @headings_in_cells(
-    origin.column + cell_at(min(from_x, to_x) - padding),
-    origin.column + cell_at(max(from_x, to_x) + padding),
-    origin.row + cell_at(min(from_y, to_y) - padding),
-    origin.row + cell_at(max(from_y, to_y) + padding),
-  )
-
-  [from, to].any(share => {
-    heading = pieces.heading_at(share)
-    whole = cell_at(heading - heading_doubt)
-    whole == cell_at(heading + heading_doubt) and not clear.has(Int(whole) & 63)
+  (first, last) = path.headings_between(shares)
+  lanes_where(k => {
+    arc = (u64(2) <<% Int((last[k] -% first[k]) & 63)) -% 1
+    needed = (arc <<% Int(first[k] & 63)) | (arc >> Int((0 -% first[k]) & 63))
+    (needed & ~clear[k] != 0) & (shares.to[k] > 0.0)
   })
 }
 
-inline fn cells_at(positions: Lanes, offset: F32) -> [i32; lanes] {
-  var cells = [i32(0); lanes]
-  for k in 0..lanes { cells[k] = cell_at(positions[k] + offset) }
-  cells
-}
-
-// Returns the ranges of x, y and the heading between the ends of groups of pieces, one in each
-// lane.
-inline fn ranges(path: Path, pieces: Pieces, first: Int, group: Int) -> (Range, Range, Range) {
-  var xs = Range { low: [0.0; lanes], high: [0.0; lanes] }, ys = xs, turning = xs
+inline fn lanes_where(test: fn(Int) -> Bool) -> u32 {
+  var bits = u32(0)
   for k in 0..lanes {
-    start = lane_numbers[k].mul_add(F32(group), F32(first))
-    from = smaller(start * pieces.share, 1.0)
-    to = smaller((start + F32(group)) * pieces.share, 1.0)
-    ((from_x, from_y), (to_x, to_y)) = (path.at(from), path.at(to))
-    (from_heading, to_heading) = (pieces.heading_at(from), pieces.heading_at(to))
-    (xs.low[k], xs.high[k]) = (smaller(from_x, to_x), larger(from_x, to_x))
-    (ys.low[k], ys.high[k]) = (smaller(from_y, to_y), larger(from_y, to_y))
-    (turning.low[k], turning.high[k]) =
-      (smaller(from_heading, to_heading), larger(from_heading, to_heading))
+    bits |= if test(k) { u32(1) << k } else { 0 }
   }
 
-  (xs, ys, turning)
+  bits
 }
+
+// Returns the first and last quads along one axis. One that's past the floor's edge becomes the
+// empty one at the edge.
+inline fn quads_between(ends: Ends<i32>, padding: i32, last: u16) -> (Lanes<i32>, Lanes<i32>) {
+  var low = [i32(0); lanes], high = [i32(0); lanes]
+  for k in 0..lanes {
+    low[k] = ((min(ends.from[k], ends.to[k]) -% padding) >> quad_shift).clamp(0, i32(last))
+    high[k] = ((max(ends.from[k], ends.to[k]) +% padding) >> quad_shift).clamp(0, i32(last))
+  }
+
+  (low, high)
+}
+
+data Chord { from_x: i32, from_y: i32, to_x: i32, to_y: i32 }
+
+const reciprocals: Lanes<F32> = [
+  0.0,
+  1.0,
+  1.0 / 2.0,
+  1.0 / 3.0,
+  1.0 / 4.0,
+  1.0 / 5.0,
+  1.0 / 6.0,
+  1.0 / 7.0,
+]
+
+// Tests the stretch that ends after `left` pieces against the cells, working back with a piece in
+// each lane. Most pieces need only the cells at their two ends.
+simd fn TurnMap.estimate_stretch(self, path: Path, left: Int, chord: Chord) -> Outcome {
+  simd512.enable()
+  hint.no_inline()
+  count = min(left, stretch_pieces)
+
+  // The stretch is taken for a parabola, which is off by less than 1.5 times a piece's bulge.
+  (back_x, back_y) = (F32(chord.from_x -% chord.to_x), F32(chord.from_y -% chord.to_y))
+  half_radians = 0.5 * path.radians * path.share * F32(count)
+  var xs = Ends { from: [i32(0); lanes], to: [i32(0); lanes] }
+  var ys = Ends { from: [i32(0); lanes], to: [i32(0); lanes] }
+  for k in 0..lanes {
+    (near, far) =
+      (lane_numbers[k] * reciprocals[count], (lane_numbers[k] + 1.0) * reciprocals[count])
+    (near_aside, far_aside) = (near * (1.0 - near) * half_radians, far * (1.0 - far) * half_radians)
+    xs.to[k] = chord.to_x +% whole_ticks(near_aside.mul_add(-back_y, near * back_x))
+    ys.to[k] = chord.to_y +% whole_ticks(near_aside.mul_add(back_x, near * back_y))
+    xs.from[k] = chord.to_x +% whole_ticks(far_aside.mul_add(-back_y, far * back_x))
+    ys.from[k] = chord.to_y +% whole_ticks(far_aside.mul_add(back_x, far * back_y))
+  }
+
+  doubt = ticks_over(1.5 * path.bulge) +% i32(path.doubt + 2)
+  padding = ticks_over(path.bulge) +% doubt
+  (columns, rows) = (i32(@cells.columns), i32(@cells.rows))
+  var tiles = [u32(0); lanes], items = [u32(0); lanes]
+  for k in 0..lanes {
+    (column, row) =
+      ((xs.to[k] >> cell_shift).clamp(0, columns - 1), (ys.to[k] >> cell_shift).clamp(0, rows - 1))
+    (tiles[k], items[k]) = @cells.place_of(u32(column), u32(row))
+  }
+
+  var doubtful = lanes_where(k => {
+    (x, y) = (Span.of(xs, k, padding), Span.of(ys, k, padding))
+    has_more_cells = (x.last -% x.first) +% (y.last -% y.first) > min(x.steps +% y.steps, 1)
+    has_more_cells | (min(x.first, y.first) < 0) | (x.last >= columns) | (y.last >= rows)
+  })
+
+  shares = path.shares(left, 1)
+  (first, last) = path.headings_between(shares)
+  var needed = [u64(0); lanes]
+  for k in 0..lanes {
+    needed[k] = (u64(1) << Int(first[k] & 63)) | (u64(1) << Int(last[k] & 63))
+  }
+
+  var later = @cells.set_at(tiles[0], items[0])
+  for k in 0..count {
+    earlier = @cells.set_at(tiles[k + 1], items[k + 1])
+    doubtful |= u32(Int(needed[k] & ~(earlier & later) != 0)) << k
+    later = earlier
+  }
+
+  doubtful &= (u32(1) << count) - 1
+  var outcome = Outcome.clear
+  while doubtful != 0 {
+    k = doubtful.trailing_zeros() & (lanes - 1)
+    doubtful &= doubtful - 1
+    (from_x, from_y, to_x, to_y) = (Int(xs.from[k]), Int(ys.from[k]), Int(xs.to[k]), Int(ys.to[k]))
+    (in_all, _) = @headings_in_box(Box.between(from_x, from_y, to_x, to_y, padding))
+    if needed[k] & ~in_all == 0 { continue }
+
+    // Only the cells and headings that the piece needs whatever the errors are can block it.
+    (from_heading, to_heading) =
+      (path.sure_heading(shares.from[k]), path.sure_heading(shares.to[k]))
+    (inner, _) = @headings_in_box(Box.between(from_x, from_y, to_x, to_y, -Int(doubt)))
+    if (from_heading | to_heading) & ~inner != 0 { return :blocked }
+    (_, at_end) = @headings_in_box(Box.around(to_x, to_y, doubt))
+    if (from_heading | to_heading) & ~at_end != 0 { return :blocked }
+    outcome = :unsure
+  }
+
+  outcome
+}
+
+// The cells of a piece's box along one axis, and how many cells apart the piece's ends are.
+data Span { first: i32, last: i32, steps: i32 }
+
+inline fn Span.of(ends: Ends<i32>, lane: Int, padding: i32) -> Span {
+  (low, high) = (min(ends.from[lane], ends.to[lane]), max(ends.from[lane], ends.to[lane]))
+  Span {
+    first: (low -% padding) >> cell_shift,
+    last: (high +% padding) >> cell_shift,
+    steps: (high >> cell_shift) -% (low >> cell_shift),
+  }
+}
+
+// `max_doubt` keeps a path's length well inside this range.
+inline fn whole_ticks(length: F32) -> i32 { i32(length.to_int_clamped(-(1 << 26), 1 << 26)) }
+inline fn ticks_over(length: F32) -> i32 { whole_ticks(length) + 1 }
+
+// Returns how far along the path some groups of pieces start and end, working back from the first
+// `left` pieces' end. Groups that would come before the path's start are at its start.
+inline fn Path.shares(self, left: Int, group: Int) -> Ends<F32> {
+  var shares = Ends { from: [F32(0); lanes], to: [F32(0); lanes] }
+  for k in 0..lanes {
+    shares.from[k] = larger(F32(left) - (lane_numbers[k] + 1.0) * F32(group), 0.0) * @share
+    shares.to[k] = larger(F32(left) - lane_numbers[k] * F32(group), 0.0) * @share
+  }
+
+  shares
+}
+
+// Returns the first and last headings that the chair may have between some shares of the path.
+inline fn Path.headings_between(self, shares: Ends<F32>) -> (Lanes<u32>, Lanes<u32>) {
+  var first = [u32(0); lanes], last = [u32(0); lanes]
+  for k in 0..lanes {
+    (from, to) = (@heading_at(shares.from[k]), @heading_at(shares.to[k]))
+    first[k] = whole_heading(smaller(from, to) - heading_doubt)
+    last[k] = whole_heading(larger(from, to) + heading_doubt)
+  }
+
+  (first, last)
+}
+
+// Returns the bit of the heading after a share of the path, or 0 if rounding could change it.
+inline fn Path.sure_heading(self, share: F32) -> u64 {
+  heading = whole_heading(@heading_at(share) - heading_doubt)
+  is_sure = heading == whole_heading(@heading_at(share) + heading_doubt)
+  if is_sure { u64(1) << Int(heading & 63) } else { 0 }
+}
+
+inline fn Path.heading_at(self, share: F32) -> F32 { @sweep.mul_add(share, @heading) }
+
+// A path's headings are between 32 and 160.
+inline fn whole_heading(heading: F32) -> u32 { u32(heading.to_int_clamped(0, 255)) }
 
 // These take one instruction, where `min` and `max` also have to look for NaN.
 inline fn smaller(a: F32, b: F32) -> F32 {
@@ -304,37 +403,26 @@ inline fn larger(a: F32, b: F32) -> F32 {
   if a > b { a } else { b }
 }
 
-// Returns the bits of the headings in each range, when it's widened.
-inline fn headings_in(turning: Range, wider: F32) -> [u64; lanes] {
-  var first = [i32(0); lanes], last = [i32(0); lanes], bits = [u64(0); lanes]
+// Returns x and y at some shares of the path.
+inline fn Path.ends(self, shares: Ends<F32>) -> (Ends<i32>, Ends<i32>) {
+  var xs = Ends { from: [i32(0); lanes], to: [i32(0); lanes] }
+  var ys = Ends { from: [i32(0); lanes], to: [i32(0); lanes] }
   for k in 0..lanes {
-    first[k] = i32((turning.low[k] - wider).to_int_clamped(0, 255))
+    (xs.to[k], ys.to[k]) = @at(shares.to[k])
+    (xs.from[k], ys.from[k]) = @at(shares.from[k])
   }
 
-  for k in 0..lanes {
-    last[k] = i32((turning.high[k] + wider).to_int_clamped(0, 255))
-  }
-
-  for k in 0..lanes {
-    arc = (u64(2) <<% Int((last[k] -% first[k]) & 63)) -% 1
-    bits[k] = (arc <<% Int(first[k] & 63)) | (arc >> Int((0 -% first[k]) & 63))
-  }
-
-  bits
+  (xs, ys)
 }
 
-inline fn Pieces.heading_at(self, share: F32) -> F32 { @sweep.mul_add(share, @heading) }
-
 // Returns where the chair is after a share of a path that turns by half a turn at most.
-inline fn Path.at(self, share: F32) -> (F32, F32) {
+inline fn Path.at(self, share: F32) -> (i32, i32) {
   radians = @radians * share
-  square = radians * radians
-  along = share * series(sine_terms, square)
-  aside = share * radians * series(cosine_terms, square)
-  (
-    along.mul_add(@ahead_x, aside.mul_add(-@ahead_y, @x)),
-    along.mul_add(@ahead_y, aside.mul_add(@ahead_x, @y)),
-  )
+  (along, aside) = (series(sine_terms, radians * radians), series(cosine_terms, radians * radians))
+  (ahead_x, ahead_y) = (share * @ahead_x, share * @ahead_y)
+  x = along.mul_add(ahead_x, aside * -(radians * ahead_y))
+  y = along.mul_add(ahead_y, aside * (radians * ahead_x))
+  (i32(@x) +% whole_ticks(x), i32(@y) +% whole_ticks(y))
 }
 
 // These are the Taylor series of sin(a) / a and (1 - cos(a)) / a², in powers of a².
@@ -362,15 +450,15 @@ inline fn series(terms: [F32; 8], x: F32) -> F32 {
 const radians_per_angle = F32(pi / 180_000.0)
 const headings_per_angle = F32(1.0 / F64(heading_step))
 
-// The cosine and sine of every 1,024th angle.
+// The cosine and sine at every 1,024th bearing.
 const coarse_directions: List<(F32, F32)> = List.filled_by(full_turn.ceil_div(1_024), step => {
-  exact = direction(F64(1_024 * step))
+  exact = direction(F64(1_024 * step - heading_step / 2))
   (F32(exact.x), F32(exact.y))
 })
 
-inline fn rough_direction(angle: Angle) -> (F32, F32) {
-  (cos, sin) = coarse_directions[angle >> 10]
-  rest = F32(angle & 1_023) * radians_per_angle
+inline fn rough_direction(bearing: Bearing) -> (F32, F32) {
+  (cos, sin) = coarse_directions[bearing >> 10]
+  rest = F32(bearing & 1_023) * radians_per_angle
   square = rest * rest
   (rest_cos, rest_sin) = (square.mul_add(-0.5, 1.0), (rest * square).mul_add(-1.0 / 6.0, rest))
   (cos.mul_add(rest_cos, -sin * rest_sin), sin.mul_add(rest_cos, cos * rest_sin))

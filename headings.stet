@@ -38,7 +38,7 @@ pub fn heading_of(angle: Int) -> Heading {
 }
 
 // Measures an angle from the clockwise edge of heading 0.
-fn from_first_edge(angle: Int) -> Int {
+pub fn from_first_edge(angle: Int) -> Int {
   (angle.floor_mod(full_turn) + heading_step / 2) % full_turn
 }
 

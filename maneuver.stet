@@ -26,7 +26,9 @@ pub fn TurnMap.check_maneuver(self, start: Pose, moves: [Move]) -> Verdict {
   claim never allocates
   tested claim (result is :start_blocked) == not @is_clear(start)
 
-  @estimate_maneuver(start, moves) else @follow_maneuver(start, moves)
+  at_start = @headings_at(start.x, start.y)
+  if not at_start.has(headings.heading_of(start.angle)) { return :start_blocked }
+  @estimate_maneuver(start, at_start, moves) else @follow_maneuver(start, moves)
 }
 
 inline fn distance_and_turn(move: Move) -> (Distance, Turn) {

@@ -7,7 +7,7 @@
 //   sets    Each distinct set, once.
 //
 // Two summaries let searches pass over many cells at once. A quad has the bits that are in all of 4
-// by 4 cells, and a tile is cramped if none of its sets can have a run of 33 bits, or half a turn.
+// by 4 cells, and a tile's union has those that are in any of its cells.
 
 import ./floor { CellCount }
 
@@ -83,7 +83,7 @@ pub type Runs {
   numbers: Numbers,
   sets: List<u64>,
   pub readonly quads: Quads,
-  cramped: List<Bool>,
+  unions: List<u64>,
 }
 
 // The quads at the floor's edges are empty, so they can stand for everything past them.
@@ -105,15 +105,23 @@ pub data Usage { sets: Size, runs: Size, bytes: Size }
 pub inline fn Runs.get(self, column: Int, row: Int) -> u64 {
   require 0 <= column < @columns, 0 <= row < @rows
 
-  tile = (row >> 3) * @row_tiles + (column >> 3)
+  @set_at(u32((row >> 3) * @row_tiles + (column >> 3)), u32(8 * (column & 7) + (row & 7)))
+}
+
+// Returns the tile that a cell is in, and its item there. Vector code can work out many at once.
+pub inline fn Runs.place_of(self, column: u32, row: u32) -> (u32, u32) {
+  ((row >> 3) *% u32(@row_tiles) +% (column >> 3), 8 * (column & 7) + (row & 7))
+}
+
+pub inline fn Runs.set_at(self, tile: u32, item: u32) -> u64 {
   starts = @starts[tile]
-  step = Int(steps_by_item[64 * Int(starts & 1) + 8 * (column & 7) + (row & 7)]) & 63
+  step = Int(steps_by_item[64 * Int(starts & 1) + Int(item & 63)]) & 63
   later_runs = ((starts >> 1) & ((u64(1) << step) - 1)).count_ones()
   @sets[Int(@numbers.get(Int(@first_runs[tile]) + later_runs))]
 }
 
-pub inline fn Runs.is_cramped(self, tile_column: Int, tile_row: Int) -> Bool {
-  @cramped[tile_row * @row_tiles + tile_column]
+pub inline fn Runs.union_of_tile(self, tile_column: Int, tile_row: Int) -> u64 {
+  @unions[tile_row * @row_tiles + tile_column]
 }
 
 // Returns a bit for each cell of a tile whose set passes a test. Bit `8 * y + x` is for cell (x,
@@ -154,7 +162,7 @@ inline fn swap_bits(bits: u64, apart: Step, lower: u64) -> u64 {
 }
 
 pub fn Runs.usage(self) -> Usage {
-  bytes = 13 * @starts.size + @numbers.bytes.size + 8 * @sets.size + 8 * @quads.bits.size
+  bytes = 20 * @starts.size + @numbers.bytes.size + 8 * @sets.size + 8 * @quads.bits.size
   Usage { sets: @sets.size, runs: @numbers.size, bytes }
 }
 
@@ -167,7 +175,7 @@ pub type Patch {
   starts: List<u64> = [],
   sets: List<u64> = [],
   quads: List<[u64; 4]> = [],
-  cramped: List<Bool> = [],
+  unions: List<u64> = [],
 }
 
 // The first cell has to be the corner of a tile.
@@ -182,9 +190,9 @@ pub fn Patch.new(column: Size, row: Size, columns: Size) -> Patch {
 // Adds the next block, in order of row and column. Lanes past the end of a row are left out.
 pub inline fn Patch.add_block(edit self, block: Block) {
   (by_columns, by_rows) = (run_starts(block, false), run_starts(block, true))
-  (quads, half_turns) = (quads_of(block), half_turns_in(block))
+  (quads, unions) = (quads_of(block), unions_of(block))
   for lane in 0..@lanes_wanted() {
-    @cramped.push(half_turns[lane] == 0)
+    @unions.push(unions[lane])
     @quads.push([quads[0][lane], quads[1][lane], quads[2][lane], quads[3][lane]])
     is_along_rows = by_rows[lane].count_ones() < by_columns[lane].count_ones()
     starts = if is_along_rows { by_rows[lane] } else { by_columns[lane] }
@@ -205,7 +213,7 @@ pub fn Patch.add_empty_block(edit self) {
   @starts.grow_by(lanes, 0)
   @sets.grow_by(lanes, 0)
   @quads.grow_by(lanes, [0; 4])
-  @cramped.grow_by(lanes, true)
+  @unions.grow_by(lanes, 0)
 }
 
 inline fn Patch.lanes_wanted(self) -> Int {
@@ -235,15 +243,10 @@ inline fn quads_of(block: Block) -> [[u64; block_tiles]; 4] {
   quads
 }
 
-// Returns the bits that start a run of 33, among those that are in any of each tile's sets.
-inline fn half_turns_in(block: Block) -> [u64; block_tiles] {
+inline fn unions_of(block: Block) -> [u64; block_tiles] {
   var bits = [u64(0); block_tiles]
   for item in 0..64 {
     for k in 0..block_tiles { bits[k] |= block[item][k] }
-  }
-
-  for k in 0..block_tiles {
-    for shift in [1, 2, 4, 8, 16, 1] { bits[k] &= bits[k].rotate_right(shift) }
   }
 
   bits
@@ -307,7 +310,7 @@ pub fn Packer.new(columns: CellCount, rows: CellCount) -> Packer {
     first_runs: List.filled(tiles, u32(0)),
     numbers: Numbers {},
     sets: [],
-    cramped: List.filled(tiles, false),
+    unions: List.filled(tiles, u64(0)),
     quads: Quads {
       last_column: u16((columns - 1) / quad_side),
       last_row: u16((rows - 1) / quad_side),
@@ -343,8 +346,8 @@ pub simd fn Packer.add(edit self, patch: Patch) {
 
     @runs.numbers.extend(numbers[unshared..at])
     unshared = at
-    @runs.cramped[first_tile..first_tile + patch.row_tiles].copy_from(
-      patch.cramped.chunk(row, patch.row_tiles)
+    @runs.unions[first_tile..first_tile + patch.row_tiles].copy_from(
+      patch.unions.chunk(row, patch.row_tiles)
     )
     @runs.quads.set_row(
       patch.first_column,

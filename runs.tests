@@ -7,6 +7,16 @@ fn expect_same_cells(cells: [u64], columns: Int) {
   expect List.filled_by(cells.size, i => runs.get(i % columns, i / columns)) == cells
   expect runs.sets.sorted() == Set.of(cells).keys().sorted()
 
+  for tile in 0..runs.unions.size {
+    (left, bottom) = (tile % runs.row_tiles * 8, tile / runs.row_tiles * 8)
+    var union = u64(0)
+    for row in bottom..min(bottom + 8, runs.rows) {
+      for column in left..min(left + 8, columns) { union |= cells[row * columns + column] }
+    }
+
+    expect runs.union_of_tile(left / 8, bottom / 8) == union
+  }
+
   quads = runs.quads
   for row in 0..=Int(quads.last_row) {
     for column in 0..=Int(quads.last_column) {
@@ -30,7 +40,7 @@ test "the tables, worked by hand" {
   expect runs.starts == [1 << 16, (1 << 8) | 1, 1 << 16, (1 << 8) | 1]
   expect runs.first_runs == [0, 2, 0, 2]
   expect runs.numbers.bytes == [0, 1, 2, 0, 0, 0, 0]
-  expect runs.usage() == Usage { sets: 3, runs: 4, bytes: 52 + 7 + 24 + 128 }
+  expect runs.usage() == Usage { sets: 3, runs: 4, bytes: 80 + 7 + 24 + 128 }
 }
 
 test "every cell reads back, and each set is stored once" (seed: u32) {

@@ -119,18 +119,18 @@ inline fn TurnMap.is_cramped_and_clear(
     return false
   }
 
-  var clear = u64.max_value(), is_cramped = true
+  var in_all = u64.max_value(), in_any = u64(0)
   for (column, row) in [
     (column_a, row_a),
     (column_a, row_b),
     (column_b, row_a),
     (column_b, row_b),
   ] {
-    clear &= @cells.quads.at_cell(column, row)
-    is_cramped &= @cells.is_cramped(column >> 3, row >> 3)
+    in_all &= @cells.quads.at_cell(column, row)
+    in_any |= @cells.union_of_tile(column >> 3, row >> 3)
   }
 
-  is_cramped and Headings { bits: clear }.has(heading)
+  Headings { bits: in_all }.has(heading) and not HalfTurns.from(heading).is_either_in(in_any)
 }
 
 // Lists the middles of the cells within reach where a chair at this pose's angle could turn around,
@@ -191,7 +191,7 @@ fn TurnMap.roomy_cells(self, near: Pose, reach: Reach, columns: Axis, rows: Axis
 
     bytes.fill(0)
     for tile in left >> 3..=right >> 3 {
-      if @cells.is_cramped(tile, tile_row) { continue }
+      if not half_turns.is_either_in(@cells.union_of_tile(tile, tile_row)) { continue }
       bits = if half_turns.is_either_in(@cells.quads.in_tile(tile, tile_row)) {
         u64.max_value()
       } else {

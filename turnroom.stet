@@ -46,7 +46,7 @@ pub type TurnMap {
   pub readonly cell_size: CellSize,
   cells: runs.Runs,
   reciprocal: u64,
-  cells_per_millimeter: F32,
+  ticks_per_millimeter: F32,
 }
 
 // The map is for this chair and this floor as they are now. If either changes, make a new one.
@@ -59,7 +59,7 @@ fn TurnMap.of_cells(cell_size: CellSize, take cells: runs.Runs) -> TurnMap {
     cell_size,
     cells,
     reciprocal: (u64(1) << 63).ceil_div(u64(cell_size)),
-    cells_per_millimeter: 1.0 / F32(cell_size),
+    ticks_per_millimeter: F32(1 << cell_shift) / F32(cell_size),
   }
 }
 
@@ -78,7 +78,7 @@ pub inline fn TurnMap.headings_in_cell(self, column: Int, row: Int) -> Headings 
 }
 
 // Returns the headings that are clear in the cell that holds a point.
-pub fn TurnMap.headings_at(self, x: Int, y: Int) -> Headings {
+pub inline fn TurnMap.headings_at(self, x: Int, y: Int) -> Headings {
   claim never allocates
 
   @headings_in_cell(@cell_holding(x), @cell_holding(y))

@@ -314,9 +314,11 @@ test "an estimate is the verdict of following every piece, and there usually is 
     start = awkward_pose(edit rng, map)
     moves =
       List.filled_by(rng.below(11) / rng.between(1, 3), _ => awkward_move(edit rng, map.cell_size))
-    verdict = map.estimate_maneuver(start, moves) else continue
-    expect verdict == map.follow_maneuver(start, moves)
-    estimates += 1
+    expect map.check_maneuver(start, moves) == map.follow_maneuver(start, moves)
+    at_start = map.headings_at(start.x, start.y)
+    estimates += Int(
+      not map.is_clear(start) or map.estimate_maneuver(start, at_start, moves) is not none
+    )
   }
 
   expect estimates > 150
@@ -332,17 +334,11 @@ test "a path's end is estimated well within its doubt" (seed: u32) {
       rng.between(-half_turn, half_turn)
     }
 
-    (cos, sin) = rough_direction(angle)
-    path = Path {
-      x: 0.0,
-      y: 0.0,
-      ahead_x: cos,
-      ahead_y: sin,
-      radians: F32(turn) * radians_per_angle,
-    }
-
-    ((x, y), exact) = (path.at(1.0), chord(angle, 1.0, F64(turn)))
-    expect (F64(x) - exact.x).hypot(F64(y) - exact.y) < F64(doubt_per_length) / 8.0
+    pose = Estimate { x: 1 << 29, y: 1 << 29, doubt: 0, bearing: headings.from_first_edge(angle) }
+    path = Path.new(pose, F32(1 << 25), turn, 4_096)
+    ((x, y), exact) = (path.at(1.0), chord(angle, F64(1 << 25), F64(turn)))
+    error = (F64(x - pose.x) - exact.x).hypot(F64(y - pose.y) - exact.y)
+    expect error < F64(4_096 / pieces_per_tick) / 8.0
   }
 }
 
@@ -350,6 +346,7 @@ test "a position's cell is found without dividing" (cell_size: CellSize, cell: u
   map = map_with(cell_size, [])
   for edge in [Int(cell) * cell_size, 65_535 * cell_size] {
     expect map.cell_holding(edge) == edge / cell_size
+    expect map.ticks(max(edge - 1, 0)) == (max(edge - 1, 0) << 14) / cell_size
     expect map.cell_holding(edge - 1) == edge / cell_size - 1
   }
 }
