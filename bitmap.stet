@@ -9,6 +9,9 @@ pub fn Square.turned(self) -> Square {
   Square { ..self, column: -(@row + (1 << @level) - 1), row: @column }
 }
 
+// Returns the square's mirror image in the diagonal through cell (0, 0).
+pub fn Square.mirrored(self) -> Square { Square { ..self, column: @row, row: @column } }
+
 // Holds cells from `-reach` to `reach` each way, as one string of bits. So moving the whole set is
 // one shift. Each row ends with a bit that's never set, which keeps it apart from the next.
 pub type Bitmap { reach: Reach, words: List<u64> }

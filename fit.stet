@@ -18,7 +18,7 @@ import ./runs { Block, Packer, Patch, Runs, block_columns, block_tiles, tile_sid
 const region_columns = 512
 
 // This many regions are worked on while those before them are packed.
-const wave_regions = 32
+const wave_regions = 16
 
 // The size of a region, and how its planes are laid out. They have a border that's wide enough for
 // every footprint. The bytes are in order of level, then row, then column.
@@ -128,9 +128,10 @@ fn Layout.probes(self, squares: [Square]) -> Probes {
 
 simd fn fit_region(floor: Floor, plan: Plan, column: Size, row: Size) -> Patch {
   columns = min(plan.layout.columns, floor.columns - column)
+  rows = min(plan.layout.rows, floor.rows - row)
   planes = planes_of(floor, plan.layout, column, row)
-  var patch = Patch.new(column, row, columns), block: Block = [[0; block_tiles]; 64]
-  for up in 0..min(plan.layout.rows, floor.rows - row) by tile_side {
+  var patch = Patch.new(column, row, columns, rows), block: Block = [[0; block_tiles]; 64]
+  for up in 0..rows by tile_side {
     for across in 0..columns by block_columns {
       from_pivot = planes[up * plan.layout.stride + across..]
       if is_empty(clear_pivots(from_pivot, plan.core)) {
@@ -144,6 +145,7 @@ simd fn fit_region(floor: Floor, plan: Plan, column: Size, row: Size) -> Patch {
     }
   }
 
+  patch.finish()
   patch
 }
 

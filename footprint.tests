@@ -104,6 +104,24 @@ test "so has any other outline's sweep" (seed: u32, heading: Heading) {
   ])
 }
 
+test "so has a symmetric one's, whichever corner it starts from" (seed: u32, heading: Heading) {
+  var rng = random.new(seed)
+  count = rng.between(2, 5)
+  left =
+    List.filled_by(count, i => (200 - 400 * i / (count - 1) + rng.below(40), rng.between(5, 200)))
+  tip: List<(Int, Int)> = if rng.chance(0.5) { [(300, 0)] } else { [] }
+  var outline = corners(tip + left + left.reversed().map(((forward, side)) => (forward, -side)))
+  outline.rotate_left(rng.below(outline.size))
+  expect is_symmetric(outline)
+  expect_same_as_drawn(Chair.new(outline, u16(rng.below(30))), rng.between(10, 90), [
+    heading,
+    63 - heading,
+  ])
+
+  outline[rng.below(outline.size)].left += 1
+  expect not is_symmetric(outline)
+}
+
 // A chair this small is drawn at one angle, so at four headings its edges can be exactly level, and
 // its margin can end exactly on the edge of a cell.
 test "a margin that ends exactly on a cell's edge is left to the drawing" {

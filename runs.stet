@@ -69,9 +69,13 @@ fn Numbers.extend(edit self, numbers: [u32]) {
 fn Numbers.make_room_for(edit self, largest: u32) {
   if largest <= @mask { return }
   width: NumberWidth = largest.bit_width().ceil_div(8)
-  var wider = List.filled(@size * width + 3, u8(0))
-  for index in 0..@size { wider.store_le32(index * width, @get(index)) }
-  (@bytes, @width, @mask) = (wider, width, u32((1 << (8 * width)) - 1))
+  @bytes.grow_to(@size * width + 3, 0)
+  for index in reverse 0..@size {
+    number = @get(index)
+    for byte in 0..width { @bytes[index * width + byte] = u8.wrap(number >> (8 * byte)) }
+  }
+
+  (@width, @mask) = (width, u32((1 << (8 * width)) - 1))
 }
 
 pub type Runs {
@@ -124,6 +128,14 @@ pub inline fn Runs.union_of_tile(self, tile_column: Int, tile_row: Int) -> u64 {
   @unions[tile_row * @row_tiles + tile_column]
 }
 
+pub inline fn Runs.prefetch_sets(self, tile_column: Int, tile_row: Int) {
+  tile = tile_row * @row_tiles + tile_column
+  first = Int(@first_runs[tile])
+  for run in first..first + (@starts[tile] | 1).count_ones() {
+    @sets.prefetch(Int(@numbers.get(run)))
+  }
+}
+
 // Returns a bit for each cell of a tile whose set passes a test. Bit `8 * y + x` is for cell (x,
 // y).
 pub inline fn Runs.cells_where(
@@ -174,17 +186,26 @@ pub type Patch {
   row_tiles: Size,
   starts: List<u64> = [],
   sets: List<u64> = [],
+  runs: List<u32> = [],
   quads: List<[u64; 4]> = [],
   unions: List<u64> = [],
 }
 
 // The first cell has to be the corner of a tile.
-pub fn Patch.new(column: Size, row: Size, columns: Size) -> Patch {
-  Patch {
+pub fn Patch.new(column: Size, row: Size, columns: Size, rows: Size) -> Patch {
+  var patch = Patch {
     first_column: column / tile_side,
     first_row: row / tile_side,
     row_tiles: columns.ceil_div(tile_side),
   }
+
+  // Lists that grow in many small steps leave each thread's heap full of gaps.
+  tiles = patch.row_tiles * rows.ceil_div(tile_side)
+  patch.starts.reserve_exact(tiles)
+  patch.quads.reserve_exact(tiles)
+  patch.unions.reserve_exact(tiles)
+  patch.sets.reserve_exact(32 * tiles)
+  patch
 }
 
 // Adds the next block, in order of row and column. Lanes past the end of a row are left out.
@@ -214,6 +235,25 @@ pub fn Patch.add_empty_block(edit self) {
   @sets.grow_by(lanes, 0)
   @quads.grow_by(lanes, [0; 4])
   @unions.grow_by(lanes, 0)
+}
+
+// Call this after the last block. It leaves `sets` with few repeats, and gives each run the index
+// of its set there, so that there's less for the packer to do alone. A small cache finds the
+// repeats, and any that it misses are found later.
+pub fn Patch.finish(edit self) {
+  var cache = [u32(0); 4_096], count = 0
+  @runs = List.filled(@sets.size, u32(0))
+  for run in 0..@runs.size {
+    set = @sets[run]
+    edit cached = cache[slot_for(set, 52) & 4_095]
+    is_repeat = (Int(cached) < count) & (@sets[Int(cached)] == set)
+    cached = if is_repeat { cached } else { u32(count) }
+    @sets[count] = set
+    @runs[run] = cached
+    count += Int(not is_repeat)
+  }
+
+  @sets = copy @sets[..count]
 }
 
 inline fn Patch.lanes_wanted(self) -> Int {
@@ -265,8 +305,9 @@ fn Numbering.make_room_for(edit self, more: Size) {
   wanted = 2 * (@sets.size + more)
   if wanted <= @slots.size { return }
   slot_bits = u64(wanted).bit_width()
-  @slots = []
-  (@slots, @shift) = (List.filled(1 << slot_bits, u32(0)), 64 - slot_bits)
+  @shift = 64 - slot_bits
+  @slots.clear()
+  @slots.grow_to(1 << slot_bits, 0)
   for number, set in @sets {
     if @sets.get(number + 16) is some(later) { @slots.prefetch(slot_for(later, @shift)) }
     var slot = slot_for(set, @shift)
@@ -279,7 +320,11 @@ fn Numbering.numbers_of(edit self, sets: [u64]) -> List<u32> {
   @make_room_for(sets.size)
   var numbers = List.filled(sets.size, u32(0))
   for index, set in sets {
-    if sets.get(index + 16) is some(later) { @slots.prefetch(slot_for(later, @shift)) }
+    if sets.get(index + 24) is some(later) { @slots.prefetch(slot_for(later, @shift)) }
+    if sets.get(index + 10) is some(later) {
+      @sets.prefetch(Int(@slots[slot_for(later, @shift)]) - 1)
+    }
+
     var slot = slot_for(set, @shift)
     while @slots[slot] != 0 and @sets[Int(@slots[slot]) - 1] != set {
       slot = (slot + 1) & (@slots.size - 1)
@@ -324,7 +369,8 @@ pub fn Packer.new(columns: CellCount, rows: CellCount) -> Packer {
 
 // The patch below this one has to have been added.
 pub simd fn Packer.add(edit self, patch: Patch) {
-  numbers = @numbering.numbers_of(patch.sets)
+  numbers_of_sets = @numbering.numbers_of(patch.sets)
+  numbers = patch.runs.map(index => numbers_of_sets[index])
   @runs.numbers.make_room_for(u32(@numbering.sets.size - 1))
   var at = 0, unshared = 0
   for row in 0..patch.starts.size / patch.row_tiles {

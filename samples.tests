@@ -72,7 +72,7 @@ pub fn packed(cells: [u64], columns: Int) -> Runs {
   var packer = Packer.new(columns, rows)
   for first_row in 0..rows by 16 {
     for first_column in 0..columns by 128 {
-      var patch = Patch.new(first_column, first_row, min(128, columns - first_column))
+      var patch = Patch.new(first_column, first_row, min(128, columns - first_column), 16)
       for row in first_row..min(first_row + 16, rows) by 8 {
         for column in first_column..min(first_column + 128, columns) by 64 {
           var block: Block = [[0; 8]; 64]
@@ -85,6 +85,7 @@ pub fn packed(cells: [u64], columns: Int) -> Runs {
         }
       }
 
+      patch.finish()
       packer.add(patch)
     }
   }

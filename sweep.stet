@@ -18,9 +18,8 @@ const quarter_headings = heading_count / 4
 // `core` covers some of the cells that are under the chair at every heading.
 pub data Footprints { by_heading: List<List<Square>>, core: List<Square> }
 
-// The squares of four headings that are a quarter turn apart, and the least of their middle
-// reaches.
-data Quartet { squares: List<List<Square>>, middle_reach: Int }
+// One heading's cells.
+data Shape { squares: List<Square>, middle_reach: Int }
 
 pub fn Footprints.of(chair: Chair, cell_size: CellSize) -> Footprints {
   drawing = Drawing.of(chair, cell_size)
@@ -29,49 +28,66 @@ pub fn Footprints.of(chair: Chair, cell_size: CellSize) -> Footprints {
     Point { x: radians.cos(), y: radians.sin() }
   })
 
-  var quartets = parallel.filled_by(quarter_headings, heading => {
-    match swept(chair, cell_size, heading, drawing, turns) {
-      some(cells) => Quartet.by_turning(cells)
-      none => Quartet.by_drawing(chair, cell_size, heading, drawing.reach)
-    }
+  // For a chair whose two sides match, the headings past an eighth of a turn mirror those before
+  // it.
+  count = if is_symmetric(chair.outline) { quarter_headings / 2 + 1 } else { quarter_headings }
+  shapes = parallel.filled_by(count, heading => {
+    swept(chair, cell_size, heading, drawing, turns).map(cells => Shape.of(cells))
   })
 
+  var by_heading = List<List<Square>>(), middle = drawing.reach
+  for heading in 0..heading_count {
+    (quarters, first) = (heading / quarter_headings, heading % quarter_headings)
+    is_mirrored = first >= count
+    shape = shapes[if is_mirrored { quarter_headings - first } else { first }].map(
+      found => found.moved(is_mirrored, quarters)
+    ) else Shape.drawn(chair, cell_size, heading, drawing.reach)
+    middle = min(middle, shape.middle_reach)
+    by_heading.push(shape.squares)
+  }
+
   // Four squares, one in each corner, cover a larger one around the pivot.
-  middle = quartets.map(quartet => quartet.middle_reach).min() else 0
   level = u64(2 * middle + 1).bit_width() - 1
   var core = [Square { column: -middle, row: -middle, level }].list()
   for quarter in 0..3 { core.push(core[quarter].turned()) }
 
-  by_heading = List.filled_by(heading_count, heading => {
-    quartets[heading % quarter_headings].squares[heading / quarter_headings].take()
-  })
-
   Footprints { by_heading, core }
 }
 
-fn Quartet.by_turning(cells: Bitmap) -> Quartet {
-  var squares: List<List<Square>> = [cells.squares()]
-  for quarter in 0..3 {
-    squares.push(squares[quarter].map(square => square.turned()))
-  }
-
-  Quartet { squares, middle_reach: cells.middle_reach() }
+fn Shape.of(cells: Bitmap) -> Shape {
+  Shape { squares: cells.squares(), middle_reach: cells.middle_reach() }
 }
 
-fn Quartet.by_drawing(chair: Chair, cell_size: CellSize, first: Heading, reach: Int) -> Quartet {
-  var quartet = Quartet { squares: [], middle_reach: reach }
-  for heading in first..heading_count by quarter_headings {
-    var cells = Bitmap.new(reach)
-    for span in footprint(chair, cell_size, heading) {
-      cells.add_span(span.row, span.first, span.last)
-    }
-
-    quartet.squares.push(cells.squares())
-    quartet.middle_reach = min(quartet.middle_reach, cells.middle_reach())
+// Returns the shape mirrored if that's asked for, and then turned left by some quarters.
+fn Shape.moved(self, is_mirrored: Bool, quarters: Int) -> Shape {
+  var squares = @squares.map(square => if is_mirrored { square.mirrored() } else { square })
+  for _ in 0..quarters {
+    for edit square in squares { square = square.turned() }
   }
 
-  quartet
+  Shape { squares, middle_reach: @middle_reach }
 }
+
+fn Shape.drawn(chair: Chair, cell_size: CellSize, heading: Heading, reach: Int) -> Shape {
+  var cells = Bitmap.new(reach)
+  for span in footprint(chair, cell_size, heading) {
+    cells.add_span(span.row, span.first, span.last)
+  }
+
+  Shape.of(cells)
+}
+
+// Says whether an outline's left side is the mirror image of its right, corner for corner.
+fn is_symmetric(outline: [Corner]) -> Bool {
+  start = outline.find_where(corner => mirrors(corner, outline[0])) else return false
+  for index, corner in outline {
+    if not mirrors(corner, outline[(start - index).floor_mod(outline.size)]) { return false }
+  }
+
+  true
+}
+
+fn mirrors(a: Corner, b: Corner) -> Bool { a.forward == b.forward and Int(a.left) + b.left == 0 }
 
 // An edge at the heading's middle. Its points move by `drift` at most from one angle to the next.
 data Edge { a: Point, b: Point, length: F64, drift: F64 }
@@ -80,7 +96,8 @@ data Edge { a: Point, b: Point, length: F64, drift: F64 }
 // `lean` for each unit of length.
 data Segment { low: Point, high: Point, slope: F64, lean: F64 }
 
-data Rows { first: Int, last: Int }
+// Up to 64 rows. Bit n is for row `first + n`.
+data Rows { first: Int, bits: u64 }
 
 type Sweep {
   cell_size: F64,
@@ -118,13 +135,16 @@ fn swept(
 
   sweep.fill(edges)
 
-  // The first and last angles account for most of the footprint's edge.
-  all_rows = Rows { first: -2 * drawing.reach - 2, last: 2 * drawing.reach + 2 }
-  for side in edges {
-    for angle in [0, turns.size - 1] { sweep.draw(sweep.segment(side, angle), all_rows) }
+  for first in -drawing.reach..=drawing.reach by 64 {
+    // The first and last angles account for most of the footprint's edge.
+    rows = Rows { first, bits: u64.max_value() }
+    for side in edges {
+      for angle in [0, turns.size - 1] { sweep.draw(sweep.segment(side, angle), rows) }
+    }
+
+    for side in edges { sweep.draw_angles(side, 0, turns.size - 1, rows) }
   }
 
-  for side in edges { sweep.draw_angles(side, 0, turns.size - 1, all_rows) }
   for (segment, rows) in sweep.close_calls {
     if sweep.rows_to_draw(segment, 0.0, rows) is not none { return none }
   }
@@ -174,32 +194,36 @@ inline fn Sweep.segment(self, side: Edge, angle: Int) -> Segment {
 
 inline fn Sweep.draw(edit self, segment: Segment, within: Rows) {
   margin = @margin - hair
-  rows = @rows_near(segment, margin, within)
-  for row in rows.first..=rows.last {
+  @rows_near(segment, margin, within).each(row => {
     (first, last) = @columns_near(segment, margin, row)
     @cells.add_span(row, first, last)
-  }
+  })
 }
 
-// Returns the first and last rows in which a wider margin around a segment would add a cell.
+// Returns the rows in which a wider margin around a segment would add a cell, if there are any.
 inline fn Sweep.rows_to_draw(self, segment: Segment, wider: F64, within: Rows) -> Rows? {
   margin = @margin + wider + hair
-  rows = @rows_near(segment, margin, within)
-  var first_row = Int.max_value(), last_row = Int.min_value()
-  for row in rows.first..=rows.last {
+  var bits = u64(0)
+  @rows_near(segment, margin, within).each(row => {
     (first, last) = @columns_near(segment, margin, row)
-    is_drawn = @cells.has_span(row, first, last)
-    first_row = min(first_row, if is_drawn { Int.max_value() } else { row })
-    last_row = if is_drawn { last_row } else { row }
-  }
+    bits |= u64(Int(not @cells.has_span(row, first, last))) << (row - within.first)
+  })
 
-  if first_row <= last_row { Rows { first: first_row, last: last_row } } else { none }
+  if bits == 0 { none } else { Rows { ..within, bits } }
 }
 
 inline fn Sweep.rows_near(self, segment: Segment, margin: F64, within: Rows) -> Rows {
-  Rows {
-    first: max(@cells_up(segment.low.y - margin) - 1, within.first),
-    last: min(@cells_down(segment.high.y + margin) + 1, within.last),
+  first = max(@cells_up(segment.low.y - margin) - 1 - within.first, 0)
+  last = min(@cells_down(segment.high.y + margin) + 1 - within.first, 63)
+  near = if first <= last { (u64.max_value() >> (63 - last + first)) << first } else { 0 }
+  Rows { ..within, bits: within.bits & near }
+}
+
+inline fn Rows.each(self, visit: fn(Int)) {
+  var left = @bits
+  while left != 0 {
+    visit(@first + left.trailing_zeros())
+    left &= left - 1
   }
 }
 

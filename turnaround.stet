@@ -178,7 +178,7 @@ fn TurnMap.roomy_cells(self, near: Pose, reach: Reach, columns: Axis, rows: Axis
 
   // These are the bits of one row of tiles, with a byte for each tile in each row of cells.
   stride = ((columns.last >> 3) - first_tile + 1).round_up(8)
-  var bytes = List.filled(8 * stride, u8(0)), spots = List<Spot>()
+  var bytes = List.filled(8 * stride, u8(0)), mixed = List<Int>(), spots = List<Spot>()
   for tile_row in rows.first >> 3..=rows.last >> 3 {
     (low, high) = (max(8 * tile_row, rows.first), min(8 * tile_row + 7, rows.last))
     var spans = [(0, -1); 8], left = columns.last + 1, right = -1
@@ -189,18 +189,21 @@ fn TurnMap.roomy_cells(self, near: Pose, reach: Reach, columns: Axis, rows: Axis
       if span.0 <= span.1 { (left, right) = (min(left, span.0), max(right, span.1)) }
     }
 
+    // The summaries settle most tiles. The sets of the others are all fetched before any is needed.
     bytes.fill(0)
+    mixed.clear()
     for tile in left >> 3..=right >> 3 {
-      if not half_turns.is_either_in(@cells.union_of_tile(tile, tile_row)) { continue }
-      bits = if half_turns.is_either_in(@cells.quads.in_tile(tile, tile_row)) {
-        u64.max_value()
-      } else {
-        @cells.cells_where(tile, tile_row, set => half_turns.is_either_in(set))
+      if half_turns.is_either_in(@cells.quads.in_tile(tile, tile_row)) {
+        spread(u64.max_value(), edit bytes[tile - first_tile..], stride)
+      } else if half_turns.is_either_in(@cells.union_of_tile(tile, tile_row)) {
+        @cells.prefetch_sets(tile, tile_row)
+        mixed.push(tile)
       }
+    }
 
-      for y in 0..8 {
-        bytes[y * stride + tile - first_tile] = u8.wrap(bits >> (8 * y))
-      }
+    for tile in mixed {
+      bits = @cells.cells_where(tile, tile_row, set => half_turns.is_either_in(set))
+      spread(bits, edit bytes[tile - first_tile..], stride)
     }
 
     for row in low..=high {
@@ -215,6 +218,11 @@ fn TurnMap.roomy_cells(self, near: Pose, reach: Reach, columns: Axis, rows: Axis
   }
 
   spots
+}
+
+// Stores each row of a tile's bits.
+inline fn spread(bits: u64, edit bytes: [u8], stride: Size) {
+  for y in 0..8 { bytes[y * stride] = u8.wrap(bits >> (8 * y)) }
 }
 
 inline fn add_spots(edit spots: List<Spot>, start: u16, end: u16, row: u16) {
