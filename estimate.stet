@@ -41,6 +41,7 @@ data Path {
   x: Ticks,
   y: Ticks,
   doubt: Doubt,
+  is_straight: Bool,
   ahead_x: F32,  // The way that it sets off, as long as the whole path.
   ahead_y: F32,
   radians: F32,
@@ -67,10 +68,14 @@ simd fn TurnMap.estimate_maneuver(
   var pose = Estimate { x: @ticks(start.x), y: @ticks(start.y), doubt: 0, bearing }
   for index, move in moves {
     (distance, turn) = distance_and_turn(move)
-    outcome = if distance != 0 {
-      @estimate_path(edit pose, distance, turn)
-    } else {
+
+    // A drive gets its own copy of the code, in which all that's about turning drops out.
+    outcome = if distance == 0 {
       @estimate_turn(edit pose, turn, at_start)
+    } else if turn == 0 {
+      @estimate_path(edit pose, distance, 0)
+    } else {
+      @estimate_path(edit pose, distance, turn)
     }
 
     if outcome is :blocked { return :blocked(index) }
@@ -138,13 +143,14 @@ inline fn Path.new(start: Estimate, length: F32, turn: Turn, pieces: Int) -> Pat
     x: start.x,
     y: start.y,
     doubt: start.doubt,
+    is_straight: turn == 0,
     ahead_x: length * cos,
     ahead_y: length * sin,
     radians,
     heading: (F32(start.bearing + full_turn) + 0.5) * headings_per_angle,
     sweep: F32(turn) * headings_per_angle,
     share,
-    bulge: (length * radians * 0.125).abs() * share * share,
+    bulge: if turn == 0 { 0.0 } else { (length * radians * 0.125).abs() * share * share },
   }
 }
 
@@ -160,7 +166,7 @@ inline fn TurnMap.estimate_path(
   doubt = Doubt.of(pose.doubt + 3 + pieces / pieces_per_tick) else return :unsure
   pose.doubt = doubt
   path = Path.new(pose, F32(distance) * @ticks_per_millimeter, turn, pieces)
-  pose.bearing = (pose.bearing + full_turn + turn) % full_turn
+  if turn != 0 { pose.bearing = (pose.bearing + full_turn + turn) % full_turn }
   var outcome = Outcome.clear, left = pieces
   while left > 0 {
     shares = path.shares(left, stretch_pieces)
@@ -372,6 +378,10 @@ inline fn Path.shares(self, left: Int, group: Int) -> Ends<F32> {
 
 // Returns the first and last headings that the chair may have between some shares of the path.
 inline fn Path.headings_between(self, shares: Ends<F32>) -> (Lanes<u32>, Lanes<u32>) {
+  if @is_straight {
+    return ([whole_heading(@heading); lanes], [whole_heading(@heading); lanes])
+  }
+
   var first = [u32(0); lanes], last = [u32(0); lanes]
   for k in 0..lanes {
     (from, to) = (@heading_at(shares.from[k]), @heading_at(shares.to[k]))
@@ -417,9 +427,13 @@ inline fn Path.ends(self, shares: Ends<F32>) -> (Ends<i32>, Ends<i32>) {
 
 // Returns where the chair is after a share of a path that turns by half a turn at most.
 inline fn Path.at(self, share: F32) -> (i32, i32) {
+  (ahead_x, ahead_y) = (share * @ahead_x, share * @ahead_y)
+  if @is_straight {
+    return (i32(@x) +% whole_ticks(ahead_x), i32(@y) +% whole_ticks(ahead_y))
+  }
+
   radians = @radians * share
   (along, aside) = (series(sine_terms, radians * radians), series(cosine_terms, radians * radians))
-  (ahead_x, ahead_y) = (share * @ahead_x, share * @ahead_y)
   x = along.mul_add(ahead_x, aside * -(radians * ahead_y))
   y = along.mul_add(ahead_y, aside * (radians * ahead_x))
   (i32(@x) +% whole_ticks(x), i32(@y) +% whole_ticks(y))
