@@ -36,12 +36,15 @@ type Outcome = clear | blocked | unsure
 // The chair is within `doubt` of (x, y) along each axis.
 data Estimate { x: Ticks, y: Ticks, doubt: Doubt, bearing: Bearing }
 
+// A bend is up to half a turn, and a curl up to a full one.
+type Shape = straight | bend | curl
+
 // A drive or a curve, and how it's cut into pieces.
 data Path {
   x: Ticks,
   y: Ticks,
   doubt: Doubt,
-  is_straight: Bool,
+  shape: Shape,
   ahead_x: F32,  // The way that it sets off, as long as the whole path.
   ahead_y: F32,
   radians: F32,
@@ -143,7 +146,7 @@ inline fn Path.new(start: Estimate, length: F32, turn: Turn, pieces: Int) -> Pat
     x: start.x,
     y: start.y,
     doubt: start.doubt,
-    is_straight: turn == 0,
+    shape: if turn == 0 { :straight } else if turn.abs() <= half_turn { :bend } else { :curl },
     ahead_x: length * cos,
     ahead_y: length * sin,
     radians,
@@ -161,7 +164,7 @@ inline fn TurnMap.estimate_path(
   distance: Distance,
   turn: Turn,
 ) -> Outcome {
-  if turn.abs() > half_turn { return :unsure }
+  if turn.abs() > full_turn { return :unsure }
   pieces = max(@cell_holding(2 * distance.abs() - 1) + 1, turn.abs().ceil_div(heading_step / 2))
   doubt = Doubt.of(pose.doubt + 3 + pieces / pieces_per_tick) else return :unsure
   pose.doubt = doubt
@@ -378,7 +381,7 @@ inline fn Path.shares(self, left: Int, group: Int) -> Ends<F32> {
 
 // Returns the first and last headings that the chair may have between some shares of the path.
 inline fn Path.headings_between(self, shares: Ends<F32>) -> (Lanes<u32>, Lanes<u32>) {
-  if @is_straight {
+  if @shape is :straight {
     return ([whole_heading(@heading); lanes], [whole_heading(@heading); lanes])
   }
 
@@ -401,7 +404,7 @@ inline fn Path.sure_heading(self, share: F32) -> u64 {
 
 inline fn Path.heading_at(self, share: F32) -> F32 { @sweep.mul_add(share, @heading) }
 
-// A path's headings are between 32 and 160.
+// A path's headings are between 0 and 192.
 inline fn whole_heading(heading: F32) -> u32 { u32(heading.to_int_clamped(0, 255)) }
 
 // These take one instruction, where `min` and `max` also have to look for NaN.
@@ -415,31 +418,54 @@ inline fn larger(a: F32, b: F32) -> F32 {
 
 // Returns x and y at some shares of the path.
 inline fn Path.ends(self, shares: Ends<F32>) -> (Ends<i32>, Ends<i32>) {
+  match @shape {
+    :straight => @ends_as(:straight, shares)
+    :bend => @ends_as(:bend, shares)
+    :curl => @ends_as(:curl, shares)
+  }
+}
+
+// The shape is a constant here, so the loop has no choice to make.
+inline fn Path.ends_as(self, shape: Shape, shares: Ends<F32>) -> (Ends<i32>, Ends<i32>) {
   var xs = Ends { from: [i32(0); lanes], to: [i32(0); lanes] }
   var ys = Ends { from: [i32(0); lanes], to: [i32(0); lanes] }
   for k in 0..lanes {
-    (xs.to[k], ys.to[k]) = @at(shares.to[k])
-    (xs.from[k], ys.from[k]) = @at(shares.from[k])
+    (xs.to[k], ys.to[k]) = @at(shape, shares.to[k])
+    (xs.from[k], ys.from[k]) = @at(shape, shares.from[k])
   }
 
   (xs, ys)
 }
 
-// Returns where the chair is after a share of a path that turns by half a turn at most.
-inline fn Path.at(self, share: F32) -> (i32, i32) {
-  (ahead_x, ahead_y) = (share * @ahead_x, share * @ahead_y)
-  if @is_straight {
-    return (i32(@x) +% whole_ticks(ahead_x), i32(@y) +% whole_ticks(ahead_y))
+// Returns where the chair is after a share of the path.
+inline fn Path.at(self, shape: Shape, share: F32) -> (i32, i32) {
+  (ahead_x, ahead_y, radians) = (share * @ahead_x, share * @ahead_y, share * @radians)
+  (x, y) = if shape is :straight {
+    (ahead_x, ahead_y)
+  } else {
+    (along, aside) = if shape is :bend { sine_ratios(radians) } else { wide_sine_ratios(radians) }
+    (
+      along.mul_add(ahead_x, aside * -(radians * ahead_y)),
+      along.mul_add(ahead_y, aside * (radians * ahead_x)),
+    )
   }
 
-  radians = @radians * share
-  (along, aside) = (series(sine_terms, radians * radians), series(cosine_terms, radians * radians))
-  x = along.mul_add(ahead_x, aside * -(radians * ahead_y))
-  y = along.mul_add(ahead_y, aside * (radians * ahead_x))
   (i32(@x) +% whole_ticks(x), i32(@y) +% whole_ticks(y))
 }
 
-// These are the Taylor series of sin(a) / a and (1 - cos(a)) / a², in powers of a².
+// Returns sin(a) / a and (1 - cos(a)) / a², for an angle of up to half a turn.
+inline fn sine_ratios(angle: F32) -> (F32, F32) {
+  (series(sine_terms, angle * angle), series(cosine_terms, angle * angle))
+}
+
+// The same for up to a full turn, by the formulas for a double angle.
+inline fn wide_sine_ratios(angle: F32) -> (F32, F32) {
+  half = 0.5 * angle
+  (sine, cosine) = sine_ratios(half)
+  (sine * (1.0 - half * half * cosine), 0.5 * sine * sine)
+}
+
+// These are the two ratios' Taylor series, in powers of a².
 const sine_terms: [F32; 8] = taylor_terms(1)
 const cosine_terms: [F32; 8] = taylor_terms(2)
 

@@ -20,6 +20,9 @@ const region_columns = 512
 // This many regions are worked on while those before them are packed.
 const wave_regions = 16
 
+// A chair that's thousands of cells long has large planes, so a wave then has fewer regions.
+const wave_plane_bytes = 256 << 20
+
 // The size of a region, and how its planes are laid out. They have a border that's wide enough for
 // every footprint. The bytes are in order of level, then row, then column.
 data Layout { columns: Size, rows: Size, border: Border, levels: Size, stride: Size, plane: Size }
@@ -39,13 +42,14 @@ pub fn clear_headings(floor: Floor, chair: Chair) -> Runs {
   (columns, rows) = (plan.layout.columns, plan.layout.rows)
   across = floor.columns.ceil_div(columns)
   regions = across * floor.rows.ceil_div(rows)
+  wave = (wave_plane_bytes / (plan.layout.levels * plan.layout.plane)).clamp(1, wave_regions)
   var packer = Packer.new(floor.columns, floor.rows), ready = List<Patch>()
-  for first in 0..regions by wave_regions {
+  for first in 0..regions by wave {
     (_, next) = parallel.both_complete(
       () => {
         for patch in ready { packer.add(patch) }
       },
-      () => parallel.filled_by(min(wave_regions, regions - first), index => {
+      () => parallel.filled_by(min(wave, regions - first), index => {
         region = first + index
         fit_region(floor, plan, region % across * columns, region / across * rows)
       }),

@@ -328,15 +328,12 @@ test "a path's end is estimated well within its doubt" (seed: u32) {
   var rng = random.new(seed)
   for _ in 0..200 {
     angle = awkward_angle(edit rng, full_turn).floor_mod(full_turn)
-    turn = if rng.chance(0.2) {
-      half_turn - rng.below(100)
-    } else {
-      rng.between(-half_turn, half_turn)
-    }
+    most = half_turn * rng.between(1, 2)
+    turn = if rng.chance(0.2) { most - rng.below(100) } else { rng.between(-most, most) }
 
     pose = Estimate { x: 1 << 29, y: 1 << 29, doubt: 0, bearing: headings.from_first_edge(angle) }
     path = Path.new(pose, F32(1 << 25), turn, 4_096)
-    ((x, y), exact) = (path.at(1.0), chord(angle, F64(1 << 25), F64(turn)))
+    ((x, y), exact) = (path.at(path.shape, 1.0), chord(angle, F64(1 << 25), F64(turn)))
     error = (F64(x - pose.x) - exact.x).hypot(F64(y - pose.y) - exact.y)
     expect error < F64(4_096 / pieces_per_tick) / 8.0
   }
