@@ -108,7 +108,7 @@ pub fn Bitmap.squares(self) -> List<Square> {
       in_column = bits_at(anchors, 64 * word - stride) & bits_at(anchors, 64 * word + stride)
       var left = wanted
       while left != 0 {
-        bit = left.trailing_zeros() & 63
+        bit = left.trailing_zeros()
         left &= left - 1
         (column, row) = ((64 * word + bit) % stride, (64 * word + bit) / stride)
         slides_sideways = ((in_row >> bit) & 1 == 1) & (column & (side - 1) != 0)

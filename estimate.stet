@@ -20,6 +20,13 @@ const quad_shift = cell_shift + 2
 const tile_shift = cell_shift + 3
 type Ticks = Int where -(1 << 26) < it < (1 << 30) + (1 << 26)
 
+// These ranges show that the sums in the lanes can't overflow.
+type Offset = i32 where -(1 << 26) <= it <= 1 << 26
+type Position = i32 where -(1 << 27) < it < (1 << 30) + (1 << 27)
+type Padding = i32 where 0 <= it < 1 << cell_shift
+type QuadNumber = i32 where 0 <= it <= 1 << 14
+type HeadingNumber = u32 where it < 256
+
 // Each piece of a path adds less than an eighth of a tick to the error, several times over. With
 // more doubt than this, a stretch's box could be wider than a quad.
 const pieces_per_tick = 8
@@ -56,6 +63,7 @@ data Path {
 
 // Parts of a path, one in each lane, by what something is at their two ends.
 data Ends<T> { from: Lanes<T>, to: Lanes<T> }
+const no_positions: Ends<Position> = Ends { from: [0; lanes], to: [0; lanes] }
 data Box { left: Int, right: Int, bottom: Int, top: Int }
 
 // The chair has to be clear at the start, where the headings are `at_start`.
@@ -140,6 +148,8 @@ inline fn TurnMap.headings_in_box(self, box: Box) -> (u64, u64) {
 
 // The length is in ticks.
 inline fn Path.new(start: Estimate, length: F32, turn: Turn, pieces: Int) -> Path {
+  require length.abs() < 6e7, -full_turn <= turn <= full_turn
+
   (cos, sin) = rough_direction(start.bearing)
   (share, radians) = (1.0 / F32(pieces), F32(turn) * radians_per_angle)
   Path {
@@ -181,7 +191,7 @@ inline fn TurnMap.estimate_path(
 
     var doubtful = @doubtful_stretches(path, shares, xs, ys)
     while doubtful != 0 {
-      lane = doubtful.trailing_zeros() & (lanes - 1)
+      lane = doubtful.trailing_zeros()
       doubtful &= doubtful - 1
       chord = Chord {
         from_x: xs.from[lane],
@@ -218,11 +228,12 @@ inline fn TurnMap.doubtful_stretches(
   self,
   path: Path,
   shares: Ends<F32>,
-  xs: Ends<i32>,
-  ys: Ends<i32>,
+  xs: Ends<Position>,
+  ys: Ends<Position>,
 ) -> u32 {
   // A stretch bulges by the square of its length, and its pieces' boxes are padded too.
-  padding = ticks_over(F32(stretch_pieces * stretch_pieces + 1) * path.bulge) +% i32(path.doubt)
+  padding: Padding =
+    ticks_over(F32(stretch_pieces * stretch_pieces + 1) * path.bulge) + i32(path.doubt)
   quads = @cells.quads
   (first_columns, last_columns) = quads_between(xs, padding, quads.last_column)
   (below, above) = quads_between(ys, padding, quads.last_row)
@@ -230,15 +241,15 @@ inline fn TurnMap.doubtful_stretches(
   for rows in [below, above] {
     for columns in [first_columns, last_columns] {
       for k in 0..lanes {
-        clear[k] &= quads.bits[Int(rows[k] *% i32(quads.stride) +% columns[k])]
+        clear[k] &= quads.bits[Int(rows[k] * i32(quads.stride) + columns[k])]
       }
     }
   }
 
   (first, last) = path.headings_between(shares)
   lanes_where(k => {
-    arc = (u64(2) <<% Int((last[k] -% first[k]) & 63)) -% 1
-    needed = (arc <<% Int(first[k] & 63)) | (arc >> Int((0 -% first[k]) & 63))
+    arc = u64.max_value() >> Int(63 + first[k] - last[k])
+    needed = arc.rotate_left(Int(first[k] & 63))
     (needed & ~clear[k] != 0) & (shares.to[k] > 0.0)
   })
 }
@@ -254,17 +265,21 @@ inline fn lanes_where(test: fn(Int) -> Bool) -> u32 {
 
 // Returns the first and last quads along one axis. One that's past the floor's edge becomes the
 // empty one at the edge.
-inline fn quads_between(ends: Ends<i32>, padding: i32, last: u16) -> (Lanes<i32>, Lanes<i32>) {
-  var low = [i32(0); lanes], high = [i32(0); lanes]
+inline fn quads_between(
+  ends: Ends<Position>,
+  padding: Padding,
+  last: runs.QuadCount,
+) -> (Lanes<QuadNumber>, Lanes<QuadNumber>) {
+  var low: Lanes<QuadNumber> = [0; lanes], high: Lanes<QuadNumber> = [0; lanes]
   for k in 0..lanes {
-    low[k] = ((min(ends.from[k], ends.to[k]) -% padding) >> quad_shift).clamp(0, i32(last))
-    high[k] = ((max(ends.from[k], ends.to[k]) +% padding) >> quad_shift).clamp(0, i32(last))
+    low[k] = ((min(ends.from[k], ends.to[k]) - padding) >> quad_shift).clamp(0, i32(last))
+    high[k] = ((max(ends.from[k], ends.to[k]) + padding) >> quad_shift).clamp(0, i32(last))
   }
 
   (low, high)
 }
 
-data Chord { from_x: i32, from_y: i32, to_x: i32, to_y: i32 }
+data Chord { from_x: Ticks, from_y: Ticks, to_x: Ticks, to_y: Ticks }
 
 const reciprocals: Lanes<F32> = [
   0.0,
@@ -285,33 +300,33 @@ simd fn TurnMap.estimate_stretch(self, path: Path, left: Int, chord: Chord) -> O
   count = min(left, stretch_pieces)
 
   // The stretch is taken for a parabola, which is off by less than 1.5 times a piece's bulge.
-  (back_x, back_y) = (F32(chord.from_x -% chord.to_x), F32(chord.from_y -% chord.to_y))
+  (back_x, back_y) = (F32(chord.from_x - chord.to_x), F32(chord.from_y - chord.to_y))
   half_radians = 0.5 * path.radians * path.share * F32(count)
-  var xs = Ends { from: [i32(0); lanes], to: [i32(0); lanes] }
-  var ys = Ends { from: [i32(0); lanes], to: [i32(0); lanes] }
+  var xs = no_positions
+  var ys = no_positions
   for k in 0..lanes {
     (near, far) =
       (lane_numbers[k] * reciprocals[count], (lane_numbers[k] + 1.0) * reciprocals[count])
     (near_aside, far_aside) = (near * (1.0 - near) * half_radians, far * (1.0 - far) * half_radians)
-    xs.to[k] = chord.to_x +% whole_ticks(near_aside.mul_add(-back_y, near * back_x))
-    ys.to[k] = chord.to_y +% whole_ticks(near_aside.mul_add(back_x, near * back_y))
-    xs.from[k] = chord.to_x +% whole_ticks(far_aside.mul_add(-back_y, far * back_x))
-    ys.from[k] = chord.to_y +% whole_ticks(far_aside.mul_add(back_x, far * back_y))
+    xs.to[k] = i32(chord.to_x) + whole_ticks(near_aside.mul_add(-back_y, near * back_x))
+    ys.to[k] = i32(chord.to_y) + whole_ticks(near_aside.mul_add(back_x, near * back_y))
+    xs.from[k] = i32(chord.to_x) + whole_ticks(far_aside.mul_add(-back_y, far * back_x))
+    ys.from[k] = i32(chord.to_y) + whole_ticks(far_aside.mul_add(back_x, far * back_y))
   }
 
-  doubt = ticks_over(1.5 * path.bulge) +% i32(path.doubt + 2)
-  padding = ticks_over(path.bulge) +% doubt
+  doubt = ticks_over(1.5 * path.bulge) + i32(path.doubt + 2)
+  padding: Padding = ticks_over(path.bulge) + doubt
   (columns, rows) = (i32(@cells.columns), i32(@cells.rows))
-  var tiles = [u32(0); lanes], items = [u32(0); lanes]
+  var tiles = [u32(0); lanes], items: Lanes<runs.Item> = [0; lanes]
   for k in 0..lanes {
     (column, row) =
       ((xs.to[k] >> cell_shift).clamp(0, columns - 1), (ys.to[k] >> cell_shift).clamp(0, rows - 1))
-    (tiles[k], items[k]) = @cells.place_of(u32(column), u32(row))
+    (tiles[k], items[k]) = @cells.place_of(u16(column), u16(row))
   }
 
   var doubtful = lanes_where(k => {
     (x, y) = (Span.of(xs, k, padding), Span.of(ys, k, padding))
-    has_more_cells = (x.last -% x.first) +% (y.last -% y.first) > min(x.steps +% y.steps, 1)
+    has_more_cells = (x.last - x.first) + (y.last - y.first) > min(x.steps + y.steps, 1)
     has_more_cells | (min(x.first, y.first) < 0) | (x.last >= columns) | (y.last >= rows)
   })
 
@@ -332,7 +347,7 @@ simd fn TurnMap.estimate_stretch(self, path: Path, left: Int, chord: Chord) -> O
   doubtful &= (u32(1) << count) - 1
   var outcome = Outcome.clear
   while doubtful != 0 {
-    k = doubtful.trailing_zeros() & (lanes - 1)
+    k = doubtful.trailing_zeros()
     doubtful &= doubtful - 1
     (from_x, from_y, to_x, to_y) = (Int(xs.from[k]), Int(ys.from[k]), Int(xs.to[k]), Int(ys.to[k]))
     (in_all, _) = @headings_in_box(Box.between(from_x, from_y, to_x, to_y, padding))
@@ -354,17 +369,17 @@ simd fn TurnMap.estimate_stretch(self, path: Path, left: Int, chord: Chord) -> O
 // The cells of a piece's box along one axis, and how many cells apart the piece's ends are.
 data Span { first: i32, last: i32, steps: i32 }
 
-inline fn Span.of(ends: Ends<i32>, lane: Int, padding: i32) -> Span {
+inline fn Span.of(ends: Ends<Position>, lane: Int, padding: Padding) -> Span {
   (low, high) = (min(ends.from[lane], ends.to[lane]), max(ends.from[lane], ends.to[lane]))
   Span {
-    first: (low -% padding) >> cell_shift,
-    last: (high +% padding) >> cell_shift,
-    steps: (high >> cell_shift) -% (low >> cell_shift),
+    first: (low - padding) >> cell_shift,
+    last: (high + padding) >> cell_shift,
+    steps: (high >> cell_shift) - (low >> cell_shift),
   }
 }
 
-// `max_doubt` keeps a path's length well inside this range.
-inline fn whole_ticks(length: F32) -> i32 { i32(length.to_int_clamped(-(1 << 26), 1 << 26)) }
+// Only a clamped conversion can be done in lanes. It never clamps, as `Path.new` checks the length.
+inline fn whole_ticks(length: F32) -> Offset { i32(length.to_int_clamped(-(1 << 26), 1 << 26)) }
 inline fn ticks_over(length: F32) -> i32 { whole_ticks(length) + 1 }
 
 // Returns how far along the path some groups of pieces start and end, working back from the first
@@ -380,12 +395,15 @@ inline fn Path.shares(self, left: Int, group: Int) -> Ends<F32> {
 }
 
 // Returns the first and last headings that the chair may have between some shares of the path.
-inline fn Path.headings_between(self, shares: Ends<F32>) -> (Lanes<u32>, Lanes<u32>) {
+inline fn Path.headings_between(
+  self,
+  shares: Ends<F32>,
+) -> (Lanes<HeadingNumber>, Lanes<HeadingNumber>) {
   if @shape is :straight {
     return ([whole_heading(@heading); lanes], [whole_heading(@heading); lanes])
   }
 
-  var first = [u32(0); lanes], last = [u32(0); lanes]
+  var first: Lanes<HeadingNumber> = [0; lanes], last: Lanes<HeadingNumber> = [0; lanes]
   for k in 0..lanes {
     (from, to) = (@heading_at(shares.from[k]), @heading_at(shares.to[k]))
     first[k] = whole_heading(smaller(from, to) - heading_doubt)
@@ -404,8 +422,8 @@ inline fn Path.sure_heading(self, share: F32) -> u64 {
 
 inline fn Path.heading_at(self, share: F32) -> F32 { @sweep.mul_add(share, @heading) }
 
-// A path's headings are between 0 and 192.
-inline fn whole_heading(heading: F32) -> u32 { u32(heading.to_int_clamped(0, 255)) }
+// This never clamps either, since `Path.new` checks the turn, and so headings are from 0 to 192.
+inline fn whole_heading(heading: F32) -> HeadingNumber { u32(heading.to_int_clamped(0, 255)) }
 
 // These take one instruction, where `min` and `max` also have to look for NaN.
 inline fn smaller(a: F32, b: F32) -> F32 {
@@ -417,7 +435,7 @@ inline fn larger(a: F32, b: F32) -> F32 {
 }
 
 // Returns x and y at some shares of the path.
-inline fn Path.ends(self, shares: Ends<F32>) -> (Ends<i32>, Ends<i32>) {
+inline fn Path.ends(self, shares: Ends<F32>) -> (Ends<Position>, Ends<Position>) {
   match @shape {
     :straight => @ends_as(:straight, shares)
     :bend => @ends_as(:bend, shares)
@@ -426,9 +444,9 @@ inline fn Path.ends(self, shares: Ends<F32>) -> (Ends<i32>, Ends<i32>) {
 }
 
 // The shape is a constant here, so the loop has no choice to make.
-inline fn Path.ends_as(self, shape: Shape, shares: Ends<F32>) -> (Ends<i32>, Ends<i32>) {
-  var xs = Ends { from: [i32(0); lanes], to: [i32(0); lanes] }
-  var ys = Ends { from: [i32(0); lanes], to: [i32(0); lanes] }
+inline fn Path.ends_as(self, shape: Shape, shares: Ends<F32>) -> (Ends<Position>, Ends<Position>) {
+  var xs = no_positions
+  var ys = no_positions
   for k in 0..lanes {
     (xs.to[k], ys.to[k]) = @at(shape, shares.to[k])
     (xs.from[k], ys.from[k]) = @at(shape, shares.from[k])
@@ -438,7 +456,7 @@ inline fn Path.ends_as(self, shape: Shape, shares: Ends<F32>) -> (Ends<i32>, End
 }
 
 // Returns where the chair is after a share of the path.
-inline fn Path.at(self, shape: Shape, share: F32) -> (i32, i32) {
+inline fn Path.at(self, shape: Shape, share: F32) -> (Position, Position) {
   (ahead_x, ahead_y, radians) = (share * @ahead_x, share * @ahead_y, share * @radians)
   (x, y) = if shape is :straight {
     (ahead_x, ahead_y)
@@ -450,7 +468,7 @@ inline fn Path.at(self, shape: Shape, share: F32) -> (i32, i32) {
     )
   }
 
-  (i32(@x) +% whole_ticks(x), i32(@y) +% whole_ticks(y))
+  (i32(@x) + whole_ticks(x), i32(@y) + whole_ticks(y))
 }
 
 // Returns sin(a) / a and (1 - cos(a)) / a², for an angle of up to half a turn.

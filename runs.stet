@@ -19,10 +19,12 @@ pub const quad_side = 4
 pub const block_tiles = 8
 pub const block_columns = block_tiles * tile_side
 pub type Block = [[u64; block_tiles]; 64]
+pub type Item = u32 where it < 64
 
 // Bit n of a tile's `starts` is set if step n of its path starts a run. Step 0 always does, so its
 // bit says instead whether the path goes along the rows.
 type Step = Int where 0 <= it < 64
+type SmallStep = u8 where it < 64
 
 // Returns the block's item at a step. The path doubles back at the end of each row or column.
 inline fn item_at(step: Step, is_along_rows: Bool) -> Step {
@@ -31,11 +33,11 @@ inline fn item_at(step: Step, is_along_rows: Bool) -> Step {
 }
 
 // These are the paths along the columns and then along the rows, as a table each way.
-const items_by_step: [u8; 128] = path_table(false)
-const steps_by_item: [u8; 128] = path_table(true)
+const items_by_step: [SmallStep; 128] = path_table(false)
+const steps_by_item: [SmallStep; 128] = path_table(true)
 
-fn path_table(is_inverse: Bool) -> [u8; 128] {
-  var entries = [u8(0); 128]
+fn path_table(is_inverse: Bool) -> [SmallStep; 128] {
+  var entries: [SmallStep; 128] = [0; 128]
   for path in 0..2 {
     for step in 0..64 {
       item = item_at(step, path == 1)
@@ -91,7 +93,8 @@ pub type Runs {
 }
 
 // The quads at the floor's edges are empty, so they can stand for everything past them.
-pub data Quads { last_column: u16, last_row: u16, stride: u16, bits: List<u64> }
+pub data Quads { last_column: QuadCount, last_row: QuadCount, stride: QuadCount, bits: List<u64> }
+pub type QuadCount = Int where 0 <= it <= 1 << 14
 
 // Returns the bits that are in all four of a tile's quads.
 pub inline fn Quads.in_tile(self, tile_column: Int, tile_row: Int) -> u64 {
@@ -113,13 +116,14 @@ pub inline fn Runs.get(self, column: Int, row: Int) -> u64 {
 }
 
 // Returns the tile that a cell is in, and its item there. Vector code can work out many at once.
-pub inline fn Runs.place_of(self, column: u32, row: u32) -> (u32, u32) {
-  ((row >> 3) *% u32(@row_tiles) +% (column >> 3), 8 * (column & 7) + (row & 7))
+pub inline fn Runs.place_of(self, column: u16, row: u16) -> (u32, Item) {
+  (x, y) = (u32(column), u32(row))
+  ((y >> 3) * u32(@row_tiles) + (x >> 3), 8 * (x & 7) + (y & 7))
 }
 
-pub inline fn Runs.set_at(self, tile: u32, item: u32) -> u64 {
+pub inline fn Runs.set_at(self, tile: u32, item: Item) -> u64 {
   starts = @starts[tile]
-  step = Int(steps_by_item[64 * Int(starts & 1) + Int(item & 63)]) & 63
+  step = Int(steps_by_item[64 * Int(starts & 1) + Int(item)])
   later_runs = ((starts >> 1) & ((u64(1) << step) - 1)).count_ones()
   @sets[Int(@numbers.get(Int(@first_runs[tile]) + later_runs))]
 }
@@ -222,7 +226,7 @@ pub inline fn Patch.add_block(edit self, block: Block) {
     path = 64 * Int(is_along_rows)
     var left = starts | 1
     while left != 0 {
-      @sets.push(block[Int(items_by_step[path + (left.trailing_zeros() & 63)]) & 63][lane])
+      @sets.push(block[Int(items_by_step[path + left.trailing_zeros()])][lane])
       left &= left - 1
     }
   }
@@ -241,11 +245,11 @@ pub fn Patch.add_empty_block(edit self) {
 // of its set there, so that there's less for the packer to do alone. A small cache finds the
 // repeats, and any that it misses are found later.
 pub fn Patch.finish(edit self) {
-  var cache = [u32(0); 4_096], count = 0
+  var cache = [u32(0); 1 << 12], count = 0
   @runs = List.filled(@sets.size, u32(0))
   for run in 0..@runs.size {
     set = @sets[run]
-    edit cached = cache[slot_for(set, 52) & 4_095]
+    edit cached = cache[slot_for(set, 64 - 12)]
     is_repeat = (Int(cached) < count) & (@sets[Int(cached)] == set)
     cached = if is_repeat { cached } else { u32(count) }
     @sets[count] = set
@@ -357,9 +361,9 @@ pub fn Packer.new(columns: CellCount, rows: CellCount) -> Packer {
     sets: [],
     unions: List.filled(tiles, u64(0)),
     quads: Quads {
-      last_column: u16((columns - 1) / quad_side),
-      last_row: u16((rows - 1) / quad_side),
-      stride: u16(2 * row_tiles),
+      last_column: (columns - 1) / quad_side,
+      last_row: (rows - 1) / quad_side,
+      stride: 2 * row_tiles,
       bits: List.filled(4 * tiles, u64(0)),
     },
   }
@@ -415,7 +419,7 @@ fn Quads.set_row(edit self, first_tile: Size, tile_row: Size, tiles: [[u64; 4]])
 }
 
 fn Quads.empty_edges(edit self) {
-  for row in 0..=Int(@last_row) {
+  for row in 0..=@last_row {
     edit bits = @bits.chunk(row, @stride)
     if row == 0 or row == @last_row { bits.fill(0) }
     bits[0] = 0

@@ -18,8 +18,8 @@ fn expect_same_cells(cells: [u64], columns: Int) {
   }
 
   quads = runs.quads
-  for row in 0..=Int(quads.last_row) {
-    for column in 0..=Int(quads.last_column) {
+  for row in 0..=quads.last_row {
+    for column in 0..=quads.last_column {
       is_inner = 0 < column < quads.last_column and 0 < row < quads.last_row
       var common = if is_inner { u64.max_value() } else { 0 }
       for i in 0..if is_inner { 16 } else { 0 } {

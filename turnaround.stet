@@ -241,6 +241,8 @@ inline fn each_run(bytes: [u8], first: Int, visit: fn(Int, Int)) {
   }
 }
 
+type Shift = Int where 0 <= it < 64
+
 // A stable radix sort, whose digits are smaller if there are few spots.
 fn sort_spots(edit spots: List<Spot>, column_ranks: [u64], row_ranks: [u64]) {
   if spots.size < 2 { return }
@@ -250,7 +252,8 @@ fn sort_spots(edit spots: List<Spot>, column_ranks: [u64], row_ranks: [u64]) {
   var digits = List.filled(spots.size, u16(0)), places = List<u32>()
   for pass in 0..passes {
     digit_bits = rank_bits.ceil_div(passes)
-    (shift, mask) = ((pass * digit_bits) & 63, u16((1 << digit_bits) - 1))
+    shift: Shift = pass * digit_bits
+    mask = u16((1 << digit_bits) - 1)
     places.clear()
     places.grow_by(Int(mask) + 1, 0)
     for index, spot in spots {
