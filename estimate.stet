@@ -296,7 +296,6 @@ const reciprocals: Lanes<F32> = [
 // each lane. Most pieces need only the cells at their two ends.
 simd fn TurnMap.estimate_stretch(self, path: Path, left: Int, chord: Chord) -> Outcome {
   simd512.enable()
-  hint.no_inline()
   count = min(left, stretch_pieces)
 
   // The stretch is taken for a parabola, which is off by less than 1.5 times a piece's bulge.

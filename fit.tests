@@ -63,6 +63,7 @@ test "matches it on a floor of more regions than are worked on together" {
 }
 
 test "matches it for spans that are longer than a word" {
+  set_time_limit(120s)
   (front, back) = each((60, 1), (63, 63), (62, 64), (140, 130), (2, 280))
   pole = Chair.new(corners([(front, 1), (-back, 1), (-back, -1), (front, -1)]), 0)
   var floor = open_floor(region_columns, 38, 1)

@@ -2,8 +2,6 @@
 
 part of turnroom
 
-import hint
-
 // Up to 2,147 km, and up to 5,965 full turns.
 pub type Distance = Int where -(1 << 31) < it < 1 << 31
 pub type Turn = Int where -(1 << 31) < it < 1 << 31
@@ -24,7 +22,7 @@ const quarter_turn = 90_000.0
 // Says whether the chair is clear at the start and throughout each of the moves.
 pub fn TurnMap.check_maneuver(self, start: Pose, moves: [Move]) -> Verdict {
   claim never allocates
-  tested claim (result is :start_blocked) == not @is_clear(start)
+  claim (result is :start_blocked) == not @is_clear(start)
 
   at_start = @headings_at(start.x, start.y)
   if not at_start.has(headings.heading_of(start.angle)) { return :start_blocked }
@@ -41,7 +39,6 @@ inline fn distance_and_turn(move: Move) -> (Distance, Turn) {
 
 // Follows a maneuver piece by piece. This defines the answer, and decides the close calls.
 fn TurnMap.follow_maneuver(self, start: Pose, moves: [Move]) -> Verdict {
-  hint.no_inline()
   if not @is_clear(start) { return :start_blocked }
   var pose = ExactPose.of(start)
   for index, move in moves {

@@ -167,13 +167,14 @@ fn Sweep.fill(edit self, edges: [Edge]) {
 
 // Draws an edge at whichever angles from `first` to `last` could add a cell to some rows.
 fn Sweep.draw_angles(edit self, side: Edge, first: Int, last: Int, within: Rows) {
+  require 0 <= first <= last
   decreases last - first
 
   middle = (first + last) / 2
   segment = @segment(side, middle)
   rows = @rows_to_draw(segment, side.drift * F64(last - middle), within) else return
   @draw(segment, rows)
-  if first >= last {
+  if first == last {
     @close_calls.push((segment, rows))
     return
   }

@@ -136,8 +136,6 @@ inline fn TurnMap.is_cramped_and_clear(
 // Lists the middles of the cells within reach where a chair at this pose's angle could turn around,
 // nearest first. They're for a route planner to choose from, since some may be behind a wall.
 pub fn TurnMap.turnaround_spots(self, near: Pose, reach: Reach) -> List<Pose> {
-  tested claim every spot in result { @turnaround(spot) is not none }
-
   (first_column, last_column) = @cells_within(near.x, reach, @cells.columns)
   (first_row, last_row) = @cells_within(near.y, reach, @cells.rows)
   if first_column > last_column or first_row > last_row { return [] }

@@ -435,7 +435,9 @@ test "the spots are all those within reach, nearest first" (seed: u32) {
   }
 
   reach = rng.below(2_000)
-  expect map.turnaround_spots(near, reach) == map.plain_spots(near, reach)
+  spots = map.turnaround_spots(near, reach)
+  expect spots == map.plain_spots(near, reach)
+  expect spots.all(spot => map.turnaround(spot) is not none)
 }
 
 test "so are those on a speckled or a cramped map, with cells of any size" (seed: u32) {
@@ -452,7 +454,9 @@ test "so are those on a speckled or a cramped map, with cells of any size" (seed
   pose = awkward_pose(edit rng, map)
   near = Pose { x: pose.x - away, y: pose.y, angle }
   reach = away + rng.below(150 * size) / rng.between(1, 10)
-  expect map.turnaround_spots(near, reach) == map.plain_spots(near, reach)
+  spots = map.turnaround_spots(near, reach)
+  expect spots == map.plain_spots(near, reach)
+  expect spots.all(spot => map.turnaround(spot) is not none)
 }
 
 // Looks at every cell of the map.
