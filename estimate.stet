@@ -27,8 +27,8 @@ type Padding = i32 where 0 <= it < 1 << cell_shift
 type QuadNumber = i32 where 0 <= it <= 1 << 14
 type HeadingNumber = u32 where it < 256
 
-// Each piece of a path adds less than an eighth of a tick to the error, several times over. With
-// more doubt than this, a stretch's box could be wider than a quad.
+// Doubt grows by a tick for every eight pieces of a path, which is about ten times its worst error.
+// With more doubt than the limit, a stretch's box could be wider than a quad.
 const pieces_per_tick = 8
 const max_doubt = 800
 type Doubt = Int where 0 <= it <= max_doubt
@@ -316,6 +316,8 @@ simd fn TurnMap.estimate_stretch(self, path: Path, left: Int, chord: Chord) -> O
   doubt = ticks_over(1.5 * path.bulge) + i32(path.doubt + 2)
   padding: Padding = ticks_over(path.bulge) + doubt
   (columns, rows) = (i32(@cells.columns), i32(@cells.rows))
+
+  // Item k is where piece k ends, and item k + 1 where it starts.
   var tiles = [u32(0); lanes], items: Lanes<runs.Item> = [0; lanes]
   for k in 0..lanes {
     (column, row) =
@@ -323,6 +325,7 @@ simd fn TurnMap.estimate_stretch(self, path: Path, left: Int, chord: Chord) -> O
     (tiles[k], items[k]) = @cells.place_of(u16(column), u16(row))
   }
 
+  // A piece whose box has other cells, or leaves the floor, is looked at by itself below.
   var doubtful = lanes_where(k => {
     (x, y) = (Span.of(xs, k, padding), Span.of(ys, k, padding))
     has_more_cells = (x.last - x.first) + (y.last - y.first) > min(x.steps + y.steps, 1)

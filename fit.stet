@@ -65,8 +65,7 @@ pub fn clear_headings(floor: Floor, chair: Chair) -> Runs {
 // A chair that reaches off the floor from every cell needs no footprint or border as large as
 // itself, and gets no squares.
 fn footprints_on(floor: Floor, chair: Chair) -> Footprints {
-  diagonal = F64(floor.columns).hypot(F64(floor.rows)) * F64(floor.cell_size)
-  if chair.radius() + F64(chair.margin) > diagonal {
+  if is_too_large(chair, floor) {
     return Footprints { by_heading: List.filled(heading_count, []), core: [] }
   }
 
@@ -78,6 +77,14 @@ fn footprints_on(floor: Floor, chair: Chair) -> Footprints {
 
   if footprints.by_heading.all(squares => squares.is_empty()) { footprints.core.clear() }
   footprints
+}
+
+// Within one heading, the furthest corner swings by over 0.09 of its distance from the pivot. So a
+// footprint is at least that wide, and two margins more, in every direction.
+fn is_too_large(chair: Chair, floor: Floor) -> Bool {
+  (width, height) = (F64(floor.columns * floor.cell_size), F64(floor.rows * floor.cell_size))
+  (radius, margin) = (chair.radius(), F64(chair.margin))
+  radius + margin > width.hypot(height) or 0.09 * radius + 2.0 * margin > min(width, height)
 }
 
 fn border_for(squares: [Square]) -> Border {

@@ -81,3 +81,18 @@ test "the largest chair, on the smallest cells, isn't drawn for a floor that can
   widest = corners([(-32_768, -32_768), (32_767, -32_768), (32_767, 32_767), (-32_768, 32_767)])
   expect fitted(open_floor(100, 100, 1), Chair.new(widest, 65_535)).all(bits => bits == 0)
 }
+
+test "nor is a wide margin or a long pole, for a floor that's long enough but too narrow" {
+  (front, margin) = each((5, 65_000), (32_000, 0))
+  chair = Chair.new(corners([(front, 0), (-5, 5), (-5, -5)]), u16(margin))
+  expect fitted(open_floor(65_535, 2, 1), chair).all(bits => bits == 0)
+}
+
+test "a pole is still drawn for the narrowest floor that holds it" {
+  pole = Chair.new(corners([(100, 0), (-1, 1), (-1, -1)]), each(0, 9))
+  rows = each(13, 31)
+  floor = open_floor(130, rows, 1)
+  clear = fitted(floor, pole)
+  expect clear == plain_fitted(floor, pole)
+  expect clear.any(bits => bits != 0) == (rows >= 13 + 2 * pole.margin)
+}

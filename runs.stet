@@ -1,4 +1,4 @@
-// Packs a grid of 64-bit sets, so that any cell's set takes three reads and no search.
+// Packs a grid of 64-bit sets, so that any cell's set takes four reads and no search.
 //
 //   tiles   One for each 8 by 8 cells. A path winds through them, along either the rows or the
 //           columns, whichever makes fewer runs. The tile marks where on that path each run starts,

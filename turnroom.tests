@@ -192,6 +192,14 @@ test "so is a curve that only bulges into a cell" {
   expect map_with(10_000, [(1, 6, 0)]).check_maneuver(start, [:curve(5_000, -2_800)]) == :blocked(0)
 }
 
+test "and one whose stretch of pieces bulges into the next row of quads" {
+  // Its seven pieces start and end 100 mm below row 12, and rise 145 mm in between.
+  start = Pose { x: 10_200, y: 11_900, angle: 9_500 }
+  expect map_with(1_000, []).check_maneuver(start, [:curve(3_500, -19_000)]) == :clear
+  expect map_with(1_000, [(11, 12, 0)]).check_maneuver(start, [:curve(3_500, -19_000)])
+    == :blocked(0)
+}
+
 test "a tight curve needs every heading that it passes" {
   map = map_with(1_000, [(5, 5, ~(u64(1) << each(1..64)))])
   start = Pose { x: 5_500, y: 5_500, angle: 0 }
