@@ -4,6 +4,7 @@
 - SPEC.md doesn't say where in a cell the chair stands, or what happens between two heading steps. The safer reading is taken: a heading is clear only if the chair fits with its pivot anywhere in the cell, at any angle within the step. So a gap that the chair would only just pass can be refused. Smaller cells narrow that difference.
 - SPEC.md doesn't say how many headings there are. There are 64, of 5.625° each.
 - "Turn around" is taken to mean half a turn on the spot, to either side. A three-point turn can be checked as a maneuver, but isn't searched for.
+- SPEC.md asks for a compact map, and the tuning ticket puts time before memory. Time won: besides its sets and runs, a map has summaries of 5 bits a cell, however plain the floor is. The ticket's building takes 24.7 MB, where it took 15.3.
 
 ## Rules that must always hold
 1. If I'm told that a heading is clear, no part of my chair or its margin is on a blocked cell, an unknown cell or anything past the floor's edge.
@@ -22,4 +23,5 @@
 - If the chair isn't clear as it stands, nothing is approved, not even a move away from the obstacle.
 - If both sides are clear for turning around, the left is chosen. If forward and reverse are equally far, forward is.
 - `find_turnaround` tries a stop every half cell, so it can miss a place where the path only clips a suitable cell.
+- `turnaround_spots` lists spots that are equally far in order of row, and then of column.
 - A map doesn't follow later changes to its floor, and can't be saved. It's made again from the floor and the chair.

@@ -57,18 +57,23 @@ There are 64 headings, and each stands for the 5.625° around it. One is clear i
 The price is some caution. A pose can be refused though it has up to a cell's diagonal to spare, plus the distance that a corner swings in one heading (72 mm for a footrest 734 mm out), plus 1 mm. A maneuver can also be refused for passing within about half a cell and half a heading of a pose that isn't clear. For doorways, use cells of 25 mm or less.
 
 ## Size and speed
-Each distinct set of arcs is stored once, as a 64-bit word. Runs of cells along a row hold the number of their set, and an index finds a cell's run without a search. So a cell's headings take three reads.
+Each distinct set of arcs is stored once, as a 64-bit word. The floor is cut into tiles of 8 by 8 cells, whose runs hold the number of their set, and an index finds a cell's run without a search. So a cell's headings take four reads. Two coarse summaries, of 5 bits a cell together, let maneuvers and searches pass over many cells at once. Making a map uses all of the program's cores, and a question uses only the caller's.
 
-bench/main.stet makes a furnished building of 100 m by 100 m, which is 16 million cells. On one core of an x86-64 server, with poses scattered over the whole floor so that most reads miss the cache:
+bench/day.stet is a day's use by a steering program, in a scanned building of 100 m by 100 m, which is 16 million cells. On four cores of a shared x86-64 server, whose times vary by a third, it takes about 0.7 s and 60 MB:
 
 | | |
 |-|-|
-| Making the map | 0.33 s |
-| Its size | 12.6 MB, or 6.3 bits a cell |
-| `is_clear`, `room` or `can_turn` | 30 to 40 ns |
-| `check_maneuver`, for 1 m | 2 µs |
+| Making the building's map | 60 ms |
+| Its size | 24.7 MB, or 12 bits a cell |
+| Copying out 8 m by 8 m, and making its map | 0.9 ms |
+| `room` or `can_turn` | 10 ns |
+| `check_maneuver`, for 0.5 to 2 m | 180 ns |
+| `find_turnaround`, within 5 m | 2 µs |
+| `turnaround_spots`, within 3 m | 130 µs |
 
-A floor can have up to 65,535 cells each way. One of 40,000 by 40,000 took about 40 s and 5 GB to make.
+Those poses follow routes. bench/main.stet scatters them over the floor, so that most reads miss the cache, and then a turn takes about 50 ns and a maneuver 600 ns. A curve of more than a full turn, a maneuver of more than about 3,000 cells, or one that's within rounding of being blocked is followed piece by piece, at about 3 µs a meter.
+
+A floor can have up to 65,535 cells each way. One of 40,000 by 40,000 took about 8 s and 4 GB to make.
 
 ## What's proved
 These hold for any set of headings that a cell may have, and any angle:
@@ -79,12 +84,13 @@ These hold for any set of headings that a cell may have, and any angle:
 - `is_clear`, `room`, `can_turn`, `check_maneuver`, `turnaround` and `find_turnaround` never allocate.
 
 ## What's checked on every call
-`find_turnaround` returns only a drive and a turn that `check_maneuver` has approved, and `turnaround_spots` only places that `turnaround` has. That they miss none is only tested.
+`find_turnaround` returns only a drive and a turn that `check_maneuver` has approved. That it misses none is only tested.
 
 `Floor.set`, `Floor.fill` and `Floor.row` panic if they're given cells outside the floor, as does any call that's given a size, distance or reach outside its type's range.
 
 ## What's only tested
-- **Which headings are clear.** Random chairs on random floors are compared with separate, plain geometry, both for poses that are wrongly approved and for ones that are refused with room to spare.
-- **Packing and lookup.** Every cell reads back as it was put in, each set is stored once, and a point is looked up in the cell that holds it.
-- **Maneuvers.** They're compared with a plain version that samples each path closely.
+- **Which headings are clear.** Random chairs on random floors are compared with separate, plain geometry, both for poses that are wrongly approved and for ones that are refused with room to spare. The quick sweep of the outline is compared with drawing it at every angle.
+- **Packing and lookup.** Every cell reads back as it was put in, each set is stored once, the summaries agree with the cells, and a point is looked up in the cell that holds it.
+- **Maneuvers.** They're compared with a plain version that samples each path closely, and the quick estimate with following every piece.
+- **`turnaround_spots`.** That the chair can turn around at each spot, that none is missed and that the nearest come first are tested against a plain search.
 - Listing arcs, reading drawings and refusing bad outlines.
