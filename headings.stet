@@ -16,6 +16,10 @@ pub type Heading = Int where 0 <= it < heading_count
 // The headings from `first` counterclockwise to `last`. It passes zero if `last` is the smaller.
 pub data Arc { first: Heading, last: Heading }
 
+pub spec fn Arc.holds(self, heading: Int) -> Bool {
+  if @first <= @last { @first <= heading <= @last } else { heading >= @first or heading <= @last }
+}
+
 // The largest angles that the chair can turn through, to each side.
 pub data Limits { left: Int, right: Int }
 
@@ -164,15 +168,79 @@ pub fn Headings.can_turn(self, angle: Int, turn: Int) -> Bool {
 
 // Lists the clear arcs in order of their first headings. A full circle is one arc, from 0 to 63.
 pub fn Headings.arcs(self) -> List<Arc> {
-  if @bits == u64.max_value() { return [Arc { first: 0, last: heading_count - 1 }] }
+  // The arcs hold every clear heading, and no other.
+  claim every heading in 0..64 {
+    @has(heading) == any arc in result { arc.holds(heading) }
+  }
 
-  firsts = Headings { bits: @bits & ~@bits.rotate_left(1) }
-  var arcs = List<Arc>()
-  for first in 0..heading_count {
-    if firsts.has(first) {
-      arcs.push(Arc { first, last: (first + @count_leftward(first) - 1).floor_mod(heading_count) })
+  // Each goes as far as it can, and none is listed twice.
+  claim if @bits == u64.max_value() {
+    result == [Arc { first: 0, last: 63 }]
+  } else {
+    every arc in result {
+      not @has((arc.first + 63) % 64) and not @has((arc.last + 1) % 64)
     }
   }
 
+  claim every i in 1..result.size { result[i - 1].first < result[i].first }
+
+  if @bits == u64.max_value() { return [Arc { first: 0, last: heading_count - 1 }] }
+
+  firsts = Headings { bits: @bits & ~@bits.rotate_left(1) }
+  prove every first in 0..64 {
+    firsts.has(first) == (@has(first) and not @has((first + 63) % 64))
+  } by bits
+
+  var arcs = List<Arc>()
+  for first in 0..heading_count {
+    invariant every earlier in 0..first {
+      if firsts.has(earlier) { arcs.has(@arc_from(earlier)) }
+    }
+
+    if firsts.has(first) { arcs.push(@arc_from(first)) }
+  }
+
+  prove every heading in 0..64 {
+    if @has(heading) {
+      any arc in arcs { arc.holds(heading) }
+    }
+  } by {
+    spec first = to_the_right(heading, @count_rightward(heading) - 1)
+    prove firsts.has(first)
+    prove @arc_from(first).holds(heading) by { is_in_arc_from_its_right_end(self, heading) }
+  }
+
   arcs
+}
+
+fn Headings.arc_from(self, first: Heading) -> Arc {
+  claim if @has(first) {
+    every heading in 0..64 {
+      if result.holds(heading) { @has(heading) }
+    }
+  }
+
+  count = @count_leftward(first)
+  prove every heading in 0..64 {
+    if (heading + 64 - first) % 64 < count { @has(heading) }
+  } by {
+    prove heading == (first + (heading + 64 - first) % 64) % 64
+  }
+
+  Arc { first, last: (first + count - 1).floor_mod(heading_count) }
+}
+
+proof fn is_in_arc_from_its_right_end(clear: Headings, heading: Heading) {
+  require clear.has(heading), clear.bits != u64.max_value()
+
+  spec steps = clear.count_rightward(heading) - 1
+  spec first = to_the_right(heading, steps)
+  claim clear.arc_from(first).holds(heading)
+
+  spec count = clear.count_leftward(first)
+  if count <= steps {
+    prove to_the_right(heading, steps - count) == (first + count) % 64
+  }
+
+  prove count > steps
 }

@@ -48,6 +48,7 @@ pub type TurnMap {
   reciprocal: u64,
   ticks_per_millimeter: F32,
 }
+  claim 1 << 63 <= @reciprocal * @cell_size < (1 << 63) + @cell_size
 
 // The map is for this chair and this floor as they are now. If either changes, make a new one.
 pub fn TurnMap.new(floor: Floor, chair: Chair) -> TurnMap {
@@ -65,7 +66,23 @@ fn TurnMap.of_cells(cell_size: CellSize, take cells: runs.Runs) -> TurnMap {
 
 // Returns the column or row that holds a position. For one that's off the floor, it's off it too.
 inline fn TurnMap.cell_holding(self, position: Int) -> Int {
+  claim result == if 0 <= position < 1 << 32 { position / @cell_size } else { -1 } by {
+    if 0 <= position < 1 << 32 { reciprocal_divides(position, @cell_size, @reciprocal) }
+  }
+
   if 0 <= position < 1 << 32 { Int((2 * u64(position)).mul_high(@reciprocal)) } else { -1 }
+}
+
+proof fn reciprocal_divides(number: Int, divisor: CellSize, reciprocal: Int) {
+  require 0 <= number < 1 << 46, 1 << 63 <= reciprocal * divisor < (1 << 63) + divisor
+  claim number * reciprocal / (1 << 63) == number / divisor
+
+  spec quotient = number / divisor
+  spec excess = reciprocal * divisor - (1 << 63)
+  prove 0 <= number * excess < 1 << 63
+  prove quotient * (1 << 63) * divisor <= number * reciprocal * divisor
+  prove number * reciprocal * divisor < (quotient + 1) * (1 << 63) * divisor
+  prove quotient * (1 << 63) <= number * reciprocal < (quotient + 1) * (1 << 63)
 }
 
 // Returns the headings that are clear in a cell. Off the floor there are none.
@@ -80,6 +97,7 @@ pub inline fn TurnMap.headings_in_cell(self, column: Int, row: Int) -> Headings 
 // Returns the headings that are clear in the cell that holds a point.
 pub inline fn TurnMap.headings_at(self, x: Int, y: Int) -> Headings {
   claim never allocates
+  claim result == @headings_in_cell(x.floor_div(@cell_size), y.floor_div(@cell_size))
 
   @headings_in_cell(@cell_holding(x), @cell_holding(y))
 }
