@@ -10,6 +10,7 @@
 // by 4 cells, and a tile's union has those that are in any of its cells.
 
 import ./floor { CellCount }
+import ./numbers { Numbers }
 
 pub const tile_side = 8
 pub const quad_side = 4
@@ -47,37 +48,6 @@ fn path_table(is_inverse: Bool) -> [SmallStep; 128] {
   }
 
   entries
-}
-
-// A list of numbers, each in as few bytes as the largest one needs.
-type Numbers {
-  size: Size = 0,
-  width: NumberWidth = 1,
-  mask: u32 = 0xff,
-  bytes: List<u8> = [0, 0, 0],
-}
-
-type NumberWidth = Int where 1 <= it <= 4
-
-inline fn Numbers.get(self, index: Size) -> u32 { @bytes.load_le32(index * @width) & @mask }
-
-// Three spare bytes at the end let any number be read or written as four.
-fn Numbers.extend(edit self, numbers: [u32]) {
-  @bytes.grow_by(numbers.size * @width, 0)
-  for index, number in numbers { @bytes.store_le32((@size + index) * @width, number) }
-  @size += numbers.size
-}
-
-fn Numbers.make_room_for(edit self, largest: u32) {
-  if largest <= @mask { return }
-  width: NumberWidth = largest.bit_width().ceil_div(8)
-  @bytes.grow_to(@size * width + 3, 0)
-  for index in reverse 0..@size {
-    number = @get(index)
-    for byte in 0..width { @bytes[index * width + byte] = u8.wrap(number >> (8 * byte)) }
-  }
-
-  (@width, @mask) = (width, u32((1 << (8 * width)) - 1))
 }
 
 pub type Runs {
@@ -357,7 +327,7 @@ pub fn Packer.new(columns: CellCount, rows: CellCount) -> Packer {
     row_tiles,
     starts: List.filled(tiles, u64(0)),
     first_runs: List.filled(tiles, u32(0)),
-    numbers: Numbers {},
+    numbers: Numbers.new(),
     sets: [],
     unions: List.filled(tiles, u64(0)),
     quads: Quads {
