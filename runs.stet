@@ -10,6 +10,7 @@
 // by 4 cells, and a tile's union has those that are in any of its cells.
 
 import ./floor { CellCount }
+import ./numbering { Numbering, slot_for }
 import ./numbers { Numbers }
 
 pub const tile_side = 8
@@ -266,55 +267,6 @@ inline fn unions_of(block: Block) -> [u64; block_tiles] {
   bits
 }
 
-// Gives each distinct set a number, by a hash table with open addressing. A slot holds one more
-// than a set's number, or 0 if it's free.
-type Numbering { sets: List<u64> = [], slots: List<u32> = [], shift: Step = 0 }
-
-inline fn slot_for(set: u64, shift: Step) -> Int {
-  Int(((set ^ (set >> 29)) *% 0x9e37_79b9_7f4a_7c15) >> shift)
-}
-
-// Keeps at least half of the slots free, even if this many more sets are new.
-fn Numbering.make_room_for(edit self, more: Size) {
-  wanted = 2 * (@sets.size + more)
-  if wanted <= @slots.size { return }
-  slot_bits = u64(wanted).bit_width()
-  @shift = 64 - slot_bits
-  @slots.clear()
-  @slots.grow_to(1 << slot_bits, 0)
-  for number, set in @sets {
-    if @sets.get(number + 16) is some(later) { @slots.prefetch(slot_for(later, @shift)) }
-    var slot = slot_for(set, @shift)
-    while @slots[slot] != 0 { slot = (slot + 1) & (@slots.size - 1) }
-    @slots[slot] = u32(number + 1)
-  }
-}
-
-fn Numbering.numbers_of(edit self, sets: [u64]) -> List<u32> {
-  @make_room_for(sets.size)
-  var numbers = List.filled(sets.size, u32(0))
-  for index, set in sets {
-    if sets.get(index + 24) is some(later) { @slots.prefetch(slot_for(later, @shift)) }
-    if sets.get(index + 10) is some(later) {
-      @sets.prefetch(Int(@slots[slot_for(later, @shift)]) - 1)
-    }
-
-    var slot = slot_for(set, @shift)
-    while @slots[slot] != 0 and @sets[Int(@slots[slot]) - 1] != set {
-      slot = (slot + 1) & (@slots.size - 1)
-    }
-
-    if @slots[slot] == 0 {
-      @sets.push(set)
-      @slots[slot] = u32(@sets.size)
-    }
-
-    numbers[index] = @slots[slot] - 1
-  }
-
-  numbers
-}
-
 // Takes a grid a patch at a time, so that the whole of it is never held unpacked.
 pub type Packer { runs: Runs, numbering: Numbering }
 
@@ -338,7 +290,7 @@ pub fn Packer.new(columns: CellCount, rows: CellCount) -> Packer {
     },
   }
 
-  Packer { runs, numbering: Numbering {} }
+  Packer { runs, numbering: Numbering.new() }
 }
 
 // The patch below this one has to have been added.
@@ -408,7 +360,7 @@ inline fn Runs.has_runs(self, tile: Size, starts: u64, numbers: [u32]) -> Bool {
 
 pub fn Packer.finish(take self) -> Runs {
   var runs = take @runs
-  runs.sets = take @numbering.sets
+  runs.sets = @numbering.into_sets()
   runs.quads.empty_edges()
   runs
 }
