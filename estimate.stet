@@ -318,7 +318,7 @@ simd fn TurnMap.estimate_stretch(self, path: Path, left: Int, chord: Chord) -> O
   (columns, rows) = (i32(@cells.columns), i32(@cells.rows))
 
   // Item k is where piece k ends, and item k + 1 where it starts.
-  var tiles = [u32(0); lanes], items: Lanes<runs.Item> = [0; lanes]
+  var tiles = [u32(0); lanes], items: Lanes<Item> = [0; lanes]
   for k in 0..lanes {
     (column, row) =
       ((xs.to[k] >> cell_shift).clamp(0, columns - 1), (ys.to[k] >> cell_shift).clamp(0, rows - 1))

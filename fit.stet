@@ -13,7 +13,8 @@ import ./chair { Chair }
 import ./floor { Floor, Ground }
 import ./footprint { Footprints }
 import ./headings { heading_count }
-import ./runs { Block, Packer, Patch, Runs, block_columns, block_tiles, tile_side }
+import ./runs { Packer, Patch, Runs }
+import ./tile { Block, block_columns, block_tiles, tile_side }
 
 const region_columns = 512
 

@@ -12,43 +12,9 @@
 import ./floor { CellCount }
 import ./numbering { Numbering, slot_for }
 import ./numbers { Numbers }
-
-pub const tile_side = 8
-pub const quad_side = 4
-
-// A block is a row of tiles that are worked on together, one in each lane. Item `8 * x + y` has the
-// sets of each tile's cell (x, y).
-pub const block_tiles = 8
-pub const block_columns = block_tiles * tile_side
-pub type Block = [[u64; block_tiles]; 64]
-pub type Item = u32 where it < 64
-
-// Bit n of a tile's `starts` is set if step n of its path starts a run. Step 0 always does, so its
-// bit says instead whether the path goes along the rows.
-type Step = Int where 0 <= it < 64
-type SmallStep = u8 where it < 64
-
-// Returns the block's item at a step. The path doubles back at the end of each row or column.
-inline fn item_at(step: Step, is_along_rows: Bool) -> Step {
-  (line, along) = (step >> 3, (step ^ (7 * ((step >> 3) & 1))) & 7)
-  if is_along_rows { 8 * along + line } else { 8 * line + along }
-}
-
-// These are the paths along the columns and then along the rows, as a table each way.
-const items_by_step: [SmallStep; 128] = path_table(false)
-const steps_by_item: [SmallStep; 128] = path_table(true)
-
-fn path_table(is_inverse: Bool) -> [SmallStep; 128] {
-  var entries: [SmallStep; 128] = [0; 128]
-  for path in 0..2 {
-    for step in 0..64 {
-      item = item_at(step, path == 1)
-      (from, to) = if is_inverse { (item, step) } else { (step, item) }
-      entries[64 * path + from] = u8(to)
-    }
-  }
-
-  entries
+import ./tile {
+  Block, Item, block_tiles, cells_where, push_runs, quad_side, quads_of, run_count, run_holding,
+  run_starts, tile_side, unions_of,
 }
 
 pub type Runs {
@@ -93,10 +59,7 @@ pub inline fn Runs.place_of(self, column: u16, row: u16) -> (u32, Item) {
 }
 
 pub inline fn Runs.set_at(self, tile: u32, item: Item) -> u64 {
-  starts = @starts[tile]
-  step = Int(steps_by_item[64 * Int(starts & 1) + Int(item)])
-  later_runs = ((starts >> 1) & ((u64(1) << step) - 1)).count_ones()
-  @sets[Int(@numbers.get(Int(@first_runs[tile]) + later_runs))]
+  @sets[Int(@numbers.get(Int(@first_runs[tile]) + run_holding(@starts[tile], item)))]
 }
 
 pub inline fn Runs.union_of_tile(self, tile_column: Int, tile_row: Int) -> u64 {
@@ -106,9 +69,7 @@ pub inline fn Runs.union_of_tile(self, tile_column: Int, tile_row: Int) -> u64 {
 pub inline fn Runs.prefetch_sets(self, tile_column: Int, tile_row: Int) {
   tile = tile_row * @row_tiles + tile_column
   first = Int(@first_runs[tile])
-  for run in first..first + (@starts[tile] | 1).count_ones() {
-    @sets.prefetch(Int(@numbers.get(run)))
-  }
+  for run in first..first + run_count(@starts[tile]) { @sets.prefetch(Int(@numbers.get(run))) }
 }
 
 // Returns a bit for each cell of a tile whose set passes a test. Bit `8 * y + x` is for cell (x,
@@ -120,32 +81,8 @@ pub inline fn Runs.cells_where(
   test: fn(u64) -> Bool,
 ) -> u64 {
   tile = tile_row * @row_tiles + tile_column
-  starts = @starts[tile]
-  var steps = u64(0), left = starts | 1, run = Int(@first_runs[tile])
-  while left != 0 {
-    // Each run overwrites all of the path from its start.
-    onward = left | (0 -% left)
-    passes = test(@sets[Int(@numbers.get(run))])
-    steps = (steps & ~onward) | (onward & (0 -% u64(Int(passes))))
-    left &= left - 1
-    run += 1
-  }
-
-  odd_lines: u64 = 0xff00_ff00_ff00_ff00
-  lines = (steps & ~odd_lines) | (steps.reverse_bits().swap_bytes() & odd_lines)
-  if starts & 1 == 1 { lines } else { transposed(lines) }
-}
-
-// Transposes a square of 8 by 8 bits.
-inline fn transposed(bits: u64) -> u64 {
-  pairs = swap_bits(bits, 7, 0x00aa_00aa_00aa_00aa)
-  swap_bits(swap_bits(pairs, 14, 0x0000_cccc_0000_cccc), 28, 0x0000_0000_f0f0_f0f0)
-}
-
-// Swaps some bits with those that are `apart` places higher.
-inline fn swap_bits(bits: u64, apart: Step, lower: u64) -> u64 {
-  different = (bits ^ (bits >> apart)) & lower
-  bits ^ different ^ (different <<% apart)
+  first = Int(@first_runs[tile])
+  cells_where(@starts[tile], run => test(@sets[Int(@numbers.get(first + run))]))
 }
 
 pub fn Runs.usage(self) -> Usage {
@@ -193,13 +130,7 @@ pub inline fn Patch.add_block(edit self, block: Block) {
     is_along_rows = by_rows[lane].count_ones() < by_columns[lane].count_ones()
     starts = if is_along_rows { by_rows[lane] } else { by_columns[lane] }
     @starts.push(starts | u64(Int(is_along_rows)))
-
-    path = 64 * Int(is_along_rows)
-    var left = starts | 1
-    while left != 0 {
-      @sets.push(block[Int(items_by_step[path + left.trailing_zeros()])][lane])
-      left &= left - 1
-    }
+    push_runs(edit @sets, block, lane, starts | u64(Int(is_along_rows)), is_along_rows)
   }
 }
 
@@ -233,38 +164,6 @@ pub fn Patch.finish(edit self) {
 
 inline fn Patch.lanes_wanted(self) -> Int {
   min(block_tiles, @row_tiles - @starts.size % @row_tiles)
-}
-
-inline fn run_starts(block: Block, is_along_rows: Bool) -> [u64; block_tiles] {
-  var starts = [u64(0); block_tiles]
-  for step in 1..64 {
-    (here, before) = (block[item_at(step, is_along_rows)], block[item_at(step - 1, is_along_rows)])
-    for k in 0..block_tiles {
-      starts[k] |= if here[k] != before[k] { u64(1) << step } else { 0 }
-    }
-  }
-
-  starts
-}
-
-// Returns each tile's quads, in order of row and column.
-inline fn quads_of(block: Block) -> [[u64; block_tiles]; 4] {
-  var quads = [[u64.max_value(); block_tiles]; 4]
-  for item in 0..64 {
-    quad = item / 32 + 2 * (item / 4 % 2)
-    for k in 0..block_tiles { quads[quad][k] &= block[item][k] }
-  }
-
-  quads
-}
-
-inline fn unions_of(block: Block) -> [u64; block_tiles] {
-  var bits = [u64(0); block_tiles]
-  for item in 0..64 {
-    for k in 0..block_tiles { bits[k] |= block[item][k] }
-  }
-
-  bits
 }
 
 // Takes a grid a patch at a time, so that the whole of it is never held unpacked.
@@ -302,7 +201,7 @@ pub simd fn Packer.add(edit self, patch: Patch) {
   for row in 0..patch.starts.size / patch.row_tiles {
     first_tile = (patch.first_row + row) * @runs.row_tiles + patch.first_column
     for column, starts in patch.starts.chunk(row, patch.row_tiles) {
-      (tile, count) = (first_tile + column, (starts | 1).count_ones())
+      (tile, count) = (first_tile + column, run_count(starts))
       below = tile - @runs.row_tiles
       @runs.starts[tile] = starts
       if below >= 0 and @runs.has_runs(below, starts, numbers[at..at + count]) {

@@ -4,7 +4,8 @@ import random
 import ./bitmap { Square }
 import ./chair { Chair, Corner }
 import ./floor { Floor }
-import ./runs { Block, Packer, Patch, Runs }
+import ./runs { Packer, Patch, Runs }
+import ./tile { Block }
 
 pub fn corners(points: [(Int, Int)]) -> List<Corner> {
   points.map(((forward, left)) => Corner { forward: i16(forward), left: i16(left) })

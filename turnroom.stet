@@ -15,6 +15,7 @@ import ./fit
 import ./floor
 import ./headings
 import ./runs
+import ./tile { Item }
 
 pub type Chair = chair.Chair
 pub type Corner = chair.Corner
