@@ -13,7 +13,8 @@ import ./chair { Chair }
 import ./floor { Floor, Ground }
 import ./footprint { Footprints }
 import ./headings { heading_count }
-import ./runs { Packer, Patch, Runs }
+import ./patch { Draft, Patch }
+import ./runs { Packer, Runs }
 import ./tile { Block, block_columns, block_tiles, tile_side }
 
 const region_columns = 512
@@ -142,23 +143,22 @@ simd fn fit_region(floor: Floor, plan: Plan, column: Size, row: Size) -> Patch {
   columns = min(plan.layout.columns, floor.columns - column)
   rows = min(plan.layout.rows, floor.rows - row)
   planes = planes_of(floor, plan.layout, column, row)
-  var patch = Patch.new(column, row, columns, rows), block: Block = [[0; block_tiles]; 64]
+  var draft = Draft.new(column, row, columns, rows), block: Block = [[0; block_tiles]; 64]
   for up in 0..rows by tile_side {
     for across in 0..columns by block_columns {
       from_pivot = planes[up * plan.layout.stride + across..]
       if is_empty(clear_pivots(from_pivot, plan.core)) {
-        patch.add_empty_block()
+        draft.add_empty_block()
         continue
       }
 
       for heading, probes in plan.probes { block[heading] = clear_pivots(from_pivot, probes) }
       transpose(edit block)
-      patch.add_block(block)
+      draft.add_block(block)
     }
   }
 
-  patch.finish()
-  patch
+  draft.finish()
 }
 
 inline fn is_empty(bits: [u64; block_tiles]) -> Bool {

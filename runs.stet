@@ -10,12 +10,10 @@
 // by 4 cells, and a tile's union has those that are in any of its cells.
 
 import ./floor { CellCount }
-import ./numbering { Numbering, slot_for }
+import ./numbering { Numbering }
 import ./numbers { Numbers }
-import ./tile {
-  Block, Item, block_tiles, cells_where, push_runs, quad_side, quads_of, run_count, run_holding,
-  run_starts, tile_side, unions_of,
-}
+import ./patch { Patch }
+import ./tile { Item, cells_where, quad_side, run_count, run_holding, tile_side }
 
 pub type Runs {
   pub readonly columns: CellCount,
@@ -88,82 +86,6 @@ pub inline fn Runs.cells_where(
 pub fn Runs.usage(self) -> Usage {
   bytes = 20 * @starts.size + @numbers.bytes.size + 8 * @sets.size + 8 * @quads.bits.size
   Usage { sets: @sets.size, runs: @numbers.size, bytes }
-}
-
-// The runs of a rectangle of tiles, whose sets have no numbers yet. Patches can be made side by
-// side.
-pub type Patch {
-  first_column: Size,
-  first_row: Size,
-  row_tiles: Size,
-  starts: List<u64> = [],
-  sets: List<u64> = [],
-  runs: List<u32> = [],
-  quads: List<[u64; 4]> = [],
-  unions: List<u64> = [],
-}
-
-// The first cell has to be the corner of a tile.
-pub fn Patch.new(column: Size, row: Size, columns: Size, rows: Size) -> Patch {
-  var patch = Patch {
-    first_column: column / tile_side,
-    first_row: row / tile_side,
-    row_tiles: columns.ceil_div(tile_side),
-  }
-
-  // Lists that grow in many small steps leave each thread's heap full of gaps.
-  tiles = patch.row_tiles * rows.ceil_div(tile_side)
-  patch.starts.reserve_exact(tiles)
-  patch.quads.reserve_exact(tiles)
-  patch.unions.reserve_exact(tiles)
-  patch.sets.reserve_exact(32 * tiles)
-  patch
-}
-
-// Adds the next block, in order of row and column. Lanes past the end of a row are left out.
-pub inline fn Patch.add_block(edit self, block: Block) {
-  (by_columns, by_rows) = (run_starts(block, false), run_starts(block, true))
-  (quads, unions) = (quads_of(block), unions_of(block))
-  for lane in 0..@lanes_wanted() {
-    @unions.push(unions[lane])
-    @quads.push([quads[0][lane], quads[1][lane], quads[2][lane], quads[3][lane]])
-    is_along_rows = by_rows[lane].count_ones() < by_columns[lane].count_ones()
-    starts = if is_along_rows { by_rows[lane] } else { by_columns[lane] }
-    @starts.push(starts | u64(Int(is_along_rows)))
-    push_runs(edit @sets, block, lane, starts | u64(Int(is_along_rows)), is_along_rows)
-  }
-}
-
-// Adds a block whose sets are all empty.
-pub fn Patch.add_empty_block(edit self) {
-  lanes = @lanes_wanted()
-  @starts.grow_by(lanes, 0)
-  @sets.grow_by(lanes, 0)
-  @quads.grow_by(lanes, [0; 4])
-  @unions.grow_by(lanes, 0)
-}
-
-// Call this after the last block. It leaves `sets` with few repeats, and gives each run the index
-// of its set there, so that there's less for the packer to do alone. A small cache finds the
-// repeats, and any that it misses are found later.
-pub fn Patch.finish(edit self) {
-  var cache = [u32(0); 1 << 12], count = 0
-  @runs = List.filled(@sets.size, u32(0))
-  for run in 0..@runs.size {
-    set = @sets[run]
-    edit cached = cache[slot_for(set, 64 - 12)]
-    is_repeat = (Int(cached) < count) & (@sets[Int(cached)] == set)
-    cached = if is_repeat { cached } else { u32(count) }
-    @sets[count] = set
-    @runs[run] = cached
-    count += Int(not is_repeat)
-  }
-
-  @sets = copy @sets[..count]
-}
-
-inline fn Patch.lanes_wanted(self) -> Int {
-  min(block_tiles, @row_tiles - @starts.size % @row_tiles)
 }
 
 // Takes a grid a patch at a time, so that the whole of it is never held unpacked.

@@ -4,7 +4,8 @@ import random
 import ./bitmap { Square }
 import ./chair { Chair, Corner }
 import ./floor { Floor }
-import ./runs { Packer, Patch, Runs }
+import ./patch { Draft }
+import ./runs { Packer, Runs }
 import ./tile { Block }
 
 pub fn corners(points: [(Int, Int)]) -> List<Corner> {
@@ -73,7 +74,7 @@ pub fn packed(cells: [u64], columns: Int) -> Runs {
   var packer = Packer.new(columns, rows)
   for first_row in 0..rows by 16 {
     for first_column in 0..columns by 128 {
-      var patch = Patch.new(first_column, first_row, min(128, columns - first_column), 16)
+      var draft = Draft.new(first_column, first_row, min(128, columns - first_column), 16)
       for row in first_row..min(first_row + 16, rows) by 8 {
         for column in first_column..min(first_column + 128, columns) by 64 {
           var block: Block = [[0; 8]; 64]
@@ -82,12 +83,11 @@ pub fn packed(cells: [u64], columns: Int) -> Runs {
             block[cell % 64][cell / 64] = cells[y * columns + x]
           }
 
-          patch.add_block(block)
+          draft.add_block(block)
         }
       }
 
-      patch.finish()
-      packer.add(patch)
+      packer.add(draft.finish())
     }
   }
 

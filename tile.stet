@@ -16,6 +16,8 @@ type SmallStep = u8 where it < 64
 // All that's stored about a tile, however it's laid out. `runs` has each run's set.
 pub spec data Tile { starts: u64, runs: List<u64>, quads: [u64; 4], union: u64 }
 
+pub spec fn Tile.empty() -> Tile { Tile { starts: 0, runs: [0], quads: [0; 4], union: 0 } }
+
 pub spec fn Tile.cell(self, item: Int) -> u64 {
   opaque
 

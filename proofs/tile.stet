@@ -59,3 +59,10 @@ proof fn pass_a_run(starts: u64, left: u64) {
 
   runs_grow(starts, end, 64)
 }
+
+pub proof fn empty_tile_is_valid() {
+  claim Tile.empty().is_valid() and every item in 0..64 { Tile.empty().cell(item) == 0 }
+
+  prove every step in 1..=64 { runs_before(0, step) == 1 }
+  prove every item in 0..64 { Tile.empty().cell(item) == 0 } by { unfold Tile.empty().cell(item) }
+}
