@@ -268,7 +268,7 @@ inline fn lanes_where(test: fn(Int) -> Bool) -> u32 {
 inline fn quads_between(
   ends: Ends<Position>,
   padding: Padding,
-  last: runs.QuadCount,
+  last: QuadCount,
 ) -> (Lanes<QuadNumber>, Lanes<QuadNumber>) {
   var low: Lanes<QuadNumber> = [0; lanes], high: Lanes<QuadNumber> = [0; lanes]
   for k in 0..lanes {

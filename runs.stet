@@ -13,7 +13,8 @@ import ./floor { CellCount }
 import ./numbering { Numbering }
 import ./numbers { Numbers }
 import ./patch { Patch }
-import ./tile { Item, cells_where, quad_side, run_count, run_holding, tile_side }
+import ./quads { Quads }
+import ./tile { Item, cells_where, run_count, run_holding, tile_side }
 
 pub type Runs {
   pub readonly columns: CellCount,
@@ -25,20 +26,6 @@ pub type Runs {
   sets: List<u64>,
   pub readonly quads: Quads,
   unions: List<u64>,
-}
-
-// The quads at the floor's edges are empty, so they can stand for everything past them.
-pub data Quads { last_column: QuadCount, last_row: QuadCount, stride: QuadCount, bits: List<u64> }
-pub type QuadCount = Int where 0 <= it <= 1 << 14
-
-// Returns the bits that are in all four of a tile's quads.
-pub inline fn Quads.in_tile(self, tile_column: Int, tile_row: Int) -> u64 {
-  first = 2 * (tile_row * @stride + tile_column)
-  @bits[first] & @bits[first + 1] & @bits[first + @stride] & @bits[first + @stride + 1]
-}
-
-pub inline fn Quads.at_cell(self, column: Int, row: Int) -> u64 {
-  @bits[(row >> 2) * @stride + (column >> 2)]
 }
 
 // `bytes` is the size of all the tables.
@@ -103,12 +90,7 @@ pub fn Packer.new(columns: CellCount, rows: CellCount) -> Packer {
     numbers: Numbers.new(),
     sets: [],
     unions: List.filled(tiles, u64(0)),
-    quads: Quads {
-      last_column: (columns - 1) / quad_side,
-      last_row: (rows - 1) / quad_side,
-      stride: 2 * row_tiles,
-      bits: List.filled(4 * tiles, u64(0)),
-    },
+    quads: Quads.new(columns, rows),
   }
 
   Packer { runs, numbering: Numbering.new() }
@@ -147,26 +129,6 @@ pub simd fn Packer.add(edit self, patch: Patch) {
       patch.first_row + row,
       patch.quads.chunk(row, patch.row_tiles),
     )
-  }
-}
-
-// Sets the quads of some tiles in a row.
-fn Quads.set_row(edit self, first_tile: Size, tile_row: Size, tiles: [[u64; 4]]) {
-  for half in 0..2 {
-    start = (2 * tile_row + half) * @stride + 2 * first_tile
-    edit row = @bits[start..start + 2 * tiles.size]
-    for index, quads in tiles {
-      (row[2 * index], row[2 * index + 1]) = (quads[2 * half], quads[2 * half + 1])
-    }
-  }
-}
-
-fn Quads.empty_edges(edit self) {
-  for row in 0..=@last_row {
-    edit bits = @bits.chunk(row, @stride)
-    if row == 0 or row == @last_row { bits.fill(0) }
-    bits[0] = 0
-    bits[@last_column] = 0
   }
 }
 

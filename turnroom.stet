@@ -14,6 +14,7 @@ import ./chair
 import ./fit
 import ./floor
 import ./headings
+import ./quads { QuadCount }
 import ./runs
 import ./tile { Item }
 
