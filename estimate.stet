@@ -240,9 +240,7 @@ inline fn TurnMap.doubtful_stretches(
   var clear = [u64.max_value(); lanes]
   for rows in [below, above] {
     for columns in [first_columns, last_columns] {
-      for k in 0..lanes {
-        clear[k] &= quads.bits[Int(rows[k] * i32(quads.stride) + columns[k])]
-      }
+      for k in 0..lanes { clear[k] &= @cells.quad(columns[k], rows[k]) }
     }
   }
 

@@ -8,14 +8,17 @@ pub type Numbering {
   places: ProofOnly<List<Size>> = proof_only([]),
 }
   // No set is stored twice.
-  claim every j in 0..@sets.size {
-    every i in 0..j { @sets[i] != @sets[j] }
-  }
-
+  claim are_distinct(@sets)
   claim @places.size == @sets.size
   claim is_table(@sets, @slots, @shift, @places)
 
 type Shift = Int where 0 <= it < 64
+
+pub spec fn are_distinct(sets: [u64]) -> Bool {
+  every j in 0..sets.size {
+    every i in 0..j { sets[i] != sets[j] }
+  }
+}
 
 // The sets that have places are all in the table, and nothing else is. A search for one meets no
 // free slot on its way.
@@ -118,10 +121,7 @@ pub fn Numbering.numbers_of(edit self, sets: [u64]) -> List<u32> {
   for index, set in sets {
     invariant @places.size == @sets.size and is_table(@sets, @slots, @shift, @places)
     invariant @sets.size <= old @sets.size + index and (old @sets).is_prefix_of(@sets)
-    invariant every j in 0..@sets.size {
-      every i in 0..j { @sets[i] != @sets[j] }
-    }
-
+    invariant are_distinct(@sets)
     invariant every i in 0..index { numbers[i] < @sets.size and @sets[numbers[i]] == sets[i] }
 
     if sets.get(index + 24) is some(later) { @slots.prefetch(slot_for(later, @shift)) }

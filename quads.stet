@@ -140,13 +140,3 @@ pub proof fn rows_are_apart(column: Int, row: Int, other_row: Int, width: Int) {
   claim (other_row * width <= row * width + column < other_row * width + width)
     == (row == other_row)
 }
-
-// Returns the bits that are in all four of a tile's quads.
-pub inline fn Quads.in_tile(self, tile_column: Int, tile_row: Int) -> u64 {
-  first = 2 * (tile_row * @stride + tile_column)
-  @bits[first] & @bits[first + 1] & @bits[first + @stride] & @bits[first + @stride + 1]
-}
-
-pub inline fn Quads.at_cell(self, column: Int, row: Int) -> u64 {
-  @bits[(row >> 2) * @stride + (column >> 2)]
-}

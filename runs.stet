@@ -9,23 +9,91 @@
 // Two summaries let searches pass over many cells at once. A quad has the bits that are in all of 4
 // by 4 cells, and a tile's union has those that are in any of its cells.
 
-import ./floor { CellCount }
-import ./numbering { Numbering }
-import ./numbers { Numbers }
-import ./patch { Patch }
-import ./quads { Quads }
-import ./tile { Item, cells_where, run_count, run_holding, tile_side }
+part packer
 
+import ./floor { CellCount }
+import ./numbering { Numbering, are_distinct }
+import ./numbers { Numbers }
+import ./patch { Patch, stand_for }
+import ./quads { Quads, is_own_or_empty, rows_are_apart }
+import ./tile {
+  Item, Tile, cells_where, has_all, has_runs_at, run_count, run_holding, run_of, tile_side,
+}
+
+// `tiles` is what was packed, and `run_sets` is what the numbers stand for.
 pub type Runs {
   pub readonly columns: CellCount,
   pub readonly rows: CellCount,
-  row_tiles: CellCount,
+  pub readonly row_tiles: CellCount,
   starts: List<u64>,
   first_runs: List<u32>,
   numbers: Numbers,
   sets: List<u64>,
   pub readonly quads: Quads,
   unions: List<u64>,
+  pub readonly tiles: ProofOnly<List<Tile>>,
+  run_sets: ProofOnly<List<u64>>,
+}
+  // Each set is stored once.
+  claim are_distinct(@sets)
+
+  claim @row_tiles == (@columns + 7) / 8 and @tiles.size == @row_tiles * ((@rows + 7) / 8)
+  claim @starts.size == @tiles.size
+    and @first_runs.size == @tiles.size
+    and @unions.size == @tiles.size
+  claim @quads.last_column == (@columns - 1) / 4 and @quads.last_row == (@rows - 1) / 4
+  claim every tile in @tiles { tile.is_valid() }
+  claim stand_for(@numbers.items, @sets, @run_sets)
+  claim runs_are_stored(@tiles, @starts, @first_runs, @run_sets)
+  claim summaries_are_stored(@tiles, @quads.by_tile, @unions) and @quads.has_empty_edges()
+
+spec fn runs_are_stored(tiles: [Tile], starts: [u64], first_runs: [u32], run_sets: [u64]) -> Bool {
+  starts.size == tiles.size and first_runs.size == tiles.size and every i, tile in tiles {
+    starts[i] == tile.starts and has_runs_at(run_sets, first_runs[i], tile.runs)
+  }
+}
+
+spec fn summaries_are_stored(tiles: [Tile], quads: [[u64; 4]], unions: [u64]) -> Bool {
+  quads.size == tiles.size
+    and unions.size == tiles.size
+    and every i, tile in tiles { quads[i] == tile.quads and unions[i] == tile.union }
+}
+
+// The set that was packed for a cell. Past the grid's edges, it's empty.
+pub spec fn Runs.cell(self, column: Int, row: Int) -> u64 {
+  opaque
+
+  claim result == 0 or (0 <= column < @columns and 0 <= row < @rows)
+
+  if 0 <= column < @columns
+      and 0 <= row < @rows
+      and @tiles.get(row / 8 * @row_tiles + column / 8) is some(tile) {
+    tile.cell(8 * (column % 8) + row % 8)
+  } else {
+    0
+  }
+}
+
+pub spec fn Runs.has_cell(self, column: Int, row: Int) -> Bool {
+  0 <= column < @columns and 0 <= row < @rows
+}
+
+pub spec fn Runs.has_tile(self, tile_column: Int, tile_row: Int) -> Bool {
+  @has_cell(8 * tile_column, 8 * tile_row)
+}
+
+// Says whether every cell of a box has some bits.
+pub spec fn Runs.has_throughout(
+  self,
+  left: Int,
+  right: Int,
+  bottom: Int,
+  top: Int,
+  bits: u64,
+) -> Bool {
+  every row in bottom..=top {
+    every column in left..=right { has_all(@cell(column, row), bits) }
+  }
 }
 
 // `bytes` is the size of all the tables.
@@ -33,117 +101,166 @@ pub data Usage { sets: Size, runs: Size, bytes: Size }
 
 pub inline fn Runs.get(self, column: Int, row: Int) -> u64 {
   require 0 <= column < @columns, 0 <= row < @rows
+  claim result == @cell(column, row)
+  claim never panics
 
-  @set_at(u32((row >> 3) * @row_tiles + (column >> 3)), u32(8 * (column & 7) + (row & 7)))
+  (tile, item) = @place_of(u16(column), u16(row))
+  @set_at(tile, item)
 }
 
 // Returns the tile that a cell is in, and its item there. Vector code can work out many at once.
 pub inline fn Runs.place_of(self, column: u16, row: u16) -> (u32, Item) {
+  claim if @has_cell(column, row) {
+    result.0 < @tiles.size and @tiles[result.0].cell(result.1) == @cell(column, row)
+  } by {
+    unfold @cell(column, row)
+  }
+
+  claim never panics
+
   (x, y) = (u32(column), u32(row))
   ((y >> 3) * u32(@row_tiles) + (x >> 3), 8 * (x & 7) + (y & 7))
 }
 
 pub inline fn Runs.set_at(self, tile: u32, item: Item) -> u64 {
-  @sets[Int(@numbers.get(Int(@first_runs[tile]) + run_holding(@starts[tile], item)))]
+  proved require tile < @tiles.size
+  claim result == @tiles[tile].cell(item) by { unfold @tiles[tile].cell(item) }
+  claim never panics
+
+  proof unfold @tiles[tile].is_valid()
+  @set_of_run(tile, run_holding(@starts[tile], item))
 }
 
+inline fn Runs.set_of_run(self, tile: Int, run: Int) -> u64 {
+  proved require 0 <= tile < @tiles.size, 0 <= run < @tiles[tile].runs.size
+  claim result == @tiles[tile].runs[run]
+  claim never panics
+
+  @sets[Int(@numbers.get(Int(@first_runs[tile]) + run))]
+}
+
+// Returns a quad's bits, which are in all of its cells.
+pub inline fn Runs.quad(self, column: i32, row: i32) -> u64 {
+  proved require 0 <= column <= @quads.last_column, 0 <= row <= @quads.last_row
+  claim @has_throughout(4 * column, 4 * column + 3, 4 * row, 4 * row + 3, result) by {
+    quad_is_in_its_cells(self, column, row)
+  }
+
+  claim if column == 0 or column == @quads.last_column or row == 0 or row == @quads.last_row {
+    result == 0
+  }
+
+  claim never panics
+
+  @quads.bits[Int(row * i32(@quads.stride) + column)]
+}
+
+// Returns the bits that are in all four of a tile's quads.
+pub inline fn Runs.in_all_of_tile(self, tile_column: Int, tile_row: Int) -> u64 {
+  proved require @has_tile(tile_column, tile_row)
+  claim every row in 8 * tile_row..min(8 * tile_row + 8, @rows) {
+    every column in 8 * tile_column..min(8 * tile_column + 8, @columns) {
+      has_all(@cell(column, row), result)
+    }
+  } by {
+    quad_is_in_its_cells(self, column / 4, row / 4)
+  }
+
+  claim never panics
+
+  (bits, stride) = (@quads.bits[..], @quads.stride)
+  first = 2 * (tile_row * stride + tile_column)
+  bits[first] & bits[first + 1] & bits[first + stride] & bits[first + stride + 1]
+}
+
+// Returns bits that include those of every cell in a tile.
 pub inline fn Runs.union_of_tile(self, tile_column: Int, tile_row: Int) -> u64 {
+  proved require @has_tile(tile_column, tile_row)
+  claim every row in 8 * tile_row..8 * tile_row + 8 {
+    every column in 8 * tile_column..8 * tile_column + 8 { has_all(result, @cell(column, row)) }
+  } by {
+    unfold @cell(column, row)
+    unfold @tiles[tile_row * @row_tiles + tile_column].is_valid()
+  }
+
+  claim never panics
+
   @unions[tile_row * @row_tiles + tile_column]
 }
 
 pub inline fn Runs.prefetch_sets(self, tile_column: Int, tile_row: Int) {
+  proved require @has_tile(tile_column, tile_row)
+  claim never panics
+
   tile = tile_row * @row_tiles + tile_column
+  proof unfold @tiles[tile].is_valid()
   first = Int(@first_runs[tile])
   for run in first..first + run_count(@starts[tile]) { @sets.prefetch(Int(@numbers.get(run))) }
 }
 
-// Returns a bit for each cell of a tile whose set passes a test. Bit `8 * y + x` is for cell (x,
-// y).
-pub inline fn Runs.cells_where(
+// Returns a bit for each cell of a tile whose set has all of `one` or all of `other`. Bit `8 * y +
+// x` is for cell (x, y).
+pub inline fn Runs.cells_with_either(
   self,
   tile_column: Int,
   tile_row: Int,
-  test: fn(u64) -> Bool,
+  one: u64,
+  other: u64,
 ) -> u64 {
+  proved require @has_tile(tile_column, tile_row)
+  claim every row in 8 * tile_row..min(8 * tile_row + 8, @rows) {
+    every column in 8 * tile_column..min(8 * tile_column + 8, @columns) {
+      has_bit(result, 8 * (row % 8) + column % 8)
+        == (has_all(@cell(column, row), one) or has_all(@cell(column, row), other))
+    }
+  } by {
+    unfold @cell(column, row)
+    unfold @tiles[tile_row * @row_tiles + tile_column].cell(8 * (column % 8) + row % 8)
+  }
+
+  claim never panics
+  claim terminates
+
   tile = tile_row * @row_tiles + tile_column
-  first = Int(@first_runs[tile])
-  cells_where(@starts[tile], run => test(@sets[Int(@numbers.get(first + run))]))
+  proof unfold @tiles[tile].is_valid()
+  cells_where(@starts[tile], run => {
+    set = @set_of_run(tile, run)
+    (one & ~set == 0) | (other & ~set == 0)
+  })
 }
 
 pub fn Runs.usage(self) -> Usage {
+  claim never panics
+
   bytes = 20 * @starts.size + @numbers.bytes.size + 8 * @sets.size + 8 * @quads.bits.size
   Usage { sets: @sets.size, runs: @numbers.size, bytes }
 }
 
-// Takes a grid a patch at a time, so that the whole of it is never held unpacked.
-pub type Packer { runs: Runs, numbering: Numbering }
+proof fn quad_is_in_its_cells(runs: Runs, column: Int, row: Int) {
+  require 0 <= column <= runs.quads.last_column, 0 <= row <= runs.quads.last_row
+  claim row * runs.quads.stride + column < runs.quads.bits.size
+  claim runs.has_throughout(
+    4 * column,
+    4 * column + 3,
+    4 * row,
+    4 * row + 3,
+    runs.quads.bits[row * runs.quads.stride + column],
+  )
 
-pub fn Packer.new(columns: CellCount, rows: CellCount) -> Packer {
-  row_tiles = columns.ceil_div(tile_side)
-  tiles = row_tiles * rows.ceil_div(tile_side)
-  runs = Runs {
-    columns,
-    rows,
-    row_tiles,
-    starts: List.filled(tiles, u64(0)),
-    first_runs: List.filled(tiles, u32(0)),
-    numbers: Numbers.new(),
-    sets: [],
-    unions: List.filled(tiles, u64(0)),
-    quads: Quads.new(columns, rows),
-  }
-
-  Packer { runs, numbering: Numbering.new() }
-}
-
-// The patch below this one has to have been added.
-pub simd fn Packer.add(edit self, patch: Patch) {
-  numbers_of_sets = @numbering.numbers_of(patch.sets)
-  numbers = patch.runs.map(index => numbers_of_sets[index])
-  @runs.numbers.make_room_for(u32(@numbering.sets.size - 1))
-  var at = 0, unshared = 0
-  for row in 0..patch.starts.size / patch.row_tiles {
-    first_tile = (patch.first_row + row) * @runs.row_tiles + patch.first_column
-    for column, starts in patch.starts.chunk(row, patch.row_tiles) {
-      (tile, count) = (first_tile + column, run_count(starts))
-      below = tile - @runs.row_tiles
-      @runs.starts[tile] = starts
-      if below >= 0 and @runs.has_runs(below, starts, numbers[at..at + count]) {
-        @runs.first_runs[tile] = @runs.first_runs[below]
-        if unshared < at { @runs.numbers.extend(numbers[unshared..at]) }
-        unshared = at + count
-      } else {
-        @runs.first_runs[tile] = u32(@runs.numbers.size + at - unshared)
-      }
-
-      at += count
+  spec quads = runs.quads
+  prove is_own_or_empty(quads.bits, quads.by_tile, quads.stride, column, row)
+  unfold is_own_or_empty(quads.bits, quads.by_tile, quads.stride, column, row)
+  spec quad = quads.bits[row * quads.stride + column]
+  spec tile = runs.tiles[row / 2 * runs.row_tiles + column / 2]
+  if quad != 0 {
+    prove not quads.is_empty_at(column, row)
+    prove column < quads.last_column and row < quads.last_row
+    unfold tile.is_valid()
+    prove every y in 4 * row..4 * row + 4 {
+      every x in 4 * column..4 * column + 4 { has_all(runs.cell(x, y), quad) }
+    } by {
+      unfold runs.cell(x, y)
+      prove runs.cell(x, y) == tile.cell(8 * (x % 8) + y % 8)
     }
-
-    @runs.numbers.extend(numbers[unshared..at])
-    unshared = at
-    @runs.unions[first_tile..first_tile + patch.row_tiles].copy_from(
-      patch.unions.chunk(row, patch.row_tiles)
-    )
-    @runs.quads.set_row(
-      patch.first_column,
-      patch.first_row + row,
-      patch.quads.chunk(row, patch.row_tiles),
-    )
   }
-}
-
-inline fn Runs.has_runs(self, tile: Size, starts: u64, numbers: [u32]) -> Bool {
-  if @starts[tile] != starts { return false }
-  for index, number in numbers {
-    if @numbers.get(Int(@first_runs[tile]) + index) != number { return false }
-  }
-
-  true
-}
-
-pub fn Packer.finish(take self) -> Runs {
-  var runs = take @runs
-  runs.sets = @numbering.into_sets()
-  runs.quads.empty_edges()
-  runs
 }

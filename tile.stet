@@ -111,6 +111,7 @@ pub inline fn cells_where(starts: u64, test: fn(Int) -> Bool) -> u64 {
   var steps = u64(0), left = starts | 1, run = 0
   while left != 0 {
     invariant is_rest_of(starts, left) and run == runs_before(starts, left.trailing_zeros())
+    decreases 64 - left.trailing_zeros()
     invariant every step in 0..left.trailing_zeros() {
       has_bit(steps, step) == test(runs_before(starts, step + 1) - 1)
     }

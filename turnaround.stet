@@ -126,7 +126,7 @@ inline fn TurnMap.is_cramped_and_clear(
     (column_b, row_a),
     (column_b, row_b),
   ] {
-    in_all &= @cells.quads.at_cell(column, row)
+    in_all &= @cells.quad(i32(column >> 2), i32(row >> 2))
     in_any |= @cells.union_of_tile(column >> 3, row >> 3)
   }
 
@@ -191,7 +191,7 @@ fn TurnMap.roomy_cells(self, near: Pose, reach: Reach, columns: Axis, rows: Axis
     bytes.fill(0)
     mixed.clear()
     for tile in left >> 3..=right >> 3 {
-      if half_turns.is_either_in(@cells.quads.in_tile(tile, tile_row)) {
+      if half_turns.is_either_in(@cells.in_all_of_tile(tile, tile_row)) {
         spread(u64.max_value(), edit bytes[tile - first_tile..], stride)
       } else if half_turns.is_either_in(@cells.union_of_tile(tile, tile_row)) {
         @cells.prefetch_sets(tile, tile_row)
@@ -200,7 +200,7 @@ fn TurnMap.roomy_cells(self, near: Pose, reach: Reach, columns: Axis, rows: Axis
     }
 
     for tile in mixed {
-      bits = @cells.cells_where(tile, tile_row, set => half_turns.is_either_in(set))
+      bits = @cells.cells_with_either(tile, tile_row, half_turns.left, half_turns.right)
       spread(bits, edit bytes[tile - first_tile..], stride)
     }
 
