@@ -16,6 +16,7 @@ import ./headings { heading_count }
 import ./patch { Draft, Patch }
 import ./runs { Packer, Runs }
 import ./tile { Block, block_columns, block_tiles, tile_side }
+import ./transpose { transpose }
 
 const region_columns = 512
 
@@ -226,65 +227,4 @@ inline fn widen(small: [u8], side: Size, stride: Size, edit large: [u8]) {
   (here, right) = (small[..count], small[side..side + count])
   (above, across) = (small[side * stride..side * stride + count], small[small.size - count..])
   for i in 0..count { large[i] = here[i] | right[i] | above[i] | across[i] }
-}
-
-// Transposes a square of 64 by 64 bits in each lane, by swapping ever smaller corners.
-inline fn transpose(edit bits: Block) {
-  for first in 0..8 {
-    swap_within_eight(
-      edit bits,
-      first,
-      8,
-      0x0000_0000_ffff_ffff,
-      0x0000_ffff_0000_ffff,
-      0x00ff_00ff_00ff_00ff,
-    )
-  }
-
-  for group in 0..8 {
-    swap_within_eight(
-      edit bits,
-      8 * group,
-      1,
-      0x0f0f_0f0f_0f0f_0f0f,
-      0x3333_3333_3333_3333,
-      0x5555_5555_5555_5555,
-    )
-  }
-}
-
-// Does three rounds of swaps on eight rows that are `gap` apart, while they're in registers.
-inline fn swap_within_eight(
-  edit bits: Block,
-  first: Size,
-  gap: Size,
-  large: u64,
-  medium: u64,
-  small: u64,
-) {
-  var rows = [[u64(0); block_tiles]; 8]
-  for i in 0..8 { rows[i] = bits[first + i * gap] }
-  swap_corners(edit rows, 4, 4 * gap, large)
-  swap_corners(edit rows, 2, 2 * gap, medium)
-  swap_corners(edit rows, 1, gap, small)
-  for i in 0..8 { bits[first + i * gap] = rows[i] }
-}
-
-inline fn swap_corners(
-  edit rows: [[u64; block_tiles]; 8],
-  apart: Size,
-  size: Size,
-  low_halves: u64,
-) {
-  for pair in 0..4 {
-    upper = pair + (pair & -apart)
-    (a, b) = (rows[upper], rows[upper + apart])
-    for k in 0..block_tiles {
-      rows[upper][k] = (a[k] & low_halves) | ((b[k] <<% size) & ~low_halves)
-    }
-
-    for k in 0..block_tiles {
-      rows[upper + apart][k] = ((a[k] >> size) & low_halves) | (b[k] & ~low_halves)
-    }
-  }
 }
