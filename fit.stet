@@ -1,19 +1,17 @@
 // Finds the headings at which a chair fits, for every cell of a floor.
 //
-// The floor is worked on in regions, side by side. A region is turned into planes of bytes, each of
-// which has a bit for each of 8 cells in a column, set if the cell isn't free. There's a byte for
-// every cell, so any 64 by 8 cells take one read, with no shifting. In the plane of level k, a bit
-// says whether any cell isn't free in the square of side 2^k from there. So one read tests a square
-// of a footprint for a block of 512 pivots. That gives a row of bits for each heading, which is
-// then transposed into a word of headings for each cell.
+// The floor is worked on in regions, side by side. A region is turned into planes, in which one
+// read tests a square of a footprint for a block of 512 pivots. That gives a row of bits for each
+// heading, which is then transposed into a word of headings for each cell.
 
 import parallel
 import ./bitmap { Square }
 import ./chair { Chair }
-import ./floor { Floor, Ground }
+import ./floor { Floor }
 import ./footprint { Footprints }
 import ./headings { heading_count }
 import ./patch { Draft, Patch }
+import ./planes { Window, planes_of }
 import ./runs { Packer, Runs }
 import ./tile { Block, block_columns, block_tiles, tile_side }
 import ./transpose { transpose }
@@ -27,7 +25,7 @@ const wave_regions = 16
 const wave_plane_bytes = 256 << 20
 
 // The size of a region, and how its planes are laid out. They have a border that's wide enough for
-// every footprint. The bytes are in order of level, then row, then column.
+// every footprint.
 data Layout { columns: Size, rows: Size, border: Border, levels: Size, stride: Size, plane: Size }
 data Border { columns: Size, rows: Size }
 
@@ -140,10 +138,19 @@ fn Layout.probes(self, squares: [Square]) -> Probes {
   Probes { furthest: all.max() else 0, all }
 }
 
+fn Layout.window_at(self, column: Size, row: Size) -> Window {
+  Window {
+    left: column - @border.columns,
+    bottom: row - @border.rows,
+    columns: @stride,
+    rows: @rows + 2 * @border.rows,
+  }
+}
+
 simd fn fit_region(floor: Floor, plan: Plan, column: Size, row: Size) -> Patch {
   columns = min(plan.layout.columns, floor.columns - column)
   rows = min(plan.layout.rows, floor.rows - row)
-  planes = planes_of(floor, plan.layout, column, row)
+  planes = planes_of(floor, plan.layout.window_at(column, row), plan.layout.levels)
   var draft = Draft.new(column, row, columns, rows), block: Block = [[0; block_tiles]; 64]
   for up in 0..rows by tile_side {
     for across in 0..columns by block_columns {
@@ -180,51 +187,4 @@ inline fn clear_pivots(from_pivot: [u8], probes: Probes) -> [u64; block_tiles] {
 
   for k in 0..block_tiles { hits[k] = ~hits[k] }
   hits
-}
-
-simd fn planes_of(floor: Floor, layout: Layout, column: Size, row: Size) -> List<u8> {
-  Layout { border, stride, plane, levels, .. } = layout
-  var planes = List.filled(levels * plane, u8(0))
-
-  // Each row of bytes is the one below, with one more row of cells shifted in at the top.
-  var bytes = List.filled(stride, u8.max_value())
-  left = column - border.columns
-  (from, to) = (max(left, 0), min(left + stride, floor.columns))
-  for plane_row in 1 - tile_side..layout.rows + 2 * border.rows + 1 - tile_side {
-    top = row - border.rows + plane_row + tile_side - 1
-    edit on_floor = bytes[from - left..to - left]
-    if 0 <= top < floor.rows {
-      shift_in(floor.row(top)[from..to], edit on_floor)
-    } else {
-      for edit byte in on_floor { byte = (byte >> 1) | 0x80 }
-    }
-
-    if plane_row >= 0 { planes.chunk(plane_row, stride).copy_from(bytes) }
-  }
-
-  for level in 1..levels {
-    at = level * plane
-    widen(planes[at - plane..at], 1 << (level - 1), stride, edit planes[at..at + plane])
-  }
-
-  planes
-}
-
-inline fn shift_in(cells: [Ground], edit bytes: [u8]) {
-  require cells.size == bytes.size
-
-  for i in 0..bytes.size {
-    bytes[i] = (bytes[i] >> 1) | if cells[i] is :free { 0 } else { 0x80 }
-  }
-}
-
-// Makes a level from the one below, whose squares have this side. Squares that reach past the
-// border come out wrong, but no probe reads those.
-inline fn widen(small: [u8], side: Size, stride: Size, edit large: [u8]) {
-  require large.size == small.size, side * stride + side <= small.size
-
-  count = small.size - side * stride - side
-  (here, right) = (small[..count], small[side..side + count])
-  (above, across) = (small[side * stride..side * stride + count], small[small.size - count..])
-  for i in 0..count { large[i] = here[i] | right[i] | above[i] | across[i] }
 }

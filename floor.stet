@@ -61,8 +61,21 @@ pub fn Floor.parse(drawing: Str, cell_size: CellSize) -> Floor fails BadDrawing 
   floor
 }
 
+// What the claims mean by "the chair may be on this cell".
+pub spec fn Floor.is_free(self, column: Int, row: Int) -> Bool {
+  0 <= column < @columns and 0 <= row < @rows and @cells.get(row * @columns + column) is some(:free)
+}
+
+pub spec fn Floor.is_square_free(self, column: Int, row: Int, side: Int) -> Bool {
+  every y in row..row + side {
+    every x in column..column + side { @is_free(x, y) }
+  }
+}
+
 // Everything past the floor's edges is unknown.
 pub fn Floor.get(self, column: Int, row: Int) -> Ground {
+  claim (result is :free) == @is_free(column, row)
+
   if 0 <= column < @columns and 0 <= row < @rows {
     @cells[row * @columns + column]
   } else {
@@ -88,6 +101,8 @@ pub fn Floor.fill(edit self, column: Int, row: Int, columns: Size, rows: Size, g
 
 pub fn Floor.row(self, row: Int) -> [Ground] {
   require 0 <= row < @rows
+  claim result.size == @columns
+  claim every column, ground in result { (ground is :free) == @is_free(column, row) }
 
   @cells[row * @columns..(row + 1) * @columns]
 }
