@@ -1,5 +1,6 @@
 import random
 import ./footprint { Span, footprint }
+import ./region { region_columns }
 import ./samples { corners, open_floor, power_chair, random_chair, random_floor }
 
 fn fitted(floor: Floor, chair: Chair) -> List<u64> {

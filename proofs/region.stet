@@ -1,0 +1,94 @@
+// Lemmas about what a probe reads.
+
+part of region
+
+proof fn word_has_its_bytes(bytes: [u8], at: Int, bit: Int) {
+  require 0 <= at <= bytes.size - 8, 0 <= bit < 64
+  claim has_bit(bytes.load_le64(at), bit) == has_bit(bytes[at + bit / 8], bit % 8) by {
+    cases bit / 8
+  }
+}
+
+proof fn probes_test_squares(
+  bits: [u64; 8],
+  probes: Probes,
+  squares: [Square],
+  layout: Layout,
+  floor: Floor,
+  window: Window,
+  planes: [u8],
+  across: Size,
+  up: Size,
+) {
+  spec column = window.left + layout.border.columns + across
+  spec row = window.bottom + layout.border.rows + up
+
+  require layout.is_valid(),
+    layout.are_planes(planes, floor, window),
+    probes.are_for(squares, layout)
+  require across + 64 <= layout.columns,
+    up < layout.rows,
+    up * layout.stride + across <= planes.size
+  require are_misses(bits, planes[up * layout.stride + across..], probes.all)
+
+  claim are_pivots(bits, floor, squares, column, row)
+
+  spec from_pivot = planes[up * layout.stride + across..]
+  unfold probes.are_for(squares, layout)
+  prove every lane in 0..8 {
+    every item in 0..64 {
+      has_bit(bits[lane], item)
+        == fits(floor, squares, column + 8 * lane + item / 8, row + item % 8)
+    }
+  } by {
+    prove every i, square in squares {
+      is_hit(from_pivot, probes.all[i], lane, item) == not floor.is_square_free(
+        column + 8 * lane + item / 8 + square.column,
+        row + item % 8 + square.row,
+        1 << square.level,
+      )
+    } by {
+      probe_tests_square(
+        square,
+        layout,
+        floor,
+        window,
+        planes,
+        across + 8 * lane + item / 8,
+        up,
+        item % 8,
+      )
+    }
+  }
+}
+
+proof fn probe_tests_square(
+  square: Square,
+  layout: Layout,
+  floor: Floor,
+  window: Window,
+  planes: [u8],
+  across: Int,
+  up: Int,
+  bit: Int,
+) {
+  spec x = across + layout.border.columns + square.column
+  spec y = up + layout.border.rows + square.row
+  spec side = 1 << square.level
+
+  require layout.is_valid(),
+    layout.are_planes(planes, floor, window),
+    layout.border.holds(square),
+    square.level < layout.levels
+  require 0 <= across < layout.columns, 0 <= up < layout.rows, 0 <= bit < 8
+
+  claim planes.get(up * layout.stride + across + layout.offset_of(square)) is some(byte)
+    and has_bit(byte, bit)
+      == not floor.is_square_free(window.left + x, window.bottom + y + bit, side)
+
+  prove is_shown(planes, square.level * layout.plane, floor, window, side, x, y)
+  unfold is_shown(planes, square.level * layout.plane, floor, window, side, x, y)
+  spec at = square.level * layout.plane + y * window.columns + x
+  prove at == up * layout.stride + across + layout.offset_of(square)
+  unfold shows(planes[at], floor, window.left + x, window.bottom + y, side)
+}
