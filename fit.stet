@@ -2,14 +2,17 @@
 //
 // The floor is cut into regions, which are worked on side by side and then packed in order.
 
+part proofs/fit
+
 import parallel
 import ./chair { Chair }
 import ./floor { Floor }
 import ./footprint { Footprints }
 import ./headings { heading_count }
 import ./patch { Patch }
-import ./region { Plan, border_for }
+import ./region { Plan, are_fitted, border_for, is_tile_fitted }
 import ./runs { Packer, Runs }
+import ./tile { Tile }
 
 // This many regions are worked on while those before them are packed.
 const wave_regions = 16
@@ -19,33 +22,126 @@ const wave_plane_bytes = 256 << 20
 
 // Returns the bits of a Headings for each cell.
 pub fn clear_headings(floor: Floor, chair: Chair) -> Runs {
-  plan = Plan.new(floor, footprints_on(floor, chair))
-  (columns, rows) = (plan.layout.columns, plan.layout.rows)
-  across = floor.columns.ceil_div(columns)
-  regions = across * floor.rows.ceil_div(rows)
+  claim result.columns == floor.columns and result.rows == floor.rows
+  claim every row in 0..floor.rows {
+    every column in 0..floor.columns {
+      are_fitted(result.cell(column, row), floor, footprints_on(floor, chair), column, row)
+    }
+  }
+
+  fit_floor(floor, Plan.new(floor, footprints_on(floor, chair)))
+}
+
+fn fit_floor(floor: Floor, plan: Plan) -> Runs {
+  claim result.columns == floor.columns and result.rows == floor.rows
+  claim every row in 0..floor.rows {
+    every column in 0..floor.columns {
+      are_fitted(result.cell(column, row), floor, plan.footprints, column, row)
+    }
+  } by {
+    cell_is_fitted(result, floor, plan, column, row)
+  }
+
+  regions = regions_across(floor, plan) * floor.rows.ceil_div(plan.layout.rows)
   wave = (wave_plane_bytes / (plan.layout.levels * plan.layout.plane)).clamp(1, wave_regions)
-  var packer = Packer.new(floor.columns, floor.rows), ready = List<Patch>()
-  for first in 0..regions by wave {
+  var packer = Packer.new(floor.columns, floor.rows), ready = List<Patch>(), fitted = 0
+  while fitted < regions {
+    invariant ready.size <= fitted <= regions
+    invariant has_regions(packer, floor, plan, fitted - ready.size)
+    invariant are_regions(ready, floor, plan, fitted - ready.size)
+
     (_, next) = parallel.both_complete(
-      () => {
-        for patch in ready { packer.add(patch) }
-      },
-      () => parallel.filled_by(min(wave, regions - first), index => {
-        number = first + index
-        plan.fit_region(floor, number % across * columns, number / across * rows)
-      }),
+      () => pack(edit packer, ready, floor, plan, fitted - ready.size),
+      () => fit_regions(floor, plan, fitted, min(wave, regions - fitted)),
     )
 
+    fitted += next.size
     ready = next
   }
 
-  for patch in ready { packer.add(patch) }
+  pack(edit packer, ready, floor, plan, fitted - ready.size)
+  proof every_tile_is_in_a_region(packer, floor, plan)
   packer.finish()
+}
+
+// Regions are numbered in order of row and column.
+fn regions_across(floor: Floor, plan: Plan) -> Int { floor.columns.ceil_div(plan.layout.columns) }
+
+spec fn region_of(floor: Floor, plan: Plan, tile_column: Int, tile_row: Int) -> Int {
+  tile_row / (plan.layout.rows / 8) * regions_across(floor, plan)
+    + tile_column / (plan.layout.columns / 8)
+}
+
+spec fn is_region(patch: Patch, floor: Floor, plan: Plan, number: Int) -> Bool {
+  opaque
+
+  across = regions_across(floor, plan)
+  plan.is_region(
+    patch,
+    floor,
+    number % across * (plan.layout.columns / 8),
+    number / across * (plan.layout.rows / 8),
+  )
+}
+
+spec fn are_regions(patches: [Patch], floor: Floor, plan: Plan, first: Int) -> Bool {
+  every i, patch in patches { is_region(patch, floor, plan, first + i) }
+}
+
+// The packer has every tile of the first `count` regions.
+spec fn has_regions(packer: Packer, floor: Floor, plan: Plan, count: Int) -> Bool {
+  opaque
+
+  packer.columns == floor.columns
+    and packer.rows == floor.rows
+    and every row in 0..(floor.rows + 7) / 8 {
+      every column in 0..packer.row_tiles {
+        if region_of(floor, plan, column, row) < count {
+          has_tile(packer, floor, plan, column, row)
+        }
+      }
+    }
+}
+
+spec fn has_tile(packer: Packer, floor: Floor, plan: Plan, column: Int, row: Int) -> Bool {
+  packer.tile(column, row) is some(tile)
+    and tile.is_valid()
+    and is_tile_fitted(tile, floor, plan.footprints, column, row)
+}
+
+fn fit_regions(floor: Floor, plan: Plan, first: Size, count: Size) -> List<Patch> {
+  claim result.size == count and are_regions(result, floor, plan, first)
+
+  parallel.filled_by(count, index => fit_region(floor, plan, first + index))
+}
+
+fn fit_region(floor: Floor, plan: Plan, number: Size) -> Patch {
+  claim is_region(result, floor, plan, number) by { unfold is_region(result, floor, plan, number) }
+
+  across = regions_across(floor, plan)
+  (column, row) = (number % across * plan.layout.columns, number / across * plan.layout.rows)
+  prove column == 8 * (number % across * (plan.layout.columns / 8))
+  prove row == 8 * (number / across * (plan.layout.rows / 8))
+  plan.fit_region(floor, column, row)
+}
+
+// Adds the regions from `first` onward. Only the claims need to know which they are.
+fn pack(edit packer: Packer, patches: [Patch], floor: Floor, plan: Plan, first: Size) {
+  proved require has_regions(packer, floor, plan, first), are_regions(patches, floor, plan, first)
+  claim has_regions(packer, floor, plan, first + patches.size)
+
+  for index, patch in patches {
+    invariant has_regions(packer, floor, plan, first + index)
+
+    spec before = packer
+    packer.add(patch)
+    proof one_more_region(before, packer, patch, floor, plan, first + index)
+  }
 }
 
 // A chair that reaches off the floor from every cell needs no footprint or border as large as
 // itself, and gets no squares.
-fn footprints_on(floor: Floor, chair: Chair) -> Footprints {
+pub fn footprints_on(floor: Floor, chair: Chair) -> Footprints {
   if is_too_large(chair, floor) {
     return Footprints { by_heading: List.filled(heading_count, []), core: [] }
   }

@@ -32,6 +32,11 @@ BadDrawing is Shown {
 
 // Makes a floor whose cells are all unknown.
 pub fn Floor.new(columns: CellCount, rows: CellCount, cell_size: CellSize) -> Floor {
+  claim result.columns == columns and result.rows == rows and result.cell_size == cell_size
+  claim every y in 0..rows {
+    every x in 0..columns { not result.is_free(x, y) }
+  }
+
   Floor { columns, rows, cell_size, cells: List.filled(columns * rows, Ground.unknown) }
 }
 
@@ -85,6 +90,15 @@ pub fn Floor.get(self, column: Int, row: Int) -> Ground {
 
 pub fn Floor.set(edit self, column: Int, row: Int, ground: Ground) {
   require 0 <= column < @columns, 0 <= row < @rows
+  claim every y in 0..@rows {
+    every x in 0..@columns {
+      @is_free(x, y)
+        == if x == column and y == row { ground is :free } else { (old self).is_free(x, y) }
+    }
+  } by {
+    index_splits(y, x, @columns)
+    index_splits(row, column, @columns)
+  }
 
   @cells[row * @columns + column] = ground
 }
@@ -92,10 +106,35 @@ pub fn Floor.set(edit self, column: Int, row: Int, ground: Ground) {
 // Sets a rectangle of cells, given its lowest column and row. It has to be inside the floor.
 pub fn Floor.fill(edit self, column: Int, row: Int, columns: Size, rows: Size, ground: Ground) {
   require 0 <= column <= @columns - columns, 0 <= row <= @rows - rows
+  claim @is_filled(old self, column, row, columns, rows, ground)
 
   for filled_row in row..row + rows {
+    invariant @is_filled(old self, column, row, columns, filled_row - row, ground)
+
     start = filled_row * @columns + column
     @cells[start..start + columns].fill(ground)
+  }
+}
+
+// The rectangle is free just if the ground is, and the other cells are as they were.
+pub spec fn Floor.is_filled(
+  self,
+  before: Floor,
+  column: Int,
+  row: Int,
+  columns: Int,
+  rows: Int,
+  ground: Ground,
+) -> Bool {
+  every y in 0..@rows {
+    every x in 0..@columns {
+      @is_free(x, y)
+        == if column <= x < column + columns and row <= y < row + rows {
+          ground is :free
+        } else {
+          before.is_free(x, y)
+        }
+    }
   }
 }
 

@@ -36,7 +36,7 @@ pub spec fn are_fitted(
 ) -> Bool {
   opaque
 
-  every heading, squares in footprints.by_heading {
+  footprints.by_heading.size == 64 and every heading, squares in footprints.by_heading {
     if has_bit(bits, heading) {
       fits(floor, squares, column, row)
     } else {

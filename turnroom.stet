@@ -15,6 +15,7 @@ import ./fit
 import ./floor
 import ./headings
 import ./quads { QuadCount }
+import ./region { are_fitted }
 import ./runs
 import ./tile { Item }
 
@@ -54,6 +55,22 @@ pub type TurnMap {
 
 // The map is for this chair and this floor as they are now. If either changes, make a new one.
 pub fn TurnMap.new(floor: Floor, chair: Chair) -> TurnMap {
+  claim result.cell_size == floor.cell_size
+  claim result.cells.columns == floor.columns and result.cells.rows == floor.rows
+
+  // A heading is clear only where its footprint is all on free cells, and wherever the core is too.
+  claim every row in 0..floor.rows {
+    every column in 0..floor.columns {
+      are_fitted(
+        result.headings_in_cell(column, row).bits,
+        floor,
+        fit.footprints_on(floor, chair),
+        column,
+        row,
+      )
+    }
+  }
+
   TurnMap.of_cells(floor.cell_size, fit.clear_headings(floor, chair))
 }
 
@@ -90,6 +107,7 @@ proof fn reciprocal_divides(number: Int, divisor: CellSize, reciprocal: Int) {
 // Returns the headings that are clear in a cell. Off the floor there are none.
 pub inline fn TurnMap.headings_in_cell(self, column: Int, row: Int) -> Headings {
   claim never allocates
+  claim result.bits == @cells.cell(column, row)
   claim result.bits == 0 or (0 <= column < @cells.columns and 0 <= row < @cells.rows)
 
   is_on_floor = 0 <= column < @cells.columns and 0 <= row < @cells.rows
