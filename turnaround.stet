@@ -142,7 +142,7 @@ pub fn TurnMap.turnaround_spots(self, near: Pose, reach: Reach) -> List<Pose> {
   columns = @axis(near.x, first_column, last_column)
   rows = @axis(near.y, first_row, last_row)
   var spots = @roomy_cells(near, reach, columns, rows)
-  sort_spots(edit spots, columns.ranks, rows.ranks)
+  sort_spots(edit spots, Ranks { columns: columns.ranks, rows: rows.ranks })
   (left, bottom) = (@middle_of(first_column), @middle_of(first_row))
   spots.map(spot => Pose {
     x: left + Int(spot & 0xffff) * @cell_size,
@@ -153,10 +153,7 @@ pub fn TurnMap.turnaround_spots(self, near: Pose, reach: Reach) -> List<Pose> {
 
 // The columns or the rows that are within reach. The sum of a cell's two ranks orders it as its
 // distance does.
-data Axis { first: Size, last: Size, ranks: List<u64> }
-
-// A cell's row and column, 16 bits each, counted from the first ones that are within reach.
-type Spot = u32
+data Axis { first: Size, last: Size, ranks: List<Rank> }
 
 // The squares of the distances along one axis differ by multiples of the cell size. So dividing
 // them by it loses nothing, and leaves fewer digits to sort by.
@@ -166,7 +163,7 @@ fn TurnMap.axis(self, position: Int, first: Size, last: Size) -> Axis {
     List.filled_by(last - first + 1, index => { 2 * offset * index + @cell_size * index * index })
 
   lowest = ranks.min() else 0
-  Axis { first, last, ranks: ranks.map(rank => u64(rank - lowest)) }
+  Axis { first, last, ranks: ranks.map(rank => Rank(rank - lowest)) }
 }
 
 // Lists the cells within reach where the chair can turn around, in order of row and column.
@@ -236,39 +233,6 @@ inline fn each_run(bytes: [u8], first: Int, visit: fn(Int, Int)) {
       visit(first + 64 * word + bits.trailing_zeros(), first + 64 * word + carried.trailing_zeros())
       bits &= carried
     }
-  }
-}
-
-type Shift = Int where 0 <= it < 64
-
-// A stable radix sort, whose digits are smaller if there are few spots.
-fn sort_spots(edit spots: List<Spot>, column_ranks: [u64], row_ranks: [u64]) {
-  if spots.size < 2 { return }
-  rank_bits = ((column_ranks.max() else 0) + (row_ranks.max() else 0)).bit_width()
-  passes = rank_bits.ceil_div(u64(spots.size).bit_width().clamp(4, 11))
-  var sorted = List.filled(spots.size, Spot(0))
-  var digits = List.filled(spots.size, u16(0)), places = List<u32>()
-  for pass in 0..passes {
-    digit_bits = rank_bits.ceil_div(passes)
-    shift: Shift = pass * digit_bits
-    mask = u16((1 << digit_bits) - 1)
-    places.clear()
-    places.grow_by(Int(mask) + 1, 0)
-    for index, spot in spots {
-      digit = u16.wrap((column_ranks[spot & 0xffff] + row_ranks[spot >> 16]) >> shift) & mask
-      digits[index] = digit
-      places[digit] += 1
-    }
-
-    var total = u32(0)
-    for edit place in places { (place, total) = (total, total + place) }
-    for index, spot in spots {
-      edit place = places[digits[index]]
-      sorted[place] = spot
-      place += 1
-    }
-
-    swap(edit spots, edit sorted)
   }
 }
 

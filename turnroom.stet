@@ -17,6 +17,7 @@ import ./headings
 import ./quads { QuadCount }
 import ./region { are_fitted }
 import ./runs
+import ./spot_order { Rank, Ranks, Spot, sort_spots }
 import ./tile { Item }
 
 pub type Chair = chair.Chair
