@@ -35,6 +35,11 @@ spec fn nearest_heading(angle: Int) -> Int { (angle + 2_812).floor_div(5_625).fl
 // What the claims mean by "this angle is clear".
 pub spec fn Headings.allows(self, angle: Int) -> Bool { @has(nearest_heading(angle)) }
 
+// And this is what they mean by "this turn on the spot is clear".
+pub spec fn Headings.allows_turn(self, angle: Int, turn: Int) -> Bool {
+  every passed in angle + min(turn, 0)..=angle + max(turn, 0) { @allows(passed) }
+}
+
 pub fn heading_of(angle: Int) -> Heading {
   claim result == nearest_heading(angle)
 
@@ -43,6 +48,8 @@ pub fn heading_of(angle: Int) -> Heading {
 
 // Measures an angle from the clockwise edge of heading 0.
 pub fn from_first_edge(angle: Int) -> Int {
+  claim result == (angle + 2_812).floor_mod(360_000)
+
   (angle.floor_mod(full_turn) + heading_step / 2) % full_turn
 }
 
@@ -157,12 +164,66 @@ pub fn Headings.room(self, angle: Int) -> Room {
 
 // Says whether the chair can turn on the spot from an angle, by any amount to either side.
 pub fn Headings.can_turn(self, angle: Int, turn: Int) -> Bool {
-  claim result == every passed in angle + min(turn, 0)..=angle + max(turn, 0) { @allows(passed) }
+  claim result == @allows_turn(angle, turn)
 
   match @room(angle) {
     :blocked => false
     :limited(limits) => -limits.right <= turn <= limits.left
     :full_circle => true
+  }
+}
+
+// Returns the bits of a heading and of some more to its left. After 63 more, that's all of them.
+pub inline fn arc_bits(first: Heading, more: Size) -> u64 {
+  claim every heading in 0..64 {
+    has_bit(result, heading) == ((heading + 64 - first) % 64 <= more)
+  } by {
+    prove result == (u64.max_value() >> max(63 - more, 0)).rotate_left(first)
+    arc_has_its_bits(first, min(more, 63))
+  }
+
+  (u64.max_value() >> max(63 - more, 0)).rotate_left(first)
+}
+
+proof fn arc_has_its_bits(first: Heading, more: Heading) {
+  claim every heading in 0..64 {
+    has_bit((u64.max_value() >> (63 - more)).rotate_left(first), heading)
+      == ((heading + 64 - first) % 64 <= more)
+  } by bits
+}
+
+// Numbers the headings without wrapping, so that 64 is heading 0 after a full turn.
+pub spec fn step_of(angle: Int) -> Int { (angle + 2_812).floor_div(5_625) }
+
+// A turn is clear just if its arc is, which lets a caller test it with one mask.
+pub proof fn turn_needs_its_arc(clear: Headings, angle: Int, turn: Int, arc: u64) {
+  spec low = angle + min(turn, 0)
+  spec high = angle + max(turn, 0)
+  spec first = step_of(low).floor_mod(64)
+  spec more = step_of(high) - step_of(low)
+
+  require every heading in 0..64 {
+    has_bit(arc, heading) == ((heading + 64 - first) % 64 <= more)
+  }
+
+  claim (arc & ~clear.bits == 0) == clear.allows_turn(angle, turn)
+
+  if arc & ~clear.bits == 0 {
+    prove every heading in 0..64 {
+      if has_bit(arc, heading) { clear.has(heading) }
+    } by bits
+
+    prove every passed in low..=high { clear.allows(passed) } by {
+      prove (nearest_heading(passed) + 64 - first) % 64 == (step_of(passed) - step_of(low)) % 64
+      prove has_bit(arc, nearest_heading(passed))
+    }
+  } else {
+    spec lacking = (arc & ~clear.bits).trailing_zeros()
+    prove lacking < 64 and has_bit(arc, lacking) and not clear.has(lacking) by bits
+    spec step = step_of(low) + (lacking + 64 - first) % 64
+    spec passed = max(5_625 * step - 2_812, low)
+    prove step_of(passed) == step and low <= passed <= high
+    prove not clear.allows(passed)
   }
 }
 

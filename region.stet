@@ -12,6 +12,7 @@ import ./footprint { Footprints }
 import ./headings { heading_count }
 import ./patch { Draft, Patch }
 import ./planes { Window, is_plane, is_shown, planes_of, shows }
+import ./set_bits { word_has_its_bytes }
 import ./tile { Block, Tile, block_columns, block_tiles, tile_side }
 import ./transpose { transpose }
 

@@ -17,7 +17,8 @@ import ./numbers { Numbers }
 import ./patch { Patch, stand_for }
 import ./quads { Quads, is_own_or_empty, rows_are_apart }
 import ./tile {
-  Item, Tile, cells_where, has_all, has_runs_at, run_count, run_holding, run_of, tile_side,
+  Item, Tile, in_rows, is_rest_of, pass_a_run, runs_before, with_onward_bits, has_all, has_runs_at,
+  run_count, run_holding, run_of, tile_side,
 }
 
 // `tiles` is what was packed, and `run_sets` is what the numbers stand for.
@@ -223,10 +224,27 @@ pub inline fn Runs.cells_with_either(
 
   tile = tile_row * @row_tiles + tile_column
   proof unfold @tiles[tile].is_valid()
-  cells_where(@starts[tile], run => {
+  spec runs = @tiles[tile].runs
+  starts = @starts[tile]
+  var steps = u64(0), left = starts | 1, run = 0
+  while left != 0 {
+    invariant is_rest_of(starts, left) and run == runs_before(starts, left.trailing_zeros())
+    invariant every step in 0..left.trailing_zeros() {
+      set = runs[runs_before(starts, step + 1) - 1]
+      has_bit(steps, step) == (has_all(set, one) or has_all(set, other))
+    }
+
+    decreases 64 - left.trailing_zeros()
+
+    // Each run overwrites all of the path from its start.
+    proof pass_a_run(starts, left)
     set = @set_of_run(tile, run)
-    (one & ~set == 0) | (other & ~set == 0)
-  })
+    steps = with_onward_bits(steps, left, (one & ~set == 0) | (other & ~set == 0))
+    left &= left - 1
+    run += 1
+  }
+
+  in_rows(steps, starts & 1 == 1)
 }
 
 pub fn Runs.usage(self) -> Usage {

@@ -55,7 +55,7 @@ pub spec fn run_of(starts: u64, item: Int) -> Int {
   runs_before(starts, step_at(item, starts & 1 == 1) + 1) - 1
 }
 
-spec fn step_at(item: Int, is_along_rows: Bool) -> Int {
+pub spec fn step_at(item: Int, is_along_rows: Bool) -> Int {
   (line, along) = if is_along_rows { (item % 8, item / 8) } else { (item / 8, item % 8) }
   8 * line + if line % 2 == 0 { along } else { 7 - along }
 }
@@ -102,31 +102,8 @@ pub inline fn run_holding(starts: u64, item: Item) -> Int {
   ((starts >> 1) & ((u64(1) << step) - 1)).count_ones()
 }
 
-// Returns a bit for each cell whose run passes a test. Bit `8 * y + x` is for cell (x, y).
-pub inline fn cells_where(starts: u64, test: fn(Int) -> Bool) -> u64 {
-  claim every item in 0..64 {
-    has_bit(result, 8 * (item % 8) + item / 8) == test(run_of(starts, item))
-  }
-
-  var steps = u64(0), left = starts | 1, run = 0
-  while left != 0 {
-    invariant is_rest_of(starts, left) and run == runs_before(starts, left.trailing_zeros())
-    decreases 64 - left.trailing_zeros()
-    invariant every step in 0..left.trailing_zeros() {
-      has_bit(steps, step) == test(runs_before(starts, step + 1) - 1)
-    }
-
-    proof pass_a_run(starts, left)
-    steps = with_onward_bits(steps, left, test(run))
-    left &= left - 1
-    run += 1
-  }
-
-  in_rows(steps, starts & 1 == 1)
-}
-
 // Sets or clears every bit from the lowest of `from` upward.
-inline fn with_onward_bits(bits: u64, from: u64, is_set: Bool) -> u64 {
+pub inline fn with_onward_bits(bits: u64, from: u64, is_set: Bool) -> u64 {
   claim every bit in 0..64 {
     has_bit(result, bit) == if bit < from.trailing_zeros() { has_bit(bits, bit) } else { is_set }
   } by bits
@@ -135,8 +112,8 @@ inline fn with_onward_bits(bits: u64, from: u64, is_set: Bool) -> u64 {
   (bits & ~onward) | (onward & (0 -% u64(Int(is_set))))
 }
 
-// Puts a path's bits in order of row and column.
-inline fn in_rows(steps: u64, is_along_rows: Bool) -> u64 {
+// Puts a path's bits in order of row and column, so that bit `8 * y + x` is for cell (x, y).
+pub inline fn in_rows(steps: u64, is_along_rows: Bool) -> u64 {
   claim every item in 0..64 {
     has_bit(result, 8 * (item % 8) + item / 8) == has_bit(steps, step_at(item, is_along_rows))
   } by bits

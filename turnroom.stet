@@ -5,7 +5,7 @@
 
 pub module
 
-part maneuver, estimate, turnaround
+part maneuver, estimate, turnaround, spots, proofs/spots
 
 import math { pi }
 import cpu/simd
@@ -17,8 +17,9 @@ import ./headings
 import ./quads { QuadCount }
 import ./region { are_fitted }
 import ./runs
+import ./set_bits { add_set_bits, has_added, is_set }
 import ./spot_order { Rank, Ranks, Spot, sort_spots }
-import ./tile { Item }
+import ./tile { Item, has_all }
 
 pub type Chair = chair.Chair
 pub type Corner = chair.Corner

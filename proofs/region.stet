@@ -2,13 +2,6 @@
 
 part of region
 
-proof fn word_has_its_bytes(bytes: [u8], at: Int, bit: Int) {
-  require 0 <= at <= bytes.size - 8, 0 <= bit < 64
-  claim has_bit(bytes.load_le64(at), bit) == has_bit(bytes[at + bit / 8], bit % 8) by {
-    cases bit / 8
-  }
-}
-
 proof fn probes_test_squares(
   bits: [u64; 8],
   probes: Probes,

@@ -32,9 +32,11 @@ pub proof fn runs_grow(starts: u64, step: Int, later: Int) {
 }
 
 // `left` has the starts of all the runs from one of them onward.
-spec fn is_rest_of(starts: u64, left: u64) -> Bool { left == (starts | 1) & (left | (0 -% left)) }
+pub spec fn is_rest_of(starts: u64, left: u64) -> Bool {
+  left == (starts | 1) & (left | (0 -% left))
+}
 
-proof fn pass_a_run(starts: u64, left: u64) {
+pub proof fn pass_a_run(starts: u64, left: u64) {
   require left != 0, is_rest_of(starts, left)
 
   spec start = left.trailing_zeros()
