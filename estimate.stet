@@ -58,7 +58,7 @@ data Path {
   heading: F32,  // Counted from a full turn before bearing 0, so that it never goes negative.
   sweep: F32,    // The turn, in headings.
   share: F32,    // One piece's part of the path.
-  bulge: F32,    // As in `is_path_clear`.
+  bulge: F32,    // As in `Pieces`.
 }
 
 // Parts of a path, one in each lane, by what something is at their two ends.

@@ -192,6 +192,18 @@ proof fn arc_has_its_bits(first: Heading, more: Heading) {
   } by bits
 }
 
+pub proof fn full_turns_change_nothing(clear: Headings, angle: Int, same: Int, turn: Int) {
+  require (angle - same) % 360_000 == 0
+  claim clear.allows_turn(angle, turn) == clear.allows_turn(same, turn)
+
+  spec low = angle + min(turn, 0)
+  spec high = angle + max(turn, 0)
+  prove every passed in low..=high { clear.allows(passed) == clear.allows(passed + same - angle) }
+  prove every passed in low + same - angle..=high + same - angle {
+    clear.allows(passed) == clear.allows(passed + angle - same)
+  }
+}
+
 // Numbers the headings without wrapping, so that 64 is heading 0 after a full turn.
 pub spec fn step_of(angle: Int) -> Int { (angle + 2_812).floor_div(5_625) }
 

@@ -102,15 +102,16 @@ inline fn HalfTurns.is_either_in(self, bits: u64) -> Bool {
 
 data Line { start: Vector, ahead: Vector }
 
-// A cell's edges are at whole numbers, so rounding a position down first doesn't change its cell.
-inline fn TurnMap.cell_along(self, line: Line, distance: Int) -> (Int, Int) {
-  (x, y) =
-    (line.start.x + F64(distance) * line.ahead.x, line.start.y + F64(distance) * line.ahead.y)
-  (@cell_holding(rounded_down(x)), @cell_holding(rounded_down(y)))
+inline fn Line.at(self, distance: Int) -> (Int, Int) {
+  (
+    rounded_down(@start.x + F64(distance) * @ahead.x),
+    rounded_down(@start.y + F64(distance) * @ahead.y),
+  )
 }
 
-inline fn rounded_down(position: F64) -> Int {
-  position.floor().to_int() else panic("a reach is limited")
+inline fn TurnMap.cell_along(self, line: Line, distance: Int) -> (Int, Int) {
+  (x, y) = line.at(distance)
+  (@cell_holding(x), @cell_holding(y))
 }
 
 // Says whether the summaries show that the chair fits all along a batch of stops, and can't turn
