@@ -23,7 +23,21 @@ const quarter_turn = 90_000.0
 // Says whether the chair is clear at the start and throughout each of the moves.
 pub fn TurnMap.check_maneuver(self, start: Pose, moves: [Move]) -> Verdict {
   claim never allocates
+  claim never panics
+  claim terminates
   claim (result is :start_blocked) == not @is_clear(start)
+  claim if result is :blocked(index) { index < moves.size }
+
+  // One turn on the spot is approved just when `can_turn` says so, and so is each of several.
+  claim if moves is [:turn(angle)] { (result is :clear) == @can_turn(start, angle) }
+  claim if result is not :start_blocked { @is_right_about_turns(result, start, moves) }
+
+  // A move is approved only if its headings are clear in every cell that it's worked out to pass.
+  // - That those places, and a curve's headings there, are worked out closely enough is only
+  //   tested.
+  claim every i in 0..approved(result, moves) {
+    @is_clear_as_estimated(start, moves, i) or @is_clear_as_followed(start, moves, i)
+  }
 
   at_start = @headings_at(start.x, start.y)
   if not at_start.has(headings.heading_of(start.angle)) { return :start_blocked }

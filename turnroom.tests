@@ -351,7 +351,7 @@ test "a position's cell is found without dividing" (cell_size: CellSize, cell: u
   map = map_with(cell_size, [])
   for edge in [Int(cell) * cell_size, 65_535 * cell_size] {
     expect map.cell_holding(edge) == edge / cell_size
-    expect map.ticks(max(edge - 1, 0)) == (max(edge - 1, 0) << 14) / cell_size
+    expect map.ticks(u32(max(edge - 1, 0))) == (max(edge - 1, 0) << 14) / cell_size
     expect map.cell_holding(edge - 1) == edge / cell_size - 1
   }
 }
