@@ -5,7 +5,9 @@
 
 pub module
 
-part maneuver, estimate, turnaround, spots, proofs/spots
+part maneuver, follow, turnaround, spots
+part estimate, estimate/lanes, estimate/path, estimate/stretches, estimate/pieces
+part proofs/estimate, proofs/spots
 
 import math { pi }
 import cpu/simd
