@@ -241,6 +241,8 @@ pub proof fn turn_needs_its_arc(clear: Headings, angle: Int, turn: Int, arc: u64
 
 // Lists the clear arcs in order of their first headings. A full circle is one arc, from 0 to 63.
 pub fn Headings.arcs(self) -> List<Arc> {
+  claim terminates
+
   // The arcs hold every clear heading, and no other.
   claim every heading in 0..64 {
     @has(heading) == any arc in result { arc.holds(heading) }

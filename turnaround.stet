@@ -11,6 +11,8 @@ pub data Turnaround { distance: Distance, turn: Turn }
 // Returns half a turn to a side that's clear, or none if neither is. It prefers the left.
 pub fn TurnMap.turnaround(self, pose: Pose) -> Turn? {
   claim never allocates
+  claim never panics
+  claim terminates
   claim if result is some(turn) { turn.abs() == 180_000 and @can_turn(pose, turn) }
   claim if result is none {
     not @can_turn(pose, half_turn) and not @can_turn(pose, -half_turn)
@@ -33,17 +35,30 @@ fn clear_half_turn(clear: Headings, angle: Int) -> Turn? {
 // It tries a stop every half cell, and prefers to go forward.
 pub fn TurnMap.find_turnaround(self, start: Pose, reach: Reach) -> Turnaround? {
   claim never allocates
+  claim never panics
+  claim terminates
   claim if result is some(found) {
     found.distance.abs() <= reach
       and found.turn.abs() == 180_000
       and @check_maneuver(start, [:drive(found.distance), :turn(found.turn)]) is :clear
   }
 
+  // Whatever `check_maneuver` says, the chair can make that turn where the drive ends.
+  claim if result is some(found) { @can_turn(start.driven(found.distance), found.turn) }
+
+  // A chair that can turn around where it stands isn't sent anywhere.
+  claim if @turnaround(start) is some(turn) { result == Turnaround { distance: 0, turn } }
+
   if not @is_clear(start) { return none }
+  if @turnaround(start) is some(turn) {
+    spec moves: List<Move> = [:drive(0), :turn(turn)]
+    prove angle_before(start, moves, 1) == start.angle and are_on_the_spot(moves, 2)
+    return Turnaround { distance: 0, turn }
+  }
+
   heading = headings.heading_of(start.angle)
   half_turns = HalfTurns.from(heading)
-  pose = ExactPose.of(start)
-  line = Line { start: pose.at, ahead: direction(F64(pose.angle)) }
+  line = Line.from(start)
 
   // The stops are taken a batch at a time, which is at most 3.5 cells long.
   step = max(@cell_size / 2, 1)
@@ -60,7 +75,7 @@ pub fn TurnMap.find_turnaround(self, start: Pose, reach: Reach) -> Turnaround? {
     if not is_wanted[0] and not is_wanted[1] { continue }
     for length in first..=last by step {
       for way, distance in [length, -length] {
-        if not is_wanted[way] or not is_open[way] { continue }
+        if distance == 0 or not is_wanted[way] or not is_open[way] { continue }
         (column, row) = @cell_along(line, distance)
         clear = @headings_in_cell(column, row)
         is_open[way] = clear.has(heading)
@@ -100,7 +115,21 @@ inline fn HalfTurns.is_either_in(self, bits: u64) -> Bool {
   (@left & ~bits == 0) | (@right & ~bits == 0)
 }
 
+// Where a straight drive ends, to the millimeter.
+spec fn Pose.driven(self, distance: Distance) -> Pose {
+  if distance == 0 { return self }
+  (x, y) = Line.from(self).at(distance)
+  Pose { x, y, angle: @angle }
+}
+
 data Line { start: Vector, ahead: Vector }
+
+fn Line.from(start: Pose) -> Line {
+  claim never panics
+
+  pose = ExactPose.of(start)
+  Line { start: pose.at, ahead: direction(F64(pose.angle)) }
+}
 
 inline fn Line.at(self, distance: Int) -> (Int, Int) {
   (

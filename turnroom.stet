@@ -111,6 +111,8 @@ proof fn reciprocal_divides(number: Int, divisor: CellSize, reciprocal: Int) {
 // Returns the headings that are clear in a cell. Off the floor there are none.
 pub inline fn TurnMap.headings_in_cell(self, column: Int, row: Int) -> Headings {
   claim never allocates
+  claim never panics
+  claim terminates
   claim result.bits == @cells.cell(column, row)
   claim result.bits == 0 or (0 <= column < @cells.columns and 0 <= row < @cells.rows)
 
@@ -121,6 +123,8 @@ pub inline fn TurnMap.headings_in_cell(self, column: Int, row: Int) -> Headings 
 // Returns the headings that are clear in the cell that holds a point.
 pub inline fn TurnMap.headings_at(self, x: Int, y: Int) -> Headings {
   claim never allocates
+  claim never panics
+  claim terminates
   claim result == @headings_in_cell(x.floor_div(@cell_size), y.floor_div(@cell_size))
 
   @headings_in_cell(@cell_holding(x), @cell_holding(y))
@@ -129,6 +133,8 @@ pub inline fn TurnMap.headings_at(self, x: Int, y: Int) -> Headings {
 // Says whether the whole chair, with its margin, is on free cells.
 pub fn TurnMap.is_clear(self, pose: Pose) -> Bool {
   claim never allocates
+  claim never panics
+  claim terminates
   claim result == @headings_at(pose.x, pose.y).allows(pose.angle)
 
   @headings_at(pose.x, pose.y).has(headings.heading_of(pose.angle))
@@ -137,6 +143,8 @@ pub fn TurnMap.is_clear(self, pose: Pose) -> Bool {
 // Says how far the chair can turn on the spot, to each side.
 pub fn TurnMap.room(self, pose: Pose) -> Room {
   claim never allocates
+  claim never panics
+  claim terminates
   claim every turn: Int {
     @can_turn(pose, turn) == match result {
       :blocked => false
@@ -151,6 +159,8 @@ pub fn TurnMap.room(self, pose: Pose) -> Room {
 // Says whether a turn on the spot is clear all the way.
 pub fn TurnMap.can_turn(self, pose: Pose, turn: Int) -> Bool {
   claim never allocates
+  claim never panics
+  claim terminates
   claim result == every passed in pose.angle + min(turn, 0)..=pose.angle + max(turn, 0) {
     @headings_at(pose.x, pose.y).allows(passed)
   }
@@ -158,4 +168,9 @@ pub fn TurnMap.can_turn(self, pose: Pose, turn: Int) -> Bool {
   @headings_at(pose.x, pose.y).can_turn(pose.angle, turn)
 }
 
-pub fn TurnMap.usage(self) -> Usage { @cells.usage() }
+pub fn TurnMap.usage(self) -> Usage {
+  claim never panics
+  claim terminates
+
+  @cells.usage()
+}
