@@ -50,12 +50,13 @@ fn fit_floor(floor: Floor, plan: Plan) -> Runs {
     invariant has_regions(packer, floor, plan, fitted - ready.size)
     invariant are_regions(ready, floor, plan, fitted - ready.size)
 
+    count = min(wave, regions - fitted)
     (_, next) = parallel.both_complete(
       () => pack(edit packer, ready, floor, plan, fitted - ready.size),
-      () => fit_regions(floor, plan, fitted, min(wave, regions - fitted)),
+      () => fit_regions(floor, plan, fitted, count),
     )
 
-    fitted += next.size
+    fitted += count
     ready = next
   }
 

@@ -64,21 +64,21 @@ inline fn search(slots: [u32], shift: Shift, set: u64, is_match: fn(Int) -> Bool
   spec free = slots.find(0) else 0
   prove slots[free] == 0
   var slot = slot_for(set, shift)
-  while slots[slot] != 0 and not is_match(Int(slots[slot]) - 1) {
-    invariant 0 <= slot < slots.size
+  for tried in 0..slots.size {
+    invariant 0 <= slot < slots.size and tried + steps_between(slot, free, slots.size) < slots.size
     invariant every passed in 0..slots.size {
       if is_between(slot_for(set, shift), passed, slot) {
         slots[passed] != 0 and not is_match(slots[passed] - 1)
       }
     }
 
-    decreases steps_between(slot, free, slots.size)
-
+    if slots[slot] == 0 or is_match(Int(slots[slot]) - 1) { return slot }
     prove (slot + 1) & (slots.size - 1) == if slot + 1 == slots.size { 0 } else { slot + 1 }
     slot = (slot + 1) & (slots.size - 1)
   }
 
-  slot
+  prove false
+  panic("a table always has a free slot")
 }
 
 pub fn Numbering.new() -> Numbering {

@@ -234,8 +234,6 @@ pub inline fn Runs.cells_with_either(
       has_bit(steps, step) == (has_all(set, one) or has_all(set, other))
     }
 
-    decreases 64 - left.trailing_zeros()
-
     // Each run overwrites all of the path from its start.
     proof pass_a_run(starts, left)
     set = @set_of_run(tile, run)

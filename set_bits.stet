@@ -64,7 +64,7 @@ pub inline fn add_set_bits(edit numbers: List<u32>, bytes: [u8], first: Int, end
         is_set(bytes, bit) == has_bit(bits, bit - 64 * word)
       }
 
-      decreases 64 - bits.trailing_zeros()
+      decreases bits
 
       (from, to, rest) = lowest_run(bits)
       (start, stop) = (max(64 * word + from, first), min(64 * word + to, end))
@@ -92,7 +92,7 @@ inline fn lowest_run(bits: u64) -> (Int, Int, u64) {
   } by bits
 
   carried = bits +% (bits & (0 -% bits))
-  (bits.trailing_zeros(), carried.trailing_zeros(), bits & carried)
+  (bits.trailing_zeros(), carried.trailing_zeros(), (bits - 1) & carried)
 }
 
 inline fn add_range(edit numbers: List<u32>, start: u32, end: u32) {

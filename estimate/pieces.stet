@@ -58,8 +58,6 @@ simd fn TurnMap.estimate_stretch(self, path: Path, left: FewPieces, chord: Chord
       }
     }
 
-    decreases doubtful
-
     k = take_lowest(edit doubtful)
     (in_all, _) = @headings_in_box(piece_box(xs, ys, k, padding))
     proof fewer_bits_are_there_too(self, piece_box(xs, ys, k, padding), in_all, needed[k])

@@ -95,8 +95,6 @@ inline fn TurnMap.estimate_path(
         }
       }
 
-      decreases doubtful
-
       lane = take_lowest(edit doubtful)
       chord = Chord {
         from_x: xs.from[lane],
