@@ -97,3 +97,29 @@ test "a pole is still drawn for the narrowest floor that holds it" {
   expect clear == plain_fitted(floor, pole)
   expect clear.any(bits => bits != 0) == (rows >= 13 + 2 * pole.margin)
 }
+
+test "a floor that's just the size of a footprint has room for it, and a smaller one hasn't" (
+  seed: u32,
+) {
+  var rng = random.new(seed)
+  length = rng.between(100, 1_500)
+  chair = if rng.chance(0.5) {
+    random_chair(edit rng, length)
+  } else {
+    Chair.new(corners([(length, 0), (-1, 1), (-1, -1)]), u16(rng.below(2) * rng.below(length / 10)))
+  }
+
+  (cell_size, heading) = (
+    length / rng.between(5, 90) + 1,
+    if rng.chance(0.5) { 16 * rng.below(4) } else { rng.below(64) },
+  )
+  spans = footprint(chair, cell_size, heading)
+  left = spans.map(span => span.first).min() else panic("a footprint has cells")
+  right = spans.map(span => span.last).max() else panic("a footprint has cells")
+  (bottom, top) = (spans[0].row, spans[spans.size - 1].row)
+
+  exact = clear_headings(open_floor(right - left + 1, top - bottom + 1, cell_size), chair)
+  expect (exact.get(-left, -bottom) >> heading) & 1 == 1
+  smaller = open_floor(right - left + 1, top - bottom, cell_size)
+  expect fitted(smaller, chair).all(bits => (bits >> heading) & 1 == 0)
+}

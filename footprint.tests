@@ -122,6 +122,13 @@ test "so has a symmetric one's, whichever corner it starts from" (seed: u32, hea
   expect not is_symmetric(outline)
 }
 
+// A sharp tip with no margin is what may clip a cell at only a few of the angles.
+test "so has a needle's, whose tip crosses many cells in one heading" {
+  (length, cell_size) = each((900, 4), (2_500, 11), (6_000, 37))
+  needle = Chair.new(corners([(length, 0), (-5, 5), (-6, -5)]), 0)
+  expect_same_as_drawn(needle, cell_size, List.filled_by(8, i => 2 * i))
+}
+
 // A chair this small is drawn at one angle, so at four headings its edges can be exactly level, and
 // its margin can end exactly on the edge of a cell.
 test "a margin that ends exactly on a cell's edge is left to the drawing" {

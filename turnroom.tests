@@ -110,27 +110,28 @@ test "a longer corridor needs no more sets or runs" {
 
 data Place { x: F64, y: F64, degrees: F64 }
 
-// Returns places all along a move, by going around the center of its circle.
-fn places_along(start: Place, move: Move, count: Int) -> List<Place> {
+// Returns the place after a share of a move, by going around the center of its circle.
+fn place_along(start: Place, move: Move, share: F64) -> Place {
   (distance, degrees) = match move {
     :drive(length) => (F64(length), 0.0)
     :turn(angle) => (0.0, F64(angle) / 1_000.0)
     :curve(length, angle) => (F64(length), F64(angle) / 1_000.0)
   }
 
-  List.filled_by(count + 1, i => {
-    share = F64(i) / F64(count)
-    now = start.degrees + degrees * share
-    (a, b) = (start.degrees.to_radians(), now.to_radians())
-    (dx, dy) = if degrees == 0.0 {
-      (distance * share * a.cos(), distance * share * a.sin())
-    } else {
-      radius = distance / degrees.to_radians()
-      (radius * (b.sin() - a.sin()), radius * (a.cos() - b.cos()))
-    }
+  now = start.degrees + degrees * share
+  (a, b) = (start.degrees.to_radians(), now.to_radians())
+  (dx, dy) = if degrees == 0.0 {
+    (distance * share * a.cos(), distance * share * a.sin())
+  } else {
+    radius = distance / degrees.to_radians()
+    (radius * (b.sin() - a.sin()), radius * (a.cos() - b.cos()))
+  }
 
-    Place { x: start.x + dx, y: start.y + dy, degrees: now }
-  })
+  Place { x: start.x + dx, y: start.y + dy, degrees: now }
+}
+
+fn places_along(start: Place, move: Move, count: Int) -> List<Place> {
+  List.filled_by(count + 1, i => place_along(start, move, F64(i) / F64(count)))
 }
 
 fn Place.pose(self, dx: F64 = 0.0, dy: F64 = 0.0, degrees: F64 = 0.0) -> Pose {
@@ -204,6 +205,26 @@ test "a tight curve needs every heading that it passes" {
   map = map_with(1_000, [(5, 5, ~(u64(1) << each(1..64)))])
   start = Pose { x: 5_500, y: 5_500, angle: 0 }
   expect map.check_maneuver(start, [:curve(10, each(-359_000, 359_000))]) == :blocked(0)
+}
+
+test "a turn after a drive needs its headings where the drive ends, also past zero" {
+  map = map_with(100, [(15, 5, ~(u64(1) << 1))])
+  start = Pose { x: 550, y: 550, angle: 0 }
+  expect map.check_maneuver(start, [:drive(1_000), :turn(-20_000), :turn(22_812)]) == :clear
+  expect map.check_maneuver(start, [:drive(1_000), :turn(-20_000), :turn(22_813)]) == :blocked(2)
+  expect map.check_maneuver(start, [:drive(1_000), :turn(-351_562)]) == :clear
+  expect map.check_maneuver(start, [:drive(1_000), :turn(-351_563)]) == :blocked(1)
+  expect map.check_maneuver(start, [:drive(1_100), :turn(-351_563)]) == :clear
+}
+
+test "a curve of a lap and a half stays on its own circle, and ends across from its start" {
+  // The circle's radius is 500 mm, and its top is in row 20.
+  start = Pose { x: 2_050, y: 1_050, angle: 0 }
+  curve = Move.curve(4_712, 540_000)
+  expect map_with(100, [(20, 20, 0)]).check_maneuver(start, [curve]) == :blocked(0)
+  expect map_with(100, [(20, 19, 0), (20, 21, 0)]).check_maneuver(start, [curve]) == :clear
+  expect map_with(100, [(11, 20, 0)]).check_maneuver(start, [curve, :drive(800)]) == :clear
+  expect map_with(100, [(11, 20, 0)]).check_maneuver(start, [curve, :drive(900)]) == :blocked(1)
 }
 
 test "a drive along an axis stays in its own row or column" {
@@ -345,6 +366,126 @@ test "a path's end is estimated well within its doubt" (seed: u32) {
     error = (F64(x - pose.x) - exact.x).hypot(F64(y - pose.y) - exact.y)
     expect error < F64(4_096 / pieces_per_tick) / 8.0
   }
+}
+
+// The claims on `check_maneuver` stop at the estimate's floats. These tests cover what they leave.
+
+test "every bearing's rough direction is as close as 32 bits allow" {
+  var worst = 0.0
+  for bearing in 0..full_turn {
+    (cos, sin) = rough_direction(bearing)
+    exact = (F64(bearing - 2_812) / 1_000.0).to_radians()
+    worst = max(worst, max((F64(cos) - exact.cos()).abs(), (F64(sin) - exact.sin()).abs()))
+  }
+
+  expect worst < 1.5e-7
+}
+
+// Says whether a place is in the padded box of a chord. The scale is in ticks to a millimeter.
+fn Place.is_near(self, chord: Chord, padding: Int, scale: F64) -> Bool {
+  [(@x, chord.from_x, chord.to_x), (@y, chord.from_y, chord.to_y)].all(((at, a, b)) => {
+    F64(min(a, b) - padding) <= at * scale < F64(max(a, b) + padding + 1)
+  })
+}
+
+fn Chord.at(x: Position, y: Position) -> Chord { Chord { from_x: x, from_y: y, to_x: x, to_y: y } }
+
+// Expects the true path to be in the boxes of the stretch that ends after `left` pieces. So that
+// no verdict changes, they also have to hold the boxes that following each piece would test.
+fn expect_stretch_holds_path(path: Path, left: Int, start: Place, move: Move, scale: F64) {
+  (xs, ys) = path.ends(path.shares(left, stretch_pieces))
+  stretch = Chord { from_x: xs.from[0], from_y: ys.from[0], to_x: xs.to[0], to_y: ys.to[0] }
+  count = min(left, stretch_pieces)
+  (distance, turn) = distance_and_turn(move)
+  bulge = (F64(distance) * radians(F64(turn))).abs() / F64(8 * path.pieces * path.pieces)
+  for back in 0..count {
+    ((from_x, from_y), (to_x, to_y)) =
+      (path.near(stretch, count, back + 1), path.near(stretch, count, back))
+    end = place_along(start, move, F64(left - back) / F64(path.pieces))
+    expect end.is_near(Chord.at(to_x, to_y), path.near_doubt(), scale)
+    inner = List.filled_by(5, quarter => {
+      place_along(start, move, (F64(left - back) - F64(quarter) / 4.0) / F64(path.pieces))
+    })
+
+    padded = [inner[0], inner[4]].flat_map(at => {
+      [-bulge, bulge].map(by => Place { ..at, x: at.x + by, y: at.y + by })
+    })
+
+    for place in inner + padded {
+      expect place.is_near(stretch, path.stretch_padding(), scale)
+      expect place.is_near(Chord { from_x, from_y, to_x, to_y }, path.piece_padding(), scale)
+    }
+  }
+}
+
+test "the boxes that are tested hold the true path, over many moves and far from the origin" (
+  seed: u32,
+) {
+  var rng = random.new(seed)
+  size = any_cell_size(edit rng)
+  (map, scale) = (map_with(size, []), 16_384.0 / F64(size))
+  for _ in 0..10 {
+    start = Pose {
+      x: rng.between(4_000 * size, 61_000 * size),
+      y: rng.between(4_000 * size, 61_000 * size),
+      angle: awkward_angle(edit rng, full_turn),
+    }
+
+    var pose = map.first_estimate(start) else panic("it's on the largest floor")
+    var place = Place { x: F64(start.x), y: F64(start.y), degrees: F64(start.angle) / 1_000.0 }
+    for _ in 0..12 {
+      distance = rng.between(1, size * [1, 4, 20, 60, 3_000][rng.below(5)]) * [-1, 1][rng.below(2)]
+      most = if rng.chance(0.3) { 0 } else { full_turn / rng.between(1, 20) }
+      turn = awkward_angle(edit rng, most).clamp(-most, most)
+      path = map.path_from(pose, distance, turn) else break
+      move = Move.curve(distance, turn)
+      expect path.pieces == Pieces.of(ExactPose.of(start), distance, turn, size).count
+      expect_stretch_holds_path(path, path.pieces, place, move, scale)
+      expect_stretch_holds_path(path, rng.between(1, path.pieces), place, move, scale)
+
+      (x, y) = path.at(path.shape, path.share_of(i32(path.pieces)))
+      bearing = (pose.bearing + turn).floor_mod(full_turn)
+      (pose, place) = (Estimate { x, y, doubt: path.doubt, bearing }, place_along(place, move, 1.0))
+      expect place.is_near(Chord.at(x, y), pose.doubt, scale)
+    }
+  }
+}
+
+test "a piece's estimated headings include the true one, even at a heading's very edge" (
+  seed: u32,
+) {
+  var rng = random.new(seed)
+  for _ in 0..2_000 {
+    turn = rng.between(-full_turn, full_turn)
+    pieces = rng.between(max(turn.abs().ceil_div(2_812), 1), [129, 6_400][rng.below(2)])
+    done = rng.between(0, pieces)
+
+    // In units of 1 / (2 * pieces), from heading 0's edge, a full turn back. The bearing puts this
+    // within half an angle of some heading's edge.
+    bearing =
+      (rng.below(64) * heading_step - (turn * done).floor_div(pieces) - 1).floor_mod(full_turn)
+    exact = (2 * (bearing + full_turn) + 1) * pieces + 2 * turn * done
+    heading = exact / (2 * pieces * heading_step)
+
+    path = Path.new(Estimate { x: 0, y: 0, doubt: 0, bearing }, 1_000.0, turn, pieces)
+    share = path.share_of(i32(done))
+    range = path.swept_between(share, share)
+    expect range.first <= heading <= range.last and range.last <= range.first + 1
+    expect path.sure_heading(share)
+      == if range.first == range.last { u64(1) << (heading % 64) } else { 0 }
+  }
+}
+
+test "a drive of thousands of cells is stopped by one of them, estimated or not" {
+  var cells = List.filled(3_400 * 12, u64.max_value())
+  column = each(1_000, 3_150, 3_300)
+  cells[5 * 3_400 + column] = 0
+  map = TurnMap.of_cells(25, packed(cells, 3_400))
+  start = Pose { x: 210, y: 137, angle: 0 }
+  expect map.check_maneuver(start, [:drive(25 * column - 211)]) == :clear
+  expect map.check_maneuver(start, [:drive(25 * column - 210)]) == :blocked(0)
+  expect map.check_maneuver(start, [:drive(25 * column + 500)]) == :blocked(0)
+  expect map.check_maneuver(Pose { ..start, y: 162 }, [:drive(25 * column + 500)]) == :clear
 }
 
 test "a position's cell is found without dividing" (cell_size: CellSize, cell: u16) {
