@@ -232,6 +232,14 @@ inline fn Box.around(x: i32, y: i32, padding: i32) -> Box { Box.between(x, y, x,
 
 // Returns the cells that the box between two points meets, when it's padded.
 inline fn Box.between(x: i32, y: i32, other_x: i32, other_y: i32, padding: i32) -> Box {
+  claim every at in Int(min(x, other_x)) - padding..=Int(max(x, other_x)) + padding {
+    result.left <= at.floor_div(16_384) <= result.right
+  }
+
+  claim every at in Int(min(y, other_y)) - padding..=Int(max(y, other_y)) + padding {
+    result.bottom <= at.floor_div(16_384) <= result.top
+  }
+
   Box {
     left: (Int(min(x, other_x)) - padding) >> cell_shift,
     right: (Int(max(x, other_x)) + padding) >> cell_shift,

@@ -45,8 +45,13 @@ inline fn distance_and_turn(move: Move) -> (Distance, Turn) {
   }
 }
 
-spec fn distance_of(move: Move) -> Distance { distance_and_turn(move).0 }
-spec fn turn_of(move: Move) -> Turn { distance_and_turn(move).1 }
+spec fn distance_of(move: Move) -> Distance {
+  if move is :drive(length) | :curve(length, _) { length } else { 0 }
+}
+
+spec fn turn_of(move: Move) -> Turn {
+  if move is :turn(angle) | :curve(_, angle) { angle } else { 0 }
+}
 
 // The angle at which the chair begins a move, in exact arithmetic.
 spec fn angle_before(start: Pose, moves: [Move], index: Int) -> Int {

@@ -219,12 +219,15 @@ inline fn ticks_over(length: F32) -> i32 { max(whole_ticks(length), 0) + 1 }
 data HeadingRange { first: HeadingNumber, last: HeadingNumber }
 
 inline fn HeadingRange.all_bits(self) -> u64 {
+  claim every heading in @first..=@last { has_bit(result, heading % 64) }
   claim result != 0 by { prove has_bit(result, @first & 63) }
 
   headings.arc_bits(@first & 63, max(@first, @last) - @first)
 }
 
 inline fn HeadingRange.end_bits(self) -> u64 {
+  claim has_bit(result, @first % 64) and has_bit(result, @last % 64)
+
   (u64(1) << Int(@first & 63)) | (u64(1) << Int(@last & 63))
 }
 
