@@ -101,8 +101,6 @@ simd fn TurnMap.estimate_maneuver(
     invariant @estimate_before(start, moves, index) == pose
     invariant pose.bearing == (angle_before(start, moves, index) + 2_812).floor_mod(360_000)
     invariant if are_on_the_spot(moves, index) { pose.doubt == 0 }
-    invariant if pose.doubt == 0 { at_start.bits == @cells.cell(pose.x >> 14, pose.y >> 14) }
-    invariant every i in 0..index { @is_clear_as_estimated(start, moves, i) }
     invariant every i in 0..index {
       if are_on_the_spot(moves, i + 1) {
         at_start.allows_turn(angle_before(start, moves, i), turn_of(moves[i]))
@@ -198,9 +196,6 @@ inline fn TurnMap.estimate_turn(
   passed = headings_passed(pose.bearing, turn)
   pose.bearing = (pose.bearing + turn).floor_mod(full_turn)
   box = Box.around(pose.x, pose.y, pose.doubt)
-  prove if @has_throughout(box, passed) { @allows_turn_in(box, angle, turn) } by {
-    unfold @allows_turn_in(box, angle, turn)
-  }
 
   // There's no doubt until the chair has moved.
   if pose.doubt == 0 {
@@ -256,8 +251,6 @@ inline fn TurnMap.headings_in_box(self, box: Box) -> (u64, u64) {
 
   var in_all = u64.max_value(), in_any = u64(0)
   for row in box.bottom..box.top + 1 {
-    invariant @cells.has_throughout(box.left, box.right, box.bottom, row - 1, in_all)
-
     for column in box.left..box.right + 1 {
       invariant @cells.has_throughout(box.left, box.right, box.bottom, row - 1, in_all)
       invariant @cells.has_throughout(box.left, column - 1, row, row, in_all)

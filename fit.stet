@@ -47,8 +47,10 @@ fn fit_floor(floor: Floor, plan: Plan) -> Runs {
   var packer = Packer.new(floor.columns, floor.rows), ready = List<Patch>(), fitted = 0
   while fitted < regions {
     invariant ready.size <= fitted <= regions
+
+    // The last wave's regions are waiting, and all before them have been packed.
     invariant has_regions(packer, floor, plan, fitted - ready.size)
-    invariant are_regions(ready, floor, plan, fitted - ready.size)
+      and are_regions(ready, floor, plan, fitted - ready.size)
 
     count = min(wave, regions - fitted)
     (_, next) = parallel.both_complete(
@@ -117,12 +119,10 @@ fn fit_regions(floor: Floor, plan: Plan, first: Size, count: Size) -> List<Patch
 }
 
 fn fit_region(floor: Floor, plan: Plan, number: Size) -> Patch {
-  claim is_region(result, floor, plan, number) by { unfold is_region(result, floor, plan, number) }
+  claim is_region(result, floor, plan, number)
 
   across = regions_across(floor, plan)
   (column, row) = (number % across * plan.layout.columns, number / across * plan.layout.rows)
-  prove column == 8 * (number % across * (plan.layout.columns / 8))
-  prove row == 8 * (number / across * (plan.layout.rows / 8))
   plan.fit_region(floor, column, row)
 }
 
@@ -132,8 +132,6 @@ fn pack(edit packer: Packer, patches: [Patch], floor: Floor, plan: Plan, first: 
   claim has_regions(packer, floor, plan, first + patches.size)
 
   for index, patch in patches {
-    invariant has_regions(packer, floor, plan, first + index)
-
     spec before = packer
     packer.add(patch)
     proof one_more_region(before, packer, patch, floor, plan, first + index)

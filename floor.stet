@@ -95,9 +95,6 @@ pub fn Floor.set(edit self, column: Int, row: Int, ground: Ground) {
       @is_free(x, y)
         == if x == column and y == row { ground is :free } else { (old self).is_free(x, y) }
     }
-  } by {
-    index_splits(y, x, @columns)
-    index_splits(row, column, @columns)
   }
 
   @cells[row * @columns + column] = ground
@@ -109,8 +106,6 @@ pub fn Floor.fill(edit self, column: Int, row: Int, columns: Size, rows: Size, g
   claim @is_filled(old self, column, row, columns, rows, ground)
 
   for filled_row in row..row + rows {
-    invariant @is_filled(old self, column, row, columns, filled_row - row, ground)
-
     start = filled_row * @columns + column
     @cells[start..start + columns].fill(ground)
   }

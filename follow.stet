@@ -53,7 +53,6 @@ fn TurnMap.follow_maneuver(self, start: Pose, moves: [Move]) -> Verdict {
   var pose = ExactPose.of(start)
   for index, move in moves {
     invariant identical(pose, pose_before(start, moves, index))
-    invariant every i in 0..index { @is_clear_as_followed(start, moves, i) }
     invariant if are_on_the_spot(moves, index) { identical(pose.at, ExactPose.of(start).at) }
     invariant every i in 0..index {
       if are_on_the_spot(moves, i + 1) {
@@ -75,9 +74,7 @@ fn TurnMap.follow_maneuver(self, start: Pose, moves: [Move]) -> Verdict {
       @is_path_clear(Pieces.of(pose, distance, turn, @cell_size))
     }
 
-    prove is_clear == @is_clear_as_followed(start, moves, index) by {
-      unfold @is_clear_as_followed(start, moves, index)
-    }
+    prove is_clear == @is_clear_as_followed(start, moves, index)
 
     if not is_clear { return :blocked(index) }
     pose = pose.after(distance, turn)
@@ -92,7 +89,6 @@ proof fn whole_positions_are_exact(map: TurnMap, pose: Pose) {
     == map.headings_at(pose.x, pose.y)
 
   prove 0 <= pose.x < 1 << 32 and 0 <= pose.y < 1 << 32
-  prove rounded_down(F64(pose.x)) == pose.x and rounded_down(F64(pose.y)) == pose.y
 }
 
 // A drive or a curve, cut into pieces of at most half a cell and half a heading.
@@ -207,9 +203,7 @@ fn TurnMap.is_path_clear(self, pieces: Pieces) -> Bool {
     to = if done + 1 == pieces.count { pieces.end } else { from.plus(step) }
     to_heading = headings.heading_of(pieces.angle(done + 1))
     clear = @headings_between(from, to, pieces.bulge)
-    prove (clear.has(from_heading) and clear.has(to_heading)) == @is_piece_clear(pieces, done) by {
-      unfold @is_piece_clear(pieces, done)
-    }
+    prove (clear.has(from_heading) and clear.has(to_heading)) == @is_piece_clear(pieces, done)
 
     if not (clear.has(from_heading) and clear.has(to_heading)) { return false }
     (from, from_heading, step) = (to, to_heading, step.rotated(pieces.rotation))
@@ -230,8 +224,6 @@ fn TurnMap.headings_between(self, a: Vector, b: Vector, padding: F64) -> Heading
   (first_row, last_row) = @cells_between(a.y, b.y, padding)
   var bits = u64.max_value()
   for row in first_row..last_row + 1 {
-    invariant @cells.has_throughout(first_column, last_column, first_row, row - 1, bits)
-
     for column in first_column..last_column + 1 {
       invariant @cells.has_throughout(first_column, last_column, first_row, row - 1, bits)
       invariant @cells.has_throughout(first_column, column - 1, row, row, bits)

@@ -152,7 +152,6 @@ pub fn Headings.room(self, angle: Int) -> Room {
     @allows(passed)
   } by {
     spec step = (angle - into_heading + heading_step - 1 - passed) / heading_step
-    prove 0 <= step < rightward
     prove nearest_heading(passed) == to_the_right(heading, step)
   }
 
@@ -178,7 +177,6 @@ pub inline fn arc_bits(first: Heading, more: Size) -> u64 {
   claim every heading in 0..64 {
     has_bit(result, heading) == ((heading + 64 - first) % 64 <= more)
   } by {
-    prove result == (u64.max_value() >> max(63 - more, 0)).rotate_left(first)
     arc_has_its_bits(first, min(more, 63))
   }
 
@@ -199,9 +197,6 @@ pub proof fn full_turns_change_nothing(clear: Headings, angle: Int, same: Int, t
   spec low = angle + min(turn, 0)
   spec high = angle + max(turn, 0)
   prove every passed in low..=high { clear.allows(passed) == clear.allows(passed + same - angle) }
-  prove every passed in low + same - angle..=high + same - angle {
-    clear.allows(passed) == clear.allows(passed + angle - same)
-  }
 }
 
 // Numbers the headings without wrapping, so that 64 is heading 0 after a full turn.
@@ -227,15 +222,12 @@ pub proof fn turn_needs_its_arc(clear: Headings, angle: Int, turn: Int, arc: u64
 
     prove every passed in low..=high { clear.allows(passed) } by {
       prove (nearest_heading(passed) + 64 - first) % 64 == (step_of(passed) - step_of(low)) % 64
-      prove has_bit(arc, nearest_heading(passed))
     }
   } else {
     spec lacking = (arc & ~clear.bits).trailing_zeros()
-    prove lacking < 64 and has_bit(arc, lacking) and not clear.has(lacking) by bits
     spec step = step_of(low) + (lacking + 64 - first) % 64
     spec passed = max(5_625 * step - 2_812, low)
     prove step_of(passed) == step and low <= passed <= high
-    prove not clear.allows(passed)
   }
 }
 
@@ -316,6 +308,4 @@ proof fn is_in_arc_from_its_right_end(clear: Headings, heading: Heading) {
   if count <= steps {
     prove to_the_right(heading, steps - count) == (first + count) % 64
   }
-
-  prove count > steps
 }

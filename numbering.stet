@@ -62,7 +62,6 @@ inline fn search(slots: [u32], shift: Shift, set: u64, is_match: fn(Int) -> Bool
   }
 
   spec free = slots.find(0) else 0
-  prove slots[free] == 0
   var slot = slot_for(set, shift)
   for tried in 0..slots.size {
     invariant 0 <= slot < slots.size and tried + steps_between(slot, free, slots.size) < slots.size
@@ -77,6 +76,7 @@ inline fn search(slots: [u32], shift: Shift, set: u64, is_match: fn(Int) -> Bool
     slot = (slot + 1) & (slots.size - 1)
   }
 
+  // The search meets `free` before it has been all the way around.
   prove false
   panic("a table always has a free slot")
 }
@@ -120,9 +120,6 @@ pub fn Numbering.numbers_of(edit self, sets: [u64]) -> List<u32> {
   var numbers = List.filled(sets.size, u32(0))
   for index, set in sets {
     invariant @places.size == @sets.size and is_table(@sets, @slots, @shift, @places)
-    invariant @sets.size <= old @sets.size + index and (old @sets).is_prefix_of(@sets)
-    invariant are_distinct(@sets)
-    invariant every i in 0..index { numbers[i] < @sets.size and @sets[numbers[i]] == sets[i] }
 
     if sets.get(index + 24) is some(later) { @slots.prefetch(slot_for(later, @shift)) }
     if sets.get(index + 10) is some(later) {
@@ -133,7 +130,6 @@ pub fn Numbering.numbers_of(edit self, sets: [u64]) -> List<u32> {
     if @slots[slot] == 0 {
       prove every number in 0..@sets.size { @sets[number] != set } by {
         prove is_full(@slots, slot_for(@sets[number], @shift), @places[number])
-        prove @slots[@places[number]] == number + 1
       }
 
       @sets.push(set)

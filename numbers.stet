@@ -61,7 +61,7 @@ pub inline fn Numbers.get(self, index: Size) -> u32 {
 
 inline fn load(bytes: [u8], width: Width, mask: u32, index: Size) -> u32 {
   proved require index * width + 4 <= bytes.size, mask == mask_for(width)
-  claim result == number_at(bytes, width, index) by { cases width }
+  claim result == number_at(bytes, width, index)
 
   bytes.load_le32(index * width) & mask
 }
@@ -72,14 +72,9 @@ pub fn Numbers.extend(edit self, numbers: [u32]) {
   claim @mask == old @mask
 
   @bytes.grow_by(numbers.size * @width, 0)
-  prove holds(@bytes, @width, @items) by { cases @width }
   for index, number in numbers {
-    invariant @items == old @items + numbers[..index]
-    invariant holds(@bytes, @width, @items)
-
     @bytes.store_le32((@size + index) * @width, number)
     @items = proof_only(@items + [number])
-    prove holds(@bytes, @width, @items) by { cases @width }
   }
 
   @size += numbers.size

@@ -70,9 +70,6 @@ pub simd fn Packer.add(edit self, patch: Patch) {
   var at = 0
   for row in 0..patch.starts.size / patch.row_tiles {
     invariant @columns == old @columns and @rows == old @rows and @has_added(old self, patch, row)
-    invariant stand_for(numbers, @numbering.sets, patch.run_sets)
-    invariant @numbering.sets.size - 1 <= @index.numbers.mask
-    invariant patch.first_runs.get(row * patch.row_tiles) == at
 
     at = @add_row(patch, row, numbers, at)
   }
@@ -117,8 +114,6 @@ inline fn Packer.add_row(
           (old self).tile(x, y)
         }
     }
-  } by {
-    rows_are_apart(x, y, patch.first_row + row, @row_tiles)
   }
 
   first_tile = (patch.first_row + row) * @row_tiles + patch.first_column
@@ -131,7 +126,6 @@ inline fn Packer.add_row(
   var at = first_run, unshared = first_run
   for column, starts in patch.starts.chunk(row, patch.row_tiles) {
     invariant at == patch.first_runs[first + column] and 0 <= unshared <= at <= numbers.size
-    invariant @index.numbers.mask == old @index.numbers.mask
     invariant stand_for(
       @index.numbers.items + numbers[unshared..at],
       @numbering.sets,
@@ -148,7 +142,6 @@ inline fn Packer.add_row(
     }
 
     spec added = patch.tiles[first + column]
-    proof unfold added.is_valid()
     (tile, count) = (first_tile + column, run_count(starts))
     prove count == added.runs.size and has_runs_at(patch.run_sets, at, added.runs)
     below = tile - @row_tiles

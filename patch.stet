@@ -181,13 +181,9 @@ pub fn Draft.finish(take self) -> Patch {
 fn without_repeats(take run_sets: List<u64>) -> (List<u64>, List<u32>) {
   claim stand_for(result.1, result.0, run_sets)
 
-  spec all = run_sets
   var sets = run_sets, runs = List.filled(sets.size, u32(0))
   var cache = [u32(0); 1 << 12], count = 0
   for run in 0..runs.size {
-    invariant 0 <= count <= run and every later in run..sets.size { sets[later] == all[later] }
-    invariant every done in 0..run { runs[done] < count and sets[runs[done]] == all[done] }
-
     set = sets[run]
     edit cached = cache[slot_for(set, 64 - 12)]
     is_repeat = (Int(cached) < count) & (sets[Int(cached)] == set)

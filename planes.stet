@@ -59,7 +59,6 @@ pub simd fn planes_of(floor: Floor, window: Window, levels: Int) -> List<u8> {
     spec before = planes
     widen(planes[at - plane..at], 1 << (level - 1), window.columns, edit planes[at..at + plane])
     prove every done in 0..level { is_plane(planes, done * plane, floor, window, 1 << done) } by {
-      prove (done + 1) * plane <= at
       plane_is_kept(before, planes, done * plane, floor, window, 1 << done)
     }
 
@@ -82,12 +81,6 @@ inline fn fill_first_plane(floor: Floor, window: Window, edit plane: [u8]) {
   for y in 1 - tile_side..window.rows {
     invariant every x, byte in bytes {
       is_partly_shown(byte, floor, window.left + x, window.bottom + y - 1, y + 7)
-    }
-
-    invariant every done in 0..y {
-      every x in 0..window.columns {
-        shows(plane[done * window.columns + x], floor, window.left + x, window.bottom + done, 1)
-      }
     }
 
     spec below = bytes

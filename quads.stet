@@ -77,18 +77,12 @@ pub fn Quads.set_row(edit self, first_tile: Size, tile_row: Size, tiles: [[u64; 
   upper = lower + @stride
   copy_half(tiles, 0, edit @bits, lower)
   copy_half(tiles, 1, edit @bits, upper)
-  prove first + tiles.size <= @by_tile.size
   @by_tile = proof_only(@by_tile[..first] + tiles + @by_tile[first + tiles.size..])
   prove every row in 0..2 * (@last_row / 2 + 1) {
     every column in 0..@stride { is_own_or_empty(@bits, @by_tile, @stride, column, row) }
   } by {
     prove is_own_or_empty(old @bits, old @by_tile, @stride, column, row)
     unfold is_own_or_empty(old @bits, old @by_tile, @stride, column, row)
-    unfold is_own_or_empty(@bits, @by_tile, @stride, column, row)
-    rows_are_apart(column, row, 2 * tile_row, @stride)
-    rows_are_apart(column, row, 2 * tile_row + 1, @stride)
-    rows_are_apart(column / 2, row / 2, tile_row, @stride / 2)
-    cases row / 2 == tile_row and first_tile <= column / 2 < first_tile + tiles.size
   }
 }
 
@@ -106,8 +100,6 @@ inline fn copy_half(tiles: [[u64; 4]], half: Int, edit bits: [u64], start: Int) 
 
   edit row = bits[start..start + 2 * tiles.size]
   for index, quads in tiles {
-    invariant every i in 0..2 * index { row[i] == tiles[i / 2][2 * half + i % 2] }
-
     (row[2 * index], row[2 * index + 1]) = (quads[2 * half], quads[2 * half + 1])
   }
 }
@@ -132,11 +124,4 @@ pub fn Quads.empty_edges(edit self) {
     bits[0] = 0
     bits[@last_column] = 0
   }
-}
-
-// The places of one row are those of no other.
-pub proof fn rows_are_apart(column: Int, row: Int, other_row: Int, width: Int) {
-  require 0 <= column < width
-  claim (other_row * width <= row * width + column < other_row * width + width)
-    == (row == other_row)
 }

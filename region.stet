@@ -250,19 +250,7 @@ pub simd fn Plan.fit_region(self, floor: Floor, column: Size, row: Size) -> Patc
     }
 
     for block_column in 0..columns.ceil_div(block_columns) {
-      invariant draft.first_column == column / 8
-        and draft.first_row == row / 8
-        and draft.row_tiles == row_tiles
       invariant draft.tiles.size == tile_row * row_tiles + min(8 * block_column, row_tiles)
-      invariant every i, tile in draft.tiles {
-        is_tile_fitted(
-          tile,
-          floor,
-          @footprints,
-          column / 8 + i % row_tiles,
-          row / 8 + i / row_tiles,
-        )
-      }
 
       spec first = draft.tiles.size
       proof index_splits(tile_row, 8 * block_column, row_tiles)
@@ -330,7 +318,6 @@ inline fn Plan.fit_block(
         are_fitted(0, floor, @footprints, column + 8 * lane + item / 8, row + item % 8)
       }
     } by {
-      prove not has_bit(core[lane], item)
       unfold are_fitted(0, floor, @footprints, column + 8 * lane + item / 8, row + item % 8)
     }
 
@@ -358,25 +345,6 @@ inline fn Plan.fit_block(
   }
 
   transpose(edit block)
-  prove every lane in 0..8 {
-    every item in 0..64 {
-      are_fitted(
-        block[item][lane],
-        floor,
-        @footprints,
-        column + 8 * lane + item / 8,
-        row + item % 8,
-      )
-    }
-  } by {
-    unfold are_fitted(
-      block[item][lane],
-      floor,
-      @footprints,
-      column + 8 * lane + item / 8,
-      row + item % 8,
-    )
-  }
 
   draft.add_block(block)
 }

@@ -15,7 +15,7 @@ import ./floor { CellCount }
 import ./numbering { Numbering, are_distinct }
 import ./numbers { Numbers }
 import ./patch { Patch, stand_for }
-import ./quads { Quads, is_own_or_empty, rows_are_apart }
+import ./quads { Quads, is_own_or_empty }
 import ./tile {
   Item, Tile, in_rows, is_rest_of, pass_a_run, runs_before, with_onward_bits, has_all, has_runs_at,
   run_count, run_holding, run_of, tile_side,
@@ -113,8 +113,6 @@ pub inline fn Runs.get(self, column: Int, row: Int) -> u64 {
 pub inline fn Runs.place_of(self, column: u16, row: u16) -> (u32, Item) {
   claim if @has_cell(column, row) {
     result.0 < @tiles.size and @tiles[result.0].cell(result.1) == @cell(column, row)
-  } by {
-    unfold @cell(column, row)
   }
 
   claim never panics
@@ -125,10 +123,9 @@ pub inline fn Runs.place_of(self, column: u16, row: u16) -> (u32, Item) {
 
 pub inline fn Runs.set_at(self, tile: u32, item: Item) -> u64 {
   proved require tile < @tiles.size
-  claim result == @tiles[tile].cell(item) by { unfold @tiles[tile].cell(item) }
+  claim result == @tiles[tile].cell(item)
   claim never panics
 
-  proof unfold @tiles[tile].is_valid()
   @set_of_run(tile, run_holding(@starts[tile], item))
 }
 
@@ -265,7 +262,6 @@ proof fn quad_is_in_its_cells(runs: Runs, column: Int, row: Int) {
 
   spec quads = runs.quads
   prove is_own_or_empty(quads.bits, quads.by_tile, quads.stride, column, row)
-  unfold is_own_or_empty(quads.bits, quads.by_tile, quads.stride, column, row)
   spec quad = quads.bits[row * quads.stride + column]
   spec tile = runs.tiles[row / 2 * runs.row_tiles + column / 2]
   if quad != 0 {
@@ -274,9 +270,6 @@ proof fn quad_is_in_its_cells(runs: Runs, column: Int, row: Int) {
     unfold tile.is_valid()
     prove every y in 4 * row..4 * row + 4 {
       every x in 4 * column..4 * column + 4 { has_all(runs.cell(x, y), quad) }
-    } by {
-      unfold runs.cell(x, y)
-      prove runs.cell(x, y) == tile.cell(8 * (x % 8) + y % 8)
     }
   }
 }

@@ -47,10 +47,6 @@ pub inline fn add_set_bits(edit numbers: List<u32>, bytes: [u8], first: Int, end
       word_has_its_bytes(bytes, 8 * word, bit - 64 * word)
     }
 
-    prove every bit in 0..bits.trailing_zeros() { not has_bit(bits, bit) } by {
-      low_bits_are_clear(bits)
-    }
-
     while bits != 0 {
       invariant has_added(
         numbers,
@@ -103,15 +99,7 @@ inline fn add_range(edit numbers: List<u32>, start: u32, end: u32) {
   for number in start..end { numbers.push(number) }
 }
 
-proof fn low_bits_are_clear(word: u64) {
-  claim every bit in 0..64 {
-    if bit < word.trailing_zeros() { not has_bit(word, bit) }
-  } by bits
-}
-
 pub proof fn word_has_its_bytes(bytes: [u8], at: Int, bit: Int) {
   require 0 <= at <= bytes.size - 8, 0 <= bit < 64
-  claim has_bit(bytes.load_le64(at), bit) == has_bit(bytes[at + bit / 8], bit % 8) by {
-    cases bit / 8
-  }
+  claim has_bit(bytes.load_le64(at), bit) == has_bit(bytes[at + bit / 8], bit % 8)
 }

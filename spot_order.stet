@@ -55,6 +55,8 @@ pub fn sort_spots(edit spots: List<Spot>, ranks: Ranks) {
   var digits = List.filled(spots.size, u16(0)), places = List<u32>(), shift = 0
   while shift < rank_bits {
     invariant 0 <= shift < 64 and sorted.size == spots.size and digits.size == spots.size
+
+    // Each pass extends the order to more of the ranks' bits.
     invariant have_same_spots(spots, old spots) and ranks.are_in_order(spots, shift)
 
     digit_bits: DigitBits = rank_bits.ceil_div(passes)
@@ -66,7 +68,6 @@ pub fn sort_spots(edit spots: List<Spot>, ranks: Ranks) {
   }
 
   prove every spot in spots { low_bits(ranks.sum_for(spot), shift) == ranks.sum_for(spot) } by {
-    prove ranks.has(spot)
     low_bits_are_all(
       ranks.sum_for(spot),
       (ranks.columns.max() else 0) + (ranks.rows.max() else 0),
@@ -105,9 +106,7 @@ inline fn count_digits(
     invariant every digit, count in counts { count == count_equal(digits[..index], digit) }
 
     digit = u16.wrap((ranks.columns[spot & 0xffff] + ranks.rows[spot >> 16]) >> shift) & mask
-    spec done = digits[..index]
     digits[index] = digit
-    prove digits[..index + 1] == done + [digit]
     counts[digit] += 1
   }
 }
@@ -140,7 +139,6 @@ inline fn place_by_digit(spots: [Spot], digits: [u16], edit places: [u32], edit 
       place == if d < digit { count_below(digits, d) } else { count_equal(digits, d) }
     }
 
-    proof counts_add_up(digits, digit)
     (places[digit], total) = (total, total + places[digit])
   }
 
@@ -149,14 +147,11 @@ inline fn place_by_digit(spots: [Spot], digits: [u16], edit places: [u32], edit 
       place == count_below(digits, d) + count_equal(digits[..index], d)
     }
 
-    invariant every i in 0..index { sorted.get(target(digits, i)) == spots[i] }
-
     proof target_is_inside(digits, index)
     prove every i in 0..index { target(digits, i) != target(digits, index) } by {
       targets_are_in_order(digits, i, index)
     }
 
-    prove places[digits[index]] == target(digits, index) by { unfold target(digits, index) }
     edit place = places[digits[index]]
     sorted[place] = spot
     place += 1

@@ -36,12 +36,6 @@ pub fn TurnMap.turnaround_spots(self, near: Pose, reach: Reach) -> List<Pose> {
       }
     }
   } by {
-    prove @pose_in(column, row, near.angle) == Pose {
-      x: column * @cell_size + @cell_size / 2,
-      y: row * @cell_size + @cell_size / 2,
-      angle: near.angle,
-    }
-
     roomy_means_it_can_turn(self, column, row, near, reach)
   }
 
@@ -247,7 +241,6 @@ fn TurnMap.roomy_cells(self, near: Pose, reach: Reach, columns: Axis, rows: Axis
         is_set(bits, column - 8 * first_tile) == @is_roomy(column, row, near, reach)
       } by {
         prove @is_marked(bytes, half_turns, column / 8, tile_row, column / 8 - first_tile, stride)
-        unfold @is_marked(bytes, half_turns, column / 8, tile_row, column / 8 - first_tile, stride)
       }
 
       spec earlier = spots
@@ -273,8 +266,6 @@ inline fn TurnMap.span_in(self, row: Cell, near: Pose, reach: Reach) -> (Int, In
   claim @is_span(result.0, result.1, row, near, reach)
   claim never panics
 
-  proof offset_is_within(self, row, near.y, reach * reach)
-  proof unfold @squared_offset(row, near.y)
   offset = @middle_of(row) - near.y
   spare = reach * reach - offset * offset
   prove every column in 0..@cells.columns {
@@ -413,8 +404,6 @@ inline fn spread(bits: u64, edit bytes: [u8], at: Size, stride: Size) {
     every y in 0..8 {
       other == at or bytes[y * stride + other] == (old bytes)[y * stride + other]
     }
-  } by {
-    cases y
   }
 
   claim never panics

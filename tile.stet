@@ -86,7 +86,7 @@ fn path_table(is_inverse: Bool) -> [SmallStep; 128] {
 }
 
 pub inline fn run_count(starts: u64) -> Int {
-  claim result == runs_before(starts, 64) by { ones_count_runs(starts, 63) }
+  claim result == runs_before(starts, 64)
 
   (starts | 1).count_ones()
 }
@@ -96,9 +96,8 @@ pub inline fn run_holding(starts: u64, item: Item) -> Int {
   claim result == run_of(starts, item) and 0 <= result < runs_before(starts, 64)
 
   step = Int(steps_by_item[64 * Int(starts & 1) + Int(item)])
-  prove step == step_at(item, starts & 1 == 1) by { tables_follow_the_path(item, starts & 1 == 1) }
+  prove step == step_at(item, starts & 1 == 1)
   proof ones_count_runs(starts, step)
-  proof runs_grow(starts, step + 1, 64)
   ((starts >> 1) & ((u64(1) << step) - 1)).count_ones()
 }
 
@@ -213,7 +212,6 @@ pub inline fn push_runs(
   path = 64 * Int(is_along_rows)
   var left = starts | 1
   while left != 0 {
-    invariant is_rest_of(starts, left) and (old sets).is_prefix_of(sets)
     invariant sets.size == first + runs_before(starts, left.trailing_zeros())
     invariant every step in 0..left.trailing_zeros() {
       sets.get(first + runs_before(starts, step + 1) - 1)
@@ -221,20 +219,14 @@ pub inline fn push_runs(
     }
 
     spec start = left.trailing_zeros()
-    spec end = (left & (left - 1)).trailing_zeros()
     proof pass_a_run(starts, left)
     proof tables_follow_the_path(start, is_along_rows)
-    prove every step in start..end {
-      block[item_at(step, is_along_rows)][lane] == block[item_at(start, is_along_rows)][lane]
-    }
 
     sets.push(block[Int(items_by_step[path + left.trailing_zeros()])][lane])
     left &= left - 1
   }
 
-  prove every item in 0..64 { sets.get(first + run_of(starts, item)) == block[item][lane] } by {
-    prove item_at(step_at(item, is_along_rows), is_along_rows) == item
-  }
+  prove every item in 0..64 { sets.get(first + run_of(starts, item)) == block[item][lane] }
 }
 
 // Returns each tile's quads, in order of row and column.
@@ -267,10 +259,6 @@ pub inline fn unions_of(block: Block) -> [u64; block_tiles] {
 
   var bits = [u64(0); block_tiles]
   for item in 0..64 {
-    invariant every done in 0..item {
-      every lane in 0..8 { has_all(bits[lane], block[done][lane]) }
-    }
-
     for k in 0..block_tiles { bits[k] |= block[item][k] }
   }
 

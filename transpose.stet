@@ -66,8 +66,6 @@ inline fn swap_within_eight(edit bits: Block, first: Size, stage: Stage) {
     } else {
       bits[row] == (old bits)[row]
     }
-  } by {
-    cases stage
   }
 
   gap = if stage is :between_bytes { 8 } else { 1 }

@@ -101,11 +101,8 @@ proof fn reciprocal_divides(number: Int, divisor: CellSize, reciprocal: Int) {
   claim number * reciprocal / (1 << 63) == number / divisor
 
   spec quotient = number / divisor
-  spec excess = reciprocal * divisor - (1 << 63)
-  prove 0 <= number * excess < 1 << 63
   prove quotient * (1 << 63) * divisor <= number * reciprocal * divisor
   prove number * reciprocal * divisor < (quotient + 1) * (1 << 63) * divisor
-  prove quotient * (1 << 63) <= number * reciprocal < (quotient + 1) * (1 << 63)
 }
 
 // Returns the headings that are clear in a cell. Off the floor there are none.

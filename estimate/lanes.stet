@@ -16,7 +16,6 @@ inline fn lanes_where(test: fn(Lane) -> Bool) -> u32 {
   for k in 0..lanes {
     invariant every lane in 0..32 { has_bit32(bits, lane) == (lane < k and test(lane)) }
 
-    proof set_bit_if32(bits, k, test(k))
     bits |= if test(k) { u32(1) << k } else { 0 }
   }
 

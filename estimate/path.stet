@@ -220,7 +220,7 @@ data HeadingRange { first: HeadingNumber, last: HeadingNumber }
 
 inline fn HeadingRange.all_bits(self) -> u64 {
   claim every heading in @first..=@last { has_bit(result, heading % 64) }
-  claim result != 0 by { prove has_bit(result, @first & 63) }
+  claim result != 0
 
   headings.arc_bits(@first & 63, max(@first, @last) - @first)
 }

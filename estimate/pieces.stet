@@ -42,8 +42,6 @@ simd fn TurnMap.estimate_stretch(self, path: Path, left: FewPieces, chord: Chord
   prove every k in 0..count {
     @is_estimated_piece_clear(path, left, chord, k)
       == @has_throughout(piece_box(xs, ys, k, padding), needed[k])
-  } by {
-    unfold @is_estimated_piece_clear(path, left, chord, k)
   }
 
   var doubtful = @doubtful_pieces(xs, ys, padding, needed, count), outcome = Outcome.clear
@@ -109,11 +107,6 @@ inline fn TurnMap.doubtful_pieces(
   // Item k is where piece k ends, and item k + 1 where it starts.
   var tiles = [u32(0); lanes], items: Lanes<Item> = [0; lanes]
   for k in 0..lanes {
-    invariant every i in 0..k {
-      tiles[i] < @cells.tiles.size
-        and @cells.tiles[tiles[i]].cell(items[i]) == @nearest_cell(xs.to[i], ys.to[i])
-    }
-
     (column, row) =
       ((xs.to[k] >> cell_shift).clamp(0, columns - 1), (ys.to[k] >> cell_shift).clamp(0, rows - 1))
     (tiles[k], items[k]) = @cells.place_of(u16(column), u16(row))
@@ -139,9 +132,6 @@ inline fn TurnMap.doubtful_pieces(
   }
 
   doubtful = (unusual | lacking) & ((u32(1) << count) - 1)
-  prove every k in 0..32 {
-    has_bit32(doubtful, k) == (k < count and (has_bit32(unusual, k) or has_bit32(lacking, k)))
-  } by bits
 
   prove every k in 0..count {
     has_bit32(doubtful, k) or @has_throughout(piece_box(xs, ys, k, padding), needed[k])

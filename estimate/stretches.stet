@@ -48,8 +48,6 @@ inline fn TurnMap.estimate_path(
 
   claim if result is :clear {
     @estimate_after(old pose, distance, turn) == pose and pose.doubt > 0
-  } by {
-    unfold @estimate_after(old pose, distance, turn)
   }
 
   claim never panics
@@ -61,7 +59,6 @@ inline fn TurnMap.estimate_path(
   var outcome = Outcome.clear, left: Int = path.pieces
   while left > 0 {
     invariant left <= path.pieces and (path.pieces - left) % 7 == 0
-    invariant if outcome is :clear { @are_stretches_clear(path, left) }
     invariant if left < path.pieces {
       path.position(path.pieces).0 == pose.x and path.position(path.pieces).1 == pose.y
     }
@@ -79,8 +76,6 @@ inline fn TurnMap.estimate_path(
       if 7 * lane < left and not has_bit32(doubtful, lane) {
         @is_stretch_clear(path, left - 7 * lane)
       }
-    } by {
-      unfold @is_stretch_clear(path, left - 7 * lane)
     }
 
     while doubtful != 0 {
@@ -104,9 +99,7 @@ inline fn TurnMap.estimate_path(
       }
 
       match @estimate_stretch(path, left - lane * stretch_pieces, chord) {
-        :clear => {
-          proof unfold @is_stretch_clear(path, left - 7 * lane)
-        }
+        :clear => {}
         :blocked => return :blocked
         :unsure => outcome = :unsure
       }
@@ -186,11 +179,6 @@ inline fn TurnMap.doubtful_stretches(
       above[k],
       range.all_bits(),
       clear[k],
-    )
-    unfold @is_chord_clear(
-      path,
-      Chord { from_x: xs.from[k], from_y: ys.from[k], to_x: xs.to[k], to_y: ys.to[k] },
-      range,
     )
   }
 

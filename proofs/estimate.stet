@@ -6,8 +6,6 @@ proof fn full_turns_change_no_box(map: TurnMap, box: Box, angle: Int, same: Int,
   require (angle - same) % 360_000 == 0, map.allows_turn_in(box, angle, turn)
   claim map.allows_turn_in(box, same, turn)
 
-  unfold map.allows_turn_in(box, angle, turn)
-  unfold map.allows_turn_in(box, same, turn)
   prove every row in box.bottom..=box.top {
     every column in box.left..=box.right {
       Headings { bits: map.cells.cell(column, row) }.allows_turn(same, turn)
@@ -87,8 +85,5 @@ proof fn ends_cover_a_box(
   prove has_all(from, needed) and has_all(to, needed)
   prove every row in box.bottom..=box.top {
     every column in box.left..=box.right { has_all(map.cells.cell(column, row), needed) }
-  } by {
-    prove (column == xs.from[k] >> 14 and row == ys.from[k] >> 14)
-      or (column == xs.to[k] >> 14 and row == ys.to[k] >> 14)
   }
 }

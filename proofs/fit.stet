@@ -17,9 +17,6 @@ proof fn one_more_region(
   require after.has_added(before, patch, patch.tiles.size / patch.row_tiles)
   claim has_regions(after, floor, plan, number + 1)
 
-  unfold has_regions(before, floor, plan, number)
-  unfold has_regions(after, floor, plan, number + 1)
-  unfold is_region(patch, floor, plan, number)
   spec (width, height, across) =
     (plan.layout.columns / 8, plan.layout.rows / 8, regions_across(floor, plan))
   spec rows = min(height, (floor.rows + 7) / 8 - patch.first_row)
@@ -33,12 +30,9 @@ proof fn one_more_region(
     if 0 <= x < patch.row_tiles and 0 <= y < rows {
       index_splits(y, x, patch.row_tiles)
       prove y * patch.row_tiles + x < patch.tiles.size
-      prove after.tile(column, row) == patch.tiles[y * patch.row_tiles + x]
     } else {
       prove column / width < across by { column_is_in_a_region(floor, plan, column) }
       index_splits(row / height, column / width, across)
-      prove region_of(floor, plan, column, row) != number
-      prove after.tile(column, row) == before.tile(column, row)
     }
   }
 }
@@ -46,8 +40,6 @@ proof fn one_more_region(
 proof fn column_is_in_a_region(floor: Floor, plan: Plan, tile_column: Int) {
   require 0 <= 8 * tile_column < floor.columns
   claim 0 <= tile_column / (plan.layout.columns / 8) < regions_across(floor, plan)
-
-  quotient_bound(tile_column, plan.layout.columns / 8, regions_across(floor, plan))
 }
 
 spec fn are_all_fitted(tiles: [Tile], floor: Floor, plan: Plan) -> Bool {
@@ -72,12 +64,8 @@ proof fn every_tile_is_in_a_region(packer: Packer, floor: Floor, plan: Plan) {
       and is_tile_fitted(tile, floor, plan.footprints, i % packer.row_tiles, i / packer.row_tiles)
   } by {
     spec (column, row) = (i % packer.row_tiles, i / packer.row_tiles)
-    quotient_bound(i, packer.row_tiles, (floor.rows + 7) / 8)
     column_is_in_a_region(floor, plan, column)
-    quotient_bound(row, plan.layout.rows / 8, down)
-    prove row / (plan.layout.rows / 8) < down
     prove region_of(floor, plan, column, row) < regions
-    prove has_tile(packer, floor, plan, column, row)
   }
 }
 
@@ -85,12 +73,4 @@ proof fn cell_is_fitted(runs: Runs, floor: Floor, plan: Plan, column: Int, row: 
   require runs.columns == floor.columns, runs.rows == floor.rows, runs.has_cell(column, row)
   require are_all_fitted(runs.tiles, floor, plan)
   claim are_fitted(runs.cell(column, row), floor, plan.footprints, column, row)
-
-  index_splits(row / 8, column / 8, runs.row_tiles)
-  spec tile = runs.tiles[row / 8 * runs.row_tiles + column / 8]
-  spec item = 8 * (column % 8) + row % 8
-  unfold runs.cell(column, row)
-  prove is_tile_fitted(tile, floor, plan.footprints, column / 8, row / 8)
-  unfold is_tile_fitted(tile, floor, plan.footprints, column / 8, row / 8)
-  prove runs.cell(column, row) == tile.cell(item)
 }

@@ -7,10 +7,6 @@ proof fn one_more_row(below: u8, byte: u8, floor: Floor, column: Int, row: Int, 
     is_partly_shown(below, floor, column, row, count),
     byte == shifted_in(below, floor, column, row + 8)
   claim is_partly_shown(byte, floor, column, row + 1, count + 1)
-
-  unfold is_partly_shown(below, floor, column, row, count)
-  unfold is_partly_shown(byte, floor, column, row + 1, count + 1)
-  prove every bit in 0..7 { has_bit(byte, bit) == has_bit(below, bit + 1) }
 }
 
 proof fn plane_is_kept(
@@ -24,15 +20,6 @@ proof fn plane_is_kept(
   require side >= 1, start >= 0, is_plane(before, start, floor, window, side)
   require every i in start..start + window.columns * window.rows { after.get(i) == before.get(i) }
   claim is_plane(after, start, floor, window, side)
-
-  prove every y in 0..window.rows - side + 1 {
-    every x in 0..window.columns - side + 1 { is_shown(after, start, floor, window, side, x, y) }
-  } by {
-    prove is_shown(before, start, floor, window, side, x, y)
-    prove 0 <= y * window.columns + x < window.columns * window.rows
-    unfold is_shown(before, start, floor, window, side, x, y)
-    unfold is_shown(after, start, floor, window, side, x, y)
-  }
 }
 
 proof fn widening_doubles_the_side(
@@ -66,47 +53,5 @@ proof fn widening_doubles_the_side(
     prove is_shown(bytes, start, floor, window, side, x, y + side)
       and is_shown(bytes, start, floor, window, side, x + side, y + side)
     unfold is_shown(bytes, start, floor, window, side, x, y)
-    unfold is_shown(bytes, start, floor, window, side, x + side, y)
-    unfold is_shown(bytes, start, floor, window, side, x, y + side)
-    unfold is_shown(bytes, start, floor, window, side, x + side, y + side)
-    unfold is_shown(bytes, start + size, floor, window, 2 * side, x, y)
-    four_squares_make_one(
-      [bytes[i], bytes[i + side], bytes[i + up], bytes[i + up + side]],
-      floor,
-      window.left + x,
-      window.bottom + y,
-      side,
-    )
   }
-}
-
-proof fn four_squares_make_one(bytes: [u8; 4], floor: Floor, column: Int, row: Int, side: Int) {
-  require side >= 1
-  require shows(bytes[0], floor, column, row, side),
-    shows(bytes[1], floor, column + side, row, side)
-  require shows(bytes[2], floor, column, row + side, side),
-    shows(bytes[3], floor, column + side, row + side, side)
-
-  spec joined = bytes[0] | bytes[1] | bytes[2] | bytes[3]
-  claim shows(joined, floor, column, row, 2 * side)
-
-  prove every bit in 0..8 {
-    has_bit(joined, bit) == not floor.is_square_free(column, row + bit, 2 * side)
-  } by {
-    prove has_bit(joined, bit)
-      == (has_bit(bytes[0], bit)
-        or has_bit(bytes[1], bit)
-        or has_bit(bytes[2], bit)
-        or has_bit(bytes[3], bit))
-    square_splits(floor, column, row + bit, side)
-  }
-}
-
-proof fn square_splits(floor: Floor, column: Int, row: Int, side: Int) {
-  require side >= 1
-  claim floor.is_square_free(column, row, 2 * side)
-    == (floor.is_square_free(column, row, side)
-      and floor.is_square_free(column + side, row, side)
-      and floor.is_square_free(column, row + side, side)
-      and floor.is_square_free(column + side, row + side, side))
 }

@@ -27,7 +27,6 @@ proof fn probes_test_squares(
   claim are_pivots(bits, floor, squares, column, row)
 
   spec from_pivot = planes[up * layout.stride + across..]
-  unfold probes.are_for(squares, layout)
   prove every lane in 0..8 {
     every item in 0..64 {
       has_bit(bits[lane], item)
@@ -80,8 +79,4 @@ proof fn probe_tests_square(
       == not floor.is_square_free(window.left + x, window.bottom + y + bit, side)
 
   prove is_shown(planes, square.level * layout.plane, floor, window, side, x, y)
-  unfold is_shown(planes, square.level * layout.plane, floor, window, side, x, y)
-  spec at = square.level * layout.plane + y * window.columns + x
-  prove at == up * layout.stride + across + layout.offset_of(square)
-  unfold shows(planes[at], floor, window.left + x, window.bottom + y, side)
 }

@@ -6,11 +6,6 @@ proof fn counts_add_up(digits: [u16], digit: Int) {
   claim count_below(digits, digit + 1) == count_below(digits, digit) + count_equal(digits, digit)
 }
 
-proof fn counts_grow(digits: [u16], digit: Int, larger: Int) {
-  require digit <= larger
-  claim count_below(digits, digit) <= count_below(digits, larger)
-}
-
 proof fn target_is_inside(digits: [u16], index: Int) {
   require 0 <= index < digits.size
   claim 0
@@ -18,10 +13,6 @@ proof fn target_is_inside(digits: [u16], index: Int) {
     <= target(digits, index)
     < count_below(digits, digits[index] + 1)
     <= digits.size
-
-  unfold target(digits, index)
-  counts_add_up(digits, digits[index])
-  prove digits == digits[..index] + [digits[index]] + digits[index + 1..]
 }
 
 proof fn targets_are_in_order(digits: [u16], i: Int, j: Int) {
@@ -32,14 +23,10 @@ proof fn targets_are_in_order(digits: [u16], i: Int, j: Int) {
     target(digits, j) < target(digits, i)
   }
 
-  target_is_inside(digits, i)
   target_is_inside(digits, j)
   if digits[i] == digits[j] {
     unfold target(digits, i)
     unfold target(digits, j)
-    prove digits[..j] == digits[..i] + [digits[i]] + digits[i + 1..j]
-  } else {
-    counts_grow(digits, min(digits[i], digits[j]) + 1, max(digits[i], digits[j]))
   }
 }
 
@@ -86,7 +73,6 @@ proof fn one_more_digit(
   require every i, spot in spots { sorted.get(target(digits, i)) == spot }
   claim have_same_spots(sorted, spots) and ranks.are_in_order(sorted, shift + bits)
 
-  prove count_below(digits, 65_536) == digits.size
   prove every place, spot in sorted { spots.has(spot) } by {
     prove spot == spots[source(digits, place, 65_536)]
   }
@@ -98,7 +84,6 @@ proof fn one_more_digit(
     }
   } by {
     spec (a, b) = (source(digits, i, 65_536), source(digits, j, 65_536))
-    prove sorted[i] == spots[a] and sorted[j] == spots[b]
     targets_are_in_order(digits, min(a, b), max(a, b))
     digit_comes_first(ranks.sum_for(spots[a]), ranks.sum_for(spots[b]), shift, bits)
   }

@@ -7,14 +7,8 @@ proof fn offset_is_within(map: TurnMap, cell: Cell, position: Int, squared: Int)
   claim (map.squared_offset(cell, position) <= squared)
     == ((map.middle_of(cell) - position).abs() <= squared.isqrt())
 
-  unfold map.squared_offset(cell, position)
   spec (offset, root) = ((map.middle_of(cell) - position).abs(), squared.isqrt())
-  prove map.squared_offset(cell, position) == offset * offset
-  if offset <= root {
-    product_grows(offset, offset, root, root)
-  } else {
-    product_grows(root + 1, root + 1, offset, offset)
-  }
+  if offset <= root { product_grows(offset, offset, root, root) }
 }
 
 proof fn roomy_means_it_can_turn(map: TurnMap, column: Cell, row: Cell, near: Pose, reach: Reach) {
@@ -26,11 +20,7 @@ proof fn roomy_means_it_can_turn(map: TurnMap, column: Cell, row: Cell, near: Po
   claim map.is_roomy(column, row, near, reach)
     == (squared_distance(pose, near) <= reach * reach and map.turnaround(pose) is not none)
 
-  unfold map.squared_offset(column, near.x)
-  unfold map.squared_offset(row, near.y)
   index_splits(column, map.cell_size / 2, map.cell_size)
-  index_splits(row, map.cell_size / 2, map.cell_size)
-  prove map.headings_at(pose.x, pose.y) == Headings { bits: map.cells.cell(column, row) }
   half_turns_are_exact(near.angle, map.cells.cell(column, row))
 }
 
@@ -84,7 +74,6 @@ proof fn marks_are_spread(
   require map.are_marks(bits, half_turns, tile, tile_row), is_spread(bytes, bits, at, stride)
   claim map.is_marked(bytes, half_turns, tile, tile_row, at, stride)
 
-  unfold map.are_marks(bits, half_turns, tile, tile_row)
   unfold map.is_marked(bytes, half_turns, tile, tile_row, at, stride)
   prove every y in 0..8 {
     every x in 0..8 {
@@ -127,17 +116,10 @@ proof fn one_more_row(
 
   claim map.are_listed(after, near, reach, columns, rows, row + 1) and is_rising(after)
 
-  prove every i in before.size..after.size {
-    after[i] / 65_536 == row - rows.first
-      and map.is_roomy(columns.first + after[i] % 65_536, row, near, reach)
-  }
-
   prove every column in columns.first..=columns.last {
     if map.is_roomy(column, row, near, reach) {
       any spot in after { spot == 65_536 * (row - rows.first) + column - columns.first }
     }
-  } by {
-    prove first <= column <= last and is_set(bits, column - origin)
   }
 }
 
@@ -234,5 +216,4 @@ proof fn rank_is_distance(
   prove column <= columns.last and row <= rows.last
   unfold map.is_ranked(columns, near.x)
   unfold map.is_ranked(rows, near.y)
-  prove ranks.sum_for(spot) == columns.ranks[spot % 65_536] + rows.ranks[spot / 65_536]
 }

@@ -14,7 +14,6 @@ proof fn ones_count_runs(starts: u64, step: Step) {
   if step > 0 {
     ones_count_runs(starts, step - 1)
     one_more_bit(starts >> 1, step - 1)
-    prove has_bit(starts >> 1, step - 1) == has_bit(starts, step) by bits
   }
 
   prove (starts | 1).count_ones() == (starts >> 1).count_ones() + 1
@@ -54,17 +53,8 @@ pub proof fn pass_a_run(starts: u64, left: u64) {
   prove every step in 0..64 {
     if start < step < end { not has_bit(starts, step) }
   } by bits
-
-  prove every step in start..end {
-    runs_before(starts, step + 1) == runs_before(starts, start) + 1
-  }
-
-  runs_grow(starts, end, 64)
 }
 
 pub proof fn empty_tile_is_valid() {
   claim Tile.empty().is_valid() and every item in 0..64 { Tile.empty().cell(item) == 0 }
-
-  prove every step in 1..=64 { runs_before(0, step) == 1 }
-  prove every item in 0..64 { Tile.empty().cell(item) == 0 } by { unfold Tile.empty().cell(item) }
 }
