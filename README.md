@@ -76,21 +76,43 @@ Those poses follow routes. bench/main.stet scatters them over the floor, so that
 A floor can have up to 65,535 cells each way. One of 40,000 by 40,000 took about 8 s and 4 GB to make.
 
 ## What's proved
-These hold for any set of headings that a cell may have, and any angle:
-- A turn on the spot is approved exactly when every angle on the way is in a clear heading, including turns that pass zero or go around more than once.
+These hold for every floor, chair and question. They stop at the geometry: drawing the chair's footprints, and working out where a drive or a curve goes, are only tested.
+
+**The map.** A heading's *footprint* is the cells that the chair may touch at that heading, as a list of squares.
+- A heading is clear in a cell only if every cell of its footprint is free. No cell past the floor's edge is, and no heading is clear there.
+- It's always clear if its footprint is free, and so is the *core*, a square around the pivot that's looked at first to save time.
+- A new floor has no free cells, and `Floor.set` and `Floor.fill` decide whether the cells that they're given are free, and no others.
+- A point is looked up in the cell that holds it. A lookup returns what was packed for that cell, and no set is stored twice.
+- Of the two summaries, a quad has only headings that are in all of its cells, and a tile's union has every heading that's in any.
+- `arcs()` lists every clear heading and no other, in order. No arc could be longer, and none is listed twice.
+
+**Turns on the spot.**
+- One is approved exactly when every angle on the way is in a clear heading, including turns that pass zero or go around more than once.
 - The limits from `room` are exact. Every turn within them is approved, and none beyond them.
 - `turnaround` gives a half turn that's approved, and gives none only if neither side is.
-- No heading is clear in a cell that's outside the map.
-- `is_clear`, `room`, `can_turn`, `check_maneuver`, `turnaround` and `find_turnaround` never allocate.
 
-## What's checked on every call
-`find_turnaround` returns only a drive and a turn that `check_maneuver` has approved. That it misses none is only tested.
+**Maneuvers.**
+- The verdict is `:start_blocked` exactly when the chair isn't clear as it stands.
+- Turns that come before any drive or curve are approved exactly when `can_turn` would approve them.
+- A later turn is approved only if every angle on the way is clear in the cell where the chair is worked out to be.
+- A drive or a curve is approved only if every piece of it has the headings that are worked out for it, in every cell of the box that's worked out for it. No piece is skipped, and no summary passes a cell that lacks one of them.
 
+**Turning around.**
+- `find_turnaround` gives a drive within reach and a half turn, and `check_maneuver` approves the two, since it's asked before a drive is returned. The chair can also make that turn, by `can_turn`, where the drive is worked out to end. A chair that can turn around where it stands gets a drive of 0.
+- `turnaround_spots` lists the middle of every cell within reach where the chair can turn around, and no spot where it can't or that's out of reach. The nearest come first, and none is listed twice.
+
+**No question panics or loops forever,** if its arguments are in their types' ranges. That covers every call in the table of questions, but not running out of memory, and it doesn't say how long a call takes. `is_clear`, `room`, `can_turn`, `check_maneuver`, `turnaround`, `find_turnaround`, `headings_at` and `headings_in_cell` never allocate.
+
+`stet add` counts about 150 unproved guards, since it doesn't use the claims. Those that a question can reach are proved never to fail. The others are in making a floor, a chair or a map.
+
+## What's checked at run time
 `Floor.set`, `Floor.fill` and `Floor.row` panic if they're given cells outside the floor, as does any call that's given a size, distance or reach outside its type's range.
 
+Making a map isn't proved not to panic. Many of its indexes and sums are only checked as it runs.
+
 ## What's only tested
-- **Which headings are clear.** Random chairs on random floors are compared with separate, plain geometry, both for poses that are wrongly approved and for ones that are refused with room to spare. The quick sweep of the outline is compared with drawing it at every angle.
-- **Packing and lookup.** Every cell reads back as it was put in, each set is stored once, the summaries agree with the cells, and a point is looked up in the cell that holds it.
-- **Maneuvers.** They're compared with a plain version that samples each path closely, and the quick estimate with following every piece.
-- **`turnaround_spots`.** That the chair can turn around at each spot, that none is missed and that the nearest come first are tested against a plain search.
-- Listing arcs, reading drawings and refusing bad outlines.
+- **That the footprints are right.** They have to cover the outline and its margin and little else, to include the core, and to be left empty only if the floor is too small. Random chairs on random floors are compared with separate, plain geometry, both for poses that are wrongly approved and for ones that are refused with room to spare. The quick sweep's squares are compared with drawing the outline at every angle.
+- **Where a drive or a curve goes.** Its boxes, its headings and its end are compared with plain geometry, as are the estimate's bounds on its own errors. Whole maneuvers are compared with a plain version that samples each path closely.
+- **That a maneuver isn't refused without cause,** once the chair has left its spot, and that the quick estimate gives the verdict of following every piece.
+- **That `find_turnaround` finds the shortest drive and misses none,** against trying every stop.
+- Reading drawings, refusing bad outlines, and the figures from `usage()`.
