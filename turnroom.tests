@@ -557,6 +557,21 @@ test "nor is one past a corner that lies between two stops" {
   expect map_with(100, tight + [(5, 4, u64(0))]).find_turnaround(start, 1_000) is none
 }
 
+// The chair creeps from row 2 into row 3, and clips this cell between two stops as it does.
+test "a search doesn't stall in a large hall that's past such a corner" {
+  set_time_limit(30s)
+  (columns, clipped) = (65_535, 20_053)
+  var cells = List.filled_by(columns * 8, cell => {
+    if cell % columns <= clipped { u64(1) } else { u64.max_value() }
+  })
+
+  cells[3 * columns + clipped] = 0
+  map = TurnMap.of_cells(100, packed(cells, columns))
+  start = Pose { x: 25, y: 125, angle: 5 }
+  expect map.check_maneuver(start, [:drive(2_005_350)]) == :clear
+  expect map.find_turnaround(start, (1 << 31) - 1) is none
+}
+
 test "a turnaround that's found keeps the margin all the way" (seed: u32) {
   var rng = random.new(seed)
   floor = random_floor(edit rng, 60, 60, 60, 12)
