@@ -49,6 +49,9 @@ pub fn TurnMap.find_turnaround(self, start: Pose, reach: Reach) -> Turnaround? {
   // A chair that can turn around where it stands isn't sent anywhere.
   claim if @turnaround(start) is some(turn) { result == Turnaround { distance: 0, turn } }
 
+  // A check can take as long as its drive is, so a longer reach mustn't make for more of them.
+  claim TurnMap.check_maneuver.calls.size <= 128
+
   if not @is_clear(start) { return none }
   if @turnaround(start) is some(turn) {
     spec moves: List<Move> = [:drive(0), :turn(turn)]
