@@ -23,5 +23,6 @@
 - If the chair isn't clear as it stands, nothing is approved, not even a move away from the obstacle.
 - If both sides are clear for turning around, the left is chosen. If forward and reverse are equally far, forward is.
 - `find_turnaround` tries a stop every half cell, so it can miss a place where the path only clips a suitable cell.
+- `find_turnaround` gives up on a direction once the drives to 64 stops with room to turn have been refused. That only happens past a place where the path comes within half a cell of a pose that isn't clear.
 - `turnaround_spots` lists spots that are equally far in order of row, and then of column.
 - A map doesn't follow later changes to its floor, and can't be saved. It's made again from the floor and the chair.

@@ -99,6 +99,7 @@ These hold for every floor, chair and question. They stop at the geometry: drawi
 
 **Turning around.**
 - `find_turnaround` gives a drive within reach and a half turn, and `check_maneuver` approves the two, since it's asked before a drive is returned. The chair can also make that turn, by `can_turn`, where the drive is worked out to end. A chair that can turn around where it stands gets a drive of 0.
+- `find_turnaround` checks at most 128 maneuvers, however long its reach.
 - `turnaround_spots` lists the middle of every cell within reach where the chair can turn around, and no spot where it can't or that's out of reach. The nearest come first, and none is listed twice.
 
 **No question panics or loops forever,** if its arguments are in their types' ranges. That covers every call in the table of questions, but not running out of memory, and it doesn't say how long a call takes. `is_clear`, `room`, `can_turn`, `check_maneuver`, `turnaround`, `find_turnaround`, `headings_at` and `headings_in_cell` never allocate.
@@ -114,5 +115,5 @@ Making a map isn't proved not to panic. Many of its indexes and sums are only ch
 - **That the footprints are right.** They have to cover the outline and its margin and little else, to include the core, and to be left empty only if the floor is too small. Random chairs on random floors are compared with separate, plain geometry, both for poses that are wrongly approved and for ones that are refused with room to spare. The quick sweep's squares are compared with drawing the outline at every angle.
 - **Where a drive or a curve goes.** Its boxes, its headings and its end are compared with plain geometry, as are the estimate's bounds on its own errors. Whole maneuvers are compared with a plain version that samples each path closely.
 - **That a maneuver isn't refused without cause,** once the chair has left its spot, and that the quick estimate gives the verdict of following every piece.
-- **That `find_turnaround` finds the shortest drive and misses none,** against trying every stop.
+- **That `find_turnaround` finds the shortest drive and misses none,** against trying every stop, and that it's quick in a large hall that it can't get into. It gives up on a direction after 64 refused drives.
 - Reading drawings, refusing bad outlines, and the figures from `usage()`.

@@ -5,6 +5,12 @@ part of turnroom
 // How far to search.
 pub type Reach = Int where 0 <= it < 1 << 31
 
+// A drive whose stops are all clear can still be refused, for grazing a cell between two of them.
+// Every longer drive passes that cell too, but is cut into other pieces, so one may just miss it.
+// In the benchmark's building, one search in a million would succeed after more tries than this.
+const drives_each_way = 64
+type DriveCount = Int where 0 <= it <= drives_each_way
+
 // Drive straight for `distance`, which is negative in reverse, and then turn on the spot.
 pub data Turnaround { distance: Distance, turn: Turn }
 
@@ -66,22 +72,34 @@ pub fn TurnMap.find_turnaround(self, start: Pose, reach: Reach) -> Turnaround? {
   // The stops are taken a batch at a time, which is at most 3.5 cells long.
   step = max(@cell_size / 2, 1)
   batch = step * (if @cell_size == 1 { 4 } else { 8 })
-  var is_open = [true, true]
+
+  // A way has no drives left once one of its stops isn't clear.
+  var drives_left: [DriveCount; 2] = [drives_each_way; 2]
   for first in 0..=reach by batch {
-    if not is_open[0] and not is_open[1] { break }
+    invariant TurnMap.check_maneuver.calls.size + drives_left[0] + drives_left[1] <= 128
+
+    if drives_left[0] == 0 and drives_left[1] == 0 { break }
     last = min(first + batch - step, reach)
     is_wanted = [
-      is_open[0] and not @is_cramped_and_clear(line, first, last, heading),
-      is_open[1] and not @is_cramped_and_clear(line, -first, -last, heading),
+      drives_left[0] > 0 and not @is_cramped_and_clear(line, first, last, heading),
+      drives_left[1] > 0 and not @is_cramped_and_clear(line, -first, -last, heading),
     ]
 
     if not is_wanted[0] and not is_wanted[1] { continue }
     for length in first..=last by step {
+      invariant TurnMap.check_maneuver.calls.size + drives_left[0] + drives_left[1] <= 128
+
       for way, distance in [length, -length] {
-        if distance == 0 or not is_wanted[way] or not is_open[way] { continue }
+        invariant TurnMap.check_maneuver.calls.size + drives_left[0] + drives_left[1] <= 128
+
+        if distance == 0 or not is_wanted[way] or drives_left[way] == 0 { continue }
         (column, row) = @cell_along(line, distance)
         clear = @headings_in_cell(column, row)
-        is_open[way] = clear.has(heading)
+        if not clear.has(heading) {
+          drives_left[way] = 0
+          continue
+        }
+
         if not half_turns.is_either_in(clear.bits) { continue }
         turn = clear_half_turn(clear, start.angle) else continue
 
@@ -89,6 +107,8 @@ pub fn TurnMap.find_turnaround(self, start: Pose, reach: Reach) -> Turnaround? {
         if @check_maneuver(start, [:drive(distance), :turn(turn)]) is :clear {
           return Turnaround { distance, turn }
         }
+
+        drives_left[way] -= 1
       }
     }
   }

@@ -572,6 +572,39 @@ test "a search doesn't stall in a large hall that's past such a corner" {
   expect map.find_turnaround(start, (1 << 31) - 1) is none
 }
 
+// Makes a map of 100 by 100 cells, with one that's blocked. Some columns have only one heading, and
+// the others have them all.
+fn passage(
+  cell_size: Int,
+  first: Int,
+  last: Int,
+  heading: Heading,
+  blocked: (Int, Int),
+) -> TurnMap {
+  var cells = List.filled_by(100 * 100, cell => {
+    if first <= cell % 100 <= last { u64(1) << heading } else { u64.max_value() }
+  })
+
+  cells[100 * blocked.1 + blocked.0] = 0
+  TurnMap.of_cells(cell_size, packed(cells, 100))
+}
+
+test "giving up on one way doesn't end the search the other way" {
+  map = passage(100, 2, 52, 8, (51, 50))
+  expect map.find_turnaround(Pose { x: 5_051, y: 5_050, angle: 45_000 }, 10_000)?.distance == -6_900
+}
+
+test "a corner that the chair only just misses doesn't end the search at the first refusal" {
+  (map, start) = (passage(25, 0, 40, 8, (40, 39)), Pose { x: 7, y: 8, angle: 45_000 })
+
+  // The room starts after 1,440 mm.
+  for stop in 1_440..1_752 by 12 {
+    expect map.check_maneuver(start, [:drive(stop)]) == :blocked(0)
+  }
+
+  expect map.find_turnaround(start, 2_000)?.distance == 1_752
+}
+
 test "a turnaround that's found keeps the margin all the way" (seed: u32) {
   var rng = random.new(seed)
   floor = random_floor(edit rng, 60, 60, 60, 12)
