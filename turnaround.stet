@@ -101,7 +101,8 @@ pub fn TurnMap.find_turnaround(self, start: Pose, reach: Reach) -> Turnaround? {
         }
 
         if not half_turns.is_either_in(clear.bits) { continue }
-        turn = clear_half_turn(clear, start.angle) else continue
+        proof half_turns_are_exact(start.angle, clear.bits)
+        turn = clear_half_turn(clear, start.angle) else panic("the cell has a half turn's headings")
 
         // Only the stops have been looked at so far, and not what's between them.
         if @check_maneuver(start, [:drive(distance), :turn(turn)]) is :clear {
