@@ -31,6 +31,26 @@ pub fn random_chair(edit rng: random.Rng, size: Int) -> Chair {
   Chair.new(corners(points), if rng.chance(0.3) { 0 } else { u16(rng.below(size / 4)) })
 }
 
+// Makes any outline that's accepted, which may be a sliver, or hook around behind itself. Its
+// corners are on a grid of `unit`, so that a large one gives level edges and exact ties.
+pub fn odd_chair(edit rng: random.Rng, size: Int, unit: Int, margin: Int) -> Chair {
+  require 2 * unit <= size
+
+  loop {
+    width = if rng.chance(0.3) { of_any_size(edit rng, 1, size) } else { size }
+    points = List.filled_by(rng.between(3, 8), _ => {
+      (rng.between(-size, size) / unit * unit, rng.between(-width, width) / unit * unit)
+    })
+
+    return Chair.new(corners(points), u16(margin)) catch _ { continue }
+  }
+}
+
+// Returns a number that's as likely to be from 10 to 100 as from 100 to 1,000.
+pub fn of_any_size(edit rng: random.Rng, low: Int, high: Int) -> Int {
+  rounded(F64(low) * (F64(high) / F64(low)).pow(rng.float()))
+}
+
 pub fn rounded(number: F64) -> Int { number.round().to_int() else panic("not a finite number") }
 
 // Makes an open floor with a few small obstacles, some blocked and some unknown.

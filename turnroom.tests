@@ -1,7 +1,8 @@
 import random
 import ./plain
 import ./samples {
-  corners, corridor_and_room, open_floor, packed, power_chair, random_chair, random_floor, rounded,
+  corners, corridor_and_room, odd_chair, of_any_size, open_floor, packed, power_chair, random_chair,
+  random_floor, rounded,
 }
 
 test "a corridor fits the chair facing along it, but not turning in it" {
@@ -78,6 +79,37 @@ test "a clear pose keeps its margin, and one with room to spare is clear" (seed:
     clearance = plain.clearance(floor, outline, enough)
     expect if map.is_clear(Pose { x, y, angle }) {
       clearance > F64(chair.margin)
+    } else {
+      clearance < enough
+    }
+  }
+}
+
+// Making a map isn't proved not to panic, so this also tries that over the whole range of sizes.
+test "so it is for any outline, margin and cells, at the very limits of a turn" (seed: u32) {
+  var rng = random.new(seed)
+  size = of_any_size(edit rng, 2, 32_767)
+  margin = [0, of_any_size(edit rng, 1, size), of_any_size(edit rng, 1, 65_535)][rng.below(3)]
+  cell_size = of_any_size(edit rng, (size + margin) / 12 + 1, min(4 * (size + margin), 65_535))
+  chair = odd_chair(edit rng, size, [1, min(cell_size, size / 2)][rng.below(2)], margin)
+  across = 2 * (size + margin) / cell_size + 3
+  (columns, rows) = (rng.between(1, 4 * across), rng.between(1, 4 * across))
+  floor = random_floor(edit rng, columns, rows, cell_size, rng.below(4))
+  map = TurnMap(floor, chair)
+
+  enough = F64(margin) + 1.415 * F64(cell_size) + chair.radius() * 5.625.to_radians() + 1.0
+  for _ in 0..40 {
+    x = rng.below(columns) * cell_size + rng.below(2) * (cell_size - 1)
+    y = rng.below(rows) * cell_size + rng.below(2) * (cell_size - 1)
+    var angle = rng.below(full_turn)
+    if map.room(Pose { x, y, angle }) is :limited(limits) {
+      angle += [limits.left, limits.left + 1, -limits.right, -limits.right - 1][rng.below(4)]
+    }
+
+    outline = plain.placed(chair, F64(x), F64(y), F64(angle) / 1_000.0)
+    clearance = plain.clearance(floor, outline, enough)
+    expect if map.is_clear(Pose { x, y, angle }) {
+      clearance > F64(margin)
     } else {
       clearance < enough
     }
