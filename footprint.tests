@@ -1,6 +1,6 @@
 import random
 import ./plain { gap, placed }
-import ./samples { cells_of, corners, power_chair, random_chair }
+import ./samples { cells_of, corners, power_chair, random_chair, rounded }
 
 fn covers(spans: [Span], column: Int, row: Int) -> Bool {
   spans.any(span => span.row == row and span.first <= column <= span.last)
@@ -65,6 +65,23 @@ test "a power chair's footprint has the cells that it can touch, and no others" 
 test "so has any other outline's" (seed: u32, heading: Heading) {
   var rng = random.new(seed)
   expect_exact_footprint(random_chair(edit rng, 800), rng.between(70, 400), heading)
+}
+
+// A tip is furthest from any drawing at the heading's two edges. On cells this small, it often
+// crosses into another there.
+test "the allowance covers all of a tip's drift between two drawings" (
+  seed: u32,
+  heading: Heading,
+) {
+  var rng = random.new(seed)
+  needle = Chair.new(corners([(rng.between(100, 400), 0), (-2, 2), (-2, -2)]), 0)
+  spans = footprint(needle, 1, heading)
+  for edge_of_heading in [-0.5, 0.5] {
+    tip = placed(needle, 0.0, 0.0, (F64(heading) + edge_of_heading) * 5.625)[0]
+    for x in [tip.x.floor(), tip.x.ceil()] {
+      for y in [tip.y.floor(), tip.y.ceil()] { expect covers(spans, rounded(x), rounded(y)) }
+    }
+  }
 }
 
 test "spans are in order, and don't touch" (seed: u32, heading: Heading) {
