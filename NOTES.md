@@ -4,6 +4,7 @@
 - SPEC.md doesn't say where in a cell the chair stands, or what happens between two heading steps. The safer reading is taken: a heading is clear only if the chair fits with its pivot anywhere in the cell, at any angle within the step. So a gap that the chair would only just pass can be refused. Smaller cells narrow that difference.
 - SPEC.md doesn't say how many headings there are. There are 64, of 5.625° each.
 - "Turn around" is taken to mean half a turn on the spot, to either side. A three-point turn can be checked as a maneuver, but isn't searched for.
+- SPEC.md doesn't say how closely to search for a place to turn around. `find_turnaround` tries a stop every half cell, and not the end of its reach. In the benchmark's building, 0.3% of searches give none where trying every millimeter finds a place, and 1% give one that's over half a cell further. That would be 12 times as many stops to try.
 - SPEC.md asks for a compact map, and the tuning ticket puts time before memory. Time won: besides its sets and runs, a map has summaries of 5 bits a cell, however plain the floor is. The ticket's building takes 24.7 MB, where it took 15.3.
 
 ## Rules that must always hold
@@ -22,7 +23,6 @@
 - A point on the line between two cells belongs to the one with the higher column or row.
 - If the chair isn't clear as it stands, nothing is approved, not even a move away from the obstacle.
 - If both sides are clear for turning around, the left is chosen. If forward and reverse are equally far, forward is.
-- `find_turnaround` tries a stop every half cell, so it can miss a place where the path only clips a suitable cell.
 - `find_turnaround` gives up on a direction once the drives to 64 stops with room to turn have been refused. That only happens past a place where the path comes within half a cell of a pose that isn't clear.
 - `turnaround_spots` lists spots that are equally far in order of row, and then of column.
 - A map doesn't follow later changes to its floor, and can't be saved. It's made again from the floor and the chair.

@@ -46,7 +46,7 @@ Lengths are in millimeters. Angles are in thousandths of a degree, counterclockw
 | `can_turn(pose, turn)` | Whether a turn on the spot is clear all the way. |
 | `check_maneuver(pose, moves)` | `:clear`, `:start_blocked`, or `:blocked` with the index of the move. A move is `:drive(distance)`, `:turn(angle)` or `:curve(distance, angle)`, and a negative distance is in reverse. |
 | `turnaround(pose)` | Half a turn to a side that's clear, or none. |
-| `find_turnaround(pose, reach)` | The shortest straight drive, forward or back, after which it can turn around, or none. |
+| `find_turnaround(pose, reach)` | The shortest straight drive, forward or back, after which it can turn around, or none. It only tries a stop every half cell, so it can pass over a place that's smaller than that. |
 | `turnaround_spots(pose, reach)` | The places nearby where it could turn around from that angle, nearest first. Some may be behind a wall, so these are for a route planner. |
 | `headings_at(x, y)`, `headings_in_cell(column, row)` | A cell's clear `Headings`, whose `arcs()` lists them. |
 | `usage()` | How many sets, runs and bytes the map has. |
@@ -73,14 +73,14 @@ bench/day.stet is a day's use by a steering program, in a scanned building of 10
 
 Those poses follow routes. bench/main.stet scatters them over the floor, so that most reads miss the cache, and then a turn takes about 50 ns and a maneuver 600 ns. A curve of more than a full turn, a maneuver of more than about 3,000 cells, or one that's within rounding of being blocked is followed piece by piece, at about 3 µs a meter.
 
-A floor can have up to 65,535 cells each way. One of 40,000 by 40,000 took about 8 s and 4 GB to make.
+A floor can have up to 65,535 cells each way. One of 40,000 by 40,000 took about 8 s and 4 GB to make. A chair that's many cells long is slower too: with 1 mm cells, a floor of 3 m by 3 m took 1.4 s.
 
 ## What's proved
 These hold for every floor, chair and question. They stop at the geometry: drawing the chair's footprints, and working out where a drive or a curve goes, are only tested.
 
 **The map.** A heading's *footprint* is the cells that the chair may touch at that heading, as a list of squares.
 - A heading is clear in a cell only if every cell of its footprint is free. No cell past the floor's edge is, and no heading is clear there.
-- It's always clear if its footprint is free, and so is the *core*, a square around the pivot that's looked at first to save time.
+- It's always clear if both its footprint and the *core* are free. The core is a square around the pivot that's looked at first to save time.
 - A new floor has no free cells, and `Floor.set` and `Floor.fill` decide whether the cells that they're given are free, and no others.
 - A point is looked up in the cell that holds it. A lookup returns what was packed for that cell, and no set is stored twice.
 - Of the two summaries, a quad has only headings that are in all of its cells, and a tile's union has every heading that's in any.
@@ -109,11 +109,11 @@ These hold for every floor, chair and question. They stop at the geometry: drawi
 ## What's checked at run time
 `Floor.set`, `Floor.fill` and `Floor.row` panic if they're given cells outside the floor, as does any call that's given a size, distance or reach outside its type's range.
 
-Making a map isn't proved not to panic. Many of its indexes and sums are only checked as it runs.
+Making a map isn't proved not to panic. Many of its indexes and sums are only checked as it runs. It's tested on outlines, margins and cells from the smallest to the largest, for chairs up to about 25 cells across.
 
 ## What's only tested
 - **That the footprints are right.** They have to cover the outline and its margin and little else, to include the core, and to be left empty only if the floor is too small. Random chairs on random floors are compared with separate, plain geometry, both for poses that are wrongly approved and for ones that are refused with room to spare. The quick sweep's squares are compared with drawing the outline at every angle.
 - **Where a drive or a curve goes.** Its boxes, its headings and its end are compared with plain geometry, as are the estimate's bounds on its own errors. Whole maneuvers are compared with a plain version that samples each path closely.
 - **That a maneuver isn't refused without cause,** once the chair has left its spot, and that the quick estimate gives the verdict of following every piece.
-- **That `find_turnaround` finds the shortest drive and misses none,** against trying every stop, and that it's quick in a large hall that it can't get into. It gives up on a direction after 64 refused drives.
+- **That `find_turnaround` finds the nearest stop that works,** against trying every stop, and that it's quick in a large hall that it can't get into. It gives up on a direction after 64 refused drives. Its claims alone would let it give none whenever the chair has to move.
 - Reading drawings, refusing bad outlines, and the figures from `usage()`.

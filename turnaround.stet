@@ -38,7 +38,8 @@ fn clear_half_turn(clear: Headings, angle: Int) -> Turn? {
 }
 
 // Finds the shortest straight drive, forward or in reverse, after which the chair can turn around.
-// It tries a stop every half cell, and prefers to go forward.
+// It tries a stop every half cell, and prefers to go forward. It gives up on a way whose drives are
+// refused again and again.
 pub fn TurnMap.find_turnaround(self, start: Pose, reach: Reach) -> Turnaround? {
   claim never allocates
   claim never panics
