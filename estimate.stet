@@ -101,11 +101,6 @@ simd fn TurnMap.estimate_maneuver(
     invariant @estimate_before(start, moves, index) == pose
     invariant pose.bearing == (angle_before(start, moves, index) + 2_812).floor_mod(360_000)
     invariant if are_on_the_spot(moves, index) { pose.doubt == 0 }
-    invariant every i in 0..index {
-      if are_on_the_spot(moves, i + 1) {
-        at_start.allows_turn(angle_before(start, moves, i), turn_of(moves[i]))
-      }
-    }
 
     (distance, turn) = distance_and_turn(move)
     spec before = pose
@@ -128,7 +123,6 @@ simd fn TurnMap.estimate_maneuver(
     if outcome is :blocked { return :blocked(index) }
     if outcome is :unsure { return none }
     proof unfold @estimate_after(before, distance, turn)
-    proof unfold @is_clear_as_estimated(start, moves, index)
     proof if distance == 0 {
       full_turns_change_no_box(
         self,

@@ -198,6 +198,8 @@ fn TurnMap.is_path_clear(self, pieces: Pieces) -> Bool {
   for done in 0..pieces.count {
     invariant identical(step, pieces.step(done)) and identical(from, pieces.point(done))
     invariant from_heading == headings.heading_of(pieces.angle(done))
+
+    // No piece is skipped.
     invariant every earlier in 0..done { @is_piece_clear(pieces, earlier) }
 
     to = if done + 1 == pieces.count { pieces.end } else { from.plus(step) }

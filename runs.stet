@@ -212,7 +212,6 @@ pub inline fn Runs.cells_with_either(
         == (has_all(@cell(column, row), one) or has_all(@cell(column, row), other))
     }
   } by {
-    unfold @cell(column, row)
     unfold @tiles[tile_row * @row_tiles + tile_column].cell(8 * (column % 8) + row % 8)
   }
 
@@ -266,7 +265,6 @@ proof fn quad_is_in_its_cells(runs: Runs, column: Int, row: Int) {
   spec tile = runs.tiles[row / 2 * runs.row_tiles + column / 2]
   if quad != 0 {
     prove not quads.is_empty_at(column, row)
-    prove column < quads.last_column and row < quads.last_row
     unfold tile.is_valid()
     prove every y in 4 * row..4 * row + 4 {
       every x in 4 * column..4 * column + 4 { has_all(runs.cell(x, y), quad) }

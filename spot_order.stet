@@ -54,8 +54,6 @@ pub fn sort_spots(edit spots: List<Spot>, ranks: Ranks) {
   var sorted = List.filled(spots.size, Spot(0))
   var digits = List.filled(spots.size, u16(0)), places = List<u32>(), shift = 0
   while shift < rank_bits {
-    invariant 0 <= shift < 64 and sorted.size == spots.size and digits.size == spots.size
-
     // Each pass extends the order to more of the ranks' bits.
     invariant have_same_spots(spots, old spots) and ranks.are_in_order(spots, shift)
 

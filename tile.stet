@@ -225,8 +225,6 @@ pub inline fn push_runs(
     sets.push(block[Int(items_by_step[path + left.trailing_zeros()])][lane])
     left &= left - 1
   }
-
-  prove every item in 0..64 { sets.get(first + run_of(starts, item)) == block[item][lane] }
 }
 
 // Returns each tile's quads, in order of row and column.

@@ -58,6 +58,7 @@ inline fn TurnMap.estimate_path(
   if turn != 0 { pose.bearing = (pose.bearing + full_turn + turn) % full_turn }
   var outcome = Outcome.clear, left: Int = path.pieces
   while left > 0 {
+    // Each batch ends where a stretch does.
     invariant left <= path.pieces and (path.pieces - left) % 7 == 0
     invariant if left < path.pieces {
       path.position(path.pieces).0 == pose.x and path.position(path.pieces).1 == pose.y

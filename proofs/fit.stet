@@ -29,9 +29,7 @@ proof fn one_more_region(
     spec (x, y) = (column - patch.first_column, row - patch.first_row)
     if 0 <= x < patch.row_tiles and 0 <= y < rows {
       index_splits(y, x, patch.row_tiles)
-      prove y * patch.row_tiles + x < patch.tiles.size
     } else {
-      prove column / width < across by { column_is_in_a_region(floor, plan, column) }
       index_splits(row / height, column / width, across)
     }
   }

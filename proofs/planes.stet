@@ -52,6 +52,5 @@ proof fn widening_doubles_the_side(
       and is_shown(bytes, start, floor, window, side, x + side, y)
     prove is_shown(bytes, start, floor, window, side, x, y + side)
       and is_shown(bytes, start, floor, window, side, x + side, y + side)
-    unfold is_shown(bytes, start, floor, window, side, x, y)
   }
 }

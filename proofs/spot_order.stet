@@ -24,10 +24,7 @@ proof fn targets_are_in_order(digits: [u16], i: Int, j: Int) {
   }
 
   target_is_inside(digits, j)
-  if digits[i] == digits[j] {
-    unfold target(digits, i)
-    unfold target(digits, j)
-  }
+  if digits[i] == digits[j] { unfold target(digits, j) }
 }
 
 // Finds the item that has a digit, after `earlier` others that have it too.

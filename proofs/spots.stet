@@ -73,13 +73,6 @@ proof fn marks_are_spread(
 ) {
   require map.are_marks(bits, half_turns, tile, tile_row), is_spread(bytes, bits, at, stride)
   claim map.is_marked(bytes, half_turns, tile, tile_row, at, stride)
-
-  unfold map.is_marked(bytes, half_turns, tile, tile_row, at, stride)
-  prove every y in 0..8 {
-    every x in 0..8 {
-      has_bit(u8.wrap(bits >> (8 * y)), x) == has_bit(bits, 8 * y + x)
-    }
-  } by bits
 }
 
 proof fn one_more_row(
