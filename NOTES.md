@@ -1,11 +1,7 @@
 # Notes
 
 ## Open questions
-- SPEC.md doesn't say where in a cell the chair stands, or what happens between two heading steps. The safer reading is taken: a heading is clear only if the chair fits with its pivot anywhere in the cell, at any angle within the step. So a gap that the chair would only just pass can be refused. Smaller cells narrow that difference.
-- SPEC.md doesn't say how many headings there are. There are 64, of 5.625° each.
-- "Turn around" is taken to mean half a turn on the spot, to either side. A three-point turn can be checked as a maneuver, but isn't searched for.
-- SPEC.md doesn't say how closely to search for a place to turn around. `find_turnaround` tries a stop every half cell, and not the end of its reach. In the benchmark's building, 0.3% of searches give none where trying every millimeter finds a place, and 1% give one that's over half a cell further. That would be 12 times as many stops to try.
-- SPEC.md asks for a compact map, and the tuning ticket puts time before memory. Time won: besides its sets and runs, a map has summaries of 5 bits a cell, however plain the floor is. The ticket's building takes 24.7 MB, where it took 15.3.
+None.
 
 ## Rules that must always hold
 1. If I'm told that a heading is clear, no part of my chair or its margin is on a blocked cell, an unknown cell or anything past the floor's edge.
@@ -15,6 +11,9 @@
 5. If I'm sent somewhere to turn around, I can turn around there.
 6. Packing the map changes no answer, and each distinct set of arcs is stored once.
 7. I'm not refused room that I plainly have.
+8. A plan that I'm given is clear all along, and leaves me facing the way that I asked.
+9. A plan never takes me beyond my reach, uses more drives than I allowed, or reverses when I said not to.
+10. I'm not refused a turn that I plainly have room for.
 
 ## Other rules
 - An outline is refused if it has fewer than three corners, crosses or touches itself, or doesn't have the pivot strictly inside it. Its corners may go either way around, and repeats in a row are dropped.
@@ -26,3 +25,7 @@
 - `find_turnaround` gives up on a direction once the drives to 64 stops with room to turn have been refused. That only happens past a place where the path comes within half a cell of a pose that isn't clear.
 - `turnaround_spots` lists spots that are equally far in order of row, and then of column.
 - A map doesn't follow later changes to its floor, and can't be saved. It's made again from the floor and the chair.
+- A plan's drives and turns alternate, and none is zero. Each turn is less than a full one, and goes the shorter way round that's clear, or left if they're equal. A clear chair that already faces the right way gets a plan with no moves.
+- Plans with fewer drives come first, and then those with less distance in all. Asked to face the opposite way, with reversing and a drive allowed, a plan is never worse than `find_turnaround`'s. The same question always gets the same plan.
+- Let the slack be 50 mm or two cells, whichever is more. A plan is roomy if it has the slack to spare in reach and in margin, and every turn but its last ends at the middle of a heading. If there's one, the answer has fewer drives, or as many and is longer by at most the slack for each.
+- For a real chair on cells of 25 mm, with a reach of 3 m and six drives, planning takes at most a tenth of a second. Its time and memory go by the floor that the chair can get to, and not by the reach.
