@@ -19,6 +19,11 @@ pub fn power_chair(margin: u16 = 30) -> Chair {
   Chair.new(corners(left_half) + corners(right_half), margin)
 }
 
+// The chair in README.md's example.
+pub fn example_chair(margin: u16 = 30) -> Chair {
+  Chair.new(corners([(700, 220), (-350, 320), (-350, -320), (700, -220)]), margin)
+}
+
 // Makes a jagged outline that reaches up to `size` from its pivot, with deep notches.
 pub fn random_chair(edit rng: random.Rng, size: Int) -> Chair {
   count = rng.between(4, 9)
