@@ -20,7 +20,16 @@ pub fn TurnMap.plan_turn(
 ) -> TurnPlan {
   if not @is_clear(start) { return :start_blocked }
   request = Request { start, facing: facing.floor_mod(full_turn), reach, most_drives, may_reverse }
-  if @plan_along(request, []) is some(moves) { :planned(moves) } else { :not_found }
+  if @plan_along(request, []) is some(moves) { return :planned(moves) }
+  if @plan_straight_turnaround(request) is some(moves) { :planned(moves) } else { :not_found }
+}
+
+// Returns `find_turnaround`'s answer as a plan, if that's the turn that was asked for.
+fn TurnMap.plan_straight_turnaround(self, request: Request) -> List<Move>? {
+  angle = request.start.angle.floor_mod(full_turn)
+  if (request.facing - angle).abs() != half_turn { return none }
+  found = try @find_turnaround(request.start, request.reach)
+  @plan_along(request, [Leg { angle, distance: found.distance }])
 }
 
 data Request {

@@ -1,4 +1,5 @@
-import ./samples { example_chair, open_floor }
+import random
+import ./samples { corridor_and_room, example_chair, open_floor, random_chair, random_floor }
 
 fn Request.of(
   start: Pose,
@@ -29,6 +30,33 @@ test "beside a wall, a turn goes the longer way or not at all" {
   expect map.plan_turn(start, 200_000, 3_000, 0, true) == :planned([:turn(200_000)])
   expect map.plan_turn(start, -30_000, 3_000, 0, true) == :not_found
   expect map.plan_turn(Pose { ..start, y: 350 }, 0, 3_000, 0, true) == :start_blocked
+}
+
+// Returns the distances of a plan's drives.
+fn drives_in(moves: [Move]) -> List<Int> {
+  moves.filter_map(move => if move is :drive(distance) { distance } else { none })
+}
+
+test "the way out of a dead end is in reverse" {
+  map = TurnMap(corridor_and_room(), example_chair())
+  start = Pose { x: 2_000, y: 1_500, angle: 180_000 }
+  :planned(moves) = map.plan_turn(start, 0, 5_000, 6, true) else panic("the room is in reach")
+  expect drives_in(moves) is [distance] and -2_604 <= distance < 0
+  expect map.plan_turn(start, 0, 5_000, 6, false) == :not_found
+}
+
+test "a plan to face the opposite way is never worse than a straight turnaround" (seed: u32) {
+  var rng = random.new(seed)
+  map = TurnMap(random_floor(edit rng, 60, 60, 61, 12), random_chair(edit rng, 700))
+  for _ in 0..60 {
+    start = Pose { x: rng.below(3_600), y: rng.below(3_600), angle: rng.below(full_turn) }
+    found = map.find_turnaround(start, 3_000) else continue
+    reach = if rng.chance(0.5) { found.distance.abs() } else { 3_000 }
+    plan = map.plan_turn(start, start.angle - half_turn, reach, rng.between(1, 6), true)
+    :planned(moves) = plan else panic("no plan from {start}")
+    drives = drives_in(moves)
+    expect drives.size <= 1 and drives.sum(distance => distance.abs()) <= found.distance.abs()
+  }
 }
 
 test "moves that break any rule aren't allowed" {
