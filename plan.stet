@@ -21,8 +21,24 @@ pub fn TurnMap.plan_turn(
   if not @is_clear(start) { return :start_blocked }
   request = Request { start, facing: facing.floor_mod(full_turn), reach, most_drives, may_reverse }
   if @plan_along(request, []) is some(moves) { return :planned(moves) }
-  if @plan_straight_turnaround(request) is some(moves) { :planned(moves) } else { :not_found }
+  if most_drives == 0 { return :not_found }
+
+  // `find_turnaround` has other stops than the search, so either may do better.
+  match (@search(request), @plan_straight_turnaround(request)) {
+    (some(found), some(straight)) => {
+      :planned(if is_no_worse(straight, found) { straight } else { found })
+    }
+    (some(moves), none) | (none, some(moves)) => :planned(moves)
+    (none, none) => :not_found
+  }
 }
+
+fn is_no_worse(moves: [Move], other: [Move]) -> Bool {
+  (drive_count(moves), length_of(moves)) <= (drive_count(other), length_of(other))
+}
+
+fn drive_count(moves: [Move]) -> Int { moves.count(move => move is :drive(_)) }
+fn length_of(moves: [Move]) -> Int { moves.sum(move => distance_and_turn(move).0.abs()) }
 
 // Returns `find_turnaround`'s answer as a plan, if that's the turn that was asked for.
 fn TurnMap.plan_straight_turnaround(self, request: Request) -> List<Move>? {

@@ -45,6 +45,49 @@ test "the way out of a dead end is in reverse" {
   expect map.plan_turn(start, 0, 5_000, 6, false) == :not_found
 }
 
+// Returns the distances of the planned drives, once it has checked the plan against the rules.
+fn TurnMap.drives_for(self, request: Request) -> List<Int>? {
+  Request { start, facing, reach, most_drives, may_reverse } = request
+  plan = @plan_turn(start, facing, reach, most_drives, may_reverse)
+  expect (plan is :start_blocked) == not @is_clear(start)
+  :planned(moves) = plan else return none
+  expect @check_maneuver(start, moves) == :clear
+
+  var x = 0.0, y = 0.0, angle = start.angle
+  for i, move in moves {
+    expect i == 0 or (move is :drive(_)) != (moves[i - 1] is :drive(_))
+    if move is :drive(distance) {
+      expect distance > 0 or (distance < 0 and may_reverse)
+      radians = (F64(angle) / 1_000.0).to_radians()
+      (x, y) = (x + F64(distance) * radians.cos(), y + F64(distance) * radians.sin())
+      expect x.hypot(y) < F64(reach) + 1e-6
+    } else {
+      :turn(turn) = move else panic("a plan has no curves")
+      expect 0 < turn.abs() < full_turn
+      if turn > half_turn or turn <= -half_turn {
+        other_way = Move.turn(turn - turn.sign() * full_turn)
+        expect @check_maneuver(start, moves[..i] + [other_way]) == :blocked(i)
+      }
+
+      angle += turn
+    }
+  }
+
+  expect (angle - facing) % full_turn == 0 and drives_in(moves).size <= most_drives
+  drives_in(moves)
+}
+
+test "a chair edges away from a wall to turn around" {
+  map = TurnMap(open_floor(320, 60, 25), example_chair())
+  start = Pose { x: 4_000, y: 425, angle: 0 }
+  expect map.find_turnaround(start, 3_000) is none
+  expect map.drives_for(Request.of(start, 180_000)) is some([distance]) and distance.abs() <= 566
+  expect map.drives_for(Request.of(start, 180_000, may_reverse: false)) is some([forward])
+    and 0 < forward <= 1_082
+  expect map.drives_for(Request.of(start, 180_000, most_drives: 0)) is none
+  expect map.drives_for(Request.of(start, 180_000, reach: 50)) is none
+}
+
 test "a plan to face the opposite way is never worse than a straight turnaround" (seed: u32) {
   var rng = random.new(seed)
   map = TurnMap(random_floor(edit rng, 60, 60, 61, 12), random_chair(edit rng, 700))
