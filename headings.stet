@@ -172,6 +172,13 @@ pub fn Headings.can_turn(self, angle: Int, turn: Int) -> Bool {
   }
 }
 
+// Returns the headings that the chair can turn to from one, on the spot.
+pub fn Headings.arc_around(self, heading: Heading) -> Headings {
+  (leftward, rightward) = (@count_leftward(heading), @count_rightward(heading))
+  if leftward == 0 or rightward == 0 { return Headings { bits: 0 } }
+  Headings { bits: arc_bits((heading + 65 - rightward) % 64, leftward + rightward - 2) }
+}
+
 // Returns the bits of a heading and of some more to its left. After 63 more, that's all of them.
 pub inline fn arc_bits(first: Heading, more: Size) -> u64 {
   claim every heading in 0..64 {

@@ -62,3 +62,12 @@ test "the arcs hold each clear heading once" (bits: u64) {
 
   expect only(covered).bits == bits and covered.size == bits.count_ones()
 }
+
+test "the arc around a heading has those that the chair can turn to" (bits: u64, from: Heading) {
+  clear = Headings { bits: each(bits, ~bits) }
+  for to in 0..heading_count {
+    left = (to - from).floor_mod(heading_count) * heading_step
+    expect clear.arc_around(from).has(to)
+      == [left, left - full_turn].any(turn => clear.can_turn(from * heading_step, turn))
+  }
+}

@@ -88,6 +88,37 @@ test "a chair edges away from a wall to turn around" {
   expect map.drives_for(Request.of(start, 180_000, reach: 50)) is none
 }
 
+// Makes a hallway that's 8 m long, with an opening in its side from x = 4,000.
+fn hallway_with_opening(width: Int, opening: Int, ground: Ground) -> TurnMap {
+  var floor = Floor.new(320, 120, 25)
+  floor.fill(0, 0, 320, 120, :blocked)
+  floor.fill(0, 0, 320, width / 25, :free)
+  floor.fill(160, width / 25, opening / 25, 120 - width / 25, ground)
+  TurnMap(floor, example_chair())
+}
+
+test "a chair noses into an opening to turn in a hallway" {
+  map = hallway_with_opening(1_100, 900, :free)
+  start = Pose { x: 3_000, y: 550, angle: 0 }
+  expect map.drives_for(Request.of(start, 180_000)) is some(drives) and drives.size <= 2
+  expect map.drives_for(Request.of(start, 90_000)) is some([_])
+
+  facing = each(180_000, 90_000)
+  expect map.drives_for(Request.of(start, facing, reach: 200)) is none
+  expect hallway_with_opening(1_100, 900, :unknown).drives_for(Request.of(start, facing)) is none
+}
+
+test "a narrower hallway takes more drives" {
+  map = hallway_with_opening(1_000, 1_000, :free)
+  expect map.drives_for(Request.of(Pose { x: 3_000, y: 500, angle: 0 }, 180_000)) is not none
+}
+
+test "there's no plan in a hallway that's narrower than the chair is from corner to corner" {
+  map = TurnMap(open_floor(1_200, 48, 25), example_chair())
+  start = Pose { x: 15_000, y: 600, angle: 0 }
+  expect map.drives_for(Request.of(start, 180_000, reach: each(3_000, (1 << 31) - 1))) is none
+}
+
 test "a plan to face the opposite way is never worse than a straight turnaround" (seed: u32) {
   var rng = random.new(seed)
   map = TurnMap(random_floor(edit rng, 60, 60, 61, 12), random_chair(edit rng, 700))

@@ -22,6 +22,7 @@ import ./runs
 import ./set_bits { add_set_bits, has_added, is_set }
 import ./spot_order { Rank, Ranks, Spot, sort_spots }
 import ./tile { Item, has_all }
+import ./visited { Slot, Visited }
 
 pub type Chair = chair.Chair
 pub type Corner = chair.Corner
