@@ -2,40 +2,72 @@
 
 part of turnroom
 
-// A step is half a cell, or on smaller cells than this, about half of this.
-const finest_cell = 25
+// A step is a cell, or as many cells as fit in this many millimeters.
+const finest_step = 25
 
-// The line points the way that the chair moves, which is opposite to `angle` in reverse.
-data Ray { line: Line, angle: Angle, is_reverse: Bool, steps: StepCount = 0 }
-type StepCount = Int where 0 <= it < 1 << 31
-
-fn Ray.new(start: Vector, angle: Angle, ahead: Vector, is_reverse: Bool) -> Ray {
-  way = if is_reverse { Vector { x: -ahead.x, y: -ahead.y } } else { ahead }
-  Ray { line: Line { start, ahead: way }, angle, is_reverse }
+// The line points the way that the chair moves, which is opposite to `angle` in reverse. `tip` is
+// where the pieces so far add up to, and is in `cell`.
+data Ray {
+  line: Line,
+  tip: Vector,
+  cell: (Int, Int),
+  angle: Angle,
+  heading: Heading,
+  is_reverse: Bool = false,
+  length: Reach = 0,
 }
 
-inline fn Line.point(self, distance: F64) -> Vector {
-  Vector { x: @start.x + distance * @ahead.x, y: @start.y + distance * @ahead.y }
+// Where a ray has got to, and the headings that are clear there.
+data Arrival { at: Vector, clear: Headings }
+
+inline fn TurnMap.ray_from(self, start: Vector, angle: Angle, ahead: Vector) -> Ray {
+  heading = headings.heading_of(angle)
+  Ray { line: Line { start, ahead }, tip: start, cell: @cell_under(start), angle, heading }
 }
 
-inline fn TurnMap.half_cells_in_step(self) -> Int { max(finest_cell / @cell_size, 1) }
+// The ray mustn't have taken a step yet.
+inline fn Ray.reversed(self) -> Ray {
+  Ray { ..self, line: Line { ..@line, ahead: @line.ahead.times(-1.0) }, is_reverse: true }
+}
 
-// Adds a step to a ray, and returns its length then. Returns none if the drive might be refused.
+inline fn Ray.leg(self) -> Leg {
+  Leg { angle: @angle, distance: if @is_reverse { -@length } else { @length } }
+}
+
+inline fn Vector.times(self, factor: F64) -> Vector { Vector { x: factor * @x, y: factor * @y } }
+
+inline fn TurnMap.cell_under(self, at: Vector) -> (Int, Int) { (@cell_of(at.x), @cell_of(at.y)) }
+
+inline fn TurnMap.cells_in_step(self) -> Int {
+  if @cell_size > finest_step / 2 { 1 } else { finest_step / @cell_size }
+}
+
+// Adds a step to a ray. Returns none if that drive or every longer one would be refused.
 //
-// `check_maneuver` cuts a drive of n half cells, rounded down to a millimeter, into n pieces. Each
-// is less than half a millimeter behind its own half cell. So one box holds it in every longer
-// drive, and only the new half cells have to be looked at.
-fn TurnMap.extend(self, edit ray: Ray) -> Distance? {
-  (count, half_cell) = (@half_cells_in_step(), F64(@cell_size) / 2.0)
-  steps = try StepCount.of(ray.steps + 1)
-  length = try Distance.of(steps * count * @cell_size / 2)
-  heading = headings.heading_of(ray.angle)
-  for piece in ray.steps * count..steps * count {
-    from = ray.line.point(max(F64(piece) * half_cell - 0.5, 0.0))
-    to = ray.line.point(F64(piece + 1) * half_cell)
-    if not @headings_between(from, to, 0.0).has(heading) { return none }
+// `follow_maneuver` cuts any drive of whole cells into the same pieces, so only the new ones have
+// to be looked at. The sums here are the same as there, down to their rounding.
+inline fn TurnMap.extend(self, edit ray: Ray) -> Arrival? {
+  cells = @cells_in_step()
+  ray.length = try Reach.of(ray.length + cells * @cell_size)
+  heading = ray.heading
+  piece = ray.line.ahead.times(F64(@cell_size) / 2.0)
+  var clear = Headings { bits: 0 }, before = ray.tip
+  for _ in 0..2 * cells {
+    (before, ray.tip) = (ray.tip, ray.tip.plus(piece))
+    (column, row) = @cell_under(ray.tip)
+    clear = @headings_in_cell(column, row)
+    if not clear.has(heading) { return none }
+    is_diagonal = (column != ray.cell.0) & (row != ray.cell.1)
+    if is_diagonal and not @headings_between(before, ray.tip, 0.0).has(heading) { return none }
+    ray.cell = (column, row)
   }
 
-  ray.steps = steps
-  length
+  // A drive's last piece goes to its true end, which rounding can put in another cell.
+  at = ray.line.start.plus(ray.line.ahead.times(F64(ray.length)))
+  if @cell_under(at) != ray.cell {
+    if not @headings_between(before, at, 0.0).has(heading) { return none }
+    clear = @headings_under(at)
+  }
+
+  Arrival { at, clear }
 }

@@ -14,13 +14,10 @@ data Stop { at: Vector, from: Size, leg: Leg, steps: Size, headings: u64 }
 // A ray that set out from a stop. One that isn't at the middle of a heading has no slot.
 data Probe { ray: Ray, from: Size, slot: Slot? }
 
-type Search {
-  request: Request,
-  steps_per_millimeter: F64,
-  visited: Visited,
-  stops: List<Stop>,
-  probes: List<Probe> = [],
-}
+type Search { request: Request, goal: Heading, visited: Visited, stops: List<Stop> }
+
+// What became of a probe's next step.
+type Progress = ended | going | at_goal
 
 const heading_directions: List<Vector> =
   List.filled_by(64, heading => direction(F64(heading * heading_step)))
@@ -31,20 +28,23 @@ fn TurnMap.search(self, request: Request) -> List<Move>? {
   leg = Leg { angle: start.angle, distance: 0 }
   var search = Search {
     request,
-    steps_per_millimeter: 2.0 / F64(@half_cells_in_step() * @cell_size),
-    visited: Visited.new(),
+    goal: headings.heading_of(request.facing),
+    visited: Visited.new(@cells_in_step() * @cell_size),
     stops: [Stop { at: start.at, from: 0, leg, steps: 0, headings: around.bits }],
   }
 
   // The first drive needs no turn before it, so it may be at any angle.
+  var probes = List<Probe>()
   if start.angle % heading_step != 0 {
-    search.add_probes(0, start.angle, direction(F64(start.angle)), none)
+    ray = @ray_from(start.at, start.angle, direction(F64(start.angle)))
+    request.add_probes(edit probes, Probe { ray, from: 0, slot: none })
   }
 
   var first = 0
   for drives in 1..=request.most_drives {
     end = search.stops.size
-    if search.round(self, first, drives == request.most_drives) is some(moves) { return moves }
+    is_last = drives == request.most_drives
+    if search.round(self, edit probes, first, is_last) is some(moves) { return moves }
     first = end
   }
 
@@ -52,87 +52,96 @@ fn TurnMap.search(self, request: Request) -> List<Move>? {
 }
 
 // Drives on from the stops that begin at `first`, which are in order of their steps.
-fn Search.round(edit self, map: TurnMap, first: Size, is_last: Bool) -> List<Move>? {
+simd fn Search.round(
+  edit self,
+  map: TurnMap,
+  edit probes: List<Probe>,
+  first: Size,
+  is_last: Bool,
+) -> List<Move>? {
   end = @stops.size
-  goal = headings.heading_of(@request.facing)
   var next = first, steps = 0
-  while next < end or not @probes.is_empty() {
+  while next < end or not probes.is_empty() {
     while next < end and @stops[next].steps <= steps {
-      @set_out_from(next)
+      @set_out_from(map, next, edit probes)
       next += 1
     }
 
     steps += 1
-    var kept = 0
-    for index in 0..@probes.size {
-      var probe = @probes[index]
-      length = map.extend(edit probe.ray) else continue
-      at = probe.ray.line.point(F64(length))
-      if not @request.is_in_reach(at) { continue }
-      Ray { angle, is_reverse, .. } = probe.ray
-      leg = Leg { angle, distance: if is_reverse { -length } else { length } }
-      heading = headings.heading_of(angle)
-      around = map.headings_under(at).arc_around(heading)
-      if around.has(goal)
-          and map.plan_along(@request, @legs_to(probe.from) + [leg]) is some(moves) {
-        return moves
+    for index in reverse 0..probes.size {
+      match @advance(map, edit probes[index], steps, is_last) {
+        :going => continue
+        :at_goal => if @plan_ending_with(map, probes[index]) is some(moves) { return moves }
+        :ended => {}
       }
 
-      site = @visited.site_of(at.x * @steps_per_millimeter, at.y * @steps_per_millimeter)
-      var onward = around.bits
-      if probe.slot is some(last) {
-        slot = last.next(is_reverse)
-        if not @visited.add_drive(site, slot) { continue }
-        probe.slot = slot
-      }
-
-      if not is_last {
-        onward = @visited.add_stop(site, onward)
-        if probe.slot is not none { onward &= ~(u64(1) << heading) }
-        if onward != 0 {
-          @stops.push(Stop { at, from: probe.from, leg, steps, headings: onward })
-        }
-      }
-
-      @probes[kept] = probe
-      kept += 1
+      _ = probes.swap_remove(index)
     }
-
-    @probes.truncate(kept)
   }
 
   none
 }
 
-fn Search.set_out_from(edit self, from: Size) {
-  stop = @stops[from]
-  (x, y) = (stop.at.x * @steps_per_millimeter, stop.at.y * @steps_per_millimeter)
-  site = @visited.site_of(x, y)
-  var left = stop.headings
+inline fn Search.advance(
+  edit self,
+  map: TurnMap,
+  edit probe: Probe,
+  steps: Size,
+  is_last: Bool,
+) -> Progress {
+  Arrival { at, clear } = map.extend(edit probe.ray) else return :ended
+  if not @request.is_in_reach(at) { return :ended }
+  around = clear.arc_around(probe.ray.heading)
+  if around.has(@goal) { return :at_goal }
+
+  site = @visited.site_of(at.x, at.y)
+  var wanted = around.bits
+  if edit probe.slot is some(slot) {
+    slot.step(probe.ray.is_reverse)
+    if not @visited.add_drive(site, slot) { return :ended }
+
+    // Driving on at the same heading would need a turn of zero.
+    wanted &= ~(u64(1) << slot.heading)
+  }
+
+  if is_last { return :going }
+  wanted &= @visited.add_stop(site, around.bits)
+  if wanted != 0 {
+    @stops.push(Stop { at, from: probe.from, leg: probe.ray.leg(), steps, headings: wanted })
+  }
+
+  :going
+}
+
+fn Search.set_out_from(edit self, map: TurnMap, from: Size, edit probes: List<Probe>) {
+  at = @stops[from].at
+  site = @visited.site_of(at.x, at.y)
+  var left = @stops[from].headings
   while left != 0 {
     heading = left.trailing_zeros()
     left &= left - 1
-    slot = Slot.at(x, y, heading)
+    slot = @visited.slot_of(at.x, at.y, heading)
     if @visited.add_drive(site, slot) {
-      @add_probes(from, heading * heading_step, heading_directions[heading], slot)
+      ray = map.ray_from(at, heading * heading_step, heading_directions[heading])
+      @request.add_probes(edit probes, Probe { ray, from, slot })
     }
   }
 }
 
-inline fn Search.add_probes(edit self, from: Size, angle: Angle, ahead: Vector, slot: Slot?) {
-  at = @stops[from].at
-  @probes.push(Probe { ray: Ray.new(at, angle, ahead, false), from, slot })
-  if @request.may_reverse {
-    @probes.push(Probe { ray: Ray.new(at, angle, ahead, true), from, slot })
+inline fn Request.add_probes(self, edit probes: List<Probe>, forward: Probe) {
+  if @may_reverse {
+    probes.push(Probe { ..forward, ray: forward.ray.reversed() })
   }
+
+  probes.push(forward)
 }
 
-fn Search.legs_to(self, stop: Size) -> List<Leg> {
-  var legs = List<Leg>(), at = stop
-  while at > 0 {
-    legs.push(@stops[at].leg)
-    at = @stops[at].from
+fn Search.plan_ending_with(self, map: TurnMap, last: Probe) -> List<Move>? {
+  var legs: List<Leg> = [last.ray.leg()], stop = last.from
+  while stop > 0 {
+    legs.push(@stops[stop].leg)
+    stop = @stops[stop].from
   }
 
-  legs.reversed()
+  map.plan_along(@request, legs.reversed())
 }

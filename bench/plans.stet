@@ -1,0 +1,80 @@
+// Times plans on floors of 25 mm cells that keep the search busy, with a reach of 3 m and six
+// drives. The slowest are those where the chair can go far and turn a lot, but never quite enough.
+
+import random
+import turnroom { Chair, Corner, Floor, Pose, TurnMap, full_turn, half_turn }
+
+const side = 320
+
+fn tapered(front: i16, back: i16, front_half: i16, back_half: i16) -> Chair {
+  outline = [
+    Corner { forward: front, left: front_half },
+    Corner { forward: -back, left: back_half },
+    Corner { forward: -back, left: -back_half },
+    Corner { forward: front, left: -front_half },
+  ]
+
+  Chair(outline, 30)
+}
+
+// The closure is given a cell's place from the floor's middle, along axes that are turned.
+fn drawn(degrees: F64, is_free: fn(F64, F64) -> Bool) -> Floor {
+  (sin, cos) = (degrees.to_radians().sin(), degrees.to_radians().cos())
+  var floor = Floor(side, side, 25)
+  for row in 0..side {
+    for column in 0..side {
+      (x, y) = (F64(25 * (column - side / 2)), F64(25 * (row - side / 2)))
+      if is_free(x * cos + y * sin, y * cos - x * sin) { floor.set(column, row, :free) }
+    }
+  }
+
+  floor
+}
+
+fn hallway(edit rng: random.Rng, length: F64) -> Floor {
+  width = length * (0.9 + 0.25 * rng.float())
+  drawn(90.0 * rng.float(), (_, v) => v.abs() < width / 2.0)
+}
+
+// The rows of posts are at least as far apart as the posts in a row.
+fn posts(edit rng: random.Rng, length: F64) -> Floor {
+  (along, across) = (length * (0.5 + 0.6 * rng.float()), length * (0.7 + 0.5 * rng.float()))
+  shear = rng.float()
+  drawn(90.0 * rng.float(), (u, v) => {
+    row = (v / across).round()
+    place = u / along + row * shear
+    ((place - place.round()) * along).hypot(v - row * across) > 20.0
+  })
+}
+
+fn measure(name: Str, chair: Chair, draw: fn(edit random.Rng) -> Floor) {
+  var rng = random.new(1), times = List<Duration>(), plans = 0
+  while times.size < 300 {
+    map = TurnMap(draw(edit rng), chair)
+    for _ in 0..20 {
+      angle = rng.below(full_turn)
+      start = Pose { x: rng.between(3_500, 4_500), y: rng.between(3_500, 4_500), angle }
+      if not map.is_clear(start) { continue }
+      before = Clock.monotonic()
+      plan = map.plan_turn(start, angle + half_turn, 3_000, 6, true)
+      times.push(Clock.monotonic() - before)
+      if plan is :planned(_) { plans += 1 }
+    }
+  }
+
+  times.sort()
+  (middle, worst) = (times[times.size / 2].micros(), times[times.size - 1].micros())
+  Console.print("{name}: {plans} plans in {times.size}, median {middle} µs, worst {worst} µs")
+}
+
+fn main() {
+  for (name, chair, length) in [
+    ("rear-wheel", tapered(700, 350, 220, 320), 1_110.0),
+    ("mid-wheel", tapered(550, 500, 300, 300), 1_110.0),
+    ("narrow", tapered(750, 450, 200, 250), 1_260.0),
+    ("reclined", tapered(1_000, 600, 250, 330), 1_660.0),
+  ] {
+    measure("{name} chair, hallways", chair, (edit rng) => hallway(edit rng, length))
+    measure("{name} chair, posts", chair, (edit rng) => posts(edit rng, length))
+  }
+}
