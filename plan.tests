@@ -1,5 +1,8 @@
 import random
-import ./samples { corridor_and_room, example_chair, open_floor, random_chair, random_floor }
+import ./footprint { footprint }
+import ./samples {
+  corners, corridor_and_room, example_chair, open_floor, random_chair, random_floor,
+}
 
 fn Request.of(
   start: Pose,
@@ -158,4 +161,187 @@ test "moves that break any rule aren't allowed" {
 test "one drive of just the reach is allowed, at any angle" (angle: Angle, reach: Reach) {
   request = Request.of(Pose { x: 1_234, y: 567, angle }, angle, reach)
   expect request.allows([:drive(reach)]) == (reach > 0)
+}
+
+// Roomy plans. Each is made up first, without the search.
+
+// Moves from a pose, and where they lead.
+data Route { start: Pose, moves: List<Move> = [], end: ExactPose, furthest: F64 = 0.0 }
+
+fn Route.from(start: Pose) -> Route { Route { start, end: ExactPose.of(start) } }
+
+fn Route.add(edit self, move: Move) {
+  (distance, turn) = distance_and_turn(move)
+  if distance == 0 and turn == 0 { return }
+  @moves.push(move)
+  @end = @end.after(distance, turn)
+  @furthest = max(@furthest, (@end.at.x - F64(@start.x)).hypot(@end.at.y - F64(@start.y)))
+}
+
+// Returns the turn to the middle of the heading that's some more to the left.
+fn Route.turn_to_middle(self, more: Int) -> Int {
+  ((@end.angle + 2_812) / heading_step + more) * heading_step - @end.angle
+}
+
+fn slack_for(cell_size: Int) -> Int { max(50, 2 * cell_size) }
+
+fn widened(chair: Chair, slack: Int) -> Chair {
+  Chair.new(chair.outline, chair.margin + u16(slack))
+}
+
+// The limits leave the route no more to spare than the slack.
+fn TurnMap.expect_as_good_as(self, route: Route) {
+  (slack, roomy) = (slack_for(@cell_size), drives_in(route.moves))
+  reach = route.furthest.ceil().to_int_clamped(0, 1 << 30) + slack
+  may_reverse = roomy.any(distance => distance < 0)
+  request = Request.of(route.start, route.end.angle, reach, roomy.size, may_reverse)
+  drives = @drives_for(request) else panic("{route.moves} from {route.start} was missed")
+  if drives.size == roomy.size {
+    expect drives.sum(drive => drive.abs()) <= roomy.sum(drive => drive.abs() + slack)
+  }
+}
+
+// Makes a floor on which only the cells that a chair needs for a route are free.
+fn carved_for(route: Route, chair: Chair, cell_size: Int, side: Int) -> Floor {
+  var needed = Map<Int, Set<(Int, Int)>>(), pose = ExactPose.of(route.start)
+  for move in route.moves {
+    (distance, turn) = distance_and_turn(move)
+    pieces = Pieces.of(pose, distance, turn, cell_size)
+    var from = pose.at
+    for done in 0..=pieces.count {
+      to = if done == pieces.count { pieces.end } else { from.plus(pieces.first_step) }
+      edit cells = needed.get_or_insert(headings.heading_of(pieces.angle(done)), Set())
+      for x in [from.x, to.x] {
+        for y in [from.y, to.y] {
+          cells.add((rounded_down(x) / cell_size, rounded_down(y) / cell_size))
+        }
+      }
+
+      from = if done + 1 >= pieces.count { pieces.end } else { to }
+    }
+
+    pose = pose.after(distance, turn)
+  }
+
+  var floor = Floor.new(side, side, cell_size)
+  for heading, cells in needed {
+    for span in footprint(chair, cell_size, heading) {
+      for (column, row) in cells {
+        floor.fill(column + span.first, row + span.row, span.last - span.first + 1, 1, :free)
+      }
+    }
+  }
+
+  floor
+}
+
+// Small turns to one side are the hardest, since the search's errors across the path then add up.
+test "a roomy plan isn't missed on a floor that has room for nothing more" (seed: u32) {
+  set_time_limit(120s)
+  var rng = random.new(seed)
+  size = [25, 25, 25, 12, 13, 40, 100][rng.below(7)]
+  unit = max(size, 25)
+  (long, wide) = (40 * unit, rng.between(1, 10 * unit))
+  chair = Chair.new(corners([(long, wide), (-long, wide), (-long, -wide), (long, -wide)]), 0)
+  (drives, largest_turn, may_reverse) = (rng.between(1, 6), 1 << rng.below(4), rng.chance(0.6))
+  (x, y) = (170 * unit + rng.below(size) * rng.below(2), 170 * unit + rng.below(size))
+  var route = Route.from(Pose { x, y, angle: rng.below(full_turn) })
+  for drive in 0..drives {
+    more = rng.between(1, largest_turn) * (if rng.chance(0.15) { -1 } else { 1 })
+    if drive > 0 or rng.chance(0.5) { route.add(:turn(route.turn_to_middle(more))) }
+    route.add(
+      :drive(rng.between(1, 20 * unit) * (if may_reverse and rng.chance(0.5) { -1 } else { 1 }))
+    )
+  }
+
+  route.add(:turn(rng.between(1, 60_000)))
+  roomy_chair = widened(chair, slack_for(size))
+  floor = carved_for(route, roomy_chair, size, 340 * unit / size)
+  expect TurnMap(floor, roomy_chair).check_maneuver(route.start, route.moves) == :clear
+  TurnMap(floor, chair).expect_as_good_as(route)
+}
+
+// Wanders through clear moves, and ends by turning as far as it can.
+fn TurnMap.wander(self, edit rng: random.Rng, start: Pose, drives: Int) -> Route {
+  var route = Route.from(start), driven = 0
+  for _ in 0..100 {
+    turn = route.turn_to_middle(rng.between(-12, 12))
+    if driven == drives or (turn == 0 and driven > 0) { continue }
+    drive = Move.drive(rng.between(1, 12 * @cell_size) * [-1, 1][rng.below(2)])
+    if @check_maneuver(start, route.moves + [:turn(turn), drive]) is :clear {
+      route.add(:turn(turn))
+      route.add(drive)
+      driven += 1
+    }
+  }
+
+  if @headings_under(route.end.at).room(route.end.angle) is :limited(limits) {
+    route.add(:turn(if rng.chance(0.5) { limits.left } else { -limits.right }))
+  }
+
+  route
+}
+
+test "nor is one among obstacles, where there are many ways to choose from" (seed: u32) {
+  set_time_limit(120s)
+  var rng = random.new(seed)
+  floor = random_floor(edit rng, 70, 70, 50, 25)
+  chair = random_chair(edit rng, 800)
+  (map, roomy_map) = (TurnMap(floor, chair), TurnMap(floor, widened(chair, 100)))
+  for _ in 0..300 {
+    start = Pose { x: rng.below(3_500), y: rng.below(3_500), angle: rng.below(full_turn) }
+    if not roomy_map.is_clear(start) { continue }
+    map.expect_as_good_as(roomy_map.wander(edit rng, start, rng.between(0, 6)))
+  }
+}
+
+// Returns the least distance of the plans with a number of drives, by trying every one whose drives
+// are whole cells, at the middles of headings.
+fn TurnMap.plain_least_distance(self, route: Route, facing: Int, drives: Int) -> Int? {
+  clear = @headings_under(route.end.at)
+  if drives == 0 {
+    left = (facing - route.end.angle).floor_mod(full_turn)
+    return if [left, left - full_turn].any(turn => clear.can_turn(route.end.angle, turn)) {
+      0
+    } else {
+      none
+    }
+  }
+
+  var lengths = List<Int>()
+  for more in -63..=63 {
+    turn = route.turn_to_middle(more)
+    if not clear.can_turn(route.end.angle, turn) { continue }
+    for step in [@cell_size, -@cell_size] {
+      for count in 1..100 {
+        var longer = route
+        longer.add(:turn(turn))
+        longer.add(:drive(count * step))
+        if @check_maneuver(route.start, longer.moves) is not :clear { break }
+        rest = @plain_least_distance(longer, facing, drives - 1) else continue
+        lengths.push(count * @cell_size + rest)
+      }
+    }
+  }
+
+  lengths.min()
+}
+
+test "a plan is as short as the best of all the roomy ones with up to two drives" (seed: u32) {
+  set_time_limit(120s)
+  var rng = random.new(seed)
+  floor = open_floor(rng.between(28, 36), rng.between(20, 26), 50)
+  chair = Chair.new(corners([(500, 250), (-500, 250), (-500, -250), (500, -250)]), 0)
+  (map, roomy_map) = (TurnMap(floor, chair), TurnMap(floor, widened(chair, 100)))
+  for _ in 0..10 {
+    start = Pose { x: rng.between(600, 1_000), y: rng.between(400, 600), angle: 0 }
+    if not roomy_map.is_clear(start) { continue }
+    facing = rng.between(-60_000, 60_000)
+    for drives in 0..=2 {
+      least = roomy_map.plain_least_distance(Route.from(start), facing, drives) else continue
+      found = map.drives_for(Request.of(start, facing)) else panic("no plan from {start}")
+      expect (found.size, found.sum(drive => drive.abs())) <= (drives, least + 100 * drives)
+      break
+    }
+  }
 }
