@@ -1,7 +1,7 @@
 import random
 import ./footprint { footprint }
 import ./samples {
-  corners, corridor_and_room, example_chair, open_floor, random_chair, random_floor,
+  corners, corridor_and_room, example_chair, open_floor, packed, random_chair, random_floor,
 }
 
 fn Request.of(
@@ -327,20 +327,43 @@ fn TurnMap.plain_least_distance(self, route: Route, facing: Int, drives: Int) ->
   lengths.min()
 }
 
+// Makes a map by hand, from squares of 10 by 10 cells. Each has a few headings around 0, and some
+// have them all. A cell only keeps those that are also in the cells within `spare` of it.
+fn patchwork(squares: [u64], spare: Int) -> TurnMap {
+  cells = List.filled_by(60 * 60, cell => {
+    var bits = u64.max_value()
+    for column in [cell % 60 - spare, cell % 60 + spare] {
+      for row in [cell / 60 - spare, cell / 60 + spare] {
+        bits &= if 0 <= column < 60 and 0 <= row < 60 {
+          squares[row / 10 * 6 + column / 10]
+        } else {
+          0
+        }
+      }
+    }
+
+    bits
+  })
+
+  TurnMap.of_cells(25, packed(cells, 60))
+}
+
 test "a plan is as short as the best of all the roomy ones with up to two drives" (seed: u32) {
   set_time_limit(120s)
   var rng = random.new(seed)
-  floor = open_floor(rng.between(28, 36), rng.between(20, 26), 50)
-  chair = Chair.new(corners([(500, 250), (-500, 250), (-500, -250), (500, -250)]), 0)
-  (map, roomy_map) = (TurnMap(floor, chair), TurnMap(floor, widened(chair, 100)))
-  for _ in 0..10 {
-    start = Pose { x: rng.between(600, 1_000), y: rng.between(400, 600), angle: 0 }
-    if not roomy_map.is_clear(start) { continue }
-    facing = rng.between(-60_000, 60_000)
+  squares = List.filled_by(36, _ => {
+    if rng.chance(0.1) { return u64.max_value() }
+    (left, right) = (rng.below(6), rng.below(6))
+    headings.arc_bits((64 - right) % 64, left + right)
+  })
+
+  (map, roomy_map) = (patchwork(squares, 0), patchwork(squares, 2))
+  for _ in 0..4 {
+    start = Pose { x: rng.between(50, 1_449), y: rng.between(50, 1_449), angle: 0 }
     for drives in 0..=2 {
-      least = roomy_map.plain_least_distance(Route.from(start), facing, drives) else continue
-      found = map.drives_for(Request.of(start, facing)) else panic("no plan from {start}")
-      expect (found.size, found.sum(drive => drive.abs())) <= (drives, least + 100 * drives)
+      least = roomy_map.plain_least_distance(Route.from(start), 90_000, drives) else continue
+      found = map.drives_for(Request.of(start, 90_000)) else panic("no plan from {start}")
+      expect (found.size, found.sum(drive => drive.abs())) <= (drives, least + 50 * drives)
       break
     }
   }

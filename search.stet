@@ -100,7 +100,7 @@ inline fn Search.advance(
     slot.step(probe.ray.is_reverse)
     if not @visited.add_drive(site, slot) { return :ended }
 
-    // Driving on at the same heading would need a turn of zero.
+    // Driving on would need a turn of zero, and after rounding its slot may not be this one.
     wanted &= ~(u64(1) << slot.heading)
   }
 
