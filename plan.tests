@@ -129,9 +129,8 @@ test "a plan to face the opposite way is never worse than a straight turnaround"
     start = Pose { x: rng.below(3_600), y: rng.below(3_600), angle: rng.below(full_turn) }
     found = map.find_turnaround(start, 3_000) else continue
     reach = if rng.chance(0.5) { found.distance.abs() } else { 3_000 }
-    plan = map.plan_turn(start, start.angle - half_turn, reach, rng.between(1, 6), true)
-    :planned(moves) = plan else panic("no plan from {start}")
-    drives = drives_in(moves)
+    request = Request.of(start, start.angle - half_turn, reach, rng.between(1, 6))
+    drives = map.drives_for(request) else panic("no plan from {start}")
     expect drives.size <= 1 and drives.sum(distance => distance.abs()) <= found.distance.abs()
   }
 }

@@ -15,14 +15,23 @@ data Stop { at: Vector, from: Size, leg: Leg, steps: Size, headings: u64 }
 data Probe { ray: Ray, from: Size, slot: Slot? }
 
 type Search { request: Request, goal: Heading, visited: Visited, stops: List<Stop> }
+  claim @stops.size > 0
+  claim every i in 1..@stops.size { @stops[i].from < i }
 
 // What became of a probe's next step.
 type Progress = ended | going | at_goal
+
+// No plan has this many, since it has at most six drives and each is a Distance.
+const most_steps = 6 << 31
 
 const heading_directions: List<Vector> =
   List.filled_by(64, heading => direction(F64(heading * heading_step)))
 
 fn TurnMap.search(self, request: Request) -> List<Move>? {
+  claim if result is some(moves) { @is_plan_for(request, moves) }
+  claim never panics
+  claim terminates
+
   start = ExactPose.of(request.start)
   around = @headings_under(start.at).arc_around(headings.heading_of(start.angle))
   leg = Leg { angle: start.angle, distance: 0 }
@@ -59,15 +68,22 @@ simd fn Search.round(
   first: Size,
   is_last: Bool,
 ) -> List<Move>? {
+  proved require every probe in probes { probe.from < @stops.size }
+  claim every probe in probes { probe.from < @stops.size }
+  claim @request == old @request
+  claim if result is some(moves) { map.is_plan_for(@request, moves) }
+  claim never panics
+  claim terminates
+
   end = @stops.size
-  var next = first, steps = 0
-  while next < end or not probes.is_empty() {
-    while next < end and @stops[next].steps <= steps {
+  var next = first
+  for steps in 1..most_steps {
+    if next >= end and probes.is_empty() { break }
+    while next < end and @stops[next].steps < steps {
       @set_out_from(map, next, edit probes)
       next += 1
     }
 
-    steps += 1
     for index in reverse 0..probes.size {
       match @advance(map, edit probes[index], steps, is_last) {
         :going => continue
@@ -89,6 +105,11 @@ inline fn Search.advance(
   steps: Size,
   is_last: Bool,
 ) -> Progress {
+  proved require probe.from < @stops.size
+  claim probe.from == old probe.from and @stops.size >= old @stops.size and @request == old @request
+  claim never panics
+  claim terminates
+
   Arrival { at, clear } = map.extend(edit probe.ray) else return :ended
   if not @request.is_in_reach(at) { return :ended }
   around = clear.arc_around(probe.ray.heading)
@@ -114,6 +135,12 @@ inline fn Search.advance(
 }
 
 fn Search.set_out_from(edit self, map: TurnMap, from: Size, edit probes: List<Probe>) {
+  proved require from < @stops.size, every probe in probes { probe.from < @stops.size }
+  claim every probe in probes { probe.from < @stops.size }
+  claim @stops.size == old @stops.size and @request == old @request
+  claim never panics
+  claim terminates
+
   at = @stops[from].at
   site = @visited.site_of(at.x, at.y)
   var left = @stops[from].headings
@@ -137,6 +164,11 @@ inline fn Request.add_probes(self, edit probes: List<Probe>, forward: Probe) {
 }
 
 fn Search.plan_ending_with(self, map: TurnMap, last: Probe) -> List<Move>? {
+  proved require last.from < @stops.size
+  claim if result is some(moves) { map.is_plan_for(@request, moves) }
+  claim never panics
+  claim terminates
+
   var legs: List<Leg> = [last.ray.leg()], stop = last.from
   while stop > 0 {
     legs.push(@stops[stop].leg)
