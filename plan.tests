@@ -122,6 +122,22 @@ test "there's no plan in a hallway that's narrower than the chair is from corner
   expect map.drives_for(Request.of(start, 180_000, reach: each(3_000, (1 << 31) - 1))) is none
 }
 
+test "a plan can span the greatest reach, on a floor that's twice as long" {
+  var cells = List.filled(65_535, u64(1))
+  cells[32_767] = u64.max_value()
+  map = TurnMap.of_cells(65_535, packed(cells, 65_535))
+  most = (1 << 31) - 1
+  for x in [0, 65_535 * 65_535 - 1] {
+    request = Request.of(Pose { x, y: 0, angle: 0 }, 90_000, most)
+    expect map.drives_for(request) is some([distance]) and distance.abs() == 32_767 * 65_535
+  }
+
+  // From the floor's first cell, its last but one is out of reach.
+  cells.swap(32_767, 65_533)
+  request = Request.of(Pose { x: 0, y: 0, angle: 0 }, 90_000, most)
+  expect TurnMap.of_cells(65_535, packed(cells, 65_535)).drives_for(request) is none
+}
+
 test "a plan to face the opposite way is never worse than a straight turnaround" (seed: u32) {
   var rng = random.new(seed)
   map = TurnMap(random_floor(edit rng, 60, 60, 61, 12), random_chair(edit rng, 700))
