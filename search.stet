@@ -8,15 +8,14 @@
 part of turnroom
 
 // A place that the chair can get to, by a drive from an earlier stop. `steps` counts those of all
-// its drives, and `headings` has the ones to drive on at.
+// its drives, and `headings` has the ones to drive on at. Stop 0 is the start, and has no drive.
 data Stop { at: Vector, from: Size, leg: Leg, steps: Size, headings: u64 }
 
 // A ray that set out from a stop. One that isn't at the middle of a heading has no slot.
 data Probe { ray: Ray, from: Size, slot: Slot? }
 
 type Search { request: Request, goal: Heading, visited: Visited, stops: List<Stop> }
-  claim @stops.size > 0
-  claim every i in 1..@stops.size { @stops[i].from < i }
+  claim every stop in @stops { stop.from < @stops.size }
 
 // What became of a probe's next step.
 type Progress = ended | going | at_goal
@@ -170,7 +169,8 @@ fn Search.plan_ending_with(self, map: TurnMap, last: Probe) -> List<Move>? {
   claim terminates
 
   var legs: List<Leg> = [last.ray.leg()], stop = last.from
-  while stop > 0 {
+  for _ in 1..@request.most_drives {
+    if stop == 0 { break }
     legs.push(@stops[stop].leg)
     stop = @stops[stop].from
   }
