@@ -1,7 +1,7 @@
 # Notes
 
 ## Open questions
-None.
+- The time limit for a plan is for "a real chair", which isn't defined. It's taken to be up to 1.6 m long. A longer one can get to more floor without turning around, and so may take longer.
 
 ## Rules that must always hold
 1. If I'm told that a heading is clear, no part of my chair or its margin is on a blocked cell, an unknown cell or anything past the floor's edge.
@@ -25,7 +25,5 @@ None.
 - `find_turnaround` gives up on a direction once the drives to 64 stops with room to turn have been refused. That only happens past a place where the path comes within half a cell of a pose that isn't clear.
 - `turnaround_spots` lists spots that are equally far in order of row, and then of column.
 - A map doesn't follow later changes to its floor, and can't be saved. It's made again from the floor and the chair.
-- A plan's drives and turns alternate, and none is zero. Each turn is less than a full one, and goes the shorter way round that's clear, or left if they're equal. A clear chair that already faces the right way gets a plan with no moves.
-- Plans with fewer drives come first, and then those with less distance in all. Asked to face the opposite way, with reversing and a drive allowed, a plan is never worse than `find_turnaround`'s. The same question always gets the same plan.
-- Let the slack be 50 mm or two cells, whichever is more. A plan is roomy if it has the slack to spare in reach and in margin, and every turn but its last ends at the middle of a heading. If there's one, the answer has fewer drives, or as many and is longer by at most the slack for each.
-- For a real chair on cells of 25 mm, with a reach of 3 m and six drives, planning takes at most a tenth of a second. Its time and memory go by the floor that the chair can get to, and not by the reach.
+- Of plans with as many drives and the same distance, the one that's given isn't always the one with the fewest or smallest turns. A plan may swing a little to one side to save a few millimeters.
+- For a real chair on cells of 25 mm, with a reach of 3 m and six drives, planning has to take at most a tenth of a second.

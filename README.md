@@ -1,5 +1,5 @@
 # Room to Turn Here
-`turnroom` is a Stet package that maps which headings a wheelchair can take at every spot on a floor. Give it a floor grid and the chair's outline once. Steering code can then ask how far the chair can rotate, whether a short maneuver is clear and where it can turn around.
+`turnroom` is a Stet package that maps which headings a wheelchair can take at every spot on a floor. Give it a floor grid and the chair's outline once. Steering code can then ask how far the chair can rotate, whether a short maneuver is clear, where it can turn around and which moves will leave it facing another way.
 
 Add it to a program with `stet add PATH_TO_THIS_FOLDER mobility/turnroom`.
 
@@ -25,12 +25,20 @@ fn main() {
   Console.print("{map.room(pose)}")
   Console.print("{map.check_maneuver(pose, [:drive(1_000), :turn(half_turn)])}")
   if map.find_turnaround(pose, reach: 5_000) is some(found) { Console.print("{found}") }
+
+  // Turning around without going so far takes two drives.
+  match map.plan_turn(pose, facing: half_turn, reach: 2_400, most_drives: 6, may_reverse: true) {
+    :planned(moves) => Console.print("{moves}")
+    :start_blocked => Console.print("the chair isn't clear as it stands")
+    :not_found => Console.print("no plan was found")
+  }
 }
 ```
 ```text
 limited(Limits { left: 19687, right: 19687 })
 blocked(1)
 Turnaround { distance: 2604, turn: 180000 }
+[drive(2375), turn(-90000), drive(-175), turn(-90000)]
 ```
 
 For a picture of the turning room in a small flat, build the demo with `stet build demo/main.stet -o tmp/demo` and run `tmp/demo`.
@@ -48,6 +56,7 @@ Lengths are in millimeters. Angles are in thousandths of a degree, counterclockw
 | `turnaround(pose)` | Half a turn to a side that's clear, or none. |
 | `find_turnaround(pose, reach)` | The shortest straight drive, forward or back, after which it can turn around, or none. It only tries a stop every half cell, so it can pass over a place that's smaller than that. |
 | `turnaround_spots(pose, reach)` | The places nearby where it could turn around from that angle, nearest first. Some may be behind a wall, so these are for a route planner. |
+| `plan_turn(pose, facing, reach, most_drives, may_reverse)` | `:planned` with the drives and turns that leave it at the angle `facing`, `:start_blocked` or `:not_found`. See [Planning a turn](#planning-a-turn). |
 | `headings_at(x, y)`, `headings_in_cell(column, row)` | A cell's clear `Headings`, whose `arcs()` lists them. |
 | `usage()` | How many sets, runs and bytes the map has. |
 
@@ -55,6 +64,27 @@ Lengths are in millimeters. Angles are in thousandths of a degree, counterclockw
 There are 64 headings, and each stands for the 5.625° around it. One is clear in a cell only if the outline and its margin miss every blocked or unknown cell, with the pivot **anywhere in that cell and at any angle of that heading**. Everything past the floor's edge is unknown. So a thin post can't hide between two headings, and your margin only has to cover errors in the floor and in where the chair thinks it is.
 
 The price is some caution. A pose can be refused though it has up to a cell's diagonal to spare, plus the distance that a corner swings in one heading (72 mm for a footrest 734 mm out), plus 1 mm. A maneuver can also be refused for passing within about half a cell and half a heading of a pose that isn't clear. For doorways, use cells of 25 mm or less.
+
+## Planning a turn
+`plan_turn` gives straight drives and turns on the spot that `check_maneuver` approves. They end at exactly the angle asked, whole turns aside. The pivot never gets further than `reach` from where it starts, in a straight line, and there are at most `most_drives` drives, from 0 to 6.
+
+Drives and turns alternate, and none is zero. Each turn is less than a full one, and goes the shorter way round that's clear, or left if they're equal. A clear chair that already faces that way gets no moves. Fewer drives come first, and then less distance in all. The same question always gets the same plan.
+
+**How closely it searches.** It drives at the middle of each heading, and the first time also at the chair's own angle. It tries a stop every step, which is one cell, or as many cells as fit in 25 mm. It drops a drive that runs within a third of a step of a better one, and doesn't drive on from a stop that's within half a step of a better one along each axis. To face the opposite way, it also tries `find_turnaround`'s answer.
+
+So `:not_found` doesn't mean that there's no way, but it does mean that there's no *roomy* one. Let the slack be 50 mm or two cells, whichever is more. A plan is roomy if it has the slack to spare in reach, would be approved with the margin wider by the slack, and has every turn but the last end at the middle of a heading. If there's one, the answer has fewer drives, or as many and is longer by at most the slack for each. That's tested and not proved. On floors that were cut to fit one plan of two to six drives, none of 150,000 plans was missed, though a third of them had only half the slack in their margin.
+
+**How long it takes.** These times are for one core of the server below, with 25 mm cells, six drives and chairs from 1.05 to 1.6 m long. The first two rows are from bench/plans.stet, and the last two from test/plans.stet.
+
+| | Reach | Time |
+|-|-|-|
+| A hallway that's too narrow, or nearly | 3 m | Typically 4 to 14 ms, and up to 30 ms |
+| A field of posts | 3 m | Typically under 0.1 ms, and up to 55 ms |
+| The slowest fields of posts that a search for them found | 3 m | 50 to 60 ms, or up to 95 ms when the server was busy |
+| A hallway that's too narrow, 30 m long | Any | 40 ms |
+| The same, 1.6 km long | Any | 2 s, and 500 MB |
+
+Time and memory go by the floor that the chair can get to before a plan is found. The slowest posts took 20 MB within 3 m. Spread over 100 m by 100 m, with the greatest reach, they took 7 s and 1.2 GB.
 
 ## Size and speed
 Each distinct set of arcs is stored once, as a 64-bit word. The floor is cut into tiles of 8 by 8 cells, whose runs hold the number of their set, and an index finds a cell's run without a search. So a cell's headings take four reads. Two coarse summaries, of 5 bits a cell together, let maneuvers and searches pass over many cells at once. Making a map uses all of the program's cores, and a question uses only the caller's.
@@ -102,12 +132,20 @@ These hold for every floor, chair and question. They stop at the geometry: drawi
 - `find_turnaround` checks at most 128 maneuvers, however long its reach.
 - `turnaround_spots` lists the middle of every cell within reach where the chair can turn around, and no spot where it can't or that's out of reach. The nearest come first, and none is listed twice.
 
+**Planning a turn.** Every plan is checked before it's returned, and one that fails is passed over. So the first three of these are checked on every call, and it's proved that no plan gets past the check.
+- `check_maneuver` approves a plan, and its turns add up to the angle that was asked, whole turns aside.
+- It has no more drives than were allowed, and none in reverse unless that was. Each drive is worked out to end within reach, or the drives so far add up to no more than the reach.
+- Its drives and turns alternate, none is zero, and each turn is less than a full one.
+- The answer is `:start_blocked` exactly when the chair isn't clear as it stands.
+- If a turn on the spot will do, the plan is one turn or none.
+- Asked to face the opposite way, with reversing and a drive allowed, it has a plan whenever `find_turnaround` has an answer. That plan has at most one drive, which is no longer.
+
 **No question panics or loops forever,** if its arguments are in their types' ranges. That covers every call in the table of questions, but not running out of memory, and it doesn't say how long a call takes. `is_clear`, `room`, `can_turn`, `check_maneuver`, `turnaround`, `find_turnaround`, `headings_at` and `headings_in_cell` never allocate.
 
-`stet add` counts about 150 unproved guards, since it doesn't use the claims. Those that a question can reach are proved never to fail. The others are in making a floor, a chair or a map.
+`stet add` counts about 160 unproved guards, since it doesn't use the claims. Those that a question can reach are proved never to fail. The others are in making a floor, a chair or a map.
 
 ## What's checked at run time
-`Floor.set`, `Floor.fill` and `Floor.row` panic if they're given cells outside the floor, as does any call that's given a size, distance or reach outside its type's range.
+`Floor.set`, `Floor.fill` and `Floor.row` panic if they're given cells outside the floor, as does any call that's given a size, distance, reach or number of drives outside its type's range.
 
 Making a map isn't proved not to panic. Many of its indexes and sums are only checked as it runs. It's tested on outlines, margins and cells from the smallest to the largest, for chairs up to about 25 cells across.
 
@@ -116,4 +154,6 @@ Making a map isn't proved not to panic. Many of its indexes and sums are only ch
 - **Where a drive or a curve goes.** Its boxes, its headings and its end are compared with plain geometry, as are the estimate's bounds on its own errors. Whole maneuvers are compared with a plain version that samples each path closely.
 - **That a maneuver isn't refused without cause,** once the chair has left its spot, and that the quick estimate gives the verdict of following every piece.
 - **That `find_turnaround` finds the nearest stop that works,** against trying every stop, and that it's quick in a large hall that it can't get into. It gives up on a direction after 64 refused drives. Its claims alone would let it give none whenever the chair has to move.
+- **That `plan_turn` misses no roomy plan,** and is within the slack of the shortest. It's compared with random roomy plans, on floors that fit nothing more and among obstacles, and with trying every plan of up to two drives in whole cells. Its claims alone would let it find nothing but turns on the spot and straight turnarounds.
+- That each turn of a plan goes the shorter way that's clear. The function that chooses a way is proved to, but not that it's given the right cell.
 - Reading drawings, refusing bad outlines, and the figures from `usage()`.
