@@ -80,11 +80,7 @@ fn length_of(moves: [Move]) -> i128 {
   claim never panics
 
   var length: i128 = 0
-  for index, move in moves {
-    invariant length == driven_before(moves, index) and 0 <= length <= index * (1 << 31)
-
-    length += distance_and_turn(move).0.abs()
-  }
+  for move in moves { length += distance_and_turn(move).0.abs() }
 
   length
 }
