@@ -1,7 +1,7 @@
 # Notes
 
 ## Open questions
-- The time limit for a plan is for "a real chair", which isn't defined. It's taken to be up to 1.6 m long. A longer one can get to more floor without turning around, and so may take longer.
+- What should a run-on do where the longer drive is blocked, or ends with no room to turn, as past a side opening? The ticket doesn't say. Rules 4 and 5 forbid that drive, and rule 12 forbids giving none. So the extra length is halved until it works, down to nothing. Going as far as there's room was the other choice, but a chair that stopped a little late would then always be refused its turn.
 
 ## Rules that must always hold
 1. If I'm told that a heading is clear, no part of my chair or its margin is on a blocked cell, an unknown cell or anything past the floor's edge.
@@ -14,6 +14,8 @@
 8. A plan that I'm given is clear all along, and leaves me facing the way that I asked.
 9. A plan never takes me beyond my reach, uses more drives than I allowed, or reverses when I said not to.
 10. I'm not refused a turn that I plainly have room for.
+11. A run-on never sends me beyond my reach, or less far than I'd go without it.
+12. If I'd get a turnaround without a run-on, I get one with it.
 
 ## Other rules
 - An outline is refused if it has fewer than three corners, crosses or touches itself, or doesn't have the pivot strictly inside it. Its corners may go either way around, and repeats in a row are dropped.
@@ -23,7 +25,8 @@
 - If the chair isn't clear as it stands, nothing is approved, not even a move away from the obstacle.
 - If both sides are clear for turning around, the left is chosen. If forward and reverse are equally far, forward is.
 - `find_turnaround` gives up on a direction once the drives to 64 stops with room to turn have been refused. That only happens past a place where the path comes within half a cell of a pose that isn't clear.
+- A turnaround with a run-on has to take about as long to find as one without.
 - `turnaround_spots` lists spots that are equally far in order of row, and then of column.
 - A map doesn't follow later changes to its floor, and can't be saved. It's made again from the floor and the chair.
 - Of plans with as many drives and the same distance, the one that's given isn't always the one with the fewest or smallest turns. A plan may swing a little to one side to save a few millimeters.
-- For a real chair on cells of 25 mm, with a reach of 3 m and six drives, planning has to take at most a tenth of a second.
+- For a chair up to 1.6 m long on cells of 25 mm, with a reach of 3 m and six drives, planning has to take at most a tenth of a second.
