@@ -37,10 +37,10 @@ fn clear_half_turn(clear: Headings, angle: Int) -> Turn? {
   }
 }
 
-// Finds the shortest straight drive, forward or in reverse, after which the chair can turn around.
-// It tries a stop every half cell, and prefers to go forward. It gives up on a way whose drives are
-// refused again and again.
-pub fn TurnMap.find_turnaround(self, start: Pose, reach: Reach) -> Turnaround? {
+// Finds the shortest straight drive, forward or in reverse, after which the chair can turn around,
+// and makes it longer by `run_on`, up to the reach. If the longer drive is blocked, or ends without
+// room to turn, the extra length is halved until it works. A drive of 0 stays 0.
+pub fn TurnMap.find_turnaround(self, start: Pose, reach: Reach, run_on: Reach = 0) -> Turnaround? {
   claim never allocates
   claim never panics
   claim terminates
@@ -57,6 +57,39 @@ pub fn TurnMap.find_turnaround(self, start: Pose, reach: Reach) -> Turnaround? {
   claim if @turnaround(start) is some(turn) { result == Turnaround { distance: 0, turn } }
 
   // A check can take as long as its drive is, so a longer reach mustn't make for more of them.
+  claim TurnMap.check_maneuver.calls.size <= 128 + (if run_on == 0 { 0 } else { 31 })
+
+  nearest = try @nearest_turnaround(start, reach)
+  if run_on == 0 or nearest.distance == 0 { return nearest }
+  line = Line.from(start)
+  wanted = min(run_on, reach - nearest.distance.abs())
+  for halvings in 0..31 {
+    extra = wanted >> halvings
+    if extra == 0 { break }
+    distance = nearest.distance + extra * nearest.distance.sign()
+    (column, row) = @cell_along(line, distance)
+    turn = clear_half_turn(@headings_in_cell(column, row), start.angle) else continue
+    if @check_maneuver(start, [:drive(distance), :turn(turn)]) is :clear {
+      return Turnaround { distance, turn }
+    }
+  }
+
+  nearest
+}
+
+// Tries a stop every half cell, and prefers to go forward. It gives up on a way whose drives are
+// refused again and again.
+fn TurnMap.nearest_turnaround(self, start: Pose, reach: Reach) -> Turnaround? {
+  claim never panics
+  claim terminates
+  claim if result is some(found) {
+    found.distance.abs() <= reach
+      and found.turn.abs() == 180_000
+      and @check_maneuver(start, [:drive(found.distance), :turn(found.turn)]) is :clear
+      and @can_turn(start.driven(found.distance), found.turn)
+  }
+
+  claim if @turnaround(start) is some(turn) { result == Turnaround { distance: 0, turn } }
   claim TurnMap.check_maneuver.calls.size <= 128
 
   if not @is_clear(start) { return none }

@@ -1,8 +1,8 @@
 import random
 import ./plain
 import ./samples {
-  corners, corridor_and_room, odd_chair, of_any_size, open_floor, packed, power_chair, random_chair,
-  random_floor, rounded,
+  corners, corridor_and_room, example_chair, odd_chair, of_any_size, open_floor, packed,
+  power_chair, random_chair, random_floor, rounded,
 }
 
 test "a corridor fits the chair facing along it, but not turning in it" {
@@ -761,4 +761,99 @@ test "a search from far off the floor doesn't overflow" {
   expect map.turnaround_spots(Pose { x: far, y: far, angle: 0 }, most) == []
   expect map.find_turnaround(Pose { x: far, y: far, angle: 0 }, most) is none
   expect map.turnaround_spots(Pose { x: 0, y: 0, angle: 0 }, most).size == 40 * 40
+}
+
+// Running on before turning around.
+
+const greatest_reach = (1 << 31) - 1
+
+fn turning_left(distance: Distance) -> Turnaround { Turnaround { distance, turn: 180_000 } }
+fn turning_right(distance: Distance) -> Turnaround { Turnaround { distance, turn: -180_000 } }
+
+test "a run-on makes the drive longer, forward or in reverse" {
+  map = TurnMap(corridor_and_room(), example_chair())
+  start = Pose { x: 2_000, y: 1_500, angle: 0 }
+  expect map.find_turnaround(start, 5_000, run_on: 100) == turning_left(2_704)
+  expect map.find_turnaround(start, 5_000, run_on: 0) == turning_left(2_604)
+  expect map.find_turnaround(Pose { ..start, angle: 180_000 }, 5_000, run_on: 100)
+    == turning_left(-2_704)
+}
+
+test "a run-on stops at the reach" {
+  map = TurnMap(corridor_and_room(), example_chair())
+  start = Pose { x: 2_000, y: 1_500, angle: 0 }
+  expect map.find_turnaround(start, 2_650, run_on: 100) == turning_left(2_650)
+  expect map.find_turnaround(start, 2_700, run_on: greatest_reach) == turning_left(2_700)
+  expect map.find_turnaround(start, 2_604, run_on: 100) == turning_left(2_604)
+  expect map.find_turnaround(start, 2_500, run_on: 100) is none
+}
+
+test "the side is chosen where the longer drive ends" {
+  map = TurnMap(corridor_and_room(), example_chair())
+  start = Pose { x: 2_000, y: 1_560, angle: 0 }
+  expect map.find_turnaround(start, 5_000) == turning_right(2_556)
+  expect map.find_turnaround(start, 5_000, run_on: 50) == turning_right(2_606)
+  expect map.find_turnaround(start, 5_000, run_on: 300) == turning_left(2_856)
+}
+
+test "a run-on doesn't move a chair that has room, or one that isn't clear" {
+  map = TurnMap(corridor_and_room(), example_chair())
+  expect map.find_turnaround(Pose { x: 5_500, y: 1_500, angle: 0 }, 5_000, run_on: 100)
+    == turning_left(0)
+  expect map.find_turnaround(Pose { x: 2_000, y: 1_100, angle: 0 }, 5_000, run_on: 100) is none
+}
+
+test "a run-on is measured along the drive" {
+  map = TurnMap(open_floor(160, 160, 25), example_chair())
+  expect map.find_turnaround(Pose { x: 600, y: 600, angle: 45_000 }, 5_000, run_on: 150)
+    == turning_left(402)
+}
+
+test "the way to go is settled before the run-on is added" {
+  var floor = open_floor(400, 120, 25)
+  for row in [0, 80] { floor.fill(120, row, 160, 40, :blocked) }
+  map = TurnMap(floor, example_chair())
+  expect map.find_turnaround(Pose { x: 4_800, y: 1_500, angle: 0 }, 5_000, run_on: 200)
+    == turning_left(-2_612)
+  expect map.find_turnaround(Pose { x: 5_000, y: 1_500, angle: 0 }, 5_000, run_on: 200)
+    == turning_left(2_804)
+}
+
+// Makes a map with one row of cells, in which `o` has room to turn, `-` only to drive along the
+// row, and `#` none.
+fn lane_of(cells: Str, cell_size: Int = 100) -> TurnMap {
+  bits = cells.bytes.map(cell => match cell {
+    'o' => u64.max_value()
+    '-' => u64(1) | u64(1) << 32
+    else => u64(0)
+  })
+
+  TurnMap.of_cells(cell_size, packed(bits, bits.size))
+}
+
+test "a run-on is halved until it ends with room to turn, and passes nothing that's blocked" {
+  (angle, way) = each((0, 1), (half_turn, -1))
+  start = Pose { x: 50, y: 50, angle }
+  for (cells, extra) in [
+    ("-ooooooooo", 800),
+    ("-o-------o", 800),
+    ("-ooooooo--", 400),
+    ("-oooooo", 400),
+    ("-ooo#ooooo", 200),
+    ("-o--------", 50),
+  ] {
+    expect lane_of(cells).find_turnaround(start, 5_000, run_on: 800)
+      == turning_left((50 + extra) * way)
+  }
+
+  // It's what fits within the reach that's halved.
+  expect lane_of("-ooooo--").find_turnaround(start, 650, run_on: 800) == turning_left(350 * way)
+}
+
+test "with room for a millimeter or for nothing, that's what any run-on comes to" {
+  (start, run_on) = (Pose { x: 0, y: 0, angle: 0 }, each(1, 100, greatest_reach))
+  expect lane_of("-oo-", cell_size: 1).find_turnaround(start, greatest_reach, run_on)
+    == turning_left(2)
+  expect lane_of("-o--", cell_size: 1).find_turnaround(start, greatest_reach, run_on)
+    == turning_left(1)
 }
