@@ -857,3 +857,67 @@ test "with room for a millimeter or for nothing, that's what any run-on comes to
   expect lane_of("-o--", cell_size: 1).find_turnaround(start, greatest_reach, run_on)
     == turning_left(1)
 }
+
+// Works from the ticket's words and rules 4 and 5, and asks only whether a maneuver is clear.
+fn TurnMap.plain_run_on(self, start: Pose, reach: Reach, run_on: Reach) -> Turnaround? {
+  shortest = (try @plain_find_turnaround(start, reach)).distance
+  var length = if shortest == 0 { 0 } else { min(shortest.abs() + run_on, reach) }
+  loop {
+    distance = if shortest < 0 { -length } else { length }
+    for turn in [180_000, -180_000] {
+      if @follow_maneuver(start, [:drive(distance), :turn(turn)]) is :clear {
+        return Turnaround { distance, turn }
+      }
+    }
+
+    length = (shortest.abs() + length) / 2
+  }
+}
+
+test "a run-on is what a plain version makes it, on cramped or speckled maps" (seed: u32) {
+  var rng = random.new(seed)
+  (cell_size, angle) = (any_cell_size(edit rng), awkward_angle(edit rng, full_turn))
+  map = if rng.chance(0.5) {
+    cramped_map(edit rng, cell_size, headings.heading_of(angle))
+  } else {
+    speckled_map(edit rng, cell_size, 40, 40)
+  }
+
+  for _ in 0..100 {
+    start = Pose { ..awkward_pose(edit rng, map), angle: angle + half_turn * rng.below(2) }
+    reach = if rng.chance(0.2) { greatest_reach } else { rng.below(80 * cell_size) }
+    run_on = if rng.chance(0.2) { greatest_reach } else { of_any_size(edit rng, 1, 80 * cell_size) }
+    expect map.find_turnaround(start, reach, run_on) == map.plain_run_on(start, reach, run_on)
+  }
+}
+
+test "a turnaround with a run-on keeps the margin all the way" (seed: u32) {
+  var rng = random.new(seed)
+  floor = random_floor(edit rng, 60, 60, 60, 12)
+  chair = random_chair(edit rng, 700)
+  map = TurnMap(floor, chair)
+  for _ in 0..20 {
+    start = Pose { x: rng.below(3_600), y: rng.below(3_600), angle: rng.below(full_turn) }
+    found = map.find_turnaround(start, 3_000, of_any_size(edit rng, 1, 3_000)) else continue
+    if found.distance == 0 { continue }
+    place = Place { x: F64(start.x), y: F64(start.y), degrees: F64(start.angle) / 1_000.0 }
+    drive = places_along(place, :drive(found.distance), 15)
+    for passed in drive + places_along(drive[15], :turn(found.turn), 25) {
+      expect plain.keeps_margin(floor, chair, passed.x, passed.y, passed.degrees)
+    }
+  }
+}
+
+test "at a side opening, any run-on of 20 mm or more lets the chair stop 20 mm short" {
+  // The hallway is 1 m wide, and the opening 1.4 m.
+  var floor = Floor(320, 120, 25)
+  floor.fill(0, 0, 320, 40, :free)
+  floor.fill(160, 40, 56, 80, :free)
+  map = TurnMap(floor, example_chair())
+  start = Pose { x: 2_000, y: 560, angle: 0 }
+  for run_on in 0..3_000 by 20 {
+    found = map.find_turnaround(start, 5_000, run_on) else panic("the opening is in reach")
+    expect map.check_maneuver(start, [:drive(found.distance - 20), :turn(found.turn)])
+      == if run_on == 0 { :blocked(1) } else { :clear }
+  }
+}
