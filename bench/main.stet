@@ -68,6 +68,15 @@ fn measure(name: Str, floor: Floor) {
   })
 
   time("find_turnaround, 3 m", clear, pose => map.find_turnaround(pose, 3_000) is not none)
+
+  // A run-on only costs anything where the chair has to drive.
+  cramped =
+    clear.filter(pose => map.find_turnaround(pose, 3_000) is some(way) and way.distance != 0)
+  for run_on in [0, 100, 3_000] {
+    time("a drive, run-on {run_on}", cramped, pose => {
+      map.find_turnaround(pose, 3_000, run_on) is not none
+    })
+  }
 }
 
 fn main() -> u8 {
