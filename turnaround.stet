@@ -53,6 +53,29 @@ pub fn TurnMap.find_turnaround(self, start: Pose, reach: Reach, run_on: Reach = 
   // Whatever `check_maneuver` says, the chair can make that turn where the drive ends.
   claim if result is some(found) { @can_turn(start.driven(found.distance), found.turn) }
 
+  // The side is chosen there, as for a chair that stands there.
+  claim if result is some(found) { @turnaround(start.driven(found.distance)) == found.turn }
+
+  // A run-on loses no turnaround and makes none. It adds at most its own length, the same way.
+  claim if run_on == 0 { result == @nearest_turnaround(start, reach) }
+  claim match (@nearest_turnaround(start, reach), result) {
+    (some(shortest), some(found)) => {
+      found.distance.sign() == shortest.distance.sign()
+        and 0 <= found.distance.abs() - shortest.distance.abs() <= run_on
+    }
+    (none, none) => true
+    else => false
+  }
+
+  // All of it is added, up to the reach, whenever the chair can drive that far and turn around.
+  claim if @nearest_turnaround(start, reach) is some(shortest) and shortest.distance != 0 {
+    distance = min(shortest.distance.abs() + run_on, reach) * shortest.distance.sign()
+    if @turnaround(start.driven(distance)) is some(turn)
+        and @check_maneuver(start, [:drive(distance), :turn(turn)]) is :clear {
+      result == Turnaround { distance, turn }
+    }
+  }
+
   // A chair that can turn around where it stands isn't sent anywhere.
   claim if @turnaround(start) is some(turn) { result == Turnaround { distance: 0, turn } }
 
@@ -77,6 +100,14 @@ pub fn TurnMap.find_turnaround(self, start: Pose, reach: Reach, run_on: Reach = 
   nearest
 }
 
+// Whoever would get a turnaround without a run-on gets one with it, that's no shorter and in reach.
+pub proof fn run_on_takes_nothing_away(map: TurnMap, start: Pose, reach: Reach, run_on: Reach) {
+  claim if map.find_turnaround(start, reach) is some(without) {
+    map.find_turnaround(start, reach, run_on) is some(found)
+      and without.distance.abs() <= found.distance.abs() <= reach
+  }
+}
+
 // Tries a stop every half cell, and prefers to go forward. It gives up on a way whose drives are
 // refused again and again.
 fn TurnMap.nearest_turnaround(self, start: Pose, reach: Reach) -> Turnaround? {
@@ -86,7 +117,7 @@ fn TurnMap.nearest_turnaround(self, start: Pose, reach: Reach) -> Turnaround? {
     found.distance.abs() <= reach
       and found.turn.abs() == 180_000
       and @check_maneuver(start, [:drive(found.distance), :turn(found.turn)]) is :clear
-      and @can_turn(start.driven(found.distance), found.turn)
+      and @turnaround(start.driven(found.distance)) == found.turn
   }
 
   claim if @turnaround(start) is some(turn) { result == Turnaround { distance: 0, turn } }
