@@ -26,6 +26,11 @@ fn main() {
   Console.print("{map.check_maneuver(pose, [:drive(1_000), :turn(half_turn)])}")
   if map.find_turnaround(pose, reach: 5_000) is some(found) { Console.print("{found}") }
 
+  // No chair stops to the millimeter, so run on 100 mm past the first place with room to turn.
+  if map.find_turnaround(pose, reach: 5_000, run_on: 100) is some(found) {
+    Console.print("{found}")
+  }
+
   // Turning around without going so far takes two drives.
   match map.plan_turn(pose, facing: half_turn, reach: 2_400, most_drives: 6, may_reverse: true) {
     :planned(moves) => Console.print("{moves}")
@@ -38,6 +43,7 @@ fn main() {
 limited(Limits { left: 19687, right: 19687 })
 blocked(1)
 Turnaround { distance: 2604, turn: 180000 }
+Turnaround { distance: 2704, turn: 180000 }
 [drive(2375), turn(-90000), drive(-175), turn(-90000)]
 ```
 
@@ -55,6 +61,7 @@ Lengths are in millimeters. Angles are in thousandths of a degree, counterclockw
 | `check_maneuver(pose, moves)` | `:clear`, `:start_blocked`, or `:blocked` with the index of the move. A move is `:drive(distance)`, `:turn(angle)` or `:curve(distance, angle)`, and a negative distance is in reverse. |
 | `turnaround(pose)` | Half a turn to a side that's clear, or none. |
 | `find_turnaround(pose, reach)` | The shortest straight drive, forward or back, after which it can turn around, or none. It only tries a stop every half cell, so it can pass over a place that's smaller than that. |
+| `find_turnaround(pose, reach, run_on)` | The same, with the drive made longer by `run_on`. See [Running on](#running-on). |
 | `turnaround_spots(pose, reach)` | The places nearby where it could turn around from that angle, nearest first. Some may be behind a wall, so these are for a route planner. |
 | `plan_turn(pose, facing, reach, most_drives, may_reverse)` | `:planned` with the drives and turns that leave it at the angle `facing`, `:start_blocked` or `:not_found`. See [Planning a turn](#planning-a-turn). |
 | `headings_at(x, y)`, `headings_in_cell(column, row)` | A cell's clear `Headings`, whose `arcs()` lists them. |
@@ -64,6 +71,11 @@ Lengths are in millimeters. Angles are in thousandths of a degree, counterclockw
 There are 64 headings, and each stands for the 5.625° around it. One is clear in a cell only if the outline and its margin miss every blocked or unknown cell, with the pivot **anywhere in that cell and at any angle of that heading**. Everything past the floor's edge is unknown. So a thin post can't hide between two headings, and your margin only has to cover errors in the floor and in where the chair thinks it is.
 
 The price is some caution. A pose can be refused though it has up to a cell's diagonal to spare, plus the distance that a corner swings in one heading (72 mm for a footrest 734 mm out), plus 1 mm. A maneuver can also be refused for passing within about half a cell and half a heading of a pose that isn't clear. For doorways, use cells of 25 mm or less.
+
+## Running on
+The shortest drive ends at the very first place with room to turn, so a chair that stops a little short is refused its turn. A run-on makes that drive longer, the same way, by any length from 0 to the greatest reach. If that would pass the reach, the drive is just the reach. The side to turn to is chosen where the longer drive ends, left first. A chair that can turn around where it stands still gets a drive of 0, and none is still none. Leaving the run-on out is the same as 0.
+
+**You may get less than you asked for.** If the longer drive is blocked, or ends with no room to turn, as past a side opening, the extra length is halved until it works. At worst you get the shortest drive. Only the end of the drive is sure to have room, so a long run-on can pass one opening and end at the next. Ask for a little more than your chair's error in stopping.
 
 ## Planning a turn
 `plan_turn` gives straight drives and turns on the spot that `check_maneuver` approves. They end at exactly the angle asked, whole turns aside. The pivot never gets further than `reach` from where it starts, in a straight line, and there are at most `most_drives` drives, from 0 to 6.
@@ -99,9 +111,12 @@ bench/day.stet is a day's use by a steering program, in a scanned building of 10
 | `room` or `can_turn` | 10 ns |
 | `check_maneuver`, for 0.5 to 2 m | 180 ns |
 | `find_turnaround`, within 5 m | 2 µs |
+| The same, with a run-on of 200 mm (timed separately) | About a tenth more |
 | `turnaround_spots`, within 3 m | 130 µs |
 
 Those poses follow routes. bench/main.stet scatters them over the floor, so that most reads miss the cache, and then a turn takes about 50 ns and a maneuver 600 ns. A curve of more than a full turn, a maneuver of more than about 3,000 cells, or one that's within rounding of being blocked is followed piece by piece, at about 3 µs a meter.
+
+A run-on only takes time when the chair has to drive, since the longer drive is checked too. For those questions alone, bench/main.stet takes about a third longer with a run-on of 100 mm, and half to two thirds longer with one of 3 m. In test/run_on.stet, running on for 1 km down a hall takes 2 ms.
 
 A floor can have up to 65,535 cells each way. One of 40,000 by 40,000 took about 8 s and 4 GB to make. A chair that's many cells long is slower too: with 1 mm cells, a floor of 3 m by 3 m took 1.4 s.
 
@@ -128,8 +143,10 @@ These hold for every floor, chair and question. They stop at the geometry: drawi
 - A drive or a curve is approved only if every piece of it has the headings that are worked out for it, in every cell of the box that's worked out for it. No piece is skipped, and no summary passes a cell that lacks one of them.
 
 **Turning around.**
-- `find_turnaround` gives a drive within reach and a half turn, and `check_maneuver` approves the two, since it's asked before a drive is returned. The chair can also make that turn, by `can_turn`, where the drive is worked out to end. A chair that can turn around where it stands gets a drive of 0.
-- `find_turnaround` checks at most 128 maneuvers, however long its reach.
+- With or without a run-on, `find_turnaround` gives a drive within reach and a half turn, and `check_maneuver` approves the two, since it's asked before a drive is returned. The chair can also make that turn, by `can_turn`, where the drive is worked out to end, and it's the turn that `turnaround` gives there. A chair that can turn around where it stands gets a drive of 0.
+- There's a turnaround with a run-on exactly when there's one without. Its drive goes the same way, is no shorter, and is longer by at most the run-on. A run-on of 0 changes nothing.
+- A drive that isn't 0 gets the whole run-on, up to the reach, whenever `turnaround` has a turn where it would end and `check_maneuver` approves the two.
+- `find_turnaround` checks at most 128 maneuvers, however long its reach, and at most 31 more for a run-on.
 - `turnaround_spots` lists the middle of every cell within reach where the chair can turn around, and no spot where it can't or that's out of reach. The nearest come first, and none is listed twice.
 
 **Planning a turn.** Every plan is checked before it's returned, and one that fails is passed over. So the first three of these are checked on every call, and it's proved that no plan gets past the check.
@@ -138,7 +155,7 @@ These hold for every floor, chair and question. They stop at the geometry: drawi
 - Its drives and turns alternate, none is zero, and each turn is less than a full one.
 - The answer is `:start_blocked` exactly when the chair isn't clear as it stands.
 - If a turn on the spot will do, the plan is one turn or none.
-- Asked to face the opposite way, with reversing and a drive allowed, it has a plan whenever `find_turnaround` has an answer. That plan has at most one drive, which is no longer.
+- Asked to face the opposite way, with reversing and a drive allowed, it has a plan whenever `find_turnaround` has an answer without a run-on. That plan has at most one drive, which is no longer.
 
 **No question panics or loops forever,** if its arguments are in their types' ranges. That covers every call in the table of questions, but not running out of memory, and it doesn't say how long a call takes. `is_clear`, `room`, `can_turn`, `check_maneuver`, `turnaround`, `find_turnaround`, `headings_at` and `headings_in_cell` never allocate.
 
@@ -154,6 +171,7 @@ Making a map isn't proved not to panic. Many of its indexes and sums are only ch
 - **Where a drive or a curve goes.** Its boxes, its headings and its end are compared with plain geometry, as are the estimate's bounds on its own errors. Whole maneuvers are compared with a plain version that samples each path closely.
 - **That a maneuver isn't refused without cause,** once the chair has left its spot, and that the quick estimate gives the verdict of following every piece.
 - **That `find_turnaround` finds the nearest stop that works,** against trying every stop, and that it's quick in a large hall that it can't get into. It gives up on a direction after 64 refused drives. Its claims alone would let it give none whenever the chair has to move.
+- **That a run-on that doesn't fit is halved,** against a plain version. Its claims alone would let it be dropped.
 - **That `plan_turn` misses no roomy plan,** and is within the slack of the shortest. It's compared with random roomy plans, on floors that fit nothing more and among obstacles, and with trying every plan of up to two drives in whole cells. Its claims alone would let it find nothing but turns on the spot and straight turnarounds.
 - That each turn of a plan goes the shorter way that's clear. The function that chooses a way is proved to, but not that it's given the right cell.
 - Reading drawings, refusing bad outlines, and the figures from `usage()`.
