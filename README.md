@@ -121,14 +121,14 @@ A run-on only takes time when the chair has to drive, since the longer drive is 
 A floor can have up to 65,535 cells each way. One of 40,000 by 40,000 took about 8 s and 4 GB to make. A chair that's many cells long is slower too: with 1 mm cells, a floor of 3 m by 3 m took 1.4 s.
 
 ## What's proved
-These hold for every floor, chair and question. They stop at the geometry: drawing the chair's footprints, and working out where a drive or a curve goes, are only tested.
+These hold for every floor, chair and question, but they stop at the geometry. Drawing which cells the chair covers, and working out its places and headings along a drive or a curve, are only tested. So "clear" here means clear on the map, and **that the real outline and its margin miss every obstacle is tested, and not proved.**
 
-**The map.** A heading's *footprint* is the cells that the chair may touch at that heading, as a list of squares.
+**The map.** A heading's *footprint* is the cells that the chair may touch at that heading.
 - A heading is clear in a cell only if every cell of its footprint is free. No cell past the floor's edge is, and no heading is clear there.
-- It's always clear if both its footprint and the *core* are free. The core is a square around the pivot that's looked at first to save time.
-- A new floor has no free cells, and `Floor.set` and `Floor.fill` decide whether the cells that they're given are free, and no others.
+- It's always clear if both its footprint and the *core* are free. The core is a square around the pivot that's looked at first to save time. A chair that's judged too large for the floor at a heading gets no footprint there, and is never clear at it.
+- A new floor has no free cells. `Floor.set` and `Floor.fill` make their cells free or not, as asked, and do that to no others.
 - A point is looked up in the cell that holds it. A lookup returns what was packed for that cell, and no set is stored twice.
-- Of the two summaries, a quad has only headings that are in all of its cells, and a tile's union has every heading that's in any.
+- The two coarse summaries can be trusted. One has only headings that are clear throughout a block of cells, and the other has every heading that's clear anywhere in a block.
 - `arcs()` lists every clear heading and no other, in order. No arc could be longer, and none is listed twice.
 
 **Turns on the spot.**
@@ -139,19 +139,21 @@ These hold for every floor, chair and question. They stop at the geometry: drawi
 **Maneuvers.**
 - The verdict is `:start_blocked` exactly when the chair isn't clear as it stands.
 - Turns that come before any drive or curve are approved exactly when `can_turn` would approve them.
-- A later turn is approved only if every angle on the way is clear in the cell where the chair is worked out to be.
-- A drive or a curve is approved only if every piece of it has the headings that are worked out for it, in every cell of the box that's worked out for it. No piece is skipped, and no summary passes a cell that lacks one of them.
+- A later turn is approved only if every angle on the way is clear in the cell that the chair has got to.
+- A drive or a curve is cut into short pieces, and is approved only if the chair's headings on each piece are clear in every cell of a box around it. No piece is skipped.
 
 **Turning around.**
-- With or without a run-on, `find_turnaround` gives a drive within reach and a half turn, and `check_maneuver` approves the two, since it's asked before a drive is returned. The chair can also make that turn, by `can_turn`, where the drive is worked out to end, and it's the turn that `turnaround` gives there. A chair that can turn around where it stands gets a drive of 0.
+- A turnaround from `find_turnaround`, with or without a run-on, is a drive within reach and a half turn that `check_maneuver` approves. That approval is checked on every call that gives a drive.
+- Its turn is the one that `turnaround` gives where the drive ends, with x and y rounded down to whole millimeters. A millimeter away there may be no room, even with a run-on.
+- A chair that can turn around where it stands gets a drive of 0.
 - There's a turnaround with a run-on exactly when there's one without. Its drive goes the same way, is no shorter, and is longer by at most the run-on. A run-on of 0 changes nothing.
-- A drive that isn't 0 gets the whole run-on, up to the reach, whenever `turnaround` has a turn where it would end and `check_maneuver` approves the two.
+- A drive that isn't 0 gets the whole run-on, up to the reach, whenever the longer drive and `turnaround`'s turn at its end are approved.
 - `find_turnaround` checks at most 128 maneuvers, however long its reach, and at most 31 more for a run-on.
-- `turnaround_spots` lists the middle of every cell within reach where the chair can turn around, and no spot where it can't or that's out of reach. The nearest come first, and none is listed twice.
+- `turnaround_spots` lists every cell's middle that's within reach and where the chair can turn around from the pose's angle, and no spot where it can't or that's out of reach. The nearest come first, and none is listed twice.
 
 **Planning a turn.** Every plan is checked before it's returned, and one that fails is passed over. So the first three of these are checked on every call, and it's proved that no plan gets past the check.
-- `check_maneuver` approves a plan, and its turns add up to the angle that was asked, whole turns aside.
-- It has no more drives than were allowed, and none in reverse unless that was. Each drive is worked out to end within reach, or the drives so far add up to no more than the reach.
+- `check_maneuver` approves a plan, and it leaves the chair facing the way that was asked. That holds only if it's driven exactly: a drive that's 1 mm short can leave no room for the next move.
+- It has no more drives than were allowed, and none in reverse unless that was. Each drive ends within reach of the start.
 - Its drives and turns alternate, none is zero, and each turn is less than a full one.
 - The answer is `:start_blocked` exactly when the chair isn't clear as it stands.
 - If a turn on the spot will do, the plan is one turn or none.
@@ -174,4 +176,5 @@ Making a map isn't proved not to panic. Many of its indexes and sums are only ch
 - **That a run-on that doesn't fit is halved,** against a plain version. Its claims alone would let it be dropped.
 - **That `plan_turn` misses no roomy plan,** and is within the slack of the shortest. It's compared with random roomy plans, on floors that fit nothing more and among obstacles, and with trying every plan of up to two drives in whole cells. Its claims alone would let it find nothing but turns on the spot and straight turnarounds.
 - That each turn of a plan goes the shorter way that's clear. The function that chooses a way is proved to, but not that it's given the right cell.
+- That `turnaround` prefers the left, and that `find_turnaround` goes forward in a tie.
 - Reading drawings, refusing bad outlines, and the figures from `usage()`.
