@@ -27,3 +27,21 @@ check_examples() {
     diff "${example%.stet}.txt" "$scratch/printed"
   done
 }
+
+# Writes src/ask.stet, whose function makes every call in README.md's table of questions. A call
+# with a new argument needs a line for it here.
+write_questions() {
+  calls=$(sed -n '/^## Questions/,/^$/p' "$package/README.md" | cut -s -d '|' -f 2 |
+    grep -o '[a-z_]*([^)]*)')
+  cat > src/ask.stet <<END
+import mobility/turnroom { Move, Pose, TurnMap }
+
+pub fn ask(map: TurnMap, pose: Pose) {
+  (x, y, column, row) = (pose.x, pose.y, 80, 60)
+  (turn, facing, reach, run_on, most_drives, may_reverse) = (9_000, 180_000, 3_000, 100, 6, true)
+  moves: List<Move> = [:drive(100), :turn(turn), :curve(100, turn)]
+$(echo "$calls" | sed 's/^/  _ = map./')
+  _ = map.headings_at(x, y).arcs()
+}
+END
+}
