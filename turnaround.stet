@@ -117,7 +117,12 @@ fn TurnMap.nearest_turnaround(self, start: Pose, reach: Reach) -> Turnaround? {
     found.distance.abs() <= reach
       and found.turn.abs() == 180_000
       and @check_maneuver(start, [:drive(found.distance), :turn(found.turn)]) is :clear
-      and @turnaround(start.driven(found.distance)) == found.turn
+  }
+
+  // This is `turnaround`'s turn, but naming that here stops callers' releases (test/caller.sh).
+  claim if result is some(found) {
+    end = start.driven(found.distance)
+    @can_turn(end, found.turn) and (found.turn == half_turn or not @can_turn(end, half_turn))
   }
 
   claim if @turnaround(start) is some(turn) { result == Turnaround { distance: 0, turn } }
