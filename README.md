@@ -75,7 +75,7 @@ The price is some caution. A pose can be refused though it has up to a cell's di
 ## Running on
 The shortest drive ends at the very first place with room to turn, so a chair that stops a little short is refused its turn. A run-on makes that drive longer, the same way, by any length from 0 to the greatest reach. If that would pass the reach, the drive is just the reach. The side to turn to is chosen where the longer drive ends, left first. A chair that can turn around where it stands still gets a drive of 0, and none is still none. Leaving the run-on out is the same as 0.
 
-**You may get less than you asked for.** If the longer drive is blocked, or ends with no room to turn, as past a side opening, the extra length is halved until it works. At worst you get the shortest drive. Only the end of the drive is sure to have room, so a long run-on can pass one opening and end at the next. Ask for a little more than your chair's error in stopping.
+**You may get less than you asked for.** If the longer drive is blocked, or ends with no room to turn, as past a side opening, the extra length is halved until it works. At worst you get the shortest drive. Only the end of the drive is sure to have room, so a long run-on can pass one opening and end at the next. Ask for a little more than your chair's error in stopping, or to be sure of room, see [Drives that are off](#drives-that-are-off).
 
 ## Planning a turn
 `plan_turn` gives straight drives and turns on the spot that `check_maneuver` approves. They end at exactly the angle asked, whole turns aside. The pivot never gets further than `reach` from where it starts, in a straight line, and there are at most `most_drives` drives, from 0 to 6.
@@ -97,6 +97,53 @@ So `:not_found` doesn't mean that there's no way, but it does mean that there's 
 | The same, 1.6 km long | Any | 2 s, and 500 MB |
 
 Time and memory go by the floor that the chair can get to before a plan is found. The slowest posts took 20 MB within 3 m. Spread over 100 m by 100 m, with the greatest reach, they took 7 s and 1.2 GB.
+
+## Drives that are off
+A plan's drives end at the very first place with room, so it may be refused if one is 1 mm short. No real chair drives that well, so **plan on a second map with a wider margin:**
+
+1. Take the most that your drives can be off, added together, and add the slack, which is 50 mm or two cells, whichever is more. Make a second map whose margin is wider by that much.
+2. Get your plan or turnaround from that map, and check your moves on the usual one. They're approved when the drives are off by no more than you allowed for. That holds for the whole of it, and for a move at a time from poses rounded to the nearest millimeter. Turns are taken to be exact.
+
+This is the first example's floor and chair, with drives that can be off by 20 mm in all:
+
+```stet
+import mobility/turnroom { Chair, Corner, Floor, Pose, TurnMap, half_turn }
+
+fn map_with(margin: u16) -> TurnMap {
+  var floor = Floor(columns: 280, rows: 120, cell_size: 25)
+  floor.fill(column: 0, row: 40, columns: 160, rows: 40, ground: :free)
+  floor.fill(column: 160, row: 0, columns: 120, rows: 120, ground: :free)
+  outline = [
+    Corner { forward: 700, left: 220 },
+    Corner { forward: -350, left: 320 },
+    Corner { forward: -350, left: -320 },
+    Corner { forward: 700, left: -220 },
+  ]
+
+  TurnMap(floor, Chair(outline, margin))
+}
+
+fn main() {
+  // The wider margin is the usual one, plus the error, plus the slack.
+  (usual, wider) = (map_with(margin: 30), map_with(margin: 30 + 20 + 50))
+  pose = Pose { x: 2_000, y: 1_500, angle: 0 }
+  plan = wider.plan_turn(pose, facing: half_turn, reach: 2_500, most_drives: 6, may_reverse: true)
+  if plan is :planned(moves) {
+    Console.print("{moves}")
+
+    // The chair stops 20 mm short on its first drive.
+    var driven = copy moves
+    if driven[0] is :drive(distance) { driven[0] = :drive(distance - 20) }
+    Console.print("{usual.check_maneuver(pose, driven)}")
+  }
+}
+```
+```text
+[drive(2475), turn(-90000), drive(-200), turn(-67500), drive(200), turn(-22500)]
+clear
+```
+
+**It costs room.** In a tight place the wider map may give nothing, though the usual one has an answer, and it gives nothing unless the chair is clear on it at the start. Its plans can also be longer, or have more drives. A drive that's off can pass the reach by its error, so take that off the reach if it matters.
 
 ## Size and speed
 Each distinct set of arcs is stored once, as a 64-bit word. The floor is cut into tiles of 8 by 8 cells, whose runs hold the number of their set, and an index finds a cell's run without a search. So a cell's headings take four reads. Two coarse summaries, of 5 bits a cell together, let maneuvers and searches pass over many cells at once. Making a map uses all of the program's cores, and a question uses only the caller's.
@@ -152,7 +199,7 @@ These hold for every floor, chair and question, but they stop at the geometry. D
 - `turnaround_spots` lists every cell's middle that's within reach and where the chair can turn around from the pose's angle, and no spot where it can't or that's out of reach. The nearest come first, and none is listed twice.
 
 **Planning a turn.** Every plan is checked before it's returned, and one that fails is passed over. So the first three of these are checked on every call, and it's proved that no plan gets past the check.
-- `check_maneuver` approves a plan, and it leaves the chair facing the way that was asked. That holds only if it's driven exactly: a drive that's 1 mm short can leave no room for the next move.
+- `check_maneuver` approves a plan, and it leaves the chair facing the way that was asked. That holds only if it's driven exactly: a drive that's 1 mm short can leave no room for the next move. The cure, in [Drives that are off](#drives-that-are-off), is only tested.
 - It has no more drives than were allowed, and none in reverse unless that was. Each drive ends within reach of the start.
 - Its drives and turns alternate, none is zero, and each turn is less than a full one.
 - The answer is `:start_blocked` exactly when the chair isn't clear as it stands.
@@ -175,6 +222,7 @@ Making a map isn't proved not to panic. Many of its indexes and sums are only ch
 - **That `find_turnaround` finds the nearest stop that works,** against trying every stop, and that it's quick in a large hall that it can't get into. It gives up on a direction after 64 refused drives. Its claims alone would let it give none whenever the chair has to move.
 - **That a run-on that doesn't fit is halved,** against a plain version. Its claims alone would let it be dropped.
 - **That `plan_turn` misses no roomy plan,** and is within the slack of the shortest. It's compared with random roomy plans, on floors that fit nothing more and among obstacles, and with trying every plan of up to two drives in whole cells. Its claims alone would let it find nothing but turns on the spot and straight turnarounds.
+- **That a wider margin makes up for drives that are off.** It's tried on floors that fit nothing more than the moves, and with plans and turnarounds among obstacles.
 - That each turn of a plan goes the shorter way that's clear. The function that chooses a way is proved to, but not that it's given the right cell.
 - That `turnaround` prefers the left, and that `find_turnaround` goes forward in a tie.
 - Reading drawings, refusing bad outlines, and the figures from `usage()`.

@@ -1,7 +1,8 @@
 import random
 import ./footprint { footprint }
 import ./samples {
-  corners, corridor_and_room, example_chair, open_floor, packed, random_chair, random_floor,
+  corners, corridor_and_room, example_chair, of_any_size, open_floor, packed, random_chair,
+  random_floor, rounded,
 }
 
 fn Request.of(
@@ -250,14 +251,9 @@ fn carved_for(route: Route, chair: Chair, cell_size: Int, side: Int) -> Floor {
   floor
 }
 
+// Makes up a route for a chair that's 80 units long, in the middle of a floor that's 340 across.
 // Small turns to one side are the hardest, since the search's errors across the path then add up.
-test "a roomy plan isn't missed on a floor that has room for nothing more" (seed: u32) {
-  set_time_limit(120s)
-  var rng = random.new(seed)
-  size = [25, 25, 25, 12, 13, 40, 100][rng.below(7)]
-  unit = max(size, 25)
-  (long, wide) = (40 * unit, rng.between(1, 10 * unit))
-  chair = Chair.new(corners([(long, wide), (-long, wide), (-long, -wide), (long, -wide)]), 0)
+fn random_route(edit rng: random.Rng, size: Int, unit: Int) -> Route {
   (drives, largest_turn, may_reverse) = (rng.between(1, 6), 1 << rng.below(4), rng.chance(0.6))
   (x, y) = (170 * unit + rng.below(size) * rng.below(2), 170 * unit + rng.below(size))
   var route = Route.from(Pose { x, y, angle: rng.below(full_turn) })
@@ -270,6 +266,21 @@ test "a roomy plan isn't missed on a floor that has room for nothing more" (seed
   }
 
   route.add(:turn(rng.between(1, 60_000)))
+  route
+}
+
+fn long_chair(edit rng: random.Rng, unit: Int) -> Chair {
+  (long, wide) = (40 * unit, rng.between(1, 10 * unit))
+  Chair.new(corners([(long, wide), (-long, wide), (-long, -wide), (long, -wide)]), 0)
+}
+
+test "a roomy plan isn't missed on a floor that has room for nothing more" (seed: u32) {
+  set_time_limit(120s)
+  var rng = random.new(seed)
+  size = [25, 25, 25, 12, 13, 40, 100][rng.below(7)]
+  unit = max(size, 25)
+  chair = long_chair(edit rng, unit)
+  route = random_route(edit rng, size, unit)
   roomy_chair = widened(chair, slack_for(size))
   floor = carved_for(route, roomy_chair, size, 340 * unit / size)
   expect TurnMap(floor, roomy_chair).check_maneuver(route.start, route.moves) == :clear
@@ -380,6 +391,103 @@ test "a plan is as short as the best of all the roomy ones with up to two drives
       found = map.drives_for(Request.of(start, 90_000)) else panic("no plan from {start}")
       expect (found.size, found.sum(drive => drive.abs())) <= (drives, least + 50 * drives)
       break
+    }
+  }
+}
+
+// Drives that are off.
+
+fn ExactPose.to_nearest(self) -> Pose {
+  Pose { x: rounded(@at.x), y: rounded(@at.y), angle: @angle }
+}
+
+// Expects moves to be approved as a whole, and one at a time from poses that are rounded. Those are
+// either the true ones, or are each worked out from the last, so that the rounding adds up.
+fn TurnMap.expect_approved(self, start: Pose, moves: [Move]) {
+  expect @check_maneuver(start, moves) == :clear
+  var exact = ExactPose.of(start), reckoned = start
+  for move in moves {
+    for pose in [exact.to_nearest(), reckoned] { expect @check_maneuver(pose, [move]) == :clear }
+    (distance, turn) = distance_and_turn(move)
+    exact = exact.after(distance, turn)
+    reckoned = ExactPose.of(reckoned).after(distance, turn).to_nearest()
+  }
+}
+
+test "a plan from a margin that's wider by 70 mm can have any drive off by 20" {
+  (map, wider) = (
+    TurnMap(corridor_and_room(), example_chair()),
+    TurnMap(corridor_and_room(), example_chair(margin: 100)),
+  )
+
+  start = Pose { x: 2_000, y: 1_500, angle: 0 }
+  :planned(moves) = wider.plan_turn(start, 180_000, 2_500, 6, true) else panic("there's a plan")
+  expect drives_in(moves) == [2_475, -200, 200]
+  for index, move in moves {
+    :drive(distance) = move else continue
+    for error in -20..=20 {
+      map.expect_approved(start, moves[..index] + [:drive(distance + error)] + moves[index + 1..])
+    }
+  }
+}
+
+// Shares all of an error among the drives. Often one of them gets the whole of it.
+fn with_error(edit rng: random.Rng, moves: [Move], error: Int) -> List<Move> {
+  var driven = List<Move>(), left = error, drives_left = drives_in(moves).size
+  for move in moves {
+    if move is :drive(distance) {
+      drives_left -= 1
+      share = if drives_left == 0 { left } else { [0, left, rng.between(0, left)][rng.below(3)] }
+      left -= share
+      driven.push(:drive(distance + share * [-1, 1][rng.below(2)]))
+    } else {
+      driven.push(move)
+    }
+  }
+
+  driven
+}
+
+test "moves that are approved with the error and the slack to spare can be off by that error" (
+  seed: u32,
+) {
+  set_time_limit(120s)
+  var rng = random.new(seed)
+  size = [25, 25, 25, 12, 13, 40, 100][rng.below(7)]
+  unit = max(size, 25)
+  chair = long_chair(edit rng, unit)
+  route = random_route(edit rng, size, unit)
+  error = [0, 1, 20, rng.below(8 * unit)][rng.below(4)]
+  wider_chair = widened(chair, error + slack_for(size))
+  floor = carved_for(route, wider_chair, size, 360 * unit / size)
+  expect TurnMap(floor, wider_chair).check_maneuver(route.start, route.moves) == :clear
+  map = TurnMap(floor, chair)
+  for _ in 0..30 {
+    map.expect_approved(route.start, with_error(edit rng, route.moves, error))
+  }
+}
+
+test "so can plans and turnarounds from the wider map, for any chair and cells" (seed: u32) {
+  set_time_limit(120s)
+  var rng = random.new(seed)
+  size = of_any_size(edit rng, 5, 2_000)
+  floor = random_floor(edit rng, 90, 90, size, 20)
+  chair = random_chair(edit rng, 12 * size)
+  error = rng.below(3 * size)
+  (map, wider) = (TurnMap(floor, chair), TurnMap(floor, widened(chair, error + slack_for(size))))
+  for _ in 0..40 {
+    start = Pose { x: rng.below(90 * size), y: rng.below(90 * size), angle: rng.below(full_turn) }
+    reach = rng.below(30 * size)
+    if wider.plan_turn(start, rng.below(full_turn), reach, 6, true) is :planned(moves) {
+      map.expect_approved(start, with_error(edit rng, moves, error))
+    }
+
+    if wider.find_turnaround(start, reach, run_on: rng.below(2) * rng.below(8 * size))
+        is some(way) {
+      map.expect_approved(
+        start,
+        with_error(edit rng, [:drive(way.distance), :turn(way.turn)], error),
+      )
     }
   }
 }
