@@ -24,7 +24,6 @@
 - A corner is at most 32,767 mm from the pivot along each axis, and a margin or a cell at most 65,535 mm.
 - Something that's exactly the margin away counts as touching it.
 - A point on the line between two cells belongs to the one with the higher column or row.
-- If the chair isn't clear as it stands, nothing is approved, not even a move away from the obstacle.
 - If both sides are clear for turning around, the left is chosen. If forward and reverse are equally far, forward is.
 - `find_turnaround` gives up on a direction once the drives to 64 stops with room to turn have been refused. That only happens past a place where the path comes within half a cell of a pose that isn't clear.
 - A turnaround with a run-on has to take about as long to find as one without.

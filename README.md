@@ -72,6 +72,8 @@ There are 64 headings, and each stands for the 5.625° around it. One is clear i
 
 The price is some caution. A pose can be refused though it has up to a cell's diagonal to spare, plus the distance that a corner swings in one heading (72 mm for a footrest 734 mm out), plus 1 mm. A maneuver can also be refused for passing within about half a cell and half a heading of a pose that isn't clear. For doorways, use cells of 25 mm or less.
 
+**From a pose that isn't clear, even backing away is refused.** See [Going too far](#going-too-far).
+
 ## Running on
 The shortest drive ends at the very first place with room to turn, so a chair that stops a little short is refused its turn. A run-on makes that drive longer, the same way, by any length from 0 to the greatest reach. If that would pass the reach, the drive is just the reach. The side to turn to is chosen where the longer drive ends, left first. A chair that can turn around where it stands still gets a drive of 0, and none is still none. Leaving the run-on out is the same as 0.
 
@@ -144,6 +146,41 @@ clear
 ```
 
 **It costs room.** In a tight place the wider map may give nothing, though the usual one has an answer, and it gives nothing unless the chair is clear on it at the start. Its plans can also be longer, or have more drives. A drive that's off can pass the reach by its error, so take that off the reach if it matters.
+
+## Going too far
+**A chair that goes a hair past the last clear pose is stranded.** Nothing is approved from a pose that isn't clear, not even backing away, and there's no turnaround or plan. On the first example's floor, (6,249, 1,500, 0) is clear. At 6,250 the footrests are still 50 mm from the wall, but every move is refused. Turning just past a limit from `room` does the same.
+
+The way out is to check the retreat on a map with a smaller margin, and to end it where the usual map is clear again:
+
+```stet
+import mobility/turnroom { Chair, Corner, Floor, Pose, TurnMap }
+
+fn main() {
+  var floor = Floor(columns: 280, rows: 120, cell_size: 25)
+  floor.fill(column: 0, row: 40, columns: 160, rows: 40, ground: :free)
+  floor.fill(column: 160, row: 0, columns: 120, rows: 120, ground: :free)
+  outline = [
+    Corner { forward: 700, left: 220 },
+    Corner { forward: -350, left: 320 },
+    Corner { forward: -350, left: -320 },
+    Corner { forward: 700, left: -220 },
+  ]
+
+  usual = TurnMap(floor, Chair(outline, margin: 30))
+  smaller = TurnMap(floor, Chair(outline, margin: 0))
+  pose = Pose { x: 6_250, y: 1_500, angle: 0 }
+  Console.print("usual: {usual.check_maneuver(pose, [:drive(-100)])}")
+  Console.print("smaller: {smaller.check_maneuver(pose, [:drive(-100)])}")
+  Console.print("clear at the end: {usual.is_clear(Pose { ..pose, x: 6_150 })}")
+}
+```
+```text
+usual: start_blocked
+smaller: clear
+clear at the end: true
+```
+
+**This gives up some of your margin** for the length of the retreat, and with a margin of 0, all of it. So keep as much as you can, and keep the retreat short. **It doesn't help if a blocked or unknown cell is under the chair,** since then no margin is small enough. Nor may it if one is within the caution that's described in [What "clear" means](#what-clear-means).
 
 ## Size and speed
 Each distinct set of arcs is stored once, as a 64-bit word. The floor is cut into tiles of 8 by 8 cells, whose runs hold the number of their set, and an index finds a cell's run without a search. So a cell's headings take four reads. Two coarse summaries, of 5 bits a cell together, let maneuvers and searches pass over many cells at once. Making a map uses all of the program's cores, and a question uses only the caller's.

@@ -202,6 +202,25 @@ test "the chair has to reach the room before it turns around" {
   expect map.check_maneuver(Pose { ..start, angle: 90_000 }, []) == :start_blocked
 }
 
+test "a chair that goes a hair too far can only back away on a map with a smaller margin" {
+  map = TurnMap(corridor_and_room(), example_chair())
+  stranded = Pose { x: 6_250, y: 1_500, angle: 0 }
+  expect map.is_clear(Pose { ..stranded, x: 6_249 })
+  expect map.check_maneuver(stranded, [:drive(-100)]) == :start_blocked
+
+  bare = TurnMap(corridor_and_room(), example_chair(margin: 0))
+  expect bare.check_maneuver(stranded, [:drive(-100)]) == :clear
+  expect map.is_clear(Pose { ..stranded, x: 6_150 })
+}
+
+test "no margin is small enough if a cell under the chair isn't free" {
+  var floor = corridor_and_room()
+  floor.set(277, 60, each(Ground.blocked, Ground.unknown))
+  bare = TurnMap(floor, example_chair(margin: 0))
+  expect bare.check_maneuver(Pose { x: 6_250, y: 1_500, angle: 0 }, [:drive(-100)])
+    == :start_blocked
+}
+
 test "a drive is refused if it goes through a post, though both ends are clear" {
   var floor = open_floor(200, 60, 25)
   floor.set(100, 30, :blocked)
