@@ -576,6 +576,24 @@ test "the way out of a corridor is forward or in reverse, whichever leads to the
   expect map.find_turnaround(start, length - 1) is none
 }
 
+test "a drive of just the reach counts as a stop, where no nearer one works" {
+  map = TurnMap(corridor_and_room(), example_chair())
+  (angle, way) = each((0, 1), (half_turn, -1))
+  start = Pose { x: 2_000, y: 1_500, angle }
+  expect map.find_turnaround(start, 2_603) == turning_left(2_603 * way)
+  expect map.find_turnaround(start, 2_603, run_on: 100) == turning_left(2_603 * way)
+  expect map.find_turnaround(start, 2_600) == turning_left(2_600 * way)
+  expect map.find_turnaround(start, each(2_604, 2_610)) == turning_left(2_604 * way)
+  expect map.find_turnaround(start, 2_599) is none
+}
+
+test "so does one that's shorter than the first stop" {
+  map = TurnMap(corridor_and_room(), example_chair())
+  start = Pose { x: 4_595, y: 1_500, angle: 0 }
+  expect map.find_turnaround(start, 5) == turning_left(5)
+  expect map.find_turnaround(start, 4) is none
+}
+
 test "a chair that has room turns around where it is" {
   expect map_with(100, []).find_turnaround(Pose { x: 500, y: 500, angle: 7 }, 0)
     == Turnaround { distance: 0, turn: half_turn }
