@@ -18,6 +18,7 @@
 12. If I'd get a turnaround without a run-on, I get one with it.
 13. A program that uses the package can be released.
 14. If I plan with a margin that's wider by my error and the slack, stopping that far off never gets me refused.
+15. If I can drive exactly my reach and turn around there, I'm given a turnaround.
 
 ## Other rules
 - An outline is refused if it has fewer than three corners, crosses or touches itself, or doesn't have the pivot strictly inside it. Its corners may go either way around, and repeats in a row are dropped.

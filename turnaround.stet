@@ -79,6 +79,15 @@ pub fn TurnMap.find_turnaround(self, start: Pose, reach: Reach, run_on: Reach = 
   // A chair that can turn around where it stands isn't sent anywhere.
   claim if @turnaround(start) is some(turn) { result == Turnaround { distance: 0, turn } }
 
+  // Nor is one told that there's no turnaround, if it can drive just the reach and turn around.
+  claim if result is none {
+    every distance in [reach, -reach] {
+      if @turnaround(start.driven(distance)) is some(turn) {
+        @check_maneuver(start, [:drive(distance), :turn(turn)]) is not :clear
+      }
+    }
+  }
+
   // A check can take as long as its drive is, so a longer reach mustn't make for more of them.
   claim TurnMap.check_maneuver.calls.size <= 128 + (if run_on == 0 { 0 } else { 31 })
 

@@ -674,6 +674,14 @@ test "a corner that the chair only just misses doesn't end the search at the fir
   expect map.find_turnaround(start, 2_000)?.distance == 1_752
 }
 
+test "at the reach too, a tie goes forward, and a nearer stop in reverse comes first" {
+  map = lane_of("o-o")
+  expect map.find_turnaround(Pose { x: 150, y: 50, angle: 0 }, 49) is none
+  expect lane_of("o-o", cell_size: 101).find_turnaround(Pose { x: 151, y: 50, angle: 0 }, 51)
+    == turning_left(51)
+  expect map.find_turnaround(Pose { x: 149, y: 50, angle: 0 }, 51) == turning_left(-50)
+}
+
 test "a turnaround that's found keeps the margin all the way" (seed: u32) {
   var rng = random.new(seed)
   floor = random_floor(edit rng, 60, 60, 60, 12)
@@ -745,7 +753,7 @@ fn TurnMap.plain_spots(self, near: Pose, reach: Reach) -> List<Pose> {
   spots.sorted_by(pair => pair.0).map(pair => pair.1)
 }
 
-// Tries every stop in turn, and looks each one up by dividing.
+// Tries every stop in turn, and looks each one up by dividing. The last stop is the reach.
 fn TurnMap.plain_find_turnaround(self, start: Pose, reach: Reach) -> Turnaround? {
   if not @is_clear(start) { return none }
   pose = ExactPose.of(start)
@@ -759,6 +767,14 @@ fn TurnMap.plain_find_turnaround(self, start: Pose, reach: Reach) -> Turnaround?
       clear = @headings_between(stop, stop, 0.0)
       is_open[way] = clear.has(headings.heading_of(start.angle))
       turn = clear_half_turn(clear, start.angle) else continue
+      if @follow_maneuver(start, [:drive(distance), :turn(turn)]) is :clear {
+        return Turnaround { distance, turn }
+      }
+    }
+  }
+
+  for distance in [reach, -reach] {
+    for turn in [180_000, -180_000] {
       if @follow_maneuver(start, [:drive(distance), :turn(turn)]) is :clear {
         return Turnaround { distance, turn }
       }
@@ -789,6 +805,19 @@ test "a search that skips cramped ground finds what trying every stop does" (see
     start = Pose { ..awkward_pose(edit rng, map), angle: angle + half_turn * rng.below(2) }
     reach = rng.below(80 * cell_size)
     expect map.find_turnaround(start, reach) == map.plain_find_turnaround(start, reach)
+  }
+}
+
+test "whoever can drive just their reach and turn around there is given a turnaround" (seed: u32) {
+  var rng = random.new(seed)
+  (cell_size, angle) = (any_cell_size(edit rng), awkward_angle(edit rng, full_turn))
+  map = cramped_map(edit rng, cell_size, headings.heading_of(angle))
+  for _ in 0..1_000 {
+    start = Pose { ..awkward_pose(edit rng, map), angle: angle + half_turn * rng.below(2) }
+    distance = of_any_size(edit rng, 1, 40 * cell_size) * [-1, 1][rng.below(2)]
+    turn = [half_turn, -half_turn][rng.below(2)]
+    if map.check_maneuver(start, [:drive(distance), :turn(turn)]) is not :clear { continue }
+    expect map.find_turnaround(start, distance.abs(), run_on: rng.below(2) * 100) is not none
   }
 }
 
