@@ -26,7 +26,7 @@
 - Something that's exactly the margin away counts as touching it.
 - A point on the line between two cells belongs to the one with the higher column or row.
 - If both sides are clear for turning around, the left is chosen. If forward and reverse are equally far, forward is.
-- `find_turnaround` gives up on a direction once the drives to 64 stops with room to turn have been refused. That only happens past a place where the path comes within half a cell of a pose that isn't clear.
+- `find_turnaround` gives up on a direction once the drives to 64 stops with room to turn have been refused. That only happens past a place where the path comes within half a cell of a pose that isn't clear. It still tries the drive of exactly the reach.
 - A turnaround with a run-on has to take about as long to find as one without.
 - `turnaround_spots` lists spots that are equally far in order of row, and then of column.
 - A map doesn't follow later changes to its floor, and can't be saved. It's made again from the floor and the chair.

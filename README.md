@@ -60,7 +60,7 @@ Lengths are in millimeters. Angles are in thousandths of a degree, counterclockw
 | `can_turn(pose, turn)` | Whether a turn on the spot is clear all the way. |
 | `check_maneuver(pose, moves)` | `:clear`, `:start_blocked`, or `:blocked` with the index of the move. A move is `:drive(distance)`, `:turn(angle)` or `:curve(distance, angle)`, and a negative distance is in reverse. |
 | `turnaround(pose)` | Half a turn to a side that's clear, or none. |
-| `find_turnaround(pose, reach)` | The shortest straight drive, forward or back, after which it can turn around, or none. It only tries a stop every half cell, so it can pass over a place that's smaller than that. |
+| `find_turnaround(pose, reach)` | The shortest straight drive, forward or back, after which it can turn around, or none. It only tries a stop every half cell, so it can pass over a place that's smaller than that. If none of those works, it tries a drive of exactly the reach, forward and then in reverse. |
 | `find_turnaround(pose, reach, run_on)` | The same, with the drive made longer by `run_on`. See [Running on](#running-on). |
 | `turnaround_spots(pose, reach)` | The places nearby where it could turn around from that angle, nearest first. Some may be behind a wall, so these are for a route planner. |
 | `plan_turn(pose, facing, reach, most_drives, may_reverse)` | `:planned` with the drives and turns that leave it at the angle `facing`, `:start_blocked` or `:not_found`. See [Planning a turn](#planning-a-turn). |
@@ -230,9 +230,10 @@ These hold for every floor, chair and question, but they stop at the geometry. D
 - A turnaround from `find_turnaround`, with or without a run-on, is a drive within reach and a half turn that `check_maneuver` approves. That approval is checked on every call that gives a drive.
 - Its turn is the one that `turnaround` gives where the drive ends, with x and y rounded down to whole millimeters. A millimeter away there may be no room, even with a run-on.
 - A chair that can turn around where it stands gets a drive of 0.
+- There's a turnaround whenever a drive of exactly the reach, either way, and `turnaround`'s turn at its end are approved.
 - There's a turnaround with a run-on exactly when there's one without. Its drive goes the same way, is no shorter, and is longer by at most the run-on. A run-on of 0 changes nothing.
 - A drive that isn't 0 gets the whole run-on, up to the reach, whenever the longer drive and `turnaround`'s turn at its end are approved.
-- `find_turnaround` checks at most 128 maneuvers, however long its reach, and at most 31 more for a run-on.
+- `find_turnaround` checks at most 130 maneuvers, however long its reach, and at most 31 more for a run-on.
 - `turnaround_spots` lists every cell's middle that's within reach and where the chair can turn around from the pose's angle, and no spot where it can't or that's out of reach. The nearest come first, and none is listed twice.
 
 **Planning a turn.** Every plan is checked before it's returned, and one that fails is passed over. So the first three of these are checked on every call, and it's proved that no plan gets past the check.
@@ -256,7 +257,7 @@ Making a map isn't proved not to panic. Many of its indexes and sums are only ch
 - **That the footprints are right.** They have to cover the outline and its margin and little else, to include the core, and to be left empty only if the floor is too small. Random chairs on random floors are compared with separate, plain geometry, both for poses that are wrongly approved and for ones that are refused with room to spare. The quick sweep's squares are compared with drawing the outline at every angle.
 - **Where a drive or a curve goes.** Its boxes, its headings and its end are compared with plain geometry, as are the estimate's bounds on its own errors. Whole maneuvers are compared with a plain version that samples each path closely.
 - **That a maneuver isn't refused without cause,** once the chair has left its spot, and that the quick estimate gives the verdict of following every piece.
-- **That `find_turnaround` finds the nearest stop that works,** against trying every stop, and that it's quick in a large hall that it can't get into. It gives up on a direction after 64 refused drives. Its claims alone would let it give none whenever the chair has to move.
+- **That `find_turnaround` finds the nearest stop that works,** against trying every stop, and that it's quick in a large hall that it can't get into. It gives up on a direction after 64 refused drives. Its claims alone would let it try no drive but one of exactly the reach. That `turnaround` has a turn at the end of any drive after which `check_maneuver` approves half a turn is also only tested.
 - **That a run-on that doesn't fit is halved,** against a plain version. Its claims alone would let it be dropped.
 - **That `plan_turn` misses no roomy plan,** and is within the slack of the shortest. It's compared with random roomy plans, on floors that fit nothing more and among obstacles, and with trying every plan of up to two drives in whole cells. Its claims alone would let it find nothing but turns on the spot and straight turnarounds.
 - **That a wider margin makes up for drives that are off.** It's tried on floors that fit nothing more than the moves, and with plans and turnarounds among obstacles.

@@ -89,21 +89,21 @@ pub fn TurnMap.find_turnaround(self, start: Pose, reach: Reach, run_on: Reach = 
   }
 
   // A check can take as long as its drive is, so a longer reach mustn't make for more of them.
-  claim TurnMap.check_maneuver.calls.size <= 128 + (if run_on == 0 { 0 } else { 31 })
+  claim TurnMap.check_maneuver.calls.size <= 130 + (if run_on == 0 { 0 } else { 31 })
 
   nearest = try @nearest_turnaround(start, reach)
   if run_on == 0 or nearest.distance == 0 { return nearest }
   line = Line.from(start)
   wanted = min(run_on, reach - nearest.distance.abs())
   for halvings in 0..31 {
+    // The whole run-on is tried first. Saying so here keeps the proof quick.
+    invariant halvings == 0
+      or @turnaround_at(start, nearest.distance + wanted * nearest.distance.sign()) is none
+
     extra = wanted >> halvings
     if extra == 0 { break }
     distance = nearest.distance + extra * nearest.distance.sign()
-    (column, row) = @cell_along(line, distance)
-    turn = clear_half_turn(@headings_in_cell(column, row), start.angle) else continue
-    if @check_maneuver(start, [:drive(distance), :turn(turn)]) is :clear {
-      return Turnaround { distance, turn }
-    }
+    if @try_stop(start, line, distance) is some(found) { return found }
   }
 
   nearest
@@ -118,24 +118,20 @@ pub proof fn run_on_takes_nothing_away(map: TurnMap, start: Pose, reach: Reach, 
 }
 
 // Tries a stop every half cell, and prefers to go forward. It gives up on a way whose drives are
-// refused again and again.
+// refused again and again. Even then, it ends by trying a drive of just the reach each way.
 fn TurnMap.nearest_turnaround(self, start: Pose, reach: Reach) -> Turnaround? {
   claim never panics
   claim terminates
   claim if result is some(found) {
-    found.distance.abs() <= reach
-      and found.turn.abs() == 180_000
-      and @check_maneuver(start, [:drive(found.distance), :turn(found.turn)]) is :clear
-  }
-
-  // This is `turnaround`'s turn, but naming that here stops callers' releases (test/caller.sh).
-  claim if result is some(found) {
-    end = start.driven(found.distance)
-    @can_turn(end, found.turn) and (found.turn == half_turn or not @can_turn(end, half_turn))
+    found.distance.abs() <= reach and @turnaround_at(start, found.distance) == found
   }
 
   claim if @turnaround(start) is some(turn) { result == Turnaround { distance: 0, turn } }
-  claim TurnMap.check_maneuver.calls.size <= 128
+  claim if result is none {
+    every distance in [reach, -reach] { @turnaround_at(start, distance) is none }
+  }
+
+  claim TurnMap.check_maneuver.calls.size <= 130
 
   if not @is_clear(start) { return none }
   if @turnaround(start) is some(turn) {
@@ -193,7 +189,32 @@ fn TurnMap.nearest_turnaround(self, start: Pose, reach: Reach) -> Turnaround? {
     }
   }
 
-  none
+  if reach == 0 { return none }
+  @try_stop(start, line, reach) else @try_stop(start, line, -reach)
+}
+
+// The turnaround whose drive is just this long, if the chair can make it. The turn is
+// `turnaround`'s, but naming that in `nearest_turnaround`'s claims stops callers' releases
+// (test/caller.sh).
+spec fn TurnMap.turnaround_at(self, start: Pose, distance: Distance) -> Turnaround? {
+  end = start.driven(distance)
+  turn: Turn = if @can_turn(end, half_turn) { half_turn } else { -half_turn }
+  if @can_turn(end, turn) and @check_maneuver(start, [:drive(distance), :turn(turn)]) is :clear {
+    Turnaround { distance, turn }
+  } else {
+    none
+  }
+}
+
+inline fn TurnMap.try_stop(self, start: Pose, line: Line, distance: Distance) -> Turnaround? {
+  claim if distance != 0 and identical(line, Line.from(start)) {
+    result == @turnaround_at(start, distance)
+  }
+
+  (column, row) = @cell_along(line, distance)
+  turn = try clear_half_turn(@headings_in_cell(column, row), start.angle)
+  if @check_maneuver(start, [:drive(distance), :turn(turn)]) is not :clear { return none }
+  Turnaround { distance, turn }
 }
 
 // The bits of the headings that half a turn passes through, to each side.

@@ -573,7 +573,11 @@ test "the way out of a corridor is forward or in reverse, whichever leads to the
   }
 
   expect map.find_turnaround(start, length) == found
-  expect map.find_turnaround(start, length - 1) is none
+  for reach in length - 12..length {
+    expect map.find_turnaround(start, reach)
+      == map.turnaround(Pose { ..start, x: 2_000 + reach })
+        .map(turn => { Turnaround { distance: reach * way, turn } })
+  }
 }
 
 test "a drive of just the reach counts as a stop, where no nearer one works" {
