@@ -1,7 +1,7 @@
 # Notes
 
 ## Open questions
-- What should a run-on do where the longer drive is blocked, or ends with no room to turn, as past a side opening? The ticket doesn't say. Rules 4 and 5 forbid that drive, and rule 12 forbids giving none. So the extra length is halved until it works, down to nothing. Going as far as there's room was the other choice, but a chair that stopped a little late would then always be refused its turn.
+None.
 
 ## Rules that must always hold
 1. If I'm told that a heading is clear, no part of my chair or its margin is on a blocked cell, an unknown cell or anything past the floor's edge.
@@ -27,7 +27,7 @@
 - A point on the line between two cells belongs to the one with the higher column or row.
 - If both sides are clear for turning around, the left is chosen. If forward and reverse are equally far, forward is.
 - `find_turnaround` gives up on a direction once the drives to 64 stops with room to turn have been refused. That only happens past a place where the path comes within half a cell of a pose that isn't clear. It still tries the drive of exactly the reach.
-- A turnaround with a run-on has to take about as long to find as one without.
+- A turnaround with a run-on of up to 200 mm has to take about as long to find as one without.
 - `turnaround_spots` lists spots that are equally far in order of row, and then of column.
 - A map doesn't follow later changes to its floor, and can't be saved. It's made again from the floor and the chair.
 - Of plans with as many drives and the same distance, the one that's given isn't always the one with the fewest or smallest turns. A plan may swing a little to one side to save a few millimeters.
