@@ -1,0 +1,91 @@
+// Plans turns among posts, where the chair can go far and turn a lot but never quite enough, and
+// checks that the answers come within a tenth of a second on a busy machine.
+
+import turnroom { Chair, Corner, Floor, Pose, TurnMap, TurnPlan }
+
+// Makes a floor that's 9 m square, with a post at its middle and at every sum of two spacings.
+fn posts(along: (Int, Int), across: (Int, Int)) -> Floor {
+  var floor = Floor(360, 360, 25)
+  floor.fill(0, 0, 360, 360, :free)
+  for i in -30..=30 {
+    for j in -30..=30 {
+      (x, y) = (4_500 + along.0 * i + across.0 * j, 4_500 + along.1 * i + across.1 * j)
+      if 0 <= x < 9_000 and 0 <= y < 9_000 { floor.set(x / 25, y / 25, :blocked) }
+    }
+  }
+
+  floor
+}
+
+fn mirrored(left_half: [(Int, Int)], margin: Int) -> Chair {
+  points = left_half + left_half.reversed().map(((forward, left)) => (forward, -left))
+  Chair(
+    points.map(((forward, left)) => Corner { forward: i16(forward), left: i16(left) }),
+    u16(margin),
+  )
+}
+
+data Question { name: Text, map: TurnMap, start: Pose, facing: Int }
+
+fn Question.ask(self) -> (TurnPlan, Duration) {
+  before = Clock.monotonic()
+  plan = @map.plan_turn(@start, @facing, 3_000, 6, true)
+  (plan, Clock.monotonic() - before)
+}
+
+// Times work that takes a tenth of a second on README.md's server when that's busy. Unlike the
+// clock, this is no easier to beat when the machine is quiet, and no harder when it's overloaded.
+fn yardstick(map: TurnMap) -> Duration {
+  before = Clock.monotonic()
+  var count = 0
+  for angle in 0..360_000 by 4_000 {
+    for cell in 0..360 * 360 {
+      count += Int(map.can_turn(Pose { x: cell % 360 * 25, y: cell / 360 * 25, angle }, 9_000))
+    }
+  }
+
+  if count == 0 { panic("the chair can turn somewhere") }
+  Clock.monotonic() - before
+}
+
+fn Question.expect_within(self, tries: Int, limit: fn() -> Duration) {
+  for _ in 0..tries {
+    (_, elapsed) = @ask()
+    allowed = limit()
+    Console.print("{@name}: {elapsed.ms()} ms of {allowed.ms()}")
+    if elapsed <= allowed { return }
+  }
+
+  panic("{@name} took too long")
+}
+
+fn main() {
+  questions = [
+    Question {
+      name: "a wide seat",
+      map: TurnMap(
+        posts((742, -894), (89, 1_346)),
+        mirrored([(1_100, 100), (200, 100), (200, 350), (-500, 350)], 0),
+      ),
+      start: Pose { x: 4_638, y: 4_967, angle: 303_067 },
+      facing: 120_115,
+    },
+    Question {
+      name: "a narrow seat",
+      map: TurnMap(
+        posts((925, -339), (20, 1_006)),
+        mirrored([(1_100, 100), (100, 100), (100, 280), (-500, 280)], 10),
+      ),
+      start: Pose { x: 4_784, y: 4_116, angle: 169_258 },
+      facing: 349_258,
+    },
+  ]
+
+  for question in questions {
+    if question.ask().0 != :not_found { panic("{question.name} has no plan") }
+    question.expect_within(10, () => yardstick(questions[0].map))
+
+    // So many tries outlast the other scripts, which run alongside this one.
+    question.expect_within(1_000, () => 100ms)
+  }
+}
