@@ -1,7 +1,8 @@
 // Plans turns among posts, where the chair can go far and turn a lot but never quite enough, and
 // checks that the answers come within a tenth of a second on a busy machine.
 
-import turnroom { Chair, Corner, Floor, Pose, TurnMap, TurnPlan }
+import random
+import turnroom { Chair, Corner, Floor, Pose, TurnMap, TurnPlan, full_turn }
 
 // Makes a floor that's 9 m square, with a post at its middle and at every sum of two spacings.
 fn posts(along: (Int, Int), across: (Int, Int)) -> Floor {
@@ -33,7 +34,7 @@ fn Question.ask(self) -> (TurnPlan, Duration) {
   (plan, Clock.monotonic() - before)
 }
 
-// Times work that takes a tenth of a second on README.md's server when that's busy. Unlike the
+// Times work that takes about a tenth of a second on README.md's server when it's busy. Unlike the
 // clock, this is no easier to beat when the machine is quiet, and no harder when it's overloaded.
 fn yardstick(map: TurnMap) -> Duration {
   before = Clock.monotonic()
@@ -57,6 +58,16 @@ fn Question.expect_within(self, tries: Int, limit: fn() -> Duration) {
   }
 
   panic("{@name} took too long")
+}
+
+// Makes a field of posts, and a chair that's 1.6 m long and has a narrow leg rest.
+fn random_map(edit rng: random.Rng) -> TurnMap {
+  along = (rng.between(600, 1_100), rng.between(-900, 900))
+  across = (rng.between(-300, 300), rng.between(900, 1_400))
+  (front, rest_side) = (rng.between(800, 1_100), rng.between(60, 160))
+  (seat, seat_side) = (rng.between(50, 300), rng.between(250, 350))
+  left_half = [(front, rest_side), (seat, rest_side), (seat, seat_side), (front - 1_600, seat_side)]
+  TurnMap(posts(along, across), mirrored(left_half, 10 * rng.below(4)))
 }
 
 fn main() {
@@ -87,5 +98,21 @@ fn main() {
 
     // So many tries outlast the other scripts, which run alongside this one.
     question.expect_within(1_000, () => 100ms)
+  }
+
+  for seed in 0..300 {
+    var rng = random.new(seed)
+    start = Pose { x: 0, y: 0, angle: 0 }
+    var question = Question { name: "field {seed}", map: random_map(edit rng), start, facing: 0 }
+    for _ in 0..8 {
+      (x, y) = (rng.between(4_000, 5_000), rng.between(4_000, 5_000))
+      question.start = Pose { x, y, angle: rng.below(full_turn) }
+      question.facing = question.start.angle + rng.between(120_000, 240_000)
+
+      // Most are so quick that they needn't wait for the yardstick.
+      if question.ask().1 > 40ms {
+        question.expect_within(10, () => yardstick(questions[0].map))
+      }
+    }
   }
 }
