@@ -88,17 +88,17 @@ Drives and turns alternate, and none is zero. Each turn is less than a full one,
 
 So `:not_found` doesn't mean that there's no way, but it does mean that there's no *roomy* one. Let the slack be 50 mm or two cells, whichever is more. A plan is roomy if it has the slack to spare in reach, would be approved with the margin wider by the slack, and has every turn but the last end at the middle of a heading. If there's one, the answer has fewer drives, or as many and is longer by at most the slack for each. That's tested and not proved. In one long trial, on floors that were cut to fit one plan of two to six drives, none of 150,000 plans was missed, though a third of them had only half the slack in their margin.
 
-**How long it takes.** These times are for one core of the server below, with 25 mm cells, six drives and chairs from 1.05 to 1.6 m long. The first two rows are from bench/plans.stet, and the last two from test/plans.stet.
+**How long it takes.** These times are for one core of the server below, with 25 mm cells, six drives and chairs from 1.05 to 1.6 m long. They were taken while it was busy, and are about a third less when it's quiet. The first two rows are from bench/plans.stet, the third from test/posts.stet, and the last two from test/plans.stet.
 
 | | Reach | Time |
 |-|-|-|
-| A hallway that's too narrow, or nearly | 3 m | Typically 4 to 14 ms, and up to 30 ms |
-| A field of posts | 3 m | Typically under 0.1 ms, and up to 55 ms |
-| The slowest fields of posts that a search for them found | 3 m | 50 to 60 ms, or up to 95 ms when the server was busy |
+| A hallway that's too narrow, or nearly | 3 m | Typically 4 to 8 ms, and up to 25 ms |
+| A field of posts | 3 m | Typically under 0.1 ms, and up to 80 ms |
+| The same, for a 1.6 m chair with a narrow leg rest | 3 m | Typically 3 ms, and 70 to 90 ms for the slowest |
 | A hallway that's too narrow, 30 m long | Any | 40 ms |
-| The same, 1.6 km long | Any | 2 s, and 500 MB |
+| The same, 1.6 km long | Any | 2 s, and 520 MB |
 
-Time and memory go by the floor that the chair can get to before a plan is found. The slowest posts took 20 MB within 3 m. Spread over 100 m by 100 m, with the greatest reach, they took 7 s and 1.2 GB.
+At the server's very busiest, the slowest posts took up to 165 ms. Time and memory go by the floor that the chair can get to before a plan is found. The slowest posts took 25 MB within 3 m, and a program's first such plan spends about 20 ms more getting that memory. Spread over 100 m by 100 m, with the greatest reach, one of those fields took 3 s and 500 MB, and others have taken 1.2 GB.
 
 ## Drives that are off
 A plan's drives end at the very first place with room, so it may be refused if one is 1 mm short. No real chair drives that well, so **plan on a second map with a wider margin:**
@@ -263,4 +263,5 @@ Making a map isn't proved not to panic. Many of its indexes and sums are only ch
 - **That a wider margin makes up for drives that are off.** It's tried on floors that fit nothing more than the moves, and with plans and turnarounds among obstacles.
 - That each turn of a plan goes the shorter way that's clear. The function that chooses a way is proved to, but not that it's given the right cell.
 - That `turnaround` prefers the left, and that `find_turnaround` goes forward in a tie.
+- That a separate program can be released, and that the examples here print what's shown. test/caller.sh runs the examples, and proves a program that asks every question. slow/release.sh makes the releases, and has to be run by hand.
 - Reading drawings, refusing bad outlines, and the figures from `usage()`.

@@ -173,10 +173,12 @@ pub fn Headings.can_turn(self, angle: Int, turn: Int) -> Bool {
 }
 
 // Returns the headings that the chair can turn to from one, on the spot.
-pub fn Headings.arc_around(self, heading: Heading) -> Headings {
-  (leftward, rightward) = (@count_leftward(heading), @count_rightward(heading))
-  if leftward == 0 or rightward == 0 { return Headings { bits: 0 } }
-  Headings { bits: arc_bits((heading + 65 - rightward) % 64, leftward + rightward - 2) }
+pub inline fn Headings.arc_around(self, heading: Heading) -> Headings {
+  // Once the heading is bit 0, its arc is the ones at the two ends of the word.
+  turned = @bits.rotate_right(heading)
+  leftward = turned & ~(turned +% 1)
+  rightward = ~(u64.max_value() >> (~turned | 1).leading_zeros())
+  Headings { bits: if @has(heading) { (leftward | rightward).rotate_left(heading) } else { 0 } }
 }
 
 // Returns the bits of a heading and of some more to its left. After 63 more, that's all of them.

@@ -6,23 +6,27 @@ part of turnroom
 const finest_step = 25
 
 // The line points the way that the chair moves, which is opposite to `angle` in reverse. `tip` is
-// where the pieces so far add up to, and is in `cell`.
+// where the pieces so far add up to, and is in `cell`. A search has thousands of rays at once, so
+// their numbers are narrow.
 data Ray {
   line: Line,
   tip: Vector,
-  cell: (Int, Int),
-  angle: Angle,
-  heading: Heading,
+  cell: Square,
+  angle: SmallAngle,
+  length: SmallLength = 0,
+  heading: SmallHeading,
   is_reverse: Bool = false,
-  length: Reach = 0,
 }
 
-// Where a ray has got to, and the headings that are clear there.
-data Arrival { at: Vector, clear: Headings }
+type SmallAngle = u32 where it < full_turn
+type SmallLength = u32 where it < 1 << 31
 
-inline fn TurnMap.ray_from(self, start: Vector, angle: Angle, ahead: Vector) -> Ray {
-  heading = headings.heading_of(angle)
-  Ray { line: Line { start, ahead }, tip: start, cell: @cell_under(start), angle, heading }
+// Where a ray has got to, and the headings that are clear there.
+data Arrival { at: Vector, site: Site, clear: Headings }
+
+inline fn Ray.new(start: Vector, cell: Square, angle: Angle, ahead: Vector) -> Ray {
+  heading = u8(headings.heading_of(angle))
+  Ray { line: Line { start, ahead }, tip: start, cell, angle: u32(angle), heading }
 }
 
 // The ray mustn't have taken a step yet.
@@ -31,43 +35,74 @@ inline fn Ray.reversed(self) -> Ray {
 }
 
 inline fn Ray.leg(self) -> Leg {
-  Leg { angle: @angle, distance: if @is_reverse { -@length } else { @length } }
+  Leg { angle: @angle, distance: if @is_reverse { -Int(@length) } else { Int(@length) } }
 }
 
 inline fn Vector.times(self, factor: F64) -> Vector { Vector { x: factor * @x, y: factor * @y } }
 
-inline fn TurnMap.cell_under(self, at: Vector) -> (Int, Int) { (@cell_of(at.x), @cell_of(at.y)) }
-
-inline fn TurnMap.cells_in_step(self) -> Int {
-  if @cell_size > finest_step / 2 { 1 } else { finest_step / @cell_size }
+// This is the cell that `cell_of` gives, since dividing by a whole number never rounds up to one.
+inline fn TurnMap.cell_under(self, at: Vector) -> Square {
+  (columns, rows) = (at.x / F64(@cell_size), at.y / F64(@cell_size))
+  Square {
+    column: i32(columns.floor().to_int_clamped(-1, 65_535)),
+    row: i32(rows.floor().to_int_clamped(-1, 65_535)),
+  }
 }
 
+inline fn TurnMap.is_step_one_cell(self) -> Bool { @cell_size > finest_step / 2 }
+
+inline fn TurnMap.cells_in_step(self) -> Int {
+  if @is_step_one_cell() { 1 } else { finest_step / @cell_size }
+}
+
+inline fn TurnMap.piece_of(self, ray: Ray) -> Vector { ray.line.ahead.times(F64(@cell_size) / 2.0) }
+
 // Adds a step to a ray. Returns none if that drive or every longer one would be refused.
+inline fn TurnMap.extend(self, edit ray: Ray, step: CellSize, edit seen: Visited) -> Arrival? {
+  ray.length = try SmallLength.of(ray.length + u32(step))
+  at = ray.line.start.plus(ray.line.ahead.times(F64(ray.length)))
+  site = seen.site_of(at.x, at.y)
+
+  // Most steps needn't be followed. The tip drifts from `at` by far less than a grain, so away from
+  // an edge they're in one cell, and the step's pieces are in the box between that and the last.
+  if @is_step_one_cell() and not site.is_near_edge {
+    (clear, beside) =
+      seen.clear_for_step(ray.cell, site, (column, row) => @headings_in_cell(column, row))
+    if not clear.has(ray.heading) { return none }
+    if beside.has(ray.heading) {
+      piece = @piece_of(ray)
+      (ray.tip, ray.cell) = (ray.tip.plus(piece).plus(piece), site.square)
+      return Arrival { at, site, clear }
+    }
+  }
+
+  Arrival { at, site, clear: try @follow_step(edit ray, at) }
+}
+
+// Moves a ray's tip a step, piece by piece, and returns the headings that are clear at its end.
 //
 // `follow_maneuver` cuts any drive of whole cells into the same pieces, so only the new ones have
 // to be looked at. The sums here are the same as there, down to their rounding.
-inline fn TurnMap.extend(self, edit ray: Ray) -> Arrival? {
-  cells = @cells_in_step()
-  ray.length = try Reach.of(ray.length + cells * @cell_size)
+simd fn TurnMap.follow_step(self, edit ray: Ray, at: Vector) -> Headings? {
+  hint.no_inline()
   heading = ray.heading
-  piece = ray.line.ahead.times(F64(@cell_size) / 2.0)
+  piece = @piece_of(ray)
   var clear = Headings { bits: 0 }, before = ray.tip
-  for _ in 0..2 * cells {
+  for _ in 0..2 * @cells_in_step() {
     (before, ray.tip) = (ray.tip, ray.tip.plus(piece))
-    (column, row) = @cell_under(ray.tip)
-    clear = @headings_in_cell(column, row)
+    cell = @cell_under(ray.tip)
+    clear = @headings_in_cell(cell.column, cell.row)
     if not clear.has(heading) { return none }
-    is_diagonal = (column != ray.cell.0) & (row != ray.cell.1)
+    is_diagonal = (cell.column != ray.cell.column) & (cell.row != ray.cell.row)
     if is_diagonal and not @headings_between(before, ray.tip, 0.0).has(heading) { return none }
-    ray.cell = (column, row)
+    ray.cell = cell
   }
 
   // A drive's last piece goes to its true end, which rounding can put in another cell.
-  at = ray.line.start.plus(ray.line.ahead.times(F64(ray.length)))
   if @cell_under(at) != ray.cell {
     if not @headings_between(before, at, 0.0).has(heading) { return none }
     clear = @headings_under(at)
   }
 
-  Arrival { at, clear }
+  clear
 }

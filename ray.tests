@@ -1,5 +1,5 @@
 import random
-import ./samples { of_any_size, packed }
+import ./samples { of_any_size, packed, rounded }
 
 // A zigzag from a cell's edge comes back to it within rounding, which is the hardest case.
 test "a ray goes just as far as its drives are approved" (seed: u32) {
@@ -9,6 +9,7 @@ test "a ray goes just as far as its drives are approved" (seed: u32) {
   for _ in 0..300 { cells[rng.below(cells.size)] = 0 }
   map = TurnMap.of_cells(size, packed(cells, 90))
   step = size * max(25 / size, 1)
+  var seen = Visited.new(step)
   for _ in 0..300 {
     heading = rng.below(64)
     angle = if rng.chance(0.8) { heading * heading_step } else { rng.below(full_turn) }
@@ -19,10 +20,10 @@ test "a ray goes just as far as its drives are approved" (seed: u32) {
     ahead = direction(F64(angle))
     expect heading_directions[heading] == direction(F64(heading * heading_step))
 
-    var ray = map.ray_from(pose.at, angle, ahead), distance = 0
+    var ray = Ray.new(pose.at, map.cell_under(pose.at), angle, ahead), distance = 0
     way = [-step, step][rng.below(2)]
     if way < 0 { ray = ray.reversed() }
-    while map.extend(edit ray) is some(arrival) {
+    while map.extend(edit ray, step, edit seen) is some(arrival) {
       distance += way
       expect ray.leg() == Leg { angle, distance }
       expect map.check_maneuver(start, zig + [:drive(distance)]) == :clear
@@ -34,4 +35,26 @@ test "a ray goes just as far as its drives are approved" (seed: u32) {
       map.check_maneuver(start, zig + [:drive(distance + more * way)]) == :blocked(2)
     })
   }
+}
+
+test "a ray's cell is a maneuver's, even just short of an edge" (size: CellSize, cell: u16) {
+  map = TurnMap.of_cells(size, packed([0], 1))
+  edge = F64(max(Int(cell), 1) * size)
+  for x in [edge, F64.from_bits(edge.bits() - 1), 0.0, -1e-30] {
+    expect map.cell_under(Vector { x, y: x })
+      == Square { column: i32(map.cell_of(x)), row: i32(map.cell_of(x)) }
+  }
+}
+
+test "along the longest floor, a ray's tip stays far less than a grain from its end" (seed: u32) {
+  var rng = random.new(seed)
+  size = of_any_size(edit rng, 13, 65_535)
+  ahead = direction(F64(rng.below(90_001)))
+  piece = ahead.times(F64(size) / 2.0)
+  start = Vector { x: rng.float() * F64(size), y: rng.float() * F64(size) }
+  cells = rounded(65_534.0 / max(ahead.x, ahead.y))
+  var tip = start
+  for _ in 0..2 * cells { tip = tip.plus(piece) }
+  at = start.plus(ahead.times(F64(cells * size)))
+  expect (tip.x - at.x).hypot(tip.y - at.y) < F64(size) / 4_096.0 / 100.0
 }

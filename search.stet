@@ -14,7 +14,7 @@ data Stop { at: Vector, from: Size, leg: Leg, steps: Size, headings: u64 }
 // A ray that set out from a stop. One that isn't at the middle of a heading has no slot.
 data Probe { ray: Ray, from: Size, slot: Slot? }
 
-type Search { request: Request, goal: Heading, visited: Visited, stops: List<Stop> }
+type Search { request: Request, goal: Heading, step: CellSize, visited: Visited, stops: List<Stop> }
   claim every stop in @stops { stop.from < @stops.size }
 
 // What became of a probe's next step.
@@ -34,17 +34,19 @@ fn TurnMap.search(self, request: Request) -> List<Move>? {
   start = ExactPose.of(request.start)
   around = @headings_under(start.at).arc_around(headings.heading_of(start.angle))
   leg = Leg { angle: start.angle, distance: 0 }
+  step = @cells_in_step() * @cell_size
   var search = Search {
     request,
     goal: headings.heading_of(request.facing),
-    visited: Visited.new(@cells_in_step() * @cell_size),
+    step,
+    visited: Visited.new(step),
     stops: [Stop { at: start.at, from: 0, leg, steps: 0, headings: around.bits }],
   }
 
   // The first drive needs no turn before it, so it may be at any angle.
   var probes = List<Probe>()
   if start.angle % heading_step != 0 {
-    ray = @ray_from(start.at, start.angle, direction(F64(start.angle)))
+    ray = Ray.new(start.at, @cell_under(start.at), start.angle, direction(F64(start.angle)))
     request.add_probes(edit probes, Probe { ray, from: 0, slot: none })
   }
 
@@ -109,12 +111,11 @@ inline fn Search.advance(
   claim never panics
   claim terminates
 
-  Arrival { at, clear } = map.extend(edit probe.ray) else return :ended
+  Arrival { at, site, clear } = map.extend(edit probe.ray, @step, edit @visited) else return :ended
   if not @request.is_in_reach(at) { return :ended }
   around = clear.arc_around(probe.ray.heading)
   if around.has(@goal) { return :at_goal }
 
-  site = @visited.site_of(at.x, at.y)
   var wanted = around.bits
   if edit probe.slot is some(slot) {
     slot.step(probe.ray.is_reverse)
@@ -133,7 +134,7 @@ inline fn Search.advance(
   :going
 }
 
-fn Search.set_out_from(edit self, map: TurnMap, from: Size, edit probes: List<Probe>) {
+inline fn Search.set_out_from(edit self, map: TurnMap, from: Size, edit probes: List<Probe>) {
   proved require from < @stops.size, every probe in probes { probe.from < @stops.size }
   claim every probe in probes { probe.from < @stops.size }
   claim @stops.size == old @stops.size and @request == old @request
@@ -142,13 +143,14 @@ fn Search.set_out_from(edit self, map: TurnMap, from: Size, edit probes: List<Pr
 
   at = @stops[from].at
   site = @visited.site_of(at.x, at.y)
+  cell = map.cell_under(at)
   var left = @stops[from].headings
   while left != 0 {
     heading = left.trailing_zeros()
     left &= left - 1
     slot = @visited.slot_of(at.x, at.y, heading)
     if @visited.add_drive(site, slot) {
-      ray = map.ray_from(at, heading * heading_step, heading_directions[heading])
+      ray = Ray.new(at, cell, heading * heading_step, heading_directions[heading])
       @request.add_probes(edit probes, Probe { ray, from, slot })
     }
   }
@@ -168,6 +170,7 @@ fn Search.plan_ending_with(self, map: TurnMap, last: Probe) -> List<Move>? {
   claim never panics
   claim terminates
 
+  hint.no_inline()
   var legs: List<Leg> = [last.ray.leg()], stop = last.from
   for _ in 1..@request.most_drives {
     if stop == 0 { break }

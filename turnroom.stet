@@ -9,6 +9,7 @@ part maneuver, follow, turnaround, spots, plan, ray, search
 part estimate, estimate/lanes, estimate/path, estimate/stretches, estimate/pieces
 part proofs/estimate, proofs/spots
 
+import hint
 import math { pi }
 import cpu/simd
 import cpu/simd512
@@ -22,7 +23,7 @@ import ./runs
 import ./set_bits { add_set_bits, has_added, is_set }
 import ./spot_order { Rank, Ranks, Spot, sort_spots }
 import ./tile { Item, has_all }
-import ./visited { Slot, Visited }
+import ./visited { Site, Slot, SmallHeading, Square, Visited }
 
 pub type Chair = chair.Chair
 pub type Corner = chair.Corner

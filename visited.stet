@@ -1,10 +1,12 @@
 // Remembers where a search has stopped and driven, so that it goes over the same ground only once.
+// Beside that it keeps the headings of the cells there, which are quicker to read than the map's.
 //
 // Memory is only taken for the plots of floor that the search gets to.
 
+import hint
 import math { tau }
 import ./floor { CellSize }
-import ./headings { Heading, heading_count }
+import ./headings { Heading, Headings, heading_count }
 
 // Stops count as the same if they're in one spot, which is a small square. Drives at one heading
 // count as the same where they're in one slot, which is a step's length of a narrow lane.
@@ -21,41 +23,112 @@ const directions: List<(F64, F64)> = List.filled_by(heading_count, heading => {
   (radians.cos(), radians.sin())
 })
 
-// Each spot has a bit for each heading, and each row of slots has one for each lane.
-data Plot { spots: [u64; plot_spots * plot_spots], slots: [[u64; 32]; heading_count] }
+// A point is placed to within a grain.
+const grains_per_step = 4_096
+const grains_per_spot = grains_per_step / spots_per_step
 
-pub type Visited { steps_per_millimeter: F64, plots: Map<u64, Box<Plot>> = Map() }
+// Each spot has a bit for each heading, and each row of slots has one for each lane. `squares`
+// keeps the clear headings of the plot's squares and of those around it, which are also told apart
+// by their lowest bits. One that hasn't been looked up yet has none.
+data Plot {
+  squares: [[u64; 16]; 16] = [[0; 16]; 16],
+  spots: [u64; plot_spots * plot_spots] = [0; plot_spots * plot_spots],
+  slots: [[u64; 32]; heading_count] = [[0; 32]; heading_count],
+}
 
-// Where a point's records are.
-pub data Site { plot: Size, spot: Size }
+// A plot that was used lately. It's much quicker to find one here than in a Map.
+data Recent { key: u64 = u64.max_value(), plot: Size = 0 }
+const recent_side = 16
+const recent_count = recent_side * recent_side
 
-pub data Slot { heading: Heading, lane: u8, row: u8 }
+pub type Visited {
+  steps_per_millimeter: F64,
+  plots: List<Box<Plot>> = [],
+  plots_by_key: Map<u64, Size> = Map(),
+  recent: [Recent; recent_count] = [Recent {}; recent_count],
+}
+  claim every _, plot in @plots_by_key { plot < @plots.size }
+  claim every entry in @recent { entry.key == u64.max_value() or entry.plot < @plots.size }
+
+// A square of floor that's a step long each way.
+pub data Square { column: i32, row: i32 }
+
+// Where a point's records are. With `is_near_edge`, it's within a grain of its square's edge.
+pub data Site { plot: Size, spot: Size, square: Square, is_near_edge: Bool }
+
+pub data Slot { heading: SmallHeading, lane: u8, row: u8 }
+pub type SmallHeading = u8 where it < heading_count
 
 // The step is in millimeters.
 pub fn Visited.new(step: CellSize) -> Visited { Visited { steps_per_millimeter: 1.0 / F64(step) } }
 
-// Rounds down a number of spots, lanes or steps. No floor is anywhere near this many across.
+// Rounds down a number of lanes or steps. No floor is anywhere near this many across.
 inline fn whole(number: F64) -> Int { number.floor().to_int_clamped(-(1 << 30), 1 << 30) }
 
+// A position that's off every floor is put on the edge of the largest.
+inline fn Visited.grain_of(self, position: F64) -> u32 {
+  grains = position * (@steps_per_millimeter * F64(grains_per_step))
+  u32(grains.to_int_clamped(0, 65_535 * grains_per_step))
+}
+
 pub inline fn Visited.site_of(edit self, x: F64, y: F64) -> Site {
-  scale = @steps_per_millimeter * F64(spots_per_step)
-  (column, row) = (u32.wrap(whole(x * scale)), u32.wrap(whole(y * scale)))
-  key = (u64(row / plot_spots) << 32) | u64(column / plot_spots)
+  (across, up) = (@grain_of(x), @grain_of(y))
+  (column, row) = (across / grains_per_spot, up / grains_per_spot)
+
+  // With these keys, the plots of any 16 by 16 have their own places in `recent`.
+  key = u64(row / plot_spots) * ((1 << 16) + recent_side) + u64(column / plot_spots)
+  place = key % recent_count
+  if @recent[place].key != key {
+    hint.cold_path()
+    plot = @plots_by_key.get(key) else @add_plot(key)
+    @recent[place] = Recent { key, plot }
+  }
+
   Site {
-    plot: @plots.position(key) else @add_plot(key),
+    plot: @recent[place].plot,
     spot: row % plot_spots * plot_spots + column % plot_spots,
+    square: Square { column: i32(across / grains_per_step), row: i32(up / grains_per_step) },
+    is_near_edge: min((across + 1) % grains_per_step, (up + 1) % grains_per_step) < 2,
   }
 }
 
 fn Visited.add_plot(edit self, key: u64) -> Size {
-  plot = Plot { spots: [0; plot_spots * plot_spots], slots: [[0; 32]; heading_count] }
-  @plots.position_or_insert(key, Box.of(plot))
+  hint.no_inline()
+  plot = @plots.size
+  @plots.push(Box.of(Plot {}))
+  @plots_by_key[key] = plot
+  plot
+}
+
+// For a step to a site from a square that touches it, returns the headings that are clear in the
+// site's square, and those that are clear in both of the other corners of the box around the two.
+// `look_up` is asked about each square that the plot doesn't know yet.
+pub inline fn Visited.clear_for_step(
+  edit self,
+  from: Square,
+  site: Site,
+  look_up: fn(i32, i32) -> Headings,
+) -> (Headings, Headings) {
+  edit squares = @plots[site.plot].squares
+  to = site.square
+  var bits = [u64(0); 3]
+  for i, (column, row) in [(to.column, to.row), (from.column, to.row), (to.column, from.row)] {
+    edit known = squares[row & 15][column & 15]
+    if known == 0 {
+      hint.cold_path()
+      known = look_up(column, row).bits
+    }
+
+    bits[i] = known
+  }
+
+  (Headings { bits: bits[0] }, Headings { bits: bits[1] & bits[2] })
 }
 
 // Records a stop at which the chair can turn to some headings, and returns those that are new
 // there.
 pub inline fn Visited.add_stop(edit self, site: Site, headings: u64) -> u64 {
-  edit known = @plots.value_at(site.plot).spots[site.spot]
+  edit known = @plots[site.plot].spots[site.spot]
   added = headings & ~known
   known |= headings
   added
@@ -63,7 +136,7 @@ pub inline fn Visited.add_stop(edit self, site: Site, headings: u64) -> u64 {
 
 // Records a drive through a slot, and says whether it's the first.
 pub inline fn Visited.add_drive(edit self, site: Site, slot: Slot) -> Bool {
-  edit lanes = @plots.value_at(site.plot).slots[slot.heading][slot.row & 31]
+  edit lanes = @plots[site.plot].slots[slot.heading][slot.row & 31]
   bit = u64(1) << (slot.lane & 63)
   is_first = lanes & bit == 0
   lanes |= bit
@@ -74,7 +147,7 @@ pub inline fn Visited.slot_of(self, x: F64, y: F64, heading: Heading) -> Slot {
   (cos, sin) = directions[heading]
   lane = whole((y * cos - x * sin) * (@steps_per_millimeter * F64(lanes_per_step)))
   row = whole((x * cos + y * sin) * @steps_per_millimeter)
-  Slot { heading, lane: u8.wrap(lane), row: u8.wrap(row) }
+  Slot { heading: u8(heading), lane: u8.wrap(lane), row: u8.wrap(row) }
 }
 
 // Goes a step along the lane. Steps are counted and not measured, so that rounding can't put a

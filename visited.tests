@@ -41,3 +41,28 @@ test "a step along a lane leads to the slot that's measured there" (heading: Hea
   slot.step(way)
   expect slot == visited.slot_of(1_234.5 + distance * cos, 678.9 + distance * sin, heading)
 }
+
+test "a plot's records outlast its place among the recent ones" {
+  var visited = Visited.new(25)
+  for is_first in [true, false] {
+    for plot in 0..40 * 40 {
+      site = visited.site_of(F64(plot % 40) * 350.0 + 10.0, F64(plot / 40) * 350.0 + 10.0)
+      expect (visited.add_stop(site, 1) == 1) == is_first
+    }
+  }
+}
+
+test "a step gets the headings of its own squares, whatever was looked up before" (seed: u32) {
+  var rng = random.new(seed), visited = Visited.new(25)
+  squares = List.filled_by(42 * 42, _ => u64(rng.below(1 << 16) * rng.below(4)))
+  for _ in 0..2_000 {
+    (column, row) = (rng.between(1, 40), rng.between(1, 40))
+    (from_column, from_row) = (column + rng.between(-1, 1), row + rng.between(-1, 1))
+    site = visited.site_of(F64(25 * column + 12), F64(25 * row + 12))
+    from = Square { column: i32(from_column), row: i32(from_row) }
+    (clear, beside) =
+      visited.clear_for_step(from, site, (x, y) => Headings { bits: squares[42 * y + x] })
+    expect clear.bits == squares[42 * row + column]
+    expect beside.bits == squares[42 * row + from_column] & squares[42 * from_row + column]
+  }
+}
