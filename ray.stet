@@ -84,7 +84,6 @@ inline fn TurnMap.extend(self, edit ray: Ray, step: CellSize, edit seen: Visited
 // `follow_maneuver` cuts any drive of whole cells into the same pieces, so only the new ones have
 // to be looked at. The sums here are the same as there, down to their rounding.
 simd fn TurnMap.follow_step(self, edit ray: Ray, at: Vector) -> Headings? {
-  hint.no_inline()
   heading = ray.heading
   piece = @piece_of(ray)
   var clear = Headings { bits: 0 }, before = ray.tip

@@ -170,7 +170,6 @@ fn Search.plan_ending_with(self, map: TurnMap, last: Probe) -> List<Move>? {
   claim never panics
   claim terminates
 
-  hint.no_inline()
   var legs: List<Leg> = [last.ray.leg()], stop = last.from
   for _ in 1..@request.most_drives {
     if stop == 0 { break }

@@ -9,7 +9,6 @@ part maneuver, follow, turnaround, spots, plan, ray, search
 part estimate, estimate/lanes, estimate/path, estimate/stretches, estimate/pieces
 part proofs/estimate, proofs/spots
 
-import hint
 import math { pi }
 import cpu/simd
 import cpu/simd512

@@ -3,7 +3,6 @@
 //
 // Memory is only taken for the plots of floor that the search gets to.
 
-import hint
 import math { tau }
 import ./floor { CellSize }
 import ./headings { Heading, Headings, heading_count }
@@ -79,7 +78,6 @@ pub inline fn Visited.site_of(edit self, x: F64, y: F64) -> Site {
   key = u64(row / plot_spots) * ((1 << 16) + recent_side) + u64(column / plot_spots)
   place = key % recent_count
   if @recent[place].key != key {
-    hint.cold_path()
     plot = @plots_by_key.get(key) else @add_plot(key)
     @recent[place] = Recent { key, plot }
   }
@@ -93,7 +91,6 @@ pub inline fn Visited.site_of(edit self, x: F64, y: F64) -> Site {
 }
 
 fn Visited.add_plot(edit self, key: u64) -> Size {
-  hint.no_inline()
   plot = @plots.size
   @plots.push(Box.of(Plot {}))
   @plots_by_key[key] = plot
@@ -102,7 +99,7 @@ fn Visited.add_plot(edit self, key: u64) -> Size {
 
 // For a step to a site from a square that touches it, returns the headings that are clear in the
 // site's square, and those that are clear in both of the other corners of the box around the two.
-// `look_up` is asked about each square that the plot doesn't know yet.
+// `look_up` is asked about the three if the plot doesn't know them all yet.
 pub inline fn Visited.clear_for_step(
   edit self,
   from: Square,
@@ -111,15 +108,14 @@ pub inline fn Visited.clear_for_step(
 ) -> (Headings, Headings) {
   edit squares = @plots[site.plot].squares
   to = site.square
+  corners = [(to.column, to.row), (from.column, to.row), (to.column, from.row)]
   var bits = [u64(0); 3]
-  for i, (column, row) in [(to.column, to.row), (from.column, to.row), (to.column, from.row)] {
-    edit known = squares[row & 15][column & 15]
-    if known == 0 {
-      hint.cold_path()
-      known = look_up(column, row).bits
+  for i, (column, row) in corners { bits[i] = squares[row & 15][column & 15] }
+  if bits[0] == 0 or bits[1] == 0 or bits[2] == 0 {
+    for i, (column, row) in corners {
+      bits[i] = look_up(column, row).bits
+      squares[row & 15][column & 15] = bits[i]
     }
-
-    bits[i] = known
   }
 
   (Headings { bits: bits[0] }, Headings { bits: bits[1] & bits[2] })
