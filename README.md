@@ -88,7 +88,7 @@ Drives and turns alternate, and none is zero. Each turn is less than a full one,
 
 So `:not_found` doesn't mean that there's no way, but it does mean that there's no *roomy* one. Let the slack be 50 mm or two cells, whichever is more. A plan is roomy if it has the slack to spare in reach, would be approved with the margin wider by the slack, and has every turn but the last end at the middle of a heading. If there's one, the answer has fewer drives, or as many and is longer by at most the slack for each. That's tested and not proved. In one long trial, on floors that were cut to fit one plan of two to six drives, none of 150,000 plans was missed, though a third of them had only half the slack in their margin.
 
-**How long it takes.** These times are for one core of the server below, with 25 mm cells, six drives and chairs from 1.05 to 1.6 m long. They were taken while it was busy, and are about a third less when it's quiet. The first two rows are from bench/plans.stet, the third from test/posts.stet, and the last two from test/plans.stet.
+**How long it takes.** These times are for one core of the server below, with 25 mm cells, six drives and chairs from 1.05 to 1.6 m long. They were taken while it was busy, and are about a third less when it's quiet. The first two rows are from bench/plans.stet, the third from bench/posts.stet, and the last two from test/plans.stet.
 
 | | Reach | Time |
 |-|-|-|

@@ -1,5 +1,5 @@
 // Plans turns among posts, where the chair can go far and turn a lot but never quite enough, and
-// checks that the answers come within a tenth of a second on a busy machine.
+// checks that the answers come within a tenth of a second on a busy machine. test/posts.sh runs it.
 
 import random
 import turnroom { Chair, Corner, Floor, Pose, TurnMap, TurnPlan, full_turn }
