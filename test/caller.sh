@@ -5,6 +5,6 @@
 
 . test/support/caller.sh
 
-check_examples build
+check_examples build --dev
 write_questions
 stet prove --thorough src/ask.stet

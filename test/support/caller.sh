@@ -22,7 +22,7 @@ awk -v folder="$scratch/examples" '
 check_examples() {
   for example in "$scratch"/examples/*.stet; do
     cp "$example" src/main.stet
-    stet "$1" -o out/main
+    stet "$@" -o out/main
     out/main > "$scratch/printed"
     diff "${example%.stet}.txt" "$scratch/printed"
   done
