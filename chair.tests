@@ -32,6 +32,18 @@ test "a box is accepted only if the pivot is strictly inside it" {
   }
 }
 
+fn refusal_of(points: [(Int, Int)]) -> Text {
+  _ = Chair.new(corners(points), 30) catch refusal { return "{refusal}" }
+  panic("the outline was accepted")
+}
+
+test "an outline's refusal prints as a sentence" {
+  expect refusal_of([(5, 5), (-5, -5)]) == "an outline needs at least three corners"
+  expect refusal_of([(9, 3), (-3, -3), (-3, 3), (9, -3)])
+    == "the outline crosses or touches itself, so its corners may be out of order"
+  expect refusal_of([(1, 1), (9, 1), (1, 9)]) == "the pivot, at (0, 0), isn't inside the outline"
+}
+
 test "the largest outline doesn't overflow" {
   widest = corners([(-32_768, -32_768), (32_767, -32_768), (32_767, 32_767), (-32_768, 32_767)])
   expect Chair.new(widest, 65_535).outline == widest

@@ -49,6 +49,20 @@ test "the way out of a dead end is in reverse" {
   expect map.plan_turn(start, 0, 5_000, 6, false) == :not_found
 }
 
+test "a plan can be one drive of just the reach, though that's shorter than a step" {
+  map = TurnMap(corridor_and_room(), example_chair())
+  (start, may_reverse) = (Pose { x: 4_595, y: 1_500, angle: 0 }, each(true, false))
+  expect map.plan_turn(start, 180_000, 5, 1, may_reverse) == :planned([:drive(5), :turn(180_000)])
+  expect map.plan_turn(start, 180_000, 4, 1, may_reverse) == :not_found
+}
+
+test "a plan reverses by just the reach only if it may reverse" {
+  map = TurnMap(corridor_and_room(), example_chair())
+  start = Pose { x: 4_595, y: 1_500, angle: 180_000 }
+  expect map.plan_turn(start, 0, 5, 1, true) == :planned([:drive(-5), :turn(180_000)])
+  expect map.plan_turn(start, 0, 5, 1, false) == :not_found
+}
+
 // Returns the distances of the planned drives, once it has checked the plan against the rules.
 fn TurnMap.drives_for(self, request: Request) -> List<Int>? {
   Request { start, facing, reach, most_drives, may_reverse } = request

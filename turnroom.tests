@@ -32,6 +32,14 @@ test "one blocked or unknown cell, anywhere under the chair, is enough" {
   expect TurnMap(floor, power_chair()).room(pose) == :blocked
 }
 
+test "a map doesn't follow a later change to its floor" {
+  var floor = corridor_and_room()
+  (earlier, pose) = (TurnMap(floor, example_chair()), Pose { x: 2_000, y: 1_500, angle: 0 })
+  floor.set(80, 60, :blocked)
+  expect earlier.is_clear(pose)
+  expect not TurnMap(floor, example_chair()).is_clear(pose)
+}
+
 test "a post that lies between two headings stops a turn" {
   needle = Chair.new(corners([(700, 0), (-20, 10), (-20, -10)]), 0)
   var floor = open_floor(300, 300, 5)
@@ -211,6 +219,18 @@ test "a chair that goes a hair too far can only back away on a map with a smalle
   bare = TurnMap(corridor_and_room(), example_chair(margin: 0))
   expect bare.check_maneuver(stranded, [:drive(-100)]) == :clear
   expect map.is_clear(Pose { ..stranded, x: 6_150 })
+}
+
+test "a chair that turns a hair past its limit can't turn back, even with no margin" {
+  map = TurnMap(corridor_and_room(), example_chair())
+  stranded = Pose { x: 2_000, y: 1_500, angle: 19_688 }
+  expect map.is_clear(Pose { ..stranded, angle: 19_687 })
+  expect map.check_maneuver(stranded, [:turn(-19_688)]) == :start_blocked
+  expect map.find_turnaround(stranded, 5_000) is none
+  expect map.plan_turn(stranded, 0, 5_000, 6, true) == :start_blocked
+
+  bare = TurnMap(corridor_and_room(), example_chair(margin: 0))
+  expect bare.check_maneuver(stranded, [:turn(-19_688)]) == :start_blocked
 }
 
 test "no margin is small enough if a cell under the chair isn't free" {
@@ -702,6 +722,18 @@ test "a turnaround that's found keeps the margin all the way" (seed: u32) {
   }
 }
 
+test "spots that are equally far are in order of row, and a shorter reach drops the furthest" {
+  map = TurnMap(corridor_and_room(), example_chair())
+  spots = [(5_512, 1_512), (5_512, 1_487), (5_487, 1_512), (5_487, 1_487)].map(((x, y)) => Pose {
+    x,
+    y,
+    angle: 0,
+  })
+
+  (reach, count) = each((19, 4), (18, 3), (17, 1), (16, 0))
+  expect map.turnaround_spots(Pose { x: 5_500, y: 1_500, angle: 0 }, reach) == spots[..count]
+}
+
 test "the spots are all those within reach, nearest first" (seed: u32) {
   var rng = random.new(seed)
   size = rng.between(60, 90)
@@ -856,6 +888,13 @@ test "a run-on stops at the reach" {
   expect map.find_turnaround(start, 2_700, run_on: greatest_reach) == turning_left(2_700)
   expect map.find_turnaround(start, 2_604, run_on: 100) == turning_left(2_604)
   expect map.find_turnaround(start, 2_500, run_on: 100) is none
+}
+
+test "a run-on that's a millimeter too long for the room is halved" {
+  map = TurnMap(corridor_and_room(), example_chair())
+  start = Pose { x: 2_000, y: 1_500, angle: 0 }
+  expect map.find_turnaround(start, 5_000, run_on: 1_620) == turning_left(4_224)
+  expect map.find_turnaround(start, 5_000, run_on: 1_621) == turning_left(3_414)
 }
 
 test "the side is chosen where the longer drive ends" {
