@@ -24,17 +24,41 @@ pub fn TurnMap.turnaround(self, pose: Pose) -> Turn? {
     not @can_turn(pose, half_turn) and not @can_turn(pose, -half_turn)
   }
 
-  clear_half_turn(@headings_at(pose.x, pose.y), pose.angle)
+  claim if @can_turn(pose, half_turn) { result == half_turn }
+
+  clear = @headings_at(pose.x, pose.y)
+  proof half_turns_are_exact(pose.angle, clear.bits)
+  HalfTurns.from(headings.heading_of(pose.angle)).turn_in(clear.bits)
 }
 
-fn clear_half_turn(clear: Headings, angle: Int) -> Turn? {
-  match clear.room(angle) {
-    :blocked => none
-    :limited(limits) if limits.left >= half_turn => half_turn
-    :limited(limits) if limits.right >= half_turn => -half_turn
-    :limited(_) => none
-    :full_circle => half_turn
-  }
+// The bits of the headings that half a turn passes through, to each side. A search works them out
+// once, and can then test a cell or a summary of many cells with two masks.
+data HalfTurns { left: u64, right: u64 }
+
+fn HalfTurns.from(heading: Heading) -> HalfTurns {
+  HalfTurns { left: headings.arc_bits(heading, 32), right: headings.arc_bits(heading ^ 32, 32) }
+}
+
+inline fn HalfTurns.is_either_in(self, bits: u64) -> Bool {
+  (@left & ~bits == 0) | (@right & ~bits == 0)
+}
+
+// Returns the half turn whose headings are all among some bits. It prefers the left.
+inline fn HalfTurns.turn_in(self, bits: u64) -> Turn? {
+  if not @is_either_in(bits) { return none }
+  if @left & ~bits == 0 { half_turn } else { -half_turn }
+}
+
+proof fn half_turns_are_exact(angle: Int, bits: u64) {
+  spec clear = Headings { bits }
+  spec half_turns = HalfTurns.from(headings.heading_of(angle))
+  claim half_turns.is_either_in(bits)
+    == (clear.allows_turn(angle, 180_000) or clear.allows_turn(angle, -180_000))
+  claim (half_turns.left & ~bits == 0) == clear.allows_turn(angle, 180_000)
+
+  prove headings.heading_of(angle) ^ 32 == headings.step_of(angle - 180_000).floor_mod(64)
+  headings.turn_needs_its_arc(clear, angle, 180_000, half_turns.left)
+  headings.turn_needs_its_arc(clear, angle, -180_000, half_turns.right)
 }
 
 // Finds the shortest straight drive, forward or in reverse, after which the chair can turn around,
@@ -175,9 +199,8 @@ fn TurnMap.nearest_turnaround(self, start: Pose, reach: Reach) -> Turnaround? {
           continue
         }
 
-        if not half_turns.is_either_in(clear.bits) { continue }
         proof half_turns_are_exact(start.angle, clear.bits)
-        turn = clear_half_turn(clear, start.angle) else panic("the cell has a half turn's headings")
+        turn = half_turns.turn_in(clear.bits) else continue
 
         // Only the stops have been looked at so far, and not what's between them.
         if @check_maneuver(start, [:drive(distance), :turn(turn)]) is :clear {
@@ -212,31 +235,11 @@ inline fn TurnMap.try_stop(self, start: Pose, line: Line, distance: Distance) ->
   }
 
   (column, row) = @cell_along(line, distance)
-  turn = try clear_half_turn(@headings_in_cell(column, row), start.angle)
+  clear = @headings_in_cell(column, row)
+  proof half_turns_are_exact(start.angle, clear.bits)
+  turn = try HalfTurns.from(headings.heading_of(start.angle)).turn_in(clear.bits)
   if @check_maneuver(start, [:drive(distance), :turn(turn)]) is not :clear { return none }
   Turnaround { distance, turn }
-}
-
-// The bits of the headings that half a turn passes through, to each side.
-data HalfTurns { left: u64, right: u64 }
-
-fn HalfTurns.from(heading: Heading) -> HalfTurns {
-  HalfTurns { left: headings.arc_bits(heading, 32), right: headings.arc_bits(heading ^ 32, 32) }
-}
-
-proof fn half_turns_are_exact(angle: Int, bits: u64) {
-  spec clear = Headings { bits }
-  spec half_turns = HalfTurns.from(headings.heading_of(angle))
-  claim half_turns.is_either_in(bits)
-    == (clear.allows_turn(angle, 180_000) or clear.allows_turn(angle, -180_000))
-
-  prove headings.heading_of(angle) ^ 32 == headings.step_of(angle - 180_000).floor_mod(64)
-  headings.turn_needs_its_arc(clear, angle, 180_000, half_turns.left)
-  headings.turn_needs_its_arc(clear, angle, -180_000, half_turns.right)
-}
-
-inline fn HalfTurns.is_either_in(self, bits: u64) -> Bool {
-  (@left & ~bits == 0) | (@right & ~bits == 0)
 }
 
 // Where a straight drive ends, to the millimeter.

@@ -802,7 +802,8 @@ fn TurnMap.plain_find_turnaround(self, start: Pose, reach: Reach) -> Turnaround?
       stop = pose.at.plus(Vector { x: F64(distance) * ahead.x, y: F64(distance) * ahead.y })
       clear = @headings_between(stop, stop, 0.0)
       is_open[way] = clear.has(headings.heading_of(start.angle))
-      turn = clear_half_turn(clear, start.angle) else continue
+      turn = if clear.can_turn(start.angle, 180_000) { 180_000 } else { -180_000 }
+      if not clear.can_turn(start.angle, turn) { continue }
       if @follow_maneuver(start, [:drive(distance), :turn(turn)]) is :clear {
         return Turnaround { distance, turn }
       }
