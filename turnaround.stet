@@ -11,6 +11,9 @@ pub type Reach = Int where 0 <= it < 1 << 31
 const drives_each_way = 64
 type DriveCount = Int where 0 <= it <= drives_each_way
 
+// How many more drives may be checked, forward and in reverse.
+type DrivesLeft = [DriveCount; 2]
+
 // Drive straight for `distance`, which is negative in reverse, and then turn on the spot.
 pub data Turnaround { distance: Distance, turn: Turn }
 
@@ -117,7 +120,7 @@ pub fn TurnMap.find_turnaround(self, start: Pose, reach: Reach, run_on: Reach = 
 
   nearest = try @nearest_turnaround(start, reach)
   if run_on == 0 or nearest.distance == 0 { return nearest }
-  line = Line.from(start)
+  course = Course.from(start)
   wanted = min(run_on, reach - nearest.distance.abs())
   for halvings in 0..31 {
     // The whole run-on is tried first. Saying so here keeps the proof quick.
@@ -127,7 +130,7 @@ pub fn TurnMap.find_turnaround(self, start: Pose, reach: Reach, run_on: Reach = 
     extra = wanted >> halvings
     if extra == 0 { break }
     distance = nearest.distance + extra * nearest.distance.sign()
-    if @try_stop(start, line, distance) is some(found) { return found }
+    if @try_stop(course, distance) is :works(found) { return found }
   }
 
   nearest
@@ -141,8 +144,7 @@ pub proof fn run_on_takes_nothing_away(map: TurnMap, start: Pose, reach: Reach, 
   }
 }
 
-// Tries a stop every half cell, and prefers to go forward. It gives up on a way whose drives are
-// refused again and again. Even then, it ends by trying a drive of just the reach each way.
+// Tries the place where the chair stands, then a stop every half cell, and then the reach itself.
 fn TurnMap.nearest_turnaround(self, start: Pose, reach: Reach) -> Turnaround? {
   claim never panics
   claim terminates
@@ -155,7 +157,7 @@ fn TurnMap.nearest_turnaround(self, start: Pose, reach: Reach) -> Turnaround? {
     every distance in [reach, -reach] { @turnaround_at(start, distance) is none }
   }
 
-  claim TurnMap.check_maneuver.calls.size <= 130
+  claim TurnMap.check_maneuver.calls.size <= 2 * drives_each_way + 2
 
   if not @is_clear(start) { return none }
   if @turnaround(start) is some(turn) {
@@ -164,56 +166,121 @@ fn TurnMap.nearest_turnaround(self, start: Pose, reach: Reach) -> Turnaround? {
     return Turnaround { distance: 0, turn }
   }
 
-  heading = headings.heading_of(start.angle)
-  half_turns = HalfTurns.from(heading)
-  line = Line.from(start)
+  if reach == 0 { return none }
+  course = Course.from(start)
+  @try_half_cells(course, reach) else @try_reach(course, reach)
+}
+
+// Tries a stop every half cell, forward first. It gives up on a way at a stop that isn't clear, or
+// when the way's drives have been refused again and again.
+inline fn TurnMap.try_half_cells(self, course: Course, reach: Reach) -> Turnaround? {
+  claim never panics
+  claim terminates
+  claim if result is some(found) {
+    found.distance.abs() <= reach and @turnaround_at(course.start, found.distance) == found
+  }
+
+  claim TurnMap.check_maneuver.calls.size <= 2 * drives_each_way
 
   // The stops are taken a batch at a time, which is at most 3.5 cells long.
   step = max(@cell_size / 2, 1)
   batch = step * (if @cell_size == 1 { 4 } else { 8 })
-
-  // A way has no drives left once one of its stops isn't clear.
-  var drives_left: [DriveCount; 2] = [drives_each_way; 2]
+  var drives_left: DrivesLeft = [drives_each_way; 2]
   for first in 0..=reach by batch {
-    invariant TurnMap.check_maneuver.calls.size + drives_left[0] + drives_left[1] <= 128
+    invariant TurnMap.check_maneuver.calls.size + drives_left.sum() <= 2 * drives_each_way
 
     if drives_left[0] == 0 and drives_left[1] == 0 { break }
     last = min(first + batch - step, reach)
-    is_wanted = [
-      drives_left[0] > 0 and not @is_cramped_and_clear(line, first, last, heading),
-      drives_left[1] > 0 and not @is_cramped_and_clear(line, -first, -last, heading),
-    ]
+    if @try_batch(course, first, last, step, edit drives_left) is some(found) { return found }
+  }
 
-    if not is_wanted[0] and not is_wanted[1] { continue }
-    for length in first..=last by step {
-      invariant TurnMap.check_maneuver.calls.size + drives_left[0] + drives_left[1] <= 128
+  none
+}
 
-      for way, distance in [length, -length] {
-        invariant TurnMap.check_maneuver.calls.size + drives_left[0] + drives_left[1] <= 128
+// Tries the stops from `first` to `last` on each way that the summaries don't let it pass over.
+inline fn TurnMap.try_batch(
+  self,
+  course: Course,
+  first: Reach,
+  last: Reach,
+  step: CellSize,
+  edit drives_left: DrivesLeft,
+) -> Turnaround? {
+  claim never panics
+  claim terminates
+  claim if result is some(found) {
+    found.distance.abs() <= last and @turnaround_at(course.start, found.distance) == found
+  }
 
-        if distance == 0 or not is_wanted[way] or drives_left[way] == 0 { continue }
-        (column, row) = @cell_along(line, distance)
-        clear = @headings_in_cell(column, row)
-        if not clear.has(heading) {
-          drives_left[way] = 0
-          continue
+  claim TurnMap.check_maneuver.calls.size + drives_left.sum() <= (old drives_left).sum()
+
+  is_wanted = [
+    drives_left[0] > 0 and not @is_cramped_and_clear(course, first, last),
+    drives_left[1] > 0 and not @is_cramped_and_clear(course, -first, -last),
+  ]
+
+  if not is_wanted[0] and not is_wanted[1] { return none }
+  for length in first..=last by step {
+    invariant TurnMap.check_maneuver.calls.size + drives_left.sum() <= (old drives_left).sum()
+
+    for way, distance in [length, -length] {
+      invariant TurnMap.check_maneuver.calls.size + drives_left.sum() <= (old drives_left).sum()
+
+      if distance == 0 or not is_wanted[way] or drives_left[way] == 0 { continue }
+      match @try_stop(course, distance) {
+        :not_clear => drives_left[way] = 0
+        :no_room => {}
+        :drive_refused => drives_left[way] -= 1
+        :works(found) => {
+          drives_left[way] -= 1
+          return found
         }
-
-        proof half_turns_are_exact(start.angle, clear.bits)
-        turn = half_turns.turn_in(clear.bits) else continue
-
-        // Only the stops have been looked at so far, and not what's between them.
-        if @check_maneuver(start, [:drive(distance), :turn(turn)]) is :clear {
-          return Turnaround { distance, turn }
-        }
-
-        drives_left[way] -= 1
       }
     }
   }
 
-  if reach == 0 { return none }
-  @try_stop(start, line, reach) else @try_stop(start, line, -reach)
+  none
+}
+
+// The reach is a stop too, even on a way that was given up on, so that whoever can drive just that
+// far and turn around is given a turnaround.
+inline fn TurnMap.try_reach(self, course: Course, reach: Reach) -> Turnaround? {
+  if @try_stop(course, reach) is :works(found) { return found }
+  if @try_stop(course, -reach) is :works(found) { found } else { none }
+}
+
+// Whether the chair can drive to a stop and turn around, or the first reason why it can't.
+type StopVerdict = not_clear | no_room | drive_refused | works(Turnaround)
+
+// Looks at the stop's own cell first, since checking the drive to it takes much longer.
+inline fn TurnMap.try_stop(self, course: Course, distance: Distance) -> StopVerdict {
+  claim if distance != 0 {
+    @turnaround_at(course.start, distance)
+      == if result is :works(found) { some(found) } else { none }
+  }
+
+  claim TurnMap.check_maneuver.calls.size <= if result is :not_clear | :no_room { 0 } else { 1 }
+
+  (column, row) = @cell_along(course.line, distance)
+  clear = @headings_in_cell(column, row)
+  proof half_turns_are_exact(course.start.angle, clear.bits)
+  if not clear.has(course.heading) { return :not_clear }
+  turn = course.half_turns.turn_in(clear.bits) else return :no_room
+  if @check_maneuver(course.start, [:drive(distance), :turn(turn)]) is :clear {
+    :works(Turnaround { distance, turn })
+  } else {
+    :drive_refused
+  }
+}
+
+// What all the stops of a straight drive from one pose have in common.
+type Course { start: Pose, line: Line, heading: Heading, half_turns: HalfTurns }
+  claim identical(@line, Line.from(@start))
+  claim @heading == headings.heading_of(@start.angle) and @half_turns == HalfTurns.from(@heading)
+
+inline fn Course.from(start: Pose) -> Course {
+  heading = headings.heading_of(start.angle)
+  Course { start, line: Line.from(start), heading, half_turns: HalfTurns.from(heading) }
 }
 
 // The turnaround whose drive is just this long, if the chair can make it. The turn is
@@ -227,19 +294,6 @@ spec fn TurnMap.turnaround_at(self, start: Pose, distance: Distance) -> Turnarou
   } else {
     none
   }
-}
-
-inline fn TurnMap.try_stop(self, start: Pose, line: Line, distance: Distance) -> Turnaround? {
-  claim if distance != 0 and identical(line, Line.from(start)) {
-    result == @turnaround_at(start, distance)
-  }
-
-  (column, row) = @cell_along(line, distance)
-  clear = @headings_in_cell(column, row)
-  proof half_turns_are_exact(start.angle, clear.bits)
-  turn = try HalfTurns.from(headings.heading_of(start.angle)).turn_in(clear.bits)
-  if @check_maneuver(start, [:drive(distance), :turn(turn)]) is not :clear { return none }
-  Turnaround { distance, turn }
 }
 
 // Where a straight drive ends, to the millimeter.
@@ -272,14 +326,9 @@ inline fn TurnMap.cell_along(self, line: Line, distance: Int) -> (Int, Int) {
 
 // Says whether the summaries show that the chair fits all along a batch of stops, and can't turn
 // around at any. The stops are in the box between the two ends, which meets 2 by 2 quads at most.
-inline fn TurnMap.is_cramped_and_clear(
-  self,
-  line: Line,
-  from: Int,
-  to: Int,
-  heading: Heading,
-) -> Bool {
-  ((column_a, row_a), (column_b, row_b)) = (@cell_along(line, from), @cell_along(line, to))
+inline fn TurnMap.is_cramped_and_clear(self, course: Course, from: Int, to: Int) -> Bool {
+  (column_a, row_a) = @cell_along(course.line, from)
+  (column_b, row_b) = @cell_along(course.line, to)
   if min(min(column_a, column_b), min(row_a, row_b)) < 0
       or max(column_a, column_b) >= @cells.columns
       or max(row_a, row_b) >= @cells.rows {
@@ -297,5 +346,5 @@ inline fn TurnMap.is_cramped_and_clear(
     in_any |= @cells.union_of_tile(column >> 3, row >> 3)
   }
 
-  Headings { bits: in_all }.has(heading) and not HalfTurns.from(heading).is_either_in(in_any)
+  Headings { bits: in_all }.has(course.heading) and not course.half_turns.is_either_in(in_any)
 }
