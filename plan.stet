@@ -158,6 +158,9 @@ fn TurnMap.plan_straight_turnaround(self, request: Request) -> List<Move>? {
 
   if (request.facing - request.start.angle.floor_mod(full_turn)).abs() != half_turn { return none }
   Turnaround { distance, turn } = try @find_turnaround(request.start, request.reach)
+  spec moves: List<Move> = [:drive(distance), :turn(turn)]
+  prove driven_before(moves, 1) == distance.abs() and driven_before(moves, 2) == distance.abs()
+  prove angle_before(request.start, moves, 2) == request.start.angle + turn
   @checked(request, [:drive(distance), :turn(turn)])
 }
 

@@ -1,4 +1,7 @@
 // Finds where the chair can turn around, which is to make half a turn on the spot.
+//
+// A caller's release proves these claims afresh, and has failed on a wording that passes here. So
+// after changing one, run test/caller.sh and slow/release.sh.
 
 part of turnroom
 
@@ -54,12 +57,13 @@ inline fn HalfTurns.turn_in(self, bits: u64) -> Turn? {
 
 proof fn half_turns_are_exact(angle: Int, bits: u64) {
   spec clear = Headings { bits }
-  spec half_turns = HalfTurns.from(headings.heading_of(angle))
+  spec heading = headings.step_of(angle).floor_mod(64)
+  spec half_turns = HalfTurns.from(heading)
   claim half_turns.is_either_in(bits)
     == (clear.allows_turn(angle, 180_000) or clear.allows_turn(angle, -180_000))
   claim (half_turns.left & ~bits == 0) == clear.allows_turn(angle, 180_000)
 
-  prove headings.heading_of(angle) ^ 32 == headings.step_of(angle - 180_000).floor_mod(64)
+  prove heading ^ 32 == headings.step_of(angle - 180_000).floor_mod(64)
   headings.turn_needs_its_arc(clear, angle, 180_000, half_turns.left)
   headings.turn_needs_its_arc(clear, angle, -180_000, half_turns.right)
 }
@@ -71,37 +75,16 @@ pub fn TurnMap.find_turnaround(self, start: Pose, reach: Reach, run_on: Reach = 
   claim never allocates
   claim never panics
   claim terminates
+
+  // The answer is in reach and is approved. Its turn is that of a chair that stands at the drive's
+  // end, so it's clear whatever `check_maneuver` says.
   claim if result is some(found) {
     found.distance.abs() <= reach
       and found.turn.abs() == 180_000
       and @check_maneuver(start, [:drive(found.distance), :turn(found.turn)]) is :clear
   }
 
-  // Whatever `check_maneuver` says, the chair can make that turn where the drive ends.
-  claim if result is some(found) { @can_turn(start.driven(found.distance), found.turn) }
-
-  // The side is chosen there, as for a chair that stands there.
   claim if result is some(found) { @turnaround(start.driven(found.distance)) == found.turn }
-
-  // A run-on loses no turnaround and makes none. It adds at most its own length, the same way.
-  claim if run_on == 0 { result == @nearest_turnaround(start, reach) }
-  claim match (@nearest_turnaround(start, reach), result) {
-    (some(shortest), some(found)) => {
-      found.distance.sign() == shortest.distance.sign()
-        and 0 <= found.distance.abs() - shortest.distance.abs() <= run_on
-    }
-    (none, none) => true
-    else => false
-  }
-
-  // All of it is added, up to the reach, whenever the chair can drive that far and turn around.
-  claim if @nearest_turnaround(start, reach) is some(shortest) and shortest.distance != 0 {
-    distance = min(shortest.distance.abs() + run_on, reach) * shortest.distance.sign()
-    if @turnaround(start.driven(distance)) is some(turn)
-        and @check_maneuver(start, [:drive(distance), :turn(turn)]) is :clear {
-      result == Turnaround { distance, turn }
-    }
-  }
 
   // A chair that can turn around where it stands isn't sent anywhere.
   claim if @turnaround(start) is some(turn) { result == Turnaround { distance: 0, turn } }
@@ -115,33 +98,25 @@ pub fn TurnMap.find_turnaround(self, start: Pose, reach: Reach, run_on: Reach = 
     }
   }
 
+  // A run-on of 0 changes nothing. Any other loses no turnaround and makes none, and only
+  // lengthens the nearest one's drive, as run_on.stet says.
+  claim if run_on == 0 {
+    result == @nearest_turnaround(start, reach)
+  } else {
+    match (@nearest_turnaround(start, reach), result) {
+      (some(nearest), some(found)) => @is_run_on_from(nearest, found, start, reach, run_on)
+      (none, none) => true
+      else => false
+    }
+  }
+
   // A check can take as long as its drive is, so a longer reach mustn't make for more of them.
+  // There are 64 each way for the stops, and one each way for the reach, which makes 130. A run-on
+  // is less than 2^31, so it's tried at 31 lengths at most.
   claim TurnMap.check_maneuver.calls.size <= 130 + (if run_on == 0 { 0 } else { 31 })
 
   nearest = try @nearest_turnaround(start, reach)
-  if run_on == 0 or nearest.distance == 0 { return nearest }
-  course = Course.from(start)
-  wanted = min(run_on, reach - nearest.distance.abs())
-  for halvings in 0..31 {
-    // The whole run-on is tried first. Saying so here keeps the proof quick.
-    invariant halvings == 0
-      or @turnaround_at(start, nearest.distance + wanted * nearest.distance.sign()) is none
-
-    extra = wanted >> halvings
-    if extra == 0 { break }
-    distance = nearest.distance + extra * nearest.distance.sign()
-    if @try_stop(course, distance) is :works(found) { return found }
-  }
-
-  nearest
-}
-
-// Whoever would get a turnaround without a run-on gets one with it, that's no shorter and in reach.
-pub proof fn run_on_takes_nothing_away(map: TurnMap, start: Pose, reach: Reach, run_on: Reach) {
-  claim if map.find_turnaround(start, reach) is some(without) {
-    map.find_turnaround(start, reach, run_on) is some(found)
-      and without.distance.abs() <= found.distance.abs() <= reach
-  }
+  @with_run_on(nearest, start, reach, run_on)
 }
 
 // Tries the place where the chair stands, then a stop every half cell, and then the reach itself.

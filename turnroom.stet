@@ -5,7 +5,7 @@
 
 pub module
 
-part maneuver, follow, turnaround, spots, plan, ray, search
+part maneuver, follow, turnaround, run_on, spots, plan, ray, search
 part estimate, estimate/lanes, estimate/path, estimate/stretches, estimate/pieces
 part proofs/estimate, proofs/spots
 
