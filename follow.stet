@@ -5,9 +5,6 @@ part of turnroom
 // A pose whose position hasn't been rounded, so that errors don't add up from move to move.
 data ExactPose { at: Vector, angle: Angle }
 type Angle = Int where 0 <= it < full_turn
-data Vector { x: F64, y: F64 }
-
-const quarter_turn = 90_000.0
 
 // Where the chair is when it begins a move, as worked out in 64-bit floats.
 spec fn pose_before(start: Pose, moves: [Move], index: Int) -> ExactPose {
@@ -29,6 +26,7 @@ spec fn TurnMap.is_clear_as_followed(self, start: Pose, moves: [Move], index: In
   (at, distance, turn) =
     (pose_before(start, moves, index), distance_of(moves[index]), turn_of(moves[index]))
   if distance == 0 {
+    // This is `headings_under`, spelled out so that the claims don't share it with the code.
     @headings_in_cell(@cell_of(at.at.x), @cell_of(at.at.y))
       .allows_turn(angle_before(start, moves, index), turn)
   } else {
@@ -62,7 +60,7 @@ fn TurnMap.follow_maneuver(self, start: Pose, moves: [Move]) -> Verdict {
 
     (distance, turn) = distance_and_turn(move)
     is_clear = if distance == 0 {
-      clear = @headings_in_cell(@cell_of(pose.at.x), @cell_of(pose.at.y))
+      clear = @headings_under(pose.at)
       proof headings.full_turns_change_nothing(
         clear,
         pose.angle,
@@ -85,8 +83,7 @@ fn TurnMap.follow_maneuver(self, start: Pose, moves: [Move]) -> Verdict {
 
 proof fn whole_positions_are_exact(map: TurnMap, pose: Pose) {
   require map.is_clear(pose)
-  claim map.headings_in_cell(map.cell_of(F64(pose.x)), map.cell_of(F64(pose.y)))
-    == map.headings_at(pose.x, pose.y)
+  claim map.headings_under(ExactPose.of(pose).at) == map.headings_at(pose.x, pose.y)
 
   prove 0 <= pose.x < 1 << 32 and 0 <= pose.y < 1 << 32
 }
@@ -243,19 +240,19 @@ fn TurnMap.cells_between(self, a: F64, b: F64, padding: F64) -> (Int, Int) {
   (@cell_of(min(a, b) - padding), @cell_of(max(a, b) + padding))
 }
 
-// A cell's edges are at whole numbers, so rounding a position down first doesn't change its cell.
-inline fn TurnMap.cell_of(self, position: F64) -> Int { @cell_holding(rounded_down(position)) }
-
-// Positions past these limits are off every floor, and so are the limits.
-inline fn rounded_down(position: F64) -> Int {
-  if position < 0.0 { -1 } else { position.to_int_clamped(-1, (1 << 32) - 1) }
-}
-
 fn ExactPose.of(pose: Pose) -> ExactPose {
   ExactPose {
     at: Vector { x: F64(pose.x), y: F64(pose.y) },
     angle: pose.angle.floor_mod(full_turn),
   }
+}
+
+// The line that a straight drive from a pose follows.
+fn Pose.line(self) -> Line {
+  claim never panics
+
+  pose = ExactPose.of(self)
+  Line { start: pose.at, ahead: direction(F64(pose.angle)) }
 }
 
 fn ExactPose.after(self, distance: Distance, turn: Turn) -> ExactPose {
@@ -276,29 +273,4 @@ fn chord(angle: Int, distance: F64, turn: F64) -> Vector {
   length = if turn == 0.0 { distance } else { distance * direction(half).y / radians(half) }
   along = direction(F64(angle) + half)
   Vector { x: length * along.x, y: length * along.y }
-}
-
-// Returns a vector of length 1. It's exact along the axes, so that a drive along the edge of a row
-// of cells doesn't stray into the next one.
-fn direction(angle: F64) -> Vector {
-  proved require angle.abs() <= 1e10
-  claim never panics
-
-  quarters = (angle / quarter_turn).round()
-  rest = radians(angle - quarters * quarter_turn)
-  (sin, cos) = (rest.sin(), rest.cos())
-  match (quarters.to_int() else panic("a turn is limited")).floor_mod(4) {
-    0 => Vector { x: cos, y: sin }
-    1 => Vector { x: -sin, y: cos }
-    2 => Vector { x: -cos, y: -sin }
-    else => Vector { x: sin, y: -cos }
-  }
-}
-
-fn radians(angle: F64) -> F64 { (angle / 1_000.0).to_radians() }
-
-fn Vector.plus(self, other: Vector) -> Vector { Vector { x: @x + other.x, y: @y + other.y } }
-
-fn Vector.rotated(self, by: Vector) -> Vector {
-  Vector { x: @x * by.x - @y * by.y, y: @x * by.y + @y * by.x }
 }

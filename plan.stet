@@ -217,10 +217,6 @@ fn TurnMap.plan_along(self, request: Request, legs: [Leg]) -> List<Move>? {
   @checked(request, moves)
 }
 
-inline fn TurnMap.headings_under(self, at: Vector) -> Headings {
-  @headings_in_cell(@cell_of(at.x), @cell_of(at.y))
-}
-
 // Returns the shorter of the turns between two angles that are clear. It prefers the left.
 fn shorter_turn(clear: Headings, from: Angle, to: Angle) -> Turn? {
   claim if result is some(turn) {

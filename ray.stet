@@ -38,17 +38,6 @@ inline fn Ray.leg(self) -> Leg {
   Leg { angle: @angle, distance: if @is_reverse { -Int(@length) } else { Int(@length) } }
 }
 
-inline fn Vector.times(self, factor: F64) -> Vector { Vector { x: factor * @x, y: factor * @y } }
-
-// This is the cell that `cell_of` gives, since dividing by a whole number never rounds up to one.
-inline fn TurnMap.cell_under(self, at: Vector) -> Square {
-  (columns, rows) = (at.x / F64(@cell_size), at.y / F64(@cell_size))
-  Square {
-    column: i32(columns.floor().to_int_clamped(-1, 65_535)),
-    row: i32(rows.floor().to_int_clamped(-1, 65_535)),
-  }
-}
-
 inline fn TurnMap.is_step_one_cell(self) -> Bool { @cell_size > finest_step / 2 }
 
 inline fn TurnMap.cells_in_step(self) -> Int {
@@ -60,7 +49,7 @@ inline fn TurnMap.piece_of(self, ray: Ray) -> Vector { ray.line.ahead.times(F64(
 // Adds a step to a ray. Returns none if that drive or every longer one would be refused.
 inline fn TurnMap.extend(self, edit ray: Ray, step: CellSize, edit seen: Visited) -> Arrival? {
   ray.length = try SmallLength.of(ray.length + u32(step))
-  at = ray.line.start.plus(ray.line.ahead.times(F64(ray.length)))
+  at = ray.line.at(F64(ray.length))
   site = seen.site_of(at.x, at.y)
 
   // Most steps needn't be followed. The tip drifts from `at` by far less than a grain, so away from

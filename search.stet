@@ -23,9 +23,6 @@ type Progress = ended | going | at_goal
 // No plan has this many, since it has at most six drives and each is a Distance.
 const most_steps = 6 << 31
 
-const heading_directions: List<Vector> =
-  List.filled_by(64, heading => direction(F64(heading * heading_step)))
-
 fn TurnMap.search(self, request: Request) -> List<Move>? {
   claim if result is some(moves) { @is_plan_for(request, moves) }
   claim never panics

@@ -236,8 +236,7 @@ inline fn TurnMap.try_stop(self, course: Course, distance: Distance) -> StopVerd
 
   claim TurnMap.check_maneuver.calls.size <= if result is :not_clear | :no_room { 0 } else { 1 }
 
-  (column, row) = @cell_along(course.line, distance)
-  clear = @headings_in_cell(column, row)
+  clear = @headings_under(course.line.at(F64(distance)))
   proof half_turns_are_exact(course.start.angle, clear.bits)
   if not clear.has(course.heading) { return :not_clear }
   turn = course.half_turns.turn_in(clear.bits) else return :no_room
@@ -250,12 +249,12 @@ inline fn TurnMap.try_stop(self, course: Course, distance: Distance) -> StopVerd
 
 // What all the stops of a straight drive from one pose have in common.
 type Course { start: Pose, line: Line, heading: Heading, half_turns: HalfTurns }
-  claim identical(@line, Line.from(@start))
+  claim identical(@line, @start.line())
   claim @heading == headings.heading_of(@start.angle) and @half_turns == HalfTurns.from(@heading)
 
 inline fn Course.from(start: Pose) -> Course {
   heading = headings.heading_of(start.angle)
-  Course { start, line: Line.from(start), heading, half_turns: HalfTurns.from(heading) }
+  Course { start, line: start.line(), heading, half_turns: HalfTurns.from(heading) }
 }
 
 // The turnaround whose drive is just this long, if the chair can make it. The turn is
@@ -274,36 +273,15 @@ spec fn TurnMap.turnaround_at(self, start: Pose, distance: Distance) -> Turnarou
 // Where a straight drive ends, to the millimeter.
 spec fn Pose.driven(self, distance: Distance) -> Pose {
   if distance == 0 { return self }
-  (x, y) = Line.from(self).at(distance)
-  Pose { x, y, angle: @angle }
-}
-
-data Line { start: Vector, ahead: Vector }
-
-fn Line.from(start: Pose) -> Line {
-  claim never panics
-
-  pose = ExactPose.of(start)
-  Line { start: pose.at, ahead: direction(F64(pose.angle)) }
-}
-
-inline fn Line.at(self, distance: Int) -> (Int, Int) {
-  (
-    rounded_down(@start.x + F64(distance) * @ahead.x),
-    rounded_down(@start.y + F64(distance) * @ahead.y),
-  )
-}
-
-inline fn TurnMap.cell_along(self, line: Line, distance: Int) -> (Int, Int) {
-  (x, y) = line.at(distance)
-  (@cell_holding(x), @cell_holding(y))
+  end = @line().at(F64(distance))
+  Pose { x: rounded_down(end.x), y: rounded_down(end.y), angle: @angle }
 }
 
 // Says whether the summaries show that the chair fits all along a batch of stops, and can't turn
 // around at any. The stops are in the box between the two ends, which meets 2 by 2 quads at most.
 inline fn TurnMap.is_cramped_and_clear(self, course: Course, from: Int, to: Int) -> Bool {
-  (column_a, row_a) = @cell_along(course.line, from)
-  (column_b, row_b) = @cell_along(course.line, to)
+  (a, b) = (course.line.at(F64(from)), course.line.at(F64(to)))
+  (column_a, row_a, column_b, row_b) = (@cell_of(a.x), @cell_of(a.y), @cell_of(b.x), @cell_of(b.y))
   if min(min(column_a, column_b), min(row_a, row_b)) < 0
       or max(column_a, column_b) >= @cells.columns
       or max(row_a, row_b) >= @cells.rows {

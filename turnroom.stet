@@ -5,7 +5,7 @@
 
 pub module
 
-part maneuver, follow, turnaround, run_on, spots, plan, ray, search
+part cells, maneuver, follow, turnaround, run_on, spots, plan, ray, search
 part estimate, estimate/lanes, estimate/path, estimate/stretches, estimate/pieces
 part proofs/estimate, proofs/spots
 
@@ -15,6 +15,7 @@ import cpu/simd512
 import ./chair
 import ./fit
 import ./floor
+import ./geometry { Line, Vector, direction, heading_directions, radians }
 import ./headings
 import ./quads { QuadCount }
 import ./region { are_fitted }
@@ -86,24 +87,6 @@ fn TurnMap.of_cells(cell_size: CellSize, take cells: runs.Runs) -> TurnMap {
     reciprocal: (u64(1) << 63).ceil_div(u64(cell_size)),
     ticks_per_millimeter: F32(1 << cell_shift) / F32(cell_size),
   }
-}
-
-// Returns the column or row that holds a position. For one that's off the floor, it's off it too.
-inline fn TurnMap.cell_holding(self, position: Int) -> Int {
-  claim result == if 0 <= position < 1 << 32 { position / @cell_size } else { -1 } by {
-    if 0 <= position < 1 << 32 { reciprocal_divides(position, @cell_size, @reciprocal) }
-  }
-
-  if 0 <= position < 1 << 32 { Int((2 * u64(position)).mul_high(@reciprocal)) } else { -1 }
-}
-
-proof fn reciprocal_divides(number: Int, divisor: CellSize, reciprocal: Int) {
-  require 0 <= number < 1 << 46, 1 << 63 <= reciprocal * divisor < (1 << 63) + divisor
-  claim number * reciprocal / (1 << 63) == number / divisor
-
-  spec quotient = number / divisor
-  prove quotient * (1 << 63) * divisor <= number * reciprocal * divisor
-  prove number * reciprocal * divisor < (quotient + 1) * (1 << 63) * divisor
 }
 
 // Returns the headings that are clear in a cell. Off the floor there are none.

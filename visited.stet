@@ -3,8 +3,8 @@
 //
 // Memory is only taken for the plots of floor that the search gets to.
 
-import math { tau }
 import ./floor { CellSize }
+import ./geometry { Vector, lane_directions }
 import ./headings { Heading, Headings, heading_count }
 
 // Stops count as the same if they're in one spot, which is a small square. Drives at one heading
@@ -16,11 +16,6 @@ const lanes_per_step = 3
 // their lowest bits. A slot that lies in two plots counts as two.
 const plot_steps = 14
 const plot_spots = plot_steps * spots_per_step
-
-const directions: List<(F64, F64)> = List.filled_by(heading_count, heading => {
-  radians = tau * F64(heading) / F64(heading_count)
-  (radians.cos(), radians.sin())
-})
 
 // A point is placed to within a grain.
 const grains_per_step = 4_096
@@ -140,7 +135,7 @@ pub inline fn Visited.add_drive(edit self, site: Site, slot: Slot) -> Bool {
 }
 
 pub inline fn Visited.slot_of(self, x: F64, y: F64, heading: Heading) -> Slot {
-  (cos, sin) = directions[heading]
+  Vector { x: cos, y: sin } = lane_directions[heading]
   lane = whole((y * cos - x * sin) * (@steps_per_millimeter * F64(lanes_per_step)))
   row = whole((x * cos + y * sin) * @steps_per_millimeter)
   Slot { heading: u8(heading), lane: u8.wrap(lane), row: u8.wrap(row) }

@@ -35,7 +35,7 @@ test "each heading is remembered separately" {
 }
 
 test "a step along a lane leads to the slot that's measured there" (heading: Heading, way: Bool) {
-  (visited, (cos, sin)) = (Visited.new(25), directions[heading])
+  (visited, Vector { x: cos, y: sin }) = (Visited.new(25), lane_directions[heading])
   distance = if way { -25.0 } else { 25.0 }
   var slot = visited.slot_of(1_234.5, 678.9, heading)
   slot.step(way)
