@@ -41,9 +41,9 @@ inline fn TurnMap.headings_under(self, at: Vector) -> Headings {
 }
 
 // This is the cell that `cell_of` gives, since dividing by a whole number never rounds up to one.
-inline fn TurnMap.cell_under(self, at: Vector) -> Square {
+inline fn TurnMap.cell_under(self, at: Vector) -> Cell {
   (columns, rows) = (at.x / F64(@cell_size), at.y / F64(@cell_size))
-  Square {
+  Cell {
     column: i32(columns.floor().to_int_clamped(-1, 65_535)),
     row: i32(rows.floor().to_int_clamped(-1, 65_535)),
   }

@@ -1,5 +1,5 @@
-// Points, directions and straight lines on the floor, in 64-bit floats. cells.stet finds the cell
-// that a point is in.
+// Points, directions and straight lines on the floor, in 64-bit floats. To find the cell that a
+// point is in, see cells.stet.
 
 import math { tau }
 import ./headings { heading_count, heading_step }
@@ -21,6 +21,9 @@ pub fn Vector.rotated(self, by: Vector) -> Vector {
 pub data Line { start: Vector, ahead: Vector }
 
 pub inline fn Line.at(self, distance: F64) -> Vector { @start.plus(@ahead.times(distance)) }
+
+// A cell of the floor, or one that's off it. A search has thousands, so the numbers are narrow.
+pub data Cell { column: i32, row: i32 }
 
 const quarter_turn = 90_000.0
 

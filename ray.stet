@@ -11,7 +11,7 @@ const finest_step = 25
 data Ray {
   line: Line,
   tip: Vector,
-  cell: Square,
+  cell: Cell,
   angle: SmallAngle,
   length: SmallLength = 0,
   heading: SmallHeading,
@@ -24,7 +24,7 @@ type SmallLength = u32 where it < 1 << 31
 // Where a ray has got to, and the headings that are clear there.
 data Arrival { at: Vector, site: Site, clear: Headings }
 
-inline fn Ray.new(start: Vector, cell: Square, angle: Angle, ahead: Vector) -> Ray {
+inline fn Ray.new(start: Vector, cell: Cell, angle: Angle, ahead: Vector) -> Ray {
   heading = u8(headings.heading_of(angle))
   Ray { line: Line { start, ahead }, tip: start, cell, angle: u32(angle), heading }
 }
@@ -38,29 +38,34 @@ inline fn Ray.leg(self) -> Leg {
   Leg { angle: @angle, distance: if @is_reverse { -Int(@length) } else { Int(@length) } }
 }
 
-inline fn TurnMap.is_step_one_cell(self) -> Bool { @cell_size > finest_step / 2 }
-
+// The usual case is tested for first, which saves dividing.
 inline fn TurnMap.cells_in_step(self) -> Int {
-  if @is_step_one_cell() { 1 } else { finest_step / @cell_size }
+  if @cell_size > finest_step / 2 { 1 } else { finest_step / @cell_size }
 }
 
 inline fn TurnMap.piece_of(self, ray: Ray) -> Vector { ray.line.ahead.times(F64(@cell_size) / 2.0) }
 
 // Adds a step to a ray. Returns none if that drive or every longer one would be refused.
-inline fn TurnMap.extend(self, edit ray: Ray, step: CellSize, edit seen: Visited) -> Arrival? {
+inline fn TurnMap.extend(
+  self,
+  edit ray: Ray,
+  step: CellSize,
+  edit seen: Visited,
+  edit cache: CellCache?,
+) -> Arrival? {
   ray.length = try SmallLength.of(ray.length + u32(step))
   at = ray.line.at(F64(ray.length))
   site = seen.site_of(at.x, at.y)
 
   // Most steps needn't be followed. The tip drifts from `at` by far less than a grain, so away from
   // an edge they're in one cell, and the step's pieces are in the box between that and the last.
-  if @is_step_one_cell() and not site.is_near_edge {
-    (clear, beside) =
-      seen.clear_for_step(ray.cell, site, (column, row) => @headings_in_cell(column, row))
+  if edit cache is some(cells) and not site.is_near_edge {
+    StepEnd { cell, clear, beside } =
+      cells.end_of_step(ray.cell, site, (column, row) => @headings_in_cell(column, row))
     if not clear.has(ray.heading) { return none }
     if beside.has(ray.heading) {
       piece = @piece_of(ray)
-      (ray.tip, ray.cell) = (ray.tip.plus(piece).plus(piece), site.square)
+      (ray.tip, ray.cell) = (ray.tip.plus(piece).plus(piece), cell)
       return Arrival { at, site, clear }
     }
   }

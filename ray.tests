@@ -9,7 +9,7 @@ test "a ray goes just as far as its drives are approved" (seed: u32) {
   for _ in 0..300 { cells[rng.below(cells.size)] = 0 }
   map = TurnMap.of_cells(size, packed(cells, 90))
   step = size * max(25 / size, 1)
-  var seen = Visited.new(step)
+  var seen = Visited.new(step), cache = CellCache.new(step, size)
   for _ in 0..300 {
     heading = rng.below(64)
     angle = if rng.chance(0.8) { heading * heading_step } else { rng.below(full_turn) }
@@ -23,7 +23,7 @@ test "a ray goes just as far as its drives are approved" (seed: u32) {
     var ray = Ray.new(pose.at, map.cell_under(pose.at), angle, ahead), distance = 0
     way = [-step, step][rng.below(2)]
     if way < 0 { ray = ray.reversed() }
-    while map.extend(edit ray, step, edit seen) is some(arrival) {
+    while map.extend(edit ray, step, edit seen, edit cache) is some(arrival) {
       distance += way
       expect ray.leg() == Leg { angle, distance }
       expect map.check_maneuver(start, zig + [:drive(distance)]) == :clear
@@ -42,7 +42,7 @@ test "a ray's cell is a maneuver's, even just short of an edge" (size: CellSize,
   edge = F64(max(Int(cell), 1) * size)
   for x in [edge, F64.from_bits(edge.bits() - 1), 0.0, -1e-30] {
     expect map.cell_under(Vector { x, y: x })
-      == Square { column: i32(map.cell_of(x)), row: i32(map.cell_of(x)) }
+      == Cell { column: i32(map.cell_of(x)), row: i32(map.cell_of(x)) }
   }
 }
 

@@ -14,7 +14,14 @@ data Stop { at: Vector, from: Size, leg: Leg, steps: Size, headings: u64 }
 // A ray that set out from a stop. One that isn't at the middle of a heading has no slot.
 data Probe { ray: Ray, from: Size, slot: Slot? }
 
-type Search { request: Request, goal: Heading, step: CellSize, visited: Visited, stops: List<Stop> }
+type Search {
+  request: Request,
+  goal: Heading,
+  step: CellSize,
+  visited: Visited,
+  cache: CellCache?,
+  stops: List<Stop>,
+}
   claim every stop in @stops { stop.from < @stops.size }
 
 // What became of a probe's next step.
@@ -37,6 +44,7 @@ fn TurnMap.search(self, request: Request) -> List<Move>? {
     goal: headings.heading_of(request.facing),
     step,
     visited: Visited.new(step),
+    cache: CellCache.new(step, @cell_size),
     stops: [Stop { at: start.at, from: 0, leg, steps: 0, headings: around.bits }],
   }
 
@@ -108,7 +116,8 @@ inline fn Search.advance(
   claim never panics
   claim terminates
 
-  Arrival { at, site, clear } = map.extend(edit probe.ray, @step, edit @visited) else return :ended
+  Arrival { at, site, clear } =
+    map.extend(edit probe.ray, @step, edit @visited, edit @cache) else return :ended
   if not @request.is_in_reach(at) { return :ended }
   around = clear.arc_around(probe.ray.heading)
   if around.has(@goal) { return :at_goal }

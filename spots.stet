@@ -51,14 +51,14 @@ pub fn TurnMap.turnaround_spots(self, near: Pose, reach: Reach) -> List<Pose> {
   poses
 }
 
-inline fn TurnMap.pose_in(self, column: Cell, row: Cell, angle: Int) -> Pose {
+inline fn TurnMap.pose_in(self, column: CellIndex, row: CellIndex, angle: Int) -> Pose {
   Pose { x: @middle_of(column), y: @middle_of(row), angle }
 }
 
 // A column or a row.
-type Cell = Int where 0 <= it < 65_535
+type CellIndex = Int where 0 <= it < 65_535
 
-fn TurnMap.middle_of(self, cell: Cell) -> Int { cell * @cell_size + @cell_size / 2 }
+fn TurnMap.middle_of(self, cell: CellIndex) -> Int { cell * @cell_size + @cell_size / 2 }
 
 spec fn TurnMap.squared_offset(self, cell: Int, position: Int) -> Int {
   opaque
@@ -93,7 +93,7 @@ fn TurnMap.cells_within(self, position: Int, reach: Reach, count: CellCount) -> 
 
 // The columns or the rows that are within reach. The sum of a cell's two ranks orders it as its
 // distance does.
-data Axis { first: Cell, last: Cell, ranks: List<Rank> }
+data Axis { first: CellIndex, last: CellIndex, ranks: List<Rank> }
 
 spec fn TurnMap.spans(self, axis: Axis, position: Int, reach: Reach, count: CellCount) -> Bool {
   axis.first <= axis.last < count
@@ -261,7 +261,7 @@ spec fn TurnMap.is_span(self, first: Int, last: Int, row: Int, near: Pose, reach
 }
 
 // Returns the first and last cells of a row that are within reach.
-inline fn TurnMap.span_in(self, row: Cell, near: Pose, reach: Reach) -> (Int, Int) {
+inline fn TurnMap.span_in(self, row: CellIndex, near: Pose, reach: Reach) -> (Int, Int) {
   proved require @squared_offset(row, near.y) <= reach * reach
   claim @is_span(result.0, result.1, row, near, reach)
   claim never panics

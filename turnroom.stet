@@ -12,10 +12,11 @@ part proofs/estimate, proofs/spots
 import math { pi }
 import cpu/simd
 import cpu/simd512
+import ./cell_cache { CellCache, StepEnd }
 import ./chair
 import ./fit
 import ./floor
-import ./geometry { Line, Vector, direction, heading_directions, radians }
+import ./geometry { Cell, Line, Vector, direction, heading_directions, radians }
 import ./headings
 import ./quads { QuadCount }
 import ./region { are_fitted }
@@ -23,7 +24,7 @@ import ./runs
 import ./set_bits { add_set_bits, has_added, is_set }
 import ./spot_order { Rank, Ranks, Spot, sort_spots }
 import ./tile { Item, has_all }
-import ./visited { Site, Slot, SmallHeading, Square, Visited }
+import ./visited { Site, Slot, SmallHeading, Visited }
 
 pub type Chair = chair.Chair
 pub type Corner = chair.Corner

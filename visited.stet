@@ -1,11 +1,10 @@
 // Remembers where a search has stopped and driven, so that it goes over the same ground only once.
-// Beside that it keeps the headings of the cells there, which are quicker to read than the map's.
 //
 // Memory is only taken for the plots of floor that the search gets to.
 
 import ./floor { CellSize }
 import ./geometry { Vector, lane_directions }
-import ./headings { Heading, Headings, heading_count }
+import ./headings { Heading, heading_count }
 
 // Stops count as the same if they're in one spot, which is a small square. Drives at one heading
 // count as the same where they're in one slot, which is a step's length of a narrow lane.
@@ -14,18 +13,15 @@ const lanes_per_step = 3
 
 // A plot's diagonal crosses fewer than 64 lanes and 32 steps, so its slots can be told apart by
 // their lowest bits. A slot that lies in two plots counts as two.
-const plot_steps = 14
+pub const plot_steps = 14
 const plot_spots = plot_steps * spots_per_step
 
 // A point is placed to within a grain.
 const grains_per_step = 4_096
 const grains_per_spot = grains_per_step / spots_per_step
 
-// Each spot has a bit for each heading, and each row of slots has one for each lane. `squares`
-// keeps the clear headings of the plot's squares and of those around it, which are also told apart
-// by their lowest bits. One that hasn't been looked up yet has none.
+// Each spot has a bit for each heading, and each row of slots has one for each lane.
 data Plot {
-  squares: [[u64; 16]; 16] = [[0; 16]; 16],
   spots: [u64; plot_spots * plot_spots] = [0; plot_spots * plot_spots],
   slots: [[u64; 32]; heading_count] = [[0; 32]; heading_count],
 }
@@ -44,11 +40,9 @@ pub type Visited {
   claim every _, plot in @plots_by_key { plot < @plots.size }
   claim every entry in @recent { entry.key == u64.max_value() or entry.plot < @plots.size }
 
-// A square of floor that's a step long each way.
-pub data Square { column: i32, row: i32 }
-
-// Where a point's records are. With `is_near_edge`, it's within a grain of its square's edge.
-pub data Site { plot: Size, spot: Size, square: Square, is_near_edge: Bool }
+// Where a point's records are, and how many whole steps it is from the origin along each axis. With
+// `is_near_edge`, it's within a grain of a whole number of them.
+pub data Site { plot: Size, spot: Size, steps_across: i32, steps_up: i32, is_near_edge: Bool }
 
 pub data Slot { heading: SmallHeading, lane: u8, row: u8 }
 pub type SmallHeading = u8 where it < heading_count
@@ -80,7 +74,8 @@ pub inline fn Visited.site_of(edit self, x: F64, y: F64) -> Site {
   Site {
     plot: @recent[place].plot,
     spot: row % plot_spots * plot_spots + column % plot_spots,
-    square: Square { column: i32(across / grains_per_step), row: i32(up / grains_per_step) },
+    steps_across: i32(across / grains_per_step),
+    steps_up: i32(up / grains_per_step),
     is_near_edge: min((across + 1) % grains_per_step, (up + 1) % grains_per_step) < 2,
   }
 }
@@ -90,30 +85,6 @@ fn Visited.add_plot(edit self, key: u64) -> Size {
   @plots.push(Box.of(Plot {}))
   @plots_by_key[key] = plot
   plot
-}
-
-// For a step to a site from a square that touches it, returns the headings that are clear in the
-// site's square, and those that are clear in both of the other corners of the box around the two.
-// `look_up` is asked about the three if the plot doesn't know them all yet.
-pub inline fn Visited.clear_for_step(
-  edit self,
-  from: Square,
-  site: Site,
-  look_up: fn(i32, i32) -> Headings,
-) -> (Headings, Headings) {
-  edit squares = @plots[site.plot].squares
-  to = site.square
-  corners = [(to.column, to.row), (from.column, to.row), (to.column, from.row)]
-  var bits = [u64(0); 3]
-  for i, (column, row) in corners { bits[i] = squares[row & 15][column & 15] }
-  if bits[0] == 0 or bits[1] == 0 or bits[2] == 0 {
-    for i, (column, row) in corners {
-      bits[i] = look_up(column, row).bits
-      squares[row & 15][column & 15] = bits[i]
-    }
-  }
-
-  (Headings { bits: bits[0] }, Headings { bits: bits[1] & bits[2] })
 }
 
 // Records a stop at which the chair can turn to some headings, and returns those that are new

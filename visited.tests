@@ -51,18 +51,3 @@ test "a plot's records outlast its place among the recent ones" {
     }
   }
 }
-
-test "a step gets the headings of its own squares, whatever was looked up before" (seed: u32) {
-  var rng = random.new(seed), visited = Visited.new(25)
-  squares = List.filled_by(42 * 42, _ => u64(rng.below(1 << 16) * rng.below(4)))
-  for _ in 0..2_000 {
-    (column, row) = (rng.between(1, 40), rng.between(1, 40))
-    (from_column, from_row) = (column + rng.between(-1, 1), row + rng.between(-1, 1))
-    site = visited.site_of(F64(25 * column + 12), F64(25 * row + 12))
-    from = Square { column: i32(from_column), row: i32(from_row) }
-    (clear, beside) =
-      visited.clear_for_step(from, site, (x, y) => Headings { bits: squares[42 * y + x] })
-    expect clear.bits == squares[42 * row + column]
-    expect beside.bits == squares[42 * row + from_column] & squares[42 * from_row + column]
-  }
-}

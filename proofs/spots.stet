@@ -2,7 +2,7 @@
 
 part of turnroom
 
-proof fn offset_is_within(map: TurnMap, cell: Cell, position: Int, squared: Int) {
+proof fn offset_is_within(map: TurnMap, cell: CellIndex, position: Int, squared: Int) {
   require 0 <= squared < 1 << 62
   claim (map.squared_offset(cell, position) <= squared)
     == ((map.middle_of(cell) - position).abs() <= squared.isqrt())
@@ -11,7 +11,13 @@ proof fn offset_is_within(map: TurnMap, cell: Cell, position: Int, squared: Int)
   if offset <= root { product_grows(offset, offset, root, root) }
 }
 
-proof fn roomy_means_it_can_turn(map: TurnMap, column: Cell, row: Cell, near: Pose, reach: Reach) {
+proof fn roomy_means_it_can_turn(
+  map: TurnMap,
+  column: CellIndex,
+  row: CellIndex,
+  near: Pose,
+  reach: Reach,
+) {
   require map.cells.has_cell(column, row)
 
   spec pose = map.pose_in(column, row, near.angle)
