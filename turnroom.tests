@@ -5,6 +5,147 @@ import ./samples {
   power_chair, random_chair, random_floor, rounded,
 }
 
+// Maps that are made by hand.
+
+// Makes a map by hand, in which every heading is clear apart from in the given cells.
+fn map_with(cell_size: Int, exceptions: [(Int, Int, u64)]) -> TurnMap {
+  var cells = List.filled(40 * 40, u64.max_value())
+  for (column, row, bits) in exceptions { cells[40 * row + column] = bits }
+  TurnMap.of_cells(cell_size, packed(cells, 40))
+}
+
+// Makes a map with one row of cells, in which `o` has room to turn, `-` only to drive along the
+// row, and `#` none.
+fn lane_of(cells: Str, cell_size: Int = 100) -> TurnMap {
+  bits = cells.bytes.map(cell => match cell {
+    'o' => u64.max_value()
+    '-' => u64(1) | u64(1) << 32
+    else => u64(0)
+  })
+
+  TurnMap.of_cells(cell_size, packed(bits, bits.size))
+}
+
+// Makes a map of open ground, in which single cells lack one heading, an arc or all of them. Unlike
+// in a real map, no cell gives away what's in the next, so one that's overlooked changes an answer.
+fn speckled_map(edit rng: random.Rng, cell_size: Int, columns: Int, rows: Int) -> TurnMap {
+  var cells = List.filled(columns * rows, u64.max_value())
+  for _ in 0..cells.size / rng.between(10, 150) {
+    lacking = u64.max_value() >> [0, 32, 48, 60, 63][rng.below(5)]
+    cells[rng.below(cells.size)] = ~lacking.rotate_left(rng.below(64))
+  }
+
+  TurnMap.of_cells(cell_size, packed(cells, columns))
+}
+
+// Makes a map whose cells lack the two headings across a given one, so that the chair can't turn
+// around. A few lack only one of them, or are blocked.
+fn cramped_map(edit rng: random.Rng, cell_size: Int, heading: Heading) -> TurnMap {
+  (left, right) = (u64(1).rotate_left(heading + 16), u64(1).rotate_left(heading + 48))
+  (columns, rows) = (rng.between(1, 70), rng.between(1, 70))
+  var cells = List.filled(columns * rows, ~left & ~right)
+  for _ in 0..cells.size / rng.between(15, 200) {
+    cells[rng.below(cells.size)] = [~left, ~right, 0][rng.below(3)]
+  }
+
+  TurnMap.of_cells(cell_size, packed(cells, columns))
+}
+
+// Random questions.
+
+fn any_cell_size(edit rng: random.Rng) -> Int {
+  sizes = [1, 2, 3, 25, 100, 65_535, rng.between(1, 1_000)]
+  sizes[rng.below(sizes.size)]
+}
+
+fn awkward_angle(edit rng: random.Rng, most: Int) -> Int {
+  angle = rng.between(-most, most)
+  match rng.below(6) {
+    0 => angle / 45_000 * 45_000
+    1 => angle / 30_000 * 30_000
+    2 => angle / heading_step * heading_step + rng.between(2_812, 2_813)
+    3 => angle / 1_000
+    else => angle
+  }
+}
+
+// Half of these are on the edge of a cell or a heading, or along an axis or a diagonal.
+fn awkward_pose(edit rng: random.Rng, map: TurnMap) -> Pose {
+  size = map.cell_size
+  x = rng.below(map.cells.columns) * size + (if rng.chance(0.5) { 0 } else { rng.below(size) })
+  y = rng.below(map.cells.rows) * size + (if rng.chance(0.5) { 0 } else { rng.below(size) })
+  Pose { x, y, angle: awkward_angle(edit rng, full_turn) }
+}
+
+// Plain geometry for a move.
+
+data Place { x: F64, y: F64, degrees: F64 }
+
+// Returns the place after a share of a move, by going around the center of its circle.
+fn place_along(start: Place, move: Move, share: F64) -> Place {
+  (distance, degrees) = match move {
+    :drive(length) => (F64(length), 0.0)
+    :turn(angle) => (0.0, F64(angle) / 1_000.0)
+    :curve(length, angle) => (F64(length), F64(angle) / 1_000.0)
+  }
+
+  now = start.degrees + degrees * share
+  (a, b) = (start.degrees.to_radians(), now.to_radians())
+  (dx, dy) = if degrees == 0.0 {
+    (distance * share * a.cos(), distance * share * a.sin())
+  } else {
+    radius = distance / degrees.to_radians()
+    (radius * (b.sin() - a.sin()), radius * (a.cos() - b.cos()))
+  }
+
+  Place { x: start.x + dx, y: start.y + dy, degrees: now }
+}
+
+fn places_along(start: Place, move: Move, count: Int) -> List<Place> {
+  List.filled_by(count + 1, i => place_along(start, move, F64(i) / F64(count)))
+}
+
+// Turnarounds, with or without a run-on.
+
+const greatest_reach = (1 << 31) - 1
+
+fn turning_left(distance: Distance) -> Turnaround { Turnaround { distance, turn: 180_000 } }
+fn turning_right(distance: Distance) -> Turnaround { Turnaround { distance, turn: -180_000 } }
+
+// Tries every stop in turn, and looks each one up by dividing. The last stop is the reach.
+fn TurnMap.plain_find_turnaround(self, start: Pose, reach: Reach) -> Turnaround? {
+  if not @is_clear(start) { return none }
+  pose = ExactPose.of(start)
+  ahead = direction(F64(pose.angle))
+  var is_open = [true, true]
+  for length in 0..=reach by max(@cell_size / 2, 1) {
+    if not is_open[0] and not is_open[1] { break }
+    for way, distance in [length, -length] {
+      if not is_open[way] { continue }
+      stop = pose.at.plus(Vector { x: F64(distance) * ahead.x, y: F64(distance) * ahead.y })
+      clear = @headings_between(stop, stop, 0.0)
+      is_open[way] = clear.has(headings.heading_of(start.angle))
+      turn = if clear.can_turn(start.angle, 180_000) { 180_000 } else { -180_000 }
+      if not clear.can_turn(start.angle, turn) { continue }
+      if @follow_maneuver(start, [:drive(distance), :turn(turn)]) is :clear {
+        return Turnaround { distance, turn }
+      }
+    }
+  }
+
+  for distance in [reach, -reach] {
+    for turn in [180_000, -180_000] {
+      if @follow_maneuver(start, [:drive(distance), :turn(turn)]) is :clear {
+        return Turnaround { distance, turn }
+      }
+    }
+  }
+
+  none
+}
+
+// Clear poses.
+
 test "a corridor fits the chair facing along it, but not turning in it" {
   map = TurnMap(corridor_and_room(), power_chair())
   pose = Pose { x: 2_000, y: 1_500, angle: 0 }
@@ -148,32 +289,6 @@ test "a longer corridor needs no more sets or runs" {
 
 // Maneuvers.
 
-data Place { x: F64, y: F64, degrees: F64 }
-
-// Returns the place after a share of a move, by going around the center of its circle.
-fn place_along(start: Place, move: Move, share: F64) -> Place {
-  (distance, degrees) = match move {
-    :drive(length) => (F64(length), 0.0)
-    :turn(angle) => (0.0, F64(angle) / 1_000.0)
-    :curve(length, angle) => (F64(length), F64(angle) / 1_000.0)
-  }
-
-  now = start.degrees + degrees * share
-  (a, b) = (start.degrees.to_radians(), now.to_radians())
-  (dx, dy) = if degrees == 0.0 {
-    (distance * share * a.cos(), distance * share * a.sin())
-  } else {
-    radius = distance / degrees.to_radians()
-    (radius * (b.sin() - a.sin()), radius * (a.cos() - b.cos()))
-  }
-
-  Place { x: start.x + dx, y: start.y + dy, degrees: now }
-}
-
-fn places_along(start: Place, move: Move, count: Int) -> List<Place> {
-  List.filled_by(count + 1, i => place_along(start, move, F64(i) / F64(count)))
-}
-
 fn Place.pose(self, dx: F64 = 0.0, dy: F64 = 0.0, degrees: F64 = 0.0) -> Pose {
   Pose {
     x: rounded((@x + dx).floor()),
@@ -190,13 +305,6 @@ fn random_move(edit rng: random.Rng) -> Move {
     1 => :turn(turn)
     else => :curve(distance, turn)
   }
-}
-
-// Makes a map by hand, in which every heading is clear apart from in the given cells.
-fn map_with(cell_size: Int, exceptions: [(Int, Int, u64)]) -> TurnMap {
-  var cells = List.filled(40 * 40, u64.max_value())
-  for (column, row, bits) in exceptions { cells[40 * row + column] = bits }
-  TurnMap.of_cells(cell_size, packed(cells, 40))
 }
 
 test "the chair has to reach the room before it turns around" {
@@ -359,37 +467,6 @@ fn is_near_trouble(map: TurnMap, place: Place) -> Bool {
   }))
 }
 
-// Makes a map of open ground, in which single cells lack one heading, an arc or all of them. Unlike
-// in a real map, no cell gives away what's in the next, so one that's overlooked changes an answer.
-fn speckled_map(edit rng: random.Rng, cell_size: Int, columns: Int, rows: Int) -> TurnMap {
-  var cells = List.filled(columns * rows, u64.max_value())
-  for _ in 0..cells.size / rng.between(10, 150) {
-    lacking = u64.max_value() >> [0, 32, 48, 60, 63][rng.below(5)]
-    cells[rng.below(cells.size)] = ~lacking.rotate_left(rng.below(64))
-  }
-
-  TurnMap.of_cells(cell_size, packed(cells, columns))
-}
-
-// Half of these are on the edge of a cell or a heading, or along an axis or a diagonal.
-fn awkward_pose(edit rng: random.Rng, map: TurnMap) -> Pose {
-  size = map.cell_size
-  x = rng.below(map.cells.columns) * size + (if rng.chance(0.5) { 0 } else { rng.below(size) })
-  y = rng.below(map.cells.rows) * size + (if rng.chance(0.5) { 0 } else { rng.below(size) })
-  Pose { x, y, angle: awkward_angle(edit rng, full_turn) }
-}
-
-fn awkward_angle(edit rng: random.Rng, most: Int) -> Int {
-  angle = rng.between(-most, most)
-  match rng.below(6) {
-    0 => angle / 45_000 * 45_000
-    1 => angle / 30_000 * 30_000
-    2 => angle / heading_step * heading_step + rng.between(2_812, 2_813)
-    3 => angle / 1_000
-    else => angle
-  }
-}
-
 fn awkward_move(edit rng: random.Rng, cell_size: Int) -> Move {
   cells = rng.between(-60, 60) / rng.between(1, 12)
   distance = cells * cell_size + (if rng.chance(0.5) { 0 } else { rng.below(cell_size) })
@@ -399,11 +476,6 @@ fn awkward_move(edit rng: random.Rng, cell_size: Int) -> Move {
     1 | 2 => :drive(distance)
     else => :curve(distance, turn)
   }
-}
-
-fn any_cell_size(edit rng: random.Rng) -> Int {
-  sizes = [1, 2, 3, 25, 100, 65_535, rng.between(1, 1_000)]
-  sizes[rng.below(sizes.size)]
 }
 
 test "an estimate is the verdict of following every piece, and there usually is one" (seed: u32) {
@@ -789,51 +861,6 @@ fn TurnMap.plain_spots(self, near: Pose, reach: Reach) -> List<Pose> {
   spots.sorted_by(pair => pair.0).map(pair => pair.1)
 }
 
-// Tries every stop in turn, and looks each one up by dividing. The last stop is the reach.
-fn TurnMap.plain_find_turnaround(self, start: Pose, reach: Reach) -> Turnaround? {
-  if not @is_clear(start) { return none }
-  pose = ExactPose.of(start)
-  ahead = direction(F64(pose.angle))
-  var is_open = [true, true]
-  for length in 0..=reach by max(@cell_size / 2, 1) {
-    if not is_open[0] and not is_open[1] { break }
-    for way, distance in [length, -length] {
-      if not is_open[way] { continue }
-      stop = pose.at.plus(Vector { x: F64(distance) * ahead.x, y: F64(distance) * ahead.y })
-      clear = @headings_between(stop, stop, 0.0)
-      is_open[way] = clear.has(headings.heading_of(start.angle))
-      turn = if clear.can_turn(start.angle, 180_000) { 180_000 } else { -180_000 }
-      if not clear.can_turn(start.angle, turn) { continue }
-      if @follow_maneuver(start, [:drive(distance), :turn(turn)]) is :clear {
-        return Turnaround { distance, turn }
-      }
-    }
-  }
-
-  for distance in [reach, -reach] {
-    for turn in [180_000, -180_000] {
-      if @follow_maneuver(start, [:drive(distance), :turn(turn)]) is :clear {
-        return Turnaround { distance, turn }
-      }
-    }
-  }
-
-  none
-}
-
-// Makes a map whose cells lack the two headings across a given one, so that the chair can't turn
-// around. A few lack only one of them, or are blocked.
-fn cramped_map(edit rng: random.Rng, cell_size: Int, heading: Heading) -> TurnMap {
-  (left, right) = (u64(1).rotate_left(heading + 16), u64(1).rotate_left(heading + 48))
-  (columns, rows) = (rng.between(1, 70), rng.between(1, 70))
-  var cells = List.filled(columns * rows, ~left & ~right)
-  for _ in 0..cells.size / rng.between(15, 200) {
-    cells[rng.below(cells.size)] = [~left, ~right, 0][rng.below(3)]
-  }
-
-  TurnMap.of_cells(cell_size, packed(cells, columns))
-}
-
 test "a search that skips cramped ground finds what trying every stop does" (seed: u32) {
   var rng = random.new(seed)
   (cell_size, angle) = (any_cell_size(edit rng), awkward_angle(edit rng, full_turn))
@@ -867,11 +894,6 @@ test "a search from far off the floor doesn't overflow" {
 }
 
 // Running on before turning around.
-
-const greatest_reach = (1 << 31) - 1
-
-fn turning_left(distance: Distance) -> Turnaround { Turnaround { distance, turn: 180_000 } }
-fn turning_right(distance: Distance) -> Turnaround { Turnaround { distance, turn: -180_000 } }
 
 test "a run-on makes the drive longer, forward or in reverse" {
   map = TurnMap(corridor_and_room(), example_chair())
@@ -927,18 +949,6 @@ test "the way to go is settled before the run-on is added" {
     == turning_left(-2_612)
   expect map.find_turnaround(Pose { x: 5_000, y: 1_500, angle: 0 }, 5_000, run_on: 200)
     == turning_left(2_804)
-}
-
-// Makes a map with one row of cells, in which `o` has room to turn, `-` only to drive along the
-// row, and `#` none.
-fn lane_of(cells: Str, cell_size: Int = 100) -> TurnMap {
-  bits = cells.bytes.map(cell => match cell {
-    'o' => u64.max_value()
-    '-' => u64(1) | u64(1) << 32
-    else => u64(0)
-  })
-
-  TurnMap.of_cells(cell_size, packed(bits, bits.size))
 }
 
 test "a run-on is halved until it ends with room to turn, and passes nothing that's blocked" {
