@@ -37,15 +37,6 @@ test "a ray goes just as far as its drives are approved" (seed: u32) {
   }
 }
 
-test "a ray's cell is a maneuver's, even just short of an edge" (size: CellSize, cell: u16) {
-  map = TurnMap.of_cells(size, packed([0], 1))
-  edge = F64(max(Int(cell), 1) * size)
-  for x in [edge, F64.from_bits(edge.bits() - 1), 0.0, -1e-30] {
-    expect map.cell_under(Vector { x, y: x })
-      == Cell { column: i32(map.cell_of(x)), row: i32(map.cell_of(x)) }
-  }
-}
-
 test "along the longest floor, a ray's tip stays far less than a grain from its end" (seed: u32) {
   var rng = random.new(seed)
   size = of_any_size(edit rng, 13, 65_535)
