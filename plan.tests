@@ -288,17 +288,30 @@ fn long_chair(edit rng: random.Rng, unit: Int) -> Chair {
   Chair.new(corners([(long, wide), (-long, wide), (-long, -wide), (long, -wide)]), 0)
 }
 
+// A long chair and a route for it, both measured in units of a cell, or of 25 mm if that's more.
+data Trip { cell_size: Int, unit: Int, chair: Chair, route: Route }
+
+fn random_trip(edit rng: random.Rng) -> Trip {
+  cell_size = [25, 25, 25, 12, 13, 40, 100][rng.below(7)]
+  unit = max(cell_size, 25)
+  chair = long_chair(edit rng, unit)
+  Trip { cell_size, unit, chair, route: random_route(edit rng, cell_size, unit) }
+}
+
+// Makes the chair's map of a floor that fits the route with the error and the slack to spare, and
+// nothing more.
+fn Trip.carved_map(self, error: Int, units_across: Int) -> TurnMap {
+  wider = widened(@chair, error + slack_for(@cell_size))
+  floor = carved_for(@route, wider, @cell_size, units_across * @unit / @cell_size)
+  expect TurnMap(floor, wider).check_maneuver(@route.start, @route.moves) == :clear
+  TurnMap(floor, @chair)
+}
+
 test "a roomy plan isn't missed on a floor that has room for nothing more" (seed: u32) {
   set_time_limit(120s)
   var rng = random.new(seed)
-  size = [25, 25, 25, 12, 13, 40, 100][rng.below(7)]
-  unit = max(size, 25)
-  chair = long_chair(edit rng, unit)
-  route = random_route(edit rng, size, unit)
-  roomy_chair = widened(chair, slack_for(size))
-  floor = carved_for(route, roomy_chair, size, 340 * unit / size)
-  expect TurnMap(floor, roomy_chair).check_maneuver(route.start, route.moves) == :clear
-  TurnMap(floor, chair).expect_as_good_as(route)
+  trip = random_trip(edit rng)
+  trip.carved_map(error: 0, units_across: 340).expect_as_good_as(trip.route)
 }
 
 // Wanders through clear moves, and ends by turning as far as it can.
@@ -467,17 +480,11 @@ test "moves that are approved with the error and the slack to spare can be off b
 ) {
   set_time_limit(120s)
   var rng = random.new(seed)
-  size = [25, 25, 25, 12, 13, 40, 100][rng.below(7)]
-  unit = max(size, 25)
-  chair = long_chair(edit rng, unit)
-  route = random_route(edit rng, size, unit)
-  error = [0, 1, 20, rng.below(8 * unit)][rng.below(4)]
-  wider_chair = widened(chair, error + slack_for(size))
-  floor = carved_for(route, wider_chair, size, 360 * unit / size)
-  expect TurnMap(floor, wider_chair).check_maneuver(route.start, route.moves) == :clear
-  map = TurnMap(floor, chair)
+  trip = random_trip(edit rng)
+  error = [0, 1, 20, rng.below(8 * trip.unit)][rng.below(4)]
+  map = trip.carved_map(error, units_across: 360)
   for _ in 0..30 {
-    map.expect_approved(route.start, with_error(edit rng, route.moves, error))
+    map.expect_approved(trip.route.start, with_error(edit rng, trip.route.moves, error))
   }
 }
 

@@ -1,8 +1,5 @@
 import random
-import ./plain
-import ./samples {
-  corridor_and_room, example_chair, of_any_size, open_floor, random_chair, random_floor,
-}
+import ./samples { corridor_and_room, example_chair, of_any_size, open_floor }
 
 test "a run-on makes the drive longer, forward or in reverse" {
   map = TurnMap(corridor_and_room(), example_chair())
@@ -117,23 +114,6 @@ test "a run-on is what a plain version makes it, on cramped or speckled maps" (s
     reach = if rng.chance(0.2) { greatest_reach } else { rng.below(80 * cell_size) }
     run_on = if rng.chance(0.2) { greatest_reach } else { of_any_size(edit rng, 1, 80 * cell_size) }
     expect map.find_turnaround(start, reach, run_on) == map.plain_run_on(start, reach, run_on)
-  }
-}
-
-test "a turnaround with a run-on keeps the margin all the way" (seed: u32) {
-  var rng = random.new(seed)
-  floor = random_floor(edit rng, 60, 60, 60, 12)
-  chair = random_chair(edit rng, 700)
-  map = TurnMap(floor, chair)
-  for _ in 0..20 {
-    start = Pose { x: rng.below(3_600), y: rng.below(3_600), angle: rng.below(full_turn) }
-    found = map.find_turnaround(start, 3_000, of_any_size(edit rng, 1, 3_000)) else continue
-    if found.distance == 0 { continue }
-    place = Place { x: F64(start.x), y: F64(start.y), degrees: F64(start.angle) / 1_000.0 }
-    drive = places_along(place, :drive(found.distance), 15)
-    for passed in drive + places_along(drive[15], :turn(found.turn), 25) {
-      expect plain.keeps_margin(floor, chair, passed.x, passed.y, passed.degrees)
-    }
   }
 }
 

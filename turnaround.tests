@@ -140,18 +140,21 @@ test "at the reach too, a tie goes forward, and a nearer stop in reverse comes f
   expect map.find_turnaround(Pose { x: 149, y: 50, angle: 0 }, 51) == turning_left(-50)
 }
 
-test "a turnaround that's found keeps the margin all the way" (seed: u32) {
+test "a turnaround keeps the margin all the way, with or without a run-on" (seed: u32) {
   var rng = random.new(seed)
   floor = random_floor(edit rng, 60, 60, 60, 12)
   chair = random_chair(edit rng, 700)
   map = TurnMap(floor, chair)
   for _ in 0..20 {
     start = Pose { x: rng.below(3_600), y: rng.below(3_600), angle: rng.below(full_turn) }
-    found = map.find_turnaround(start, 3_000) else continue
     place = Place { x: F64(start.x), y: F64(start.y), degrees: F64(start.angle) / 1_000.0 }
-    drive = places_along(place, :drive(found.distance), 15)
-    for passed in drive + places_along(drive[15], :turn(found.turn), 25) {
-      expect plain.keeps_margin(floor, chair, passed.x, passed.y, passed.degrees)
+    for run_on in [0, of_any_size(edit rng, 1, 3_000)] {
+      found = map.find_turnaround(start, 3_000, run_on) else continue
+      if run_on > 0 and found.distance == 0 { continue }
+      drive = places_along(place, :drive(found.distance), 15)
+      for passed in drive + places_along(drive[15], :turn(found.turn), 25) {
+        expect plain.keeps_margin(floor, chair, passed.x, passed.y, passed.degrees)
+      }
     }
   }
 }
