@@ -12,7 +12,7 @@ test "a square turns about the middle of cell (0, 0)" {
   expect Square { column: 1, row: 2, level: 2 }.turned() == Square { column: -5, row: 1, level: 2 }
 }
 
-test "a box takes a few squares" {
+test "a box of cells is covered by a few squares" {
   var cells = Bitmap.new(8)
   for row in -4..4 { cells.add_span(row, -8, 7) }
   expect cells.squares()

@@ -33,14 +33,14 @@ fn is_free(floor: Floor, spans: [footprint.Span], column: Int, row: Int) -> Bool
   true
 }
 
-test "matches a plain version" (seed: u32) {
+test "the fitted headings match a plain version" (seed: u32) {
   var rng = random.new(seed)
   floor = random_floor(edit rng, rng.between(1, 80), rng.between(1, 20), 100, rng.below(8))
   chair = random_chair(edit rng, rng.between(100, 700))
   expect fitted(floor, chair) == plain_fitted(floor, chair)
 }
 
-test "matches it at the edges of blocks and regions" {
+test "the fitted headings match a plain version at the edges of blocks and regions" {
   columns = each(
     63,
     64,
@@ -56,14 +56,14 @@ test "matches it at the edges of blocks and regions" {
   expect clear == plain_fitted(floor, power_chair()) and clear.any(bits => bits != 0)
 }
 
-test "matches it on a floor of more regions than are worked on together" {
+test "the fitted headings match a plain version on a floor of more regions than one wave" {
   var rng = random.new(1)
   floor = random_floor(edit rng, 12, 64 * wave_regions + 70, 400, 150)
   clear = fitted(floor, power_chair())
   expect clear == plain_fitted(floor, power_chair()) and clear.any(bits => bits != 0)
 }
 
-test "matches it for spans that are longer than a word" {
+test "the fitted headings match a plain version for spans that are longer than a word" {
   set_time_limit(120s)
   (front, back) = each((60, 1), (63, 63), (62, 64), (140, 130), (2, 280))
   pole = Chair.new(corners([(front, 1), (-back, 1), (-back, -1), (front, -1)]), 0)
@@ -83,13 +83,13 @@ test "the largest chair, on the smallest cells, isn't drawn for a floor that can
   expect fitted(open_floor(100, 100, 1), Chair.new(widest, 65_535)).all(bits => bits == 0)
 }
 
-test "nor is a wide margin or a long pole, for a floor that's long enough but too narrow" {
+test "a wide margin or a long pole isn't drawn for a floor that's long enough but too narrow" {
   (front, margin) = each((5, 65_000), (32_000, 0))
   chair = Chair.new(corners([(front, 0), (-5, 5), (-5, -5)]), u16(margin))
   expect fitted(open_floor(65_535, 2, 1), chair).all(bits => bits == 0)
 }
 
-test "a pole is still drawn for the narrowest floor that holds it" {
+test "a pole is drawn for the narrowest floor that holds it" {
   pole = Chair.new(corners([(100, 0), (-1, 1), (-1, -1)]), each(0, 9))
   rows = each(13, 31)
   floor = open_floor(130, rows, 1)

@@ -29,7 +29,7 @@ test "a drawing's refusal prints as a sentence" {
   expect refusal_of("...\n.x.") == "character 2 of line 2 isn't '.', '#' or '?'"
 }
 
-test "what hasn't been set is unknown, and so is everything past the edges" {
+test "a cell that hasn't been set is unknown, and so is everything past the floor's edges" {
   var floor = Floor.new(4, 3, 50)
   floor.fill(1, 1, 3, 2, :free)
   floor.set(2, 1, :blocked)

@@ -44,7 +44,7 @@ fn expect_exact_footprint(chair: Chair, cell_size: CellSize, heading: Heading) {
   }
 }
 
-test "a small square, worked by hand" {
+test "a small square chair has the footprint that was worked out by hand" {
   chair = Chair.new(corners([(40, 40), (-40, 40), (-40, -40), (40, -40)]), 0)
   expect footprint(chair, 100, 0) == List.filled_by(3, i => Span { row: i - 1, first: -1, last: 1 })
 }
@@ -62,7 +62,10 @@ test "a power chair's footprint has the cells that it can touch, and no others" 
   expect_exact_footprint(power_chair(), 50, each(0, 5, 16, 40, 63))
 }
 
-test "so has any other outline's" (seed: u32, heading: Heading) {
+test "any footprint has the cells that its outline can touch, and no others" (
+  seed: u32,
+  heading: Heading,
+) {
   var rng = random.new(seed)
   expect_exact_footprint(random_chair(edit rng, 800), rng.between(70, 400), heading)
 }
@@ -84,7 +87,7 @@ test "the allowance covers all of a tip's drift between two drawings" (
   }
 }
 
-test "spans are in order, and don't touch" (seed: u32, heading: Heading) {
+test "a footprint's spans are in order, and don't touch" (seed: u32, heading: Heading) {
   var rng = random.new(seed)
   spans = footprint(random_chair(edit rng, 200), rng.between(3, 30), heading)
   for i in 1..spans.size {
@@ -111,7 +114,10 @@ test "a power chair's sweep has the cells that drawing every angle gives" {
   expect_same_as_drawn(power_chair(), 25, List.filled_by(16, i => 17 * i % 64))
 }
 
-test "so has any other outline's sweep" (seed: u32, heading: Heading) {
+test "any outline's sweep has the cells that drawing every angle gives" (
+  seed: u32,
+  heading: Heading,
+) {
   var rng = random.new(seed)
   size = rng.between(20, 500)
   chair = random_chair(edit rng, size)
@@ -121,7 +127,10 @@ test "so has any other outline's sweep" (seed: u32, heading: Heading) {
   ])
 }
 
-test "so has a symmetric one's, whichever corner it starts from" (seed: u32, heading: Heading) {
+test "a symmetric outline's sweep matches its drawing, whichever corner it starts from" (
+  seed: u32,
+  heading: Heading,
+) {
   var rng = random.new(seed)
   count = rng.between(2, 5)
   left =
@@ -140,7 +149,7 @@ test "so has a symmetric one's, whichever corner it starts from" (seed: u32, hea
 }
 
 // A sharp tip with no margin is what may clip a cell at only a few of the angles.
-test "so has a needle's, whose tip crosses many cells in one heading" {
+test "a needle's sweep matches its drawing, though its tip crosses many cells in one heading" {
   (length, cell_size) = each((900, 4), (2_500, 11), (6_000, 37))
   needle = Chair.new(corners([(length, 0), (-5, 5), (-6, -5)]), 0)
   expect_same_as_drawn(needle, cell_size, List.filled_by(8, i => 2 * i))
@@ -153,7 +162,7 @@ test "a margin that ends exactly on a cell's edge is left to the drawing" {
   expect_same_as_drawn(box, each(1, 2, 5, 10), List.filled_by(16, i => 4 * i))
 }
 
-test "only such a tie is" {
+test "the sweep gives up when a margin ends exactly on a cell's edge, and not otherwise" {
   box = Chair.new(corners([(9, 9), (-9, 9), (-9, -9), (9, -9)]), 0)
   turns = [Point { x: 1.0, y: 0.0 }]
   expect swept(box, 10, 0, Drawing.of(box, 10), turns) is none

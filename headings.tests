@@ -47,7 +47,7 @@ test "a turn matches a walk through its headings" (blocked: [Heading], from: Hea
   expect all_but(blocked).can_turn(from * 5_625, Int(steps) * 5_625) == is_clear
 }
 
-test "arcs, worked by hand" {
+test "a few sets of headings have the arcs that were worked out by hand" {
   expect only([]).arcs() == []
   expect all_but([]).arcs() == [Arc { first: 0, last: 63 }]
   expect all_but([5]).arcs() == [Arc { first: 6, last: 4 }]

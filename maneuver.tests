@@ -62,14 +62,14 @@ test "a path that clips a cell's corner by a millimeter is refused" {
     == :blocked(0)
 }
 
-test "so is a curve that only bulges into a cell" {
+test "a curve that only bulges into a blocked cell is refused" {
   // It's one piece, which starts and ends 29 mm below row 6 and rises 30 mm in between.
   start = Pose { x: 10_000, y: 59_971, angle: 1_400 }
   expect map_with(10_000, []).check_maneuver(start, [:curve(5_000, -2_800)]) == :clear
   expect map_with(10_000, [(1, 6, 0)]).check_maneuver(start, [:curve(5_000, -2_800)]) == :blocked(0)
 }
 
-test "and one whose stretch of pieces bulges into the next row of quads" {
+test "a curve is refused if a stretch of it bulges into a blocked cell in the next row of quads" {
   // Its seven pieces start and end 100 mm below row 12, and rise 145 mm in between.
   start = Pose { x: 10_200, y: 11_900, angle: 9_500 }
   expect map_with(1_000, []).check_maneuver(start, [:curve(3_500, -19_000)]) == :clear

@@ -49,7 +49,7 @@ test "the way out of a dead end is in reverse" {
   expect map.plan_turn(start, 0, 5_000, 6, false) == :not_found
 }
 
-test "a plan can be one drive of just the reach, though that's shorter than a step" {
+test "a plan is found at just the reach, though that's shorter than a step" {
   map = TurnMap(corridor_and_room(), example_chair())
   (start, may_reverse) = (Pose { x: 4_595, y: 1_500, angle: 0 }, each(true, false))
   expect map.plan_turn(start, 180_000, 5, 1, may_reverse) == :planned([:drive(5), :turn(180_000)])
@@ -126,7 +126,7 @@ test "a chair noses into an opening to turn in a hallway" {
   expect hallway_with_opening(1_100, 900, :unknown).drives_for(Request.of(start, facing)) is none
 }
 
-test "a narrower hallway takes more drives" {
+test "there's a plan in a hallway that's only 1 m wide, with an opening as wide" {
   map = hallway_with_opening(1_000, 1_000, :free)
   expect map.drives_for(Request.of(Pose { x: 3_000, y: 500, angle: 0 }, 180_000)) is not none
 }
@@ -166,7 +166,7 @@ test "a plan to face the opposite way is never worse than a straight turnaround"
   }
 }
 
-test "moves that break any rule aren't allowed" {
+test "moves that break any rule of a plan aren't allowed" {
   start = Pose { x: 0, y: 0, angle: 0 }
   request = Request.of(start, 90_000, reach: 500, most_drives: 2, may_reverse: false)
   expect request.allows([:drive(300), :turn(90_000), :drive(400)])
@@ -188,7 +188,7 @@ test "moves that break any rule aren't allowed" {
   )
 }
 
-test "one drive of just the reach is allowed, at any angle" (angle: Angle, reach: Reach) {
+test "a plan may be one drive of just the reach, at any angle" (angle: Angle, reach: Reach) {
   request = Request.of(Pose { x: 1_234, y: 567, angle }, angle, reach)
   expect request.allows([:drive(reach)]) == (reach > 0)
 }
@@ -335,7 +335,9 @@ fn TurnMap.wander(self, edit rng: random.Rng, start: Pose, drives: Int) -> Route
   route
 }
 
-test "nor is one among obstacles, where there are many ways to choose from" (seed: u32) {
+test "a roomy plan isn't missed among obstacles, where there are many ways to choose from" (
+  seed: u32,
+) {
   set_time_limit(120s)
   var rng = random.new(seed)
   floor = random_floor(edit rng, 70, 70, 50, 25)
@@ -488,7 +490,7 @@ test "moves that are approved with the error and the slack to spare can be off b
   }
 }
 
-test "so can plans and turnarounds from the wider map, for any chair and cells" (seed: u32) {
+test "a wider map's plans and turnarounds can be off by the error, for any chair" (seed: u32) {
   set_time_limit(120s)
   var rng = random.new(seed)
   size = of_any_size(edit rng, 5, 2_000)

@@ -26,7 +26,7 @@ test "a run-on that's a millimeter too long for the room is halved" {
   expect map.find_turnaround(start, 5_000, run_on: 1_621) == turning_left(3_414)
 }
 
-test "the side is chosen where the longer drive ends" {
+test "with a run-on, the side is chosen where the longer drive ends" {
   map = TurnMap(corridor_and_room(), example_chair())
   start = Pose { x: 2_000, y: 1_560, angle: 0 }
   expect map.find_turnaround(start, 5_000) == turning_right(2_556)
@@ -76,7 +76,7 @@ test "a run-on is halved until it ends with room to turn, and passes nothing tha
   expect lane_of("-ooooo--").find_turnaround(start, 650, run_on: 800) == turning_left(350 * way)
 }
 
-test "with room for a millimeter or for nothing, that's what any run-on comes to" {
+test "any run-on comes to a millimeter or to nothing, where that's all the room there is" {
   (start, run_on) = (Pose { x: 0, y: 0, angle: 0 }, each(1, 100, greatest_reach))
   expect lane_of("-oo-", cell_size: 1).find_turnaround(start, greatest_reach, run_on)
     == turning_left(2)

@@ -31,7 +31,7 @@ fn expect_same_cells(cells: [u64], columns: Int) {
   }
 }
 
-test "the tables, worked by hand" {
+test "a small map packs into the tables that were worked out by hand" {
   // The left tile's first two columns differ from the rest, and the right tile's first row does.
   row: List<u64> = [7, 7, 9, 9, 9, 9, 9, 9]
   cells = row + List.filled(8, u64(5)) + (row + List.filled(8, u64(7))).repeat(7)
@@ -64,7 +64,7 @@ test "a first row of empty sets isn't mistaken for a repeat" {
   expect_same_cells(List.filled(99, u64(0)), each(1, 33, 99))
 }
 
-test "numbers widen as there are more sets" {
+test "the sets' numbers widen as there are more sets" {
   count = each(1, 2, 3, 256, 257, 65_536, 65_537)
   expect_same_cells(List.filled_by(count.round_up(64), i => u64(i % count)), 64)
 }

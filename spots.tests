@@ -33,7 +33,7 @@ test "spots that are equally far are in order of row, and a shorter reach drops 
   expect map.turnaround_spots(Pose { x: 5_500, y: 1_500, angle: 0 }, reach) == spots[..count]
 }
 
-test "the spots are all those within reach, nearest first" (seed: u32) {
+test "every spot to turn around within reach is listed, nearest first" (seed: u32) {
   var rng = random.new(seed)
   size = rng.between(60, 90)
   map = TurnMap(random_floor(edit rng, 30, 25, size, 2), random_chair(edit rng, 300))
@@ -49,7 +49,7 @@ test "the spots are all those within reach, nearest first" (seed: u32) {
   expect spots.all(spot => map.turnaround(spot) is not none)
 }
 
-test "so are those on a speckled or a cramped map, with cells of any size" (seed: u32) {
+test "every spot is listed on a speckled or a cramped map, with cells of any size" (seed: u32) {
   var rng = random.new(seed)
   (size, angle) = (any_cell_size(edit rng), awkward_angle(edit rng, full_turn))
   (columns, rows) = (rng.between(1, 150), rng.between(1, 30))

@@ -45,7 +45,7 @@ test "a drive of just the reach counts as a stop, where no nearer one works" {
   expect map.find_turnaround(start, 2_599) is none
 }
 
-test "so does one that's shorter than the first stop" {
+test "a drive of just the reach counts as a stop, even if it's shorter than the first one" {
   map = TurnMap(corridor_and_room(), example_chair())
   start = Pose { x: 4_595, y: 1_500, angle: 0 }
   expect map.find_turnaround(start, 5) == turning_left(5)
@@ -57,7 +57,7 @@ test "a chair that has room turns around where it is" {
     == Turnaround { distance: 0, turn: half_turn }
 }
 
-test "the shorter drive wins, and a tie goes forward" {
+test "the turnaround with the shorter drive wins, and a tie goes forward" {
   map = map_with(100, [(5, 5, u64(1)), (4, 5, u64(1)), (6, 5, u64(1))])
   expect map.find_turnaround(Pose { x: 575, y: 550, angle: 0 }, 500)?.distance == 150
   expect map.find_turnaround(Pose { x: 549, y: 550, angle: 0 }, 500)?.distance == -150
@@ -76,7 +76,7 @@ test "a room behind a closed door is listed, but never driven to" {
   expect not map.turnaround_spots(start, 4_000).is_empty()
 }
 
-test "nor is one past a corner that lies between two stops" {
+test "no turnaround is given past a corner that lies between two stops" {
   only_diagonal = u64(1) << 8
   start = Pose { x: 451, y: 450, angle: 45_000 }
   tight = [(3, 3, u64(0)), (4, 4, only_diagonal)]
@@ -85,7 +85,7 @@ test "nor is one past a corner that lies between two stops" {
 }
 
 // The chair creeps from row 2 into row 3, and clips this cell between two stops as it does.
-test "a search doesn't stall in a large hall that's past such a corner" {
+test "a search doesn't stall in a large hall that's past a corner between two stops" {
   set_time_limit(30s)
   (columns, clipped) = (65_535, 20_053)
   var cells = List.filled_by(columns * 8, cell => {
@@ -132,7 +132,7 @@ test "a corner that the chair only just misses doesn't end the search at the fir
   expect map.find_turnaround(start, 2_000)?.distance == 1_752
 }
 
-test "at the reach too, a tie goes forward, and a nearer stop in reverse comes first" {
+test "a tie at the reach goes forward, and a nearer stop in reverse comes first" {
   map = lane_of("o-o")
   expect map.find_turnaround(Pose { x: 150, y: 50, angle: 0 }, 49) is none
   expect lane_of("o-o", cell_size: 101).find_turnaround(Pose { x: 151, y: 50, angle: 0 }, 51)

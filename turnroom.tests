@@ -165,7 +165,7 @@ test "a corridor fits the chair facing along it, but not turning in it" {
   expect map.room(Pose { x: 5_500, y: 1_500, angle: 0 }) == :full_circle
 }
 
-test "one blocked or unknown cell, anywhere under the chair, is enough" {
+test "one blocked or unknown cell, anywhere under the chair, blocks a pose" {
   var floor = open_floor(80, 80, 25)
   pose = Pose { x: 1_000, y: 1_000, angle: 0 }
   expect TurnMap(floor, power_chair()).is_clear(pose)
@@ -238,7 +238,7 @@ test "a clear pose keeps its margin, and one with room to spare is clear" (seed:
 }
 
 // Making a map isn't proved not to panic, so this also tries that over the whole range of sizes.
-test "so it is for any outline, margin and cells, at the very limits of a turn" (seed: u32) {
+test "a turn's very limits are judged rightly, for any outline, margin and cells" (seed: u32) {
   var rng = random.new(seed)
   size = of_any_size(edit rng, 2, 32_767)
   margin = [0, of_any_size(edit rng, 1, size), of_any_size(edit rng, 1, 65_535)][rng.below(3)]

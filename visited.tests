@@ -25,7 +25,7 @@ test "a drive or a stop only counts as known if an earlier one was close to it" 
   }
 }
 
-test "each heading is remembered separately" {
+test "a search remembers each heading of a stop or a drive separately" {
   var visited = Visited.new(25)
   site = visited.site_of(10.0, 10.0)
   expect visited.add_stop(site, 0b011) == 0b011 and visited.add_stop(site, 0b110) == 0b100
