@@ -1,34 +1,34 @@
 // A set of the cells around the chair's pivot, and a few squares that cover exactly that set.
 
 // The cells from `column` to `column + 2^level - 1`, and the same for rows.
-pub data Square { column: Int, row: Int, level: Level }
+pub data CellSquare { column: Int, row: Int, level: Level }
 pub type Level = Int where 0 <= it < 32
 
 // Returns the square after a quarter turn to the left about cell (0, 0).
-pub fn Square.turned(self) -> Square {
-  Square { ..self, column: -(@row + (1 << @level) - 1), row: @column }
+pub fn CellSquare.turned(self) -> CellSquare {
+  CellSquare { ..self, column: -(@row + (1 << @level) - 1), row: @column }
 }
 
 // Returns the square's mirror image in the diagonal through cell (0, 0).
-pub fn Square.mirrored(self) -> Square { Square { ..self, column: @row, row: @column } }
+pub fn CellSquare.mirrored(self) -> CellSquare { CellSquare { ..self, column: @row, row: @column } }
 
-// Holds cells from `-reach` to `reach` each way, as one string of bits. So moving the whole set is
-// one shift. Each row ends with a bit that's never set, which keeps it apart from the next.
-pub type Bitmap { reach: Reach, words: List<u64> }
-type Reach = Int where 0 <= it < 1 << 20
+// Holds cells from `-extent` to `extent` each way, as one string of bits. So moving the whole set
+// is one shift. Each row ends with a bit that's never set, which keeps it apart from the next.
+pub type Bitmap { extent: Extent, words: List<u64> }
+type Extent = Int where 0 <= it < 1 << 20
 
-pub fn Bitmap.new(reach: Reach) -> Bitmap {
-  Bitmap { reach, words: List.filled((2 * reach + 2) * (2 * reach + 1) / 64 + 1, u64(0)) }
+pub fn Bitmap.new(extent: Extent) -> Bitmap {
+  Bitmap { extent, words: List.filled((2 * extent + 2) * (2 * extent + 1) / 64 + 1, u64(0)) }
 }
 
-inline fn Bitmap.stride(self) -> Int { 2 * @reach + 2 }
+inline fn Bitmap.stride(self) -> Int { 2 * @extent + 2 }
 
 inline fn Bitmap.bit_of(self, column: Int, row: Int) -> Size {
-  (row + @reach) * @stride() + column + @reach
+  (row + @extent) * @stride() + column + @extent
 }
 
 pub fn Bitmap.has(self, column: Int, row: Int) -> Bool {
-  column.abs() <= @reach and row.abs() <= @reach and @has_span(row, column, column)
+  column.abs() <= @extent and row.abs() <= @extent and @has_span(row, column, column)
 }
 
 // Calls `visit` with each word that a span is in, and the span's bits there.
@@ -71,14 +71,14 @@ pub fn Bitmap.fill_between_pairs(edit self) {
 }
 
 // Returns the largest n for which the set has every cell from -n to n each way, or -1.
-pub fn Bitmap.middle_reach(self) -> Int {
-  for n in 0..=@reach {
+pub fn Bitmap.middle_extent(self) -> Int {
+  for n in 0..=@extent {
     for row in -n..=n {
       if not @has_span(row, -n, n) { return n - 1 }
     }
   }
 
-  @reach
+  @extent
 }
 
 // Returns squares that cover the set and nothing else, and may overlap. Large ones are preferred.
@@ -86,9 +86,11 @@ pub fn Bitmap.middle_reach(self) -> Int {
 // A square's anchor is its lowest cell. Of the anchors where a square fits, only those that can't
 // slide toward a multiple of its side are needed, along either axis. Nor is one needed if it's
 // inside a larger square that fits.
-pub fn Bitmap.squares(self) -> List<Square> {
+pub fn Bitmap.squares(self) -> List<CellSquare> {
   stride = @stride()
-  var squares = List<Square>(), anchors = copy @words, scratch = List.filled(@words.size, u64(0))
+  var squares = List<CellSquare>()
+  var anchors = copy @words
+  var scratch = List.filled(@words.size, u64(0))
   for level in 0..32 {
     side = 1 << level
     var larger = copy anchors
@@ -114,7 +116,7 @@ pub fn Bitmap.squares(self) -> List<Square> {
         slides_sideways = ((in_row >> bit) & 1 == 1) & (column & (side - 1) != 0)
         slides_upright = ((in_column >> bit) & 1 == 1) & (row & (side - 1) != 0)
         if not (slides_sideways | slides_upright) {
-          squares.push(Square { column: column - @reach, row: row - @reach, level })
+          squares.push(CellSquare { column: column - @extent, row: row - @extent, level })
         }
       }
     }

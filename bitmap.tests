@@ -9,25 +9,26 @@ test "a span can cross words" {
 }
 
 test "a square turns about the middle of cell (0, 0)" {
-  expect Square { column: 1, row: 2, level: 2 }.turned() == Square { column: -5, row: 1, level: 2 }
+  expect CellSquare { column: 1, row: 2, level: 2 }.turned()
+    == CellSquare { column: -5, row: 1, level: 2 }
 }
 
 test "a box of cells is covered by a few squares" {
   var cells = Bitmap.new(8)
   for row in -4..4 { cells.add_span(row, -8, 7) }
   expect cells.squares()
-    == [Square { column: -8, row: -4, level: 3 }, Square { column: 0, row: -4, level: 3 }]
-  expect cells.middle_reach() == 3
+    == [CellSquare { column: -8, row: -4, level: 3 }, CellSquare { column: 0, row: -4, level: 3 }]
+  expect cells.middle_extent() == 3
 }
 
 test "the squares cover any set, and nothing else" (seed: u32) {
   var rng = random.new(seed), expected = Set<(Int, Int)>()
-  reach = rng.below(41) / rng.between(1, 4)
-  var cells = Bitmap.new(reach)
+  extent = rng.below(41) / rng.between(1, 4)
+  var cells = Bitmap.new(extent)
   for _ in 0..rng.below(30) {
-    (first, bottom) = (rng.between(-reach, reach), rng.between(-reach, reach))
-    last = first + rng.below(reach - first + 1) / rng.between(1, 3)
-    for row in bottom..=rng.between(bottom, reach) {
+    (first, bottom) = (rng.between(-extent, extent), rng.between(-extent, extent))
+    last = first + rng.below(extent - first + 1) / rng.between(1, 3)
+    for row in bottom..=rng.between(bottom, extent) {
       cells.add_span(row, first, last)
       for column in first..=last { expected.add((column, row)) }
     }

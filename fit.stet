@@ -10,7 +10,7 @@ import ./floor { Floor }
 import ./footprint { Footprints }
 import ./headings { heading_count }
 import ./patch { Patch }
-import ./region { Plan, are_fitted, border_for, is_tile_fitted }
+import ./region { Fitter, are_fitted, border_for, is_tile_fitted }
 import ./runs { Packer, Runs }
 import ./tile { Tile }
 
@@ -29,112 +29,115 @@ pub fn clear_headings(floor: Floor, chair: Chair) -> Runs {
     }
   }
 
-  fit_floor(floor, Plan.new(floor, footprints_on(floor, chair)))
+  fit_floor(floor, Fitter.new(floor, footprints_on(floor, chair)))
 }
 
-fn fit_floor(floor: Floor, plan: Plan) -> Runs {
+fn fit_floor(floor: Floor, fitter: Fitter) -> Runs {
   claim result.columns == floor.columns and result.rows == floor.rows
   claim every row in 0..floor.rows {
     every column in 0..floor.columns {
-      are_fitted(result.cell(column, row), floor, plan.footprints, column, row)
+      are_fitted(result.cell(column, row), floor, fitter.footprints, column, row)
     }
   } by {
-    cell_is_fitted(result, floor, plan, column, row)
+    cell_is_fitted(result, floor, fitter, column, row)
   }
 
-  regions = regions_across(floor, plan) * floor.rows.ceil_div(plan.layout.rows)
-  wave = (wave_plane_bytes / (plan.layout.levels * plan.layout.plane)).clamp(1, wave_regions)
+  regions = regions_across(floor, fitter) * floor.rows.ceil_div(fitter.layout.rows)
+  wave = (wave_plane_bytes / (fitter.layout.levels * fitter.layout.plane)).clamp(1, wave_regions)
   var packer = Packer.new(floor.columns, floor.rows), ready = List<Patch>(), fitted = 0
   while fitted < regions {
     invariant ready.size <= fitted <= regions
 
     // The last wave's regions are waiting, and all before them have been packed.
-    invariant has_regions(packer, floor, plan, fitted - ready.size)
-      and are_regions(ready, floor, plan, fitted - ready.size)
+    invariant has_regions(packer, floor, fitter, fitted - ready.size)
+      and are_regions(ready, floor, fitter, fitted - ready.size)
 
     count = min(wave, regions - fitted)
     (_, next) = parallel.both_complete(
-      () => pack(edit packer, ready, floor, plan, fitted - ready.size),
-      () => fit_regions(floor, plan, fitted, count),
+      () => pack(edit packer, ready, floor, fitter, fitted - ready.size),
+      () => fit_regions(floor, fitter, fitted, count),
     )
 
     fitted += count
     ready = next
   }
 
-  pack(edit packer, ready, floor, plan, fitted - ready.size)
-  proof every_tile_is_in_a_region(packer, floor, plan)
+  pack(edit packer, ready, floor, fitter, fitted - ready.size)
+  proof every_tile_is_in_a_region(packer, floor, fitter)
   packer.finish()
 }
 
 // Regions are numbered in order of row and column.
-fn regions_across(floor: Floor, plan: Plan) -> Int { floor.columns.ceil_div(plan.layout.columns) }
-
-spec fn region_of(floor: Floor, plan: Plan, tile_column: Int, tile_row: Int) -> Int {
-  tile_row / (plan.layout.rows / 8) * regions_across(floor, plan)
-    + tile_column / (plan.layout.columns / 8)
+fn regions_across(floor: Floor, fitter: Fitter) -> Int {
+  floor.columns.ceil_div(fitter.layout.columns)
 }
 
-spec fn is_region(patch: Patch, floor: Floor, plan: Plan, number: Int) -> Bool {
+spec fn region_of(floor: Floor, fitter: Fitter, tile_column: Int, tile_row: Int) -> Int {
+  tile_row / (fitter.layout.rows / 8) * regions_across(floor, fitter)
+    + tile_column / (fitter.layout.columns / 8)
+}
+
+spec fn is_region(patch: Patch, floor: Floor, fitter: Fitter, number: Int) -> Bool {
   opaque
 
-  across = regions_across(floor, plan)
-  plan.is_region(
+  across = regions_across(floor, fitter)
+  fitter.is_region(
     patch,
     floor,
-    number % across * (plan.layout.columns / 8),
-    number / across * (plan.layout.rows / 8),
+    number % across * (fitter.layout.columns / 8),
+    number / across * (fitter.layout.rows / 8),
   )
 }
 
-spec fn are_regions(patches: [Patch], floor: Floor, plan: Plan, first: Int) -> Bool {
-  every i, patch in patches { is_region(patch, floor, plan, first + i) }
+spec fn are_regions(patches: [Patch], floor: Floor, fitter: Fitter, first: Int) -> Bool {
+  every i, patch in patches { is_region(patch, floor, fitter, first + i) }
 }
 
 // The packer has every tile of the first `count` regions.
-spec fn has_regions(packer: Packer, floor: Floor, plan: Plan, count: Int) -> Bool {
+spec fn has_regions(packer: Packer, floor: Floor, fitter: Fitter, count: Int) -> Bool {
   opaque
 
   packer.columns == floor.columns
     and packer.rows == floor.rows
     and every row in 0..(floor.rows + 7) / 8 {
       every column in 0..packer.row_tiles {
-        if region_of(floor, plan, column, row) < count {
-          has_tile(packer, floor, plan, column, row)
+        if region_of(floor, fitter, column, row) < count {
+          has_tile(packer, floor, fitter, column, row)
         }
       }
     }
 }
 
-spec fn has_tile(packer: Packer, floor: Floor, plan: Plan, column: Int, row: Int) -> Bool {
+spec fn has_tile(packer: Packer, floor: Floor, fitter: Fitter, column: Int, row: Int) -> Bool {
   packer.tile(column, row) is some(tile)
     and tile.is_valid()
-    and is_tile_fitted(tile, floor, plan.footprints, column, row)
+    and is_tile_fitted(tile, floor, fitter.footprints, column, row)
 }
 
-fn fit_regions(floor: Floor, plan: Plan, first: Size, count: Size) -> List<Patch> {
-  claim result.size == count and are_regions(result, floor, plan, first)
+fn fit_regions(floor: Floor, fitter: Fitter, first: Size, count: Size) -> List<Patch> {
+  claim result.size == count and are_regions(result, floor, fitter, first)
 
-  parallel.filled_by(count, index => fit_region(floor, plan, first + index))
+  parallel.filled_by(count, index => fit_region(floor, fitter, first + index))
 }
 
-fn fit_region(floor: Floor, plan: Plan, number: Size) -> Patch {
-  claim is_region(result, floor, plan, number)
+fn fit_region(floor: Floor, fitter: Fitter, number: Size) -> Patch {
+  claim is_region(result, floor, fitter, number)
 
-  across = regions_across(floor, plan)
-  (column, row) = (number % across * plan.layout.columns, number / across * plan.layout.rows)
-  plan.fit_region(floor, column, row)
+  across = regions_across(floor, fitter)
+  (column, row) = (number % across * fitter.layout.columns, number / across * fitter.layout.rows)
+  fitter.fit_region(floor, column, row)
 }
 
 // Adds the regions from `first` onward. Only the claims need to know which they are.
-fn pack(edit packer: Packer, patches: [Patch], floor: Floor, plan: Plan, first: Size) {
-  proved require has_regions(packer, floor, plan, first), are_regions(patches, floor, plan, first)
-  claim has_regions(packer, floor, plan, first + patches.size)
+fn pack(edit packer: Packer, patches: [Patch], floor: Floor, fitter: Fitter, first: Size) {
+  proved require has_regions(packer, floor, fitter, first),
+    are_regions(patches, floor, fitter, first)
+  claim has_regions(packer, floor, fitter, first + patches.size)
 
   for index, patch in patches {
     spec before = packer
     packer.add(patch)
-    proof one_more_region(before, packer, patch, floor, plan, first + index)
+    proof one_more_region(before, packer, patch, floor, fitter, first + index)
   }
 }
 

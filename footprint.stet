@@ -7,7 +7,7 @@ part sweep
 
 import math { tau }
 import parallel
-import ./bitmap { Bitmap, Square }
+import ./bitmap { Bitmap, CellSquare }
 import ./chair { Chair, Corner, edge }
 import ./floor { CellSize }
 import ./headings { Heading, heading_count }
@@ -24,12 +24,12 @@ pub data Span { row: Int, first: Int, last: Int }
 
 data Point { x: F64, y: F64 }
 
-// Collects the spans of each row, from `-reach` to `reach`.
-type Canvas { cell_size: F64, reach: Int, rows: List<List<Span>> }
+// Collects the spans of each row, from `-extent` to `extent`.
+type Canvas { cell_size: F64, extent: Int, rows: List<List<Span>> }
 
 // How a chair is drawn: with what margin, at how many angles of each heading, and how many cells
-// from the pivot's that can reach.
-data Drawing { margin: F64, angles: Int, reach: Int }
+// from the pivot's that can extend.
+data Drawing { margin: F64, angles: Int, extent: Int }
 
 const heading_radians = tau / F64(heading_count)
 
@@ -39,7 +39,7 @@ fn Drawing.of(chair: Chair, cell_size: CellSize) -> Drawing {
   Drawing {
     margin,
     angles: whole((radius * heading_radians / (2.0 * max_drift)).ceil()),
-    reach: whole(((radius + margin) / F64(cell_size)).ceil()) + 1,
+    extent: whole(((radius + margin) / F64(cell_size)).ceil()) + 1,
   }
 }
 
@@ -50,8 +50,8 @@ fn Drawing.offset(self, angle: Int) -> F64 { (F64(angle) + 0.5) / F64(@angles) -
 // The spans are in order of row and column, and no two of them touch.
 pub fn footprint(chair: Chair, cell_size: CellSize, heading: Heading) -> List<Span> {
   drawing = Drawing.of(chair, cell_size)
-  reach = drawing.reach
-  var canvas = Canvas { cell_size: F64(cell_size), reach, rows: List.filled(2 * reach + 1, []) }
+  extent = drawing.extent
+  var canvas = Canvas { cell_size: F64(cell_size), extent, rows: List.filled(2 * extent + 1, []) }
 
   // A cell that no edge passes is inside at all of the angles or at none, so one fill is enough.
   canvas.fill(turned(chair.outline, F64(heading) * heading_radians))
@@ -78,7 +78,7 @@ fn turned(outline: [Corner], radians: F64) -> List<Point> {
 
 // Covers the inside of a polygon, along the middle of each row.
 fn Canvas.fill(edit self, points: [Point]) {
-  for row in -@reach..=@reach {
+  for row in -@extent..=@extent {
     y = F64(row) * @cell_size
     var crossings = List<F64>()
     for i in 0..points.size {
@@ -145,7 +145,7 @@ fn Canvas.cover(edit self, row: Int, left: F64, right: F64) {
   var joined = Span { row, first, last }
 
   // The row's spans are in order and apart, so those that touch the new one are side by side.
-  edit spans = @rows[row + @reach]
+  edit spans = @rows[row + @extent]
   start = spans.partition_point(span => span.last + 1 < first)
   end = spans.partition_point(span => span.first <= last + 1)
   if start == end {

@@ -35,9 +35,9 @@ fn expect_exact_footprint(chair: Chair, cell_size: CellSize, heading: Heading) {
   }
 
   // One angle is enough to find a piece that's missing altogether, or a notch that was filled in.
-  reach = 1_000 / cell_size + 2
-  for row in -reach..=reach {
-    for column in -reach..=reach {
+  extent = 1_000 / cell_size + 2
+  for row in -extent..=extent {
+    for column in -extent..=extent {
       distance = least_gap(outlines[20..21], cell_size, column, row)
       expect if covers(spans, column, row) { distance <= margin + 41.0 } else { distance > margin }
     }

@@ -6,7 +6,7 @@
 
 part proofs/region
 
-import ./bitmap { Square }
+import ./bitmap { CellSquare }
 import ./floor { CellCount, Floor }
 import ./footprint { Footprints }
 import ./headings { heading_count }
@@ -20,7 +20,7 @@ pub const region_columns = 512
 
 // With the pivot in this cell, every cell of every square is free. A footprint has no squares if
 // the chair is too large to fit at its heading anywhere.
-pub spec fn fits(floor: Floor, squares: [Square], column: Int, row: Int) -> Bool {
+pub spec fn fits(floor: Floor, squares: [CellSquare], column: Int, row: Int) -> Bool {
   squares.size > 0 and every square in squares {
     floor.is_square_free(column + square.column, row + square.row, 1 << square.level)
   }
@@ -81,18 +81,19 @@ pub data Border { columns: Size, rows: Size }
 
 // Where to read each of a footprint's squares, when the pivot is in a region's first cell. Knowing
 // the furthest saves testing each one against the end of the planes.
-type Probes { all: List<Size>, furthest: Size } where every probe in all { probe <= furthest }
+type Offsets { all: List<Size>, furthest: Size } where every offset in all { offset <= furthest }
 
-pub type Plan {
+// What fitting any region of a floor needs, which is worked out once for the floor and the chair.
+pub type Fitter {
   pub readonly layout: Layout,
-  probes: List<Probes>,
-  core: Probes,
+  offsets: List<Offsets>,
+  core: Offsets,
   pub readonly footprints: ProofOnly<Footprints>,
 }
   claim @layout.is_valid()
-  claim @probes.size == 64 and @footprints.by_heading.size == 64
-  claim every heading, probes in @probes {
-    probes.are_for(@footprints.by_heading[heading], @layout)
+  claim @offsets.size == 64 and @footprints.by_heading.size == 64
+  claim every heading, offsets in @offsets {
+    offsets.are_for(@footprints.by_heading[heading], @layout)
   }
   claim @core.are_for(@footprints.core, @layout)
 
@@ -105,14 +106,14 @@ pub spec fn Layout.is_valid(self) -> Bool {
     and @plane == @stride * (@rows + 2 * @border.rows)
 }
 
-spec fn Border.holds(self, square: Square) -> Bool {
+spec fn Border.holds(self, square: CellSquare) -> Bool {
   -@columns <= square.column
     and square.column + (1 << square.level) - 1 <= @columns
     and -@rows <= square.row
     and square.row + (1 << square.level) - 1 <= @rows
 }
 
-spec fn Probes.are_for(self, squares: [Square], layout: Layout) -> Bool {
+spec fn Offsets.are_for(self, squares: [CellSquare], layout: Layout) -> Bool {
   opaque
 
   @all.size == squares.size and every i, square in squares {
@@ -122,11 +123,11 @@ spec fn Probes.are_for(self, squares: [Square], layout: Layout) -> Bool {
   }
 }
 
-spec fn Layout.offset_of(self, square: Square) -> Int {
+spec fn Layout.offset_of(self, square: CellSquare) -> Int {
   square.level * @plane + (square.row + @border.rows) * @stride + square.column + @border.columns
 }
 
-pub fn border_for(squares: [Square]) -> Border {
+pub fn border_for(squares: [CellSquare]) -> Border {
   claim every square in squares { result.holds(square) }
 
   var border = Border { columns: 0, rows: 0 }
@@ -139,7 +140,7 @@ pub fn border_for(squares: [Square]) -> Border {
   border
 }
 
-pub fn Plan.new(floor: Floor, footprints: Footprints) -> Plan {
+pub fn Fitter.new(floor: Floor, footprints: Footprints) -> Fitter {
   require footprints.by_heading.size == heading_count
   claim result.footprints == footprints
 
@@ -165,15 +166,15 @@ pub fn Plan.new(floor: Floor, footprints: Footprints) -> Plan {
     plane: stride * (rows + 2 * border.rows),
   }
 
-  Plan {
+  Fitter {
     layout,
-    probes: footprints.by_heading.map(squares => layout.probes(squares)),
-    core: layout.probes(footprints.core),
+    offsets: footprints.by_heading.map(squares => layout.offsets(squares)),
+    core: layout.offsets(footprints.core),
     footprints: proof_only(footprints),
   }
 }
 
-fn Layout.probes(self, squares: [Square]) -> Probes {
+fn Layout.offsets(self, squares: [CellSquare]) -> Offsets {
   claim if every square in squares { @border.holds(square) and square.level < @levels } {
     result.are_for(squares, self)
   }
@@ -187,7 +188,7 @@ fn Layout.probes(self, squares: [Square]) -> Probes {
     )
   })
 
-  Probes { furthest: all.max() else 0, all }
+  Offsets { furthest: all.max() else 0, all }
 }
 
 fn Layout.window_at(self, column: Size, row: Size) -> Window {
@@ -208,7 +209,7 @@ spec fn Layout.are_planes(self, planes: [u8], floor: Floor, window: Window) -> B
 }
 
 // The patch has the region whose first tile is given, as far as the floor's edges.
-pub spec fn Plan.is_region(
+pub spec fn Fitter.is_region(
   self,
   patch: Patch,
   floor: Floor,
@@ -230,7 +231,7 @@ pub spec fn Plan.is_region(
     }
 }
 
-pub simd fn Plan.fit_region(self, floor: Floor, column: Size, row: Size) -> Patch {
+pub simd fn Fitter.fit_region(self, floor: Floor, column: Size, row: Size) -> Patch {
   proved require column % 8 == 0, row % 8 == 0
   claim @is_region(result, floor, column / 8, row / 8)
 
@@ -281,7 +282,7 @@ pub simd fn Plan.fit_region(self, floor: Floor, column: Size, row: Size) -> Patc
 }
 
 // Adds the block that's this many cells across and up from the region's first.
-inline fn Plan.fit_block(
+inline fn Fitter.fit_block(
   self,
   floor: Floor,
   window: Window,
@@ -310,7 +311,7 @@ inline fn Plan.fit_block(
   from_pivot = planes[up * @layout.stride + across..]
   core = clear_pivots(from_pivot, @core)
   if is_empty(core) {
-    proof probes_test_squares(
+    proof offsets_test_squares(
       core, @core, @footprints.core, @layout, floor, window, planes, across, up,
     )
     prove every lane in 0..8 {
@@ -325,15 +326,15 @@ inline fn Plan.fit_block(
     return
   }
 
-  for heading, probes in @probes {
+  for heading, offsets in @offsets {
     invariant every done in 0..heading {
       are_pivots(block[done], floor, @footprints.by_heading[done], column, row)
     }
 
-    block[heading] = clear_pivots(from_pivot, probes)
-    proof probes_test_squares(
+    block[heading] = clear_pivots(from_pivot, offsets)
+    proof offsets_test_squares(
       block[heading],
-      probes,
+      offsets,
       @footprints.by_heading[heading],
       @layout,
       floor,
@@ -358,7 +359,13 @@ inline fn is_empty(bits: [u64; block_tiles]) -> Bool {
 }
 
 // Each pivot of the block that begins at this cell has a bit, which is set if the squares fit.
-spec fn are_pivots(bits: [u64; 8], floor: Floor, squares: [Square], column: Int, row: Int) -> Bool {
+spec fn are_pivots(
+  bits: [u64; 8],
+  floor: Floor,
+  squares: [CellSquare],
+  column: Int,
+  row: Int,
+) -> Bool {
   every lane in 0..8 {
     every item in 0..64 {
       has_bit(bits[lane], item)
@@ -367,35 +374,36 @@ spec fn are_pivots(bits: [u64; 8], floor: Floor, squares: [Square], column: Int,
   }
 }
 
-spec fn is_hit(from_pivot: [u8], probe: Int, lane: Int, item: Int) -> Bool {
-  from_pivot.get(probe + 8 * lane + item / 8) is some(byte) and has_bit(byte, item % 8)
+spec fn is_hit(from_pivot: [u8], offset: Int, lane: Int, item: Int) -> Bool {
+  from_pivot.get(offset + 8 * lane + item / 8) is some(byte) and has_bit(byte, item % 8)
 }
 
-spec fn are_misses(bits: [u64; 8], from_pivot: [u8], probes: [Size]) -> Bool {
+spec fn are_misses(bits: [u64; 8], from_pivot: [u8], offsets: [Size]) -> Bool {
   every lane in 0..8 {
     every item in 0..64 {
       has_bit(bits[lane], item)
-        == (probes.size > 0 and every probe in probes { not is_hit(from_pivot, probe, lane, item) })
+        == (offsets.size > 0
+          and every offset in offsets { not is_hit(from_pivot, offset, lane, item) })
     }
   }
 }
 
-// Returns a bit for each pivot of a block, which is set if there are probes and they all miss.
-inline fn clear_pivots(from_pivot: [u8], probes: Probes) -> [u64; block_tiles] {
-  require probes.furthest + 64 <= from_pivot.size
-  claim are_misses(result, from_pivot, probes.all)
+// Returns a bit for each pivot of a block, which is set if there are reads and they all miss.
+inline fn clear_pivots(from_pivot: [u8], offsets: Offsets) -> [u64; block_tiles] {
+  require offsets.furthest + 64 <= from_pivot.size
+  claim are_misses(result, from_pivot, offsets.all)
 
-  var hits = [if probes.all.is_empty() { u64.max_value() } else { 0 }; block_tiles]
-  for index, probe in probes.all {
+  var hits = [if offsets.all.is_empty() { u64.max_value() } else { 0 }; block_tiles]
+  for index, offset in offsets.all {
     invariant every lane in 0..8 {
       every item in 0..64 {
         has_bit(hits[lane], item)
-          == (probes.all.size == 0
-            or any i in 0..index { is_hit(from_pivot, probes.all[i], lane, item) })
+          == (offsets.all.size == 0
+            or any i in 0..index { is_hit(from_pivot, offsets.all[i], lane, item) })
       }
     }
 
-    hits = with_hits(hits, from_pivot[probe..probe + 64])
+    hits = with_hits(hits, from_pivot[offset..offset + 64])
   }
 
   inverted(hits)

@@ -1,7 +1,7 @@
 // Chairs and floors that several modules' tests use.
 
 import random
-import ./bitmap { Square }
+import ./bitmap { CellSquare }
 import ./chair { Chair, Corner }
 import ./floor { Floor }
 import ./patch { Draft }
@@ -119,7 +119,7 @@ pub fn packed(cells: [u64], columns: Int) -> Runs {
   packer.finish()
 }
 
-pub fn cells_of(squares: [Square]) -> Set<(Int, Int)> {
+pub fn cells_of(squares: [CellSquare]) -> Set<(Int, Int)> {
   var cells = Set<(Int, Int)>()
   for square in squares {
     for row in square.row..square.row + (1 << square.level) {

@@ -36,12 +36,12 @@ pub fn TurnMap.turnaround_spots(self, near: Pose, reach: Reach) -> List<Pose> {
       }
     }
   } by {
-    roomy_means_it_can_turn(self, column, row, near, reach)
+    spot_cell_can_turn(self, column, row, near, reach)
   }
 
   columns = @axis(near.x, reach, @cells.columns) else return []
   rows = @axis(near.y, reach, @cells.rows) else return []
-  var spots = @roomy_cells(near, reach, columns, rows)
+  var spots = @spot_cells(near, reach, columns, rows)
   ranks = Ranks { columns: columns.ranks, rows: rows.ranks }
   sort_spots(edit spots, ranks)
   poses = spots.map(
@@ -70,7 +70,7 @@ spec fn TurnMap.squared_offset(self, cell: Int, position: Int) -> Int {
 }
 
 // The cell's middle is within reach, and it has the headings for half a turn.
-spec fn TurnMap.is_roomy(self, column: Int, row: Int, near: Pose, reach: Reach) -> Bool {
+spec fn TurnMap.is_spot_cell(self, column: Int, row: Int, near: Pose, reach: Reach) -> Bool {
   @squared_offset(column, near.x) + @squared_offset(row, near.y) <= reach * reach
     and @cells.has_cell(column, row)
     and HalfTurns.from(headings.heading_of(near.angle)).is_either_in(@cells.cell(column, row))
@@ -150,7 +150,7 @@ fn TurnMap.axis(self, position: Int, reach: Reach, count: CellCount) -> Axis? {
   Axis { first, last, ranks }
 }
 
-// The spots are the roomy cells before row `end`, in order. They're counted from the axes' first.
+// The list has the spots before row `end`, in order. They're counted from the axes' first.
 spec fn TurnMap.are_listed(
   self,
   spots: [Spot],
@@ -162,11 +162,11 @@ spec fn TurnMap.are_listed(
 ) -> Bool {
   (every spot in spots {
     spot / 65_536 < end - rows.first
-      and @is_roomy(columns.first + spot % 65_536, rows.first + spot / 65_536, near, reach)
+      and @is_spot_cell(columns.first + spot % 65_536, rows.first + spot / 65_536, near, reach)
   })
     and every row in rows.first..end {
       every column in columns.first..=columns.last {
-        if @is_roomy(column, row, near, reach) {
+        if @is_spot_cell(column, row, near, reach) {
           any spot in spots { spot == 65_536 * (row - rows.first) + column - columns.first }
         }
       }
@@ -180,7 +180,7 @@ spec fn is_rising(spots: [Spot]) -> Bool {
 }
 
 // Lists the cells within reach where the chair can turn around, in order of row and column.
-fn TurnMap.roomy_cells(self, near: Pose, reach: Reach, columns: Axis, rows: Axis) -> List<Spot> {
+fn TurnMap.spot_cells(self, near: Pose, reach: Reach, columns: Axis, rows: Axis) -> List<Spot> {
   proved require @spans(columns, near.x, reach, @cells.columns),
     @spans(rows, near.y, reach, @cells.rows)
   claim @are_listed(result, near, reach, columns, rows, rows.last + 1)
@@ -238,7 +238,7 @@ fn TurnMap.roomy_cells(self, near: Pose, reach: Reach, columns: Axis, rows: Axis
       if first > last { continue }
       bits = bytes.chunk(row & 7, stride)
       prove every column in first..=last {
-        is_set(bits, column - 8 * first_tile) == @is_roomy(column, row, near, reach)
+        is_set(bits, column - 8 * first_tile) == @is_spot_cell(column, row, near, reach)
       } by {
         prove @is_marked(bytes, half_turns, column / 8, tile_row, column / 8 - first_tile, stride)
       }

@@ -16,10 +16,10 @@ const least_rise = 1e-8
 const quarter_headings = heading_count / 4
 
 // `core` covers some of the cells that are under the chair at every heading.
-pub data Footprints { by_heading: List<List<Square>>, core: List<Square> }
+pub data Footprints { by_heading: List<List<CellSquare>>, core: List<CellSquare> }
 
 // One heading's cells.
-data Shape { squares: List<Square>, middle_reach: Int }
+data Shape { squares: List<CellSquare>, middle_extent: Int }
 
 pub fn Footprints.of(chair: Chair, cell_size: CellSize) -> Footprints {
   drawing = Drawing.of(chair, cell_size)
@@ -35,27 +35,27 @@ pub fn Footprints.of(chair: Chair, cell_size: CellSize) -> Footprints {
     swept(chair, cell_size, heading, drawing, turns).map(cells => Shape.of(cells))
   })
 
-  var by_heading = List<List<Square>>(), middle = drawing.reach
+  var by_heading = List<List<CellSquare>>(), middle = drawing.extent
   for heading in 0..heading_count {
     (quarters, first) = (heading / quarter_headings, heading % quarter_headings)
     is_mirrored = first >= count
     shape = shapes[if is_mirrored { quarter_headings - first } else { first }].map(
       found => found.moved(is_mirrored, quarters)
-    ) else Shape.drawn(chair, cell_size, heading, drawing.reach)
-    middle = min(middle, shape.middle_reach)
+    ) else Shape.drawn(chair, cell_size, heading, drawing.extent)
+    middle = min(middle, shape.middle_extent)
     by_heading.push(shape.squares)
   }
 
   // Four squares, one in each corner, cover a larger one around the pivot.
   level = u64(2 * middle + 1).bit_width() - 1
-  var core = [Square { column: -middle, row: -middle, level }].list()
+  var core = [CellSquare { column: -middle, row: -middle, level }].list()
   for quarter in 0..3 { core.push(core[quarter].turned()) }
 
   Footprints { by_heading, core }
 }
 
 fn Shape.of(cells: Bitmap) -> Shape {
-  Shape { squares: cells.squares(), middle_reach: cells.middle_reach() }
+  Shape { squares: cells.squares(), middle_extent: cells.middle_extent() }
 }
 
 // Returns the shape mirrored if that's asked for, and then turned left by some quarters.
@@ -65,11 +65,11 @@ fn Shape.moved(self, is_mirrored: Bool, quarters: Int) -> Shape {
     for edit square in squares { square = square.turned() }
   }
 
-  Shape { squares, middle_reach: @middle_reach }
+  Shape { squares, middle_extent: @middle_extent }
 }
 
-fn Shape.drawn(chair: Chair, cell_size: CellSize, heading: Heading, reach: Int) -> Shape {
-  var cells = Bitmap.new(reach)
+fn Shape.drawn(chair: Chair, cell_size: CellSize, heading: Heading, extent: Int) -> Shape {
+  var cells = Bitmap.new(extent)
   for span in footprint(chair, cell_size, heading) {
     cells.add_span(span.row, span.first, span.last)
   }
@@ -130,12 +130,12 @@ fn swept(
     cells_per_millimeter: 1.0 / F64(cell_size),
     margin: drawing.margin,
     turns,
-    cells: Bitmap.new(drawing.reach + drawing.reach / 16 + 2),
+    cells: Bitmap.new(drawing.extent + drawing.extent / 16 + 2),
   }
 
   sweep.fill(edges)
 
-  for first in -drawing.reach..=drawing.reach by 64 {
+  for first in -drawing.extent..=drawing.extent by 64 {
     // The first and last angles account for most of the footprint's edge.
     rows = Rows { first, bits: u64.max_value() }
     for side in edges {

@@ -7,23 +7,25 @@ proof fn one_more_region(
   after: Packer,
   patch: Patch,
   floor: Floor,
-  plan: Plan,
+  fitter: Fitter,
   number: Int,
 ) {
   require number >= 0,
-    has_regions(before, floor, plan, number),
-    is_region(patch, floor, plan, number)
+    has_regions(before, floor, fitter, number),
+    is_region(patch, floor, fitter, number)
   require after.columns == before.columns, after.rows == before.rows
   require after.has_added(before, patch, patch.tiles.size / patch.row_tiles)
-  claim has_regions(after, floor, plan, number + 1)
+  claim has_regions(after, floor, fitter, number + 1)
 
   spec (width, height, across) =
-    (plan.layout.columns / 8, plan.layout.rows / 8, regions_across(floor, plan))
+    (fitter.layout.columns / 8, fitter.layout.rows / 8, regions_across(floor, fitter))
   spec rows = min(height, (floor.rows + 7) / 8 - patch.first_row)
   prove patch.tiles.size / patch.row_tiles == rows
   prove every row in 0..(floor.rows + 7) / 8 {
     every column in 0..after.row_tiles {
-      if region_of(floor, plan, column, row) <= number { has_tile(after, floor, plan, column, row) }
+      if region_of(floor, fitter, column, row) <= number {
+        has_tile(after, floor, fitter, column, row)
+      }
     }
   } by {
     spec (x, y) = (column - patch.first_column, row - patch.first_row)
@@ -35,40 +37,40 @@ proof fn one_more_region(
   }
 }
 
-proof fn column_is_in_a_region(floor: Floor, plan: Plan, tile_column: Int) {
+proof fn column_is_in_a_region(floor: Floor, fitter: Fitter, tile_column: Int) {
   require 0 <= 8 * tile_column < floor.columns
-  claim 0 <= tile_column / (plan.layout.columns / 8) < regions_across(floor, plan)
+  claim 0 <= tile_column / (fitter.layout.columns / 8) < regions_across(floor, fitter)
 }
 
-spec fn are_all_fitted(tiles: [Tile], floor: Floor, plan: Plan) -> Bool {
+spec fn are_all_fitted(tiles: [Tile], floor: Floor, fitter: Fitter) -> Bool {
   row_tiles = (floor.columns + 7) / 8
   every i, tile in tiles {
-    tile.is_valid() and is_tile_fitted(tile, floor, plan.footprints, i % row_tiles, i / row_tiles)
+    tile.is_valid() and is_tile_fitted(tile, floor, fitter.footprints, i % row_tiles, i / row_tiles)
   }
 }
 
-proof fn every_tile_is_in_a_region(packer: Packer, floor: Floor, plan: Plan) {
-  spec down = floor.rows.ceil_div(plan.layout.rows)
-  spec regions = regions_across(floor, plan) * down
+proof fn every_tile_is_in_a_region(packer: Packer, floor: Floor, fitter: Fitter) {
+  spec down = floor.rows.ceil_div(fitter.layout.rows)
+  spec regions = regions_across(floor, fitter) * down
 
-  require has_regions(packer, floor, plan, regions)
+  require has_regions(packer, floor, fitter, regions)
 
   claim packer.columns == floor.columns and packer.rows == floor.rows
-  claim are_all_fitted(packer.tiles, floor, plan)
+  claim are_all_fitted(packer.tiles, floor, fitter)
 
-  unfold has_regions(packer, floor, plan, regions)
+  unfold has_regions(packer, floor, fitter, regions)
   prove every i, tile in packer.tiles {
     tile.is_valid()
-      and is_tile_fitted(tile, floor, plan.footprints, i % packer.row_tiles, i / packer.row_tiles)
+      and is_tile_fitted(tile, floor, fitter.footprints, i % packer.row_tiles, i / packer.row_tiles)
   } by {
     spec (column, row) = (i % packer.row_tiles, i / packer.row_tiles)
-    column_is_in_a_region(floor, plan, column)
-    prove region_of(floor, plan, column, row) < regions
+    column_is_in_a_region(floor, fitter, column)
+    prove region_of(floor, fitter, column, row) < regions
   }
 }
 
-proof fn cell_is_fitted(runs: Runs, floor: Floor, plan: Plan, column: Int, row: Int) {
+proof fn cell_is_fitted(runs: Runs, floor: Floor, fitter: Fitter, column: Int, row: Int) {
   require runs.columns == floor.columns, runs.rows == floor.rows, runs.has_cell(column, row)
-  require are_all_fitted(runs.tiles, floor, plan)
-  claim are_fitted(runs.cell(column, row), floor, plan.footprints, column, row)
+  require are_all_fitted(runs.tiles, floor, fitter)
+  claim are_fitted(runs.cell(column, row), floor, fitter.footprints, column, row)
 }

@@ -1,11 +1,11 @@
-// Lemmas about what a probe reads.
+// Lemmas about what's read at an offset.
 
 part of region
 
-proof fn probes_test_squares(
+proof fn offsets_test_squares(
   bits: [u64; 8],
-  probes: Probes,
-  squares: [Square],
+  offsets: Offsets,
+  squares: [CellSquare],
   layout: Layout,
   floor: Floor,
   window: Window,
@@ -18,11 +18,11 @@ proof fn probes_test_squares(
 
   require layout.is_valid(),
     layout.are_planes(planes, floor, window),
-    probes.are_for(squares, layout)
+    offsets.are_for(squares, layout)
   require across + 64 <= layout.columns,
     up < layout.rows,
     up * layout.stride + across <= planes.size
-  require are_misses(bits, planes[up * layout.stride + across..], probes.all)
+  require are_misses(bits, planes[up * layout.stride + across..], offsets.all)
 
   claim are_pivots(bits, floor, squares, column, row)
 
@@ -34,13 +34,13 @@ proof fn probes_test_squares(
     }
   } by {
     prove every i, square in squares {
-      is_hit(from_pivot, probes.all[i], lane, item) == not floor.is_square_free(
+      is_hit(from_pivot, offsets.all[i], lane, item) == not floor.is_square_free(
         column + 8 * lane + item / 8 + square.column,
         row + item % 8 + square.row,
         1 << square.level,
       )
     } by {
-      probe_tests_square(
+      offset_tests_square(
         square,
         layout,
         floor,
@@ -54,8 +54,8 @@ proof fn probes_test_squares(
   }
 }
 
-proof fn probe_tests_square(
-  square: Square,
+proof fn offset_tests_square(
+  square: CellSquare,
   layout: Layout,
   floor: Floor,
   window: Window,

@@ -11,7 +11,7 @@ proof fn offset_is_within(map: TurnMap, cell: CellIndex, position: Int, squared:
   if offset <= root { product_grows(offset, offset, root, root) }
 }
 
-proof fn roomy_means_it_can_turn(
+proof fn spot_cell_can_turn(
   map: TurnMap,
   column: CellIndex,
   row: CellIndex,
@@ -23,7 +23,7 @@ proof fn roomy_means_it_can_turn(
   spec pose = map.pose_in(column, row, near.angle)
   claim squared_distance(pose, near)
     == map.squared_offset(column, near.x) + map.squared_offset(row, near.y)
-  claim map.is_roomy(column, row, near, reach)
+  claim map.is_spot_cell(column, row, near, reach)
     == (squared_distance(pose, near) <= reach * reach and map.turnaround(pose) is not none)
 
   index_splits(column, map.cell_size / 2, map.cell_size)
@@ -51,9 +51,9 @@ proof fn summaries_settle_a_tile(
   unfold map.are_marks(0, half_turns, tile, tile_row)
   prove every row in 8 * tile_row..min(8 * tile_row + 8, map.cells.rows) {
     every column in 8 * tile..min(8 * tile + 8, map.cells.columns) {
-      is_roomy = half_turns.is_either_in(map.cells.cell(column, row))
-      (is_roomy or not half_turns.is_either_in(in_all))
-        and (not is_roomy or half_turns.is_either_in(in_any))
+      has_room = half_turns.is_either_in(map.cells.cell(column, row))
+      (has_room or not half_turns.is_either_in(in_all))
+        and (not has_room or half_turns.is_either_in(in_any))
     }
   } by {
     more_bits_allow_more(half_turns, in_all, map.cells.cell(column, row))
@@ -101,7 +101,7 @@ proof fn one_more_row(
     map.is_span(first, last, row, near, reach)
   require map.are_listed(before, near, reach, columns, rows, row), is_rising(before)
   require every column in first..=last {
-    is_set(bits, column - origin) == map.is_roomy(column, row, near, reach)
+    is_set(bits, column - origin) == map.is_spot_cell(column, row, near, reach)
   }
 
   require has_added(
@@ -116,7 +116,7 @@ proof fn one_more_row(
   claim map.are_listed(after, near, reach, columns, rows, row + 1) and is_rising(after)
 
   prove every column in columns.first..=columns.last {
-    if map.is_roomy(column, row, near, reach) {
+    if map.is_spot_cell(column, row, near, reach) {
       any spot in after { spot == 65_536 * (row - rows.first) + column - columns.first }
     }
   }
@@ -155,7 +155,9 @@ proof fn spots_become_poses(
 
   claim every row in 0..map.cells.rows {
     every column in 0..map.cells.columns {
-      if map.is_roomy(column, row, near, reach) { poses.has(map.pose_in(column, row, near.angle)) }
+      if map.is_spot_cell(column, row, near, reach) {
+        poses.has(map.pose_in(column, row, near.angle))
+      }
     }
   } by {
     prove columns.first <= column <= columns.last and rows.first <= row <= rows.last
@@ -169,7 +171,7 @@ proof fn spots_become_poses(
       and map.turnaround(pose) is not none
       and squared_distance(pose, near) <= reach * reach
   } by {
-    roomy_means_it_can_turn(
+    spot_cell_can_turn(
       map,
       columns.first + spots[i] % 65_536,
       rows.first + spots[i] / 65_536,
@@ -204,14 +206,14 @@ proof fn rank_is_distance(
 
   require map.spans(columns, near.x, reach, map.cells.columns), map.is_ranked(columns, near.x)
   require map.spans(rows, near.y, reach, map.cells.rows), map.is_ranked(rows, near.y)
-  require map.is_roomy(column, row, near, reach)
+  require map.is_spot_cell(column, row, near, reach)
 
   claim squared_distance(map.pose_in(column, row, near.angle), near)
     == (ranks.sum_for(spot) - ranks.sum_for(0)) * map.cell_size
       + map.squared_offset(columns.first, near.x)
       + map.squared_offset(rows.first, near.y)
 
-  roomy_means_it_can_turn(map, column, row, near, reach)
+  spot_cell_can_turn(map, column, row, near, reach)
   prove column <= columns.last and row <= rows.last
   unfold map.is_ranked(columns, near.x)
   unfold map.is_ranked(rows, near.y)
