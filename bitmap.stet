@@ -27,10 +27,6 @@ inline fn Bitmap.bit_of(self, column: Int, row: Int) -> Size {
   (row + @extent) * @stride() + column + @extent
 }
 
-pub fn Bitmap.has(self, column: Int, row: Int) -> Bool {
-  column.abs() <= @extent and row.abs() <= @extent and @has_span(row, column, column)
-}
-
 // Calls `visit` with each word that a span is in, and the span's bits there.
 inline fn each_word(first: Size, last: Size, visit: fn(Size, u64)) {
   var bits = u64.max_value() <<% (first & 63)

@@ -4,7 +4,7 @@ import ./samples { cells_of }
 test "a span can cross words" {
   var cells = Bitmap.new(100)
   cells.add_span(3, -90, 95)
-  expect cells.has_span(3, -90, 95) and cells.has(0, 3) and not cells.has(0, 2)
+  expect cells.has_span(3, -90, 95) and cells.has_span(3, 0, 0) and not cells.has_span(2, 0, 0)
   expect not cells.has_span(3, -91, 0) and not cells.has_span(3, 0, 96)
 }
 

@@ -84,7 +84,7 @@ test "any run-on comes to a millimeter or to nothing, where that's all the room 
     == turning_left(1)
 }
 
-// Works from the ticket's words and rules 4 and 5, and asks only whether a maneuver is clear.
+// Works from README.md's account of a run-on, and asks only whether a maneuver is clear.
 fn TurnMap.plain_run_on(self, start: Pose, reach: Reach, run_on: Reach) -> Turnaround? {
   shortest = (try @plain_find_turnaround(start, reach)).distance
   var length = if shortest == 0 { 0 } else { min(shortest.abs() + run_on, reach) }

@@ -1,6 +1,9 @@
-// Times a day's use by a chair's steering program, as TICKET.md describes it. The optional argument
-// is the number of days. A digest of every answer goes to standard output, and the times to the
-// log.
+// Times a day's use by a chair's steering program. It maps a scanned building, and follows routes
+// through it for 200,000 poses. At each it asks about turns and ten maneuvers, and now and then it
+// looks for a turnaround, lists the spots nearby, or maps a new scan of the 8 m around it.
+//
+// The optional argument is the number of days. A digest of every answer goes to standard output,
+// and the times to the log.
 
 import io
 import random

@@ -25,11 +25,6 @@ proof fn one_more_bit(word: u64, bit: Int) {
     == (word & ((u64(1) << bit) - 1)).count_ones() + Int(has_bit(word, bit))
 }
 
-pub proof fn runs_grow(starts: u64, step: Int, later: Int) {
-  require step <= later
-  claim runs_before(starts, step) <= runs_before(starts, later)
-}
-
 // `left` has the starts of all the runs from one of them onward.
 pub spec fn is_rest_of(starts: u64, left: u64) -> Bool {
   left == (starts | 1) & (left | (0 -% left))
