@@ -1,4 +1,5 @@
-import ./samples { corners, power_chair }
+import ./samples { corners }
+import ./test/support/chairs { power_chair }
 
 test "a concave outline is accepted in either direction" {
   outline = power_chair().outline

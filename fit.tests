@@ -1,7 +1,8 @@
 import random
 import ./footprint { Span, footprint }
 import ./region { region_columns }
-import ./samples { corners, open_floor, power_chair, random_chair, random_floor }
+import ./samples { corners, open_floor, random_chair, random_floor }
+import ./test/support/chairs { power_chair }
 
 fn fitted(floor: Floor, chair: Chair) -> List<u64> {
   clear = clear_headings(floor, chair)

@@ -1,6 +1,7 @@
 import random
 import ./plain { gap, placed }
-import ./samples { cells_of, corners, power_chair, random_chair, rounded }
+import ./samples { cells_of, corners, random_chair, rounded }
+import ./test/support/chairs { power_chair }
 
 fn covers(spans: [Span], column: Int, row: Int) -> Bool {
   spans.any(span => span.row == row and span.first <= column <= span.last)

@@ -1,8 +1,7 @@
 import random
 import ./plain
-import ./samples {
-  corridor_and_room, example_chair, open_floor, power_chair, random_chair, random_floor, rounded,
-}
+import ./samples { corridor_and_room, open_floor, random_chair, random_floor, rounded }
+import ./test/support/chairs { example_chair, power_chair }
 
 test "the chair has to reach the room before it turns around" {
   map = TurnMap(corridor_and_room(), power_chair())

@@ -1,9 +1,9 @@
 import random
 import ./footprint { footprint }
 import ./samples {
-  corners, corridor_and_room, example_chair, of_any_size, open_floor, packed, random_chair,
-  random_floor, rounded,
+  corners, corridor_and_room, of_any_size, open_floor, packed, random_chair, random_floor, rounded,
 }
+import ./test/support/chairs { example_chair }
 
 fn Request.of(
   start: Pose,

@@ -1,5 +1,6 @@
 import random
-import ./samples { corridor_and_room, example_chair, of_any_size, open_floor }
+import ./samples { corridor_and_room, of_any_size, open_floor }
+import ./test/support/chairs { example_chair }
 
 test "a run-on makes the drive longer, forward or in reverse" {
   map = TurnMap(corridor_and_room(), example_chair())

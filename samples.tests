@@ -12,18 +12,6 @@ pub fn corners(points: [(Int, Int)]) -> List<Corner> {
   points.map(((forward, left)) => Corner { forward: i16(forward), left: i16(left) })
 }
 
-// It's 640 mm wide and 1,050 mm long, with a gap between its two footrests.
-pub fn power_chair(margin: u16 = 30) -> Chair {
-  left_half = [(400, 60), (700, 60), (700, 220), (400, 220), (300, 320), (-350, 320)]
-  right_half = left_half.reversed().map(((forward, left)) => (forward, -left))
-  Chair.new(corners(left_half) + corners(right_half), margin)
-}
-
-// The chair in README.md's example.
-pub fn example_chair(margin: u16 = 30) -> Chair {
-  Chair.new(corners([(700, 220), (-350, 320), (-350, -320), (700, -220)]), margin)
-}
-
 // Makes a jagged outline that reaches up to `size` from its pivot, with deep notches.
 pub fn random_chair(edit rng: random.Rng, size: Int) -> Chair {
   count = rng.between(4, 9)

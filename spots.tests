@@ -1,5 +1,6 @@
 import random
-import ./samples { corridor_and_room, example_chair, random_chair, random_floor }
+import ./samples { corridor_and_room, random_chair, random_floor }
+import ./test/support/chairs { example_chair }
 
 // Looks at every cell of the map.
 fn TurnMap.plain_spots(self, near: Pose, reach: Reach) -> List<Pose> {

@@ -1,8 +1,7 @@
 import random
 import ./plain
-import ./samples {
-  corridor_and_room, example_chair, of_any_size, packed, power_chair, random_chair, random_floor,
-}
+import ./samples { corridor_and_room, of_any_size, packed, random_chair, random_floor }
+import ./test/support/chairs { example_chair, power_chair }
 
 test "half a turn goes to whichever side is clear" {
   pose = Pose { x: 50, y: 50, angle: 0 }

@@ -4,9 +4,10 @@
 import random
 import ./plain
 import ./samples {
-  corners, corridor_and_room, example_chair, odd_chair, of_any_size, open_floor, packed,
-  power_chair, random_chair, random_floor,
+  corners, corridor_and_room, odd_chair, of_any_size, open_floor, packed, random_chair,
+  random_floor,
 }
+import ./test/support/chairs { example_chair, power_chair }
 
 // Maps that are made by hand.
 

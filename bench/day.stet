@@ -7,7 +7,8 @@
 
 import io
 import random
-import turnroom { Chair, Corner, Floor, Move, Pose, TurnMap }
+import turnroom { Floor, Move, Pose, TurnMap }
+import /test/support/chairs { power_chair }
 import ./building { Building, cell_size, side }
 
 const poses_a_day = 200_000
@@ -26,20 +27,6 @@ fn timed(edit tally: Tally, work: fn(edit Tally)) {
   start = Clock.monotonic()
   work(edit tally)
   tally.time += Clock.monotonic() - start
-}
-
-fn power_chair() -> Chair {
-  left_half: List<(i16, i16)> = [
-    (400, 60),
-    (700, 60),
-    (700, 220),
-    (400, 220),
-    (300, 320),
-    (-350, 320),
-  ]
-  outline = left_half.map(((forward, left)) => Corner { forward, left })
-    + left_half.reversed().map(((forward, left)) => Corner { forward, left: -left })
-  Chair(outline, 30)
 }
 
 // Returns one to three moves, which cover 0.5 to 2 m between them unless they're all turns.

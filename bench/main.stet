@@ -2,16 +2,10 @@
 // The optional argument is the number of cells on a side.
 
 import random
-import turnroom { Chair, Corner, Floor, Pose, TurnMap }
+import turnroom { Floor, Pose, TurnMap }
+import /test/support/chairs { footplate_chair }
 
 const cell_size = 25
-
-fn power_chair() -> Chair {
-  left_half: List<(i16, i16)> = [(700, 220), (400, 220), (300, 320), (-350, 320)]
-  outline = left_half.map(((forward, left)) => Corner { forward, left })
-    + left_half.reversed().map(((forward, left)) => Corner { forward, left: -left })
-  Chair(outline, 30)
-}
 
 // Makes rooms that are 5 m square, each with two doors and some furniture. A scanner's noise is
 // imitated by one unknown cell in each `cells_per_speck`.
@@ -47,7 +41,7 @@ fn time(name: Str, poses: [Pose], ask: fn(Pose) -> Bool) {
 
 fn measure(name: Str, floor: Floor) {
   start = Clock.monotonic()
-  map = TurnMap(floor, power_chair())
+  map = TurnMap(floor, footplate_chair())
   elapsed = Clock.monotonic() - start
   usage = map.usage()
   bits = F64(8 * usage.bytes) / F64(floor.columns * floor.rows)

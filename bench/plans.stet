@@ -2,20 +2,10 @@
 // drives. The slowest are those where the chair can go far and turn a lot, but never quite enough.
 
 import random
-import turnroom { Chair, Corner, Floor, Pose, TurnMap, full_turn, half_turn }
+import turnroom { Chair, Floor, Pose, TurnMap, full_turn, half_turn }
+import /test/support/chairs { mirrored }
 
 const side = 320
-
-fn tapered(front: i16, back: i16, front_half: i16, back_half: i16) -> Chair {
-  outline = [
-    Corner { forward: front, left: front_half },
-    Corner { forward: -back, left: back_half },
-    Corner { forward: -back, left: -back_half },
-    Corner { forward: front, left: -front_half },
-  ]
-
-  Chair(outline, 30)
-}
 
 // The closure is given a cell's place from the floor's middle, along axes that are turned.
 fn drawn(degrees: F64, is_free: fn(F64, F64) -> Bool) -> Floor {
@@ -69,10 +59,10 @@ fn measure(name: Str, chair: Chair, draw: fn(edit random.Rng) -> Floor) {
 
 fn main() {
   for (name, chair, length) in [
-    ("rear-wheel", tapered(700, 350, 220, 320), 1_110.0),
-    ("mid-wheel", tapered(550, 500, 300, 300), 1_110.0),
-    ("narrow", tapered(750, 450, 200, 250), 1_260.0),
-    ("reclined", tapered(1_000, 600, 250, 330), 1_660.0),
+    ("rear-wheel", mirrored([(700, 220), (-350, 320)], 30), 1_110.0),
+    ("mid-wheel", mirrored([(550, 300), (-500, 300)], 30), 1_110.0),
+    ("narrow", mirrored([(750, 200), (-450, 250)], 30), 1_260.0),
+    ("reclined", mirrored([(1_000, 250), (-600, 330)], 30), 1_660.0),
   ] {
     measure("{name} chair, hallways", chair, (edit rng) => hallway(edit rng, length))
     measure("{name} chair, posts", chair, (edit rng) => posts(edit rng, length))

@@ -2,7 +2,8 @@
 // checks that the answers come within a tenth of a second on a busy machine. test/posts.sh runs it.
 
 import random
-import turnroom { Chair, Corner, Floor, Pose, TurnMap, TurnPlan, full_turn }
+import turnroom { Floor, Pose, TurnMap, TurnPlan, full_turn }
+import /test/support/chairs { mirrored }
 
 // Makes a floor that's 9 m square, with a post at its middle and at every sum of two spacings.
 fn posts(along: (Int, Int), across: (Int, Int)) -> Floor {
@@ -16,14 +17,6 @@ fn posts(along: (Int, Int), across: (Int, Int)) -> Floor {
   }
 
   floor
-}
-
-fn mirrored(left_half: [(Int, Int)], margin: Int) -> Chair {
-  points = left_half + left_half.reversed().map(((forward, left)) => (forward, -left))
-  Chair(
-    points.map(((forward, left)) => Corner { forward: i16(forward), left: i16(left) }),
-    u16(margin),
-  )
 }
 
 data Question { name: Text, map: TurnMap, start: Pose, facing: Int }
@@ -67,7 +60,7 @@ fn random_map(edit rng: random.Rng) -> TurnMap {
   (front, rest_side) = (rng.between(800, 1_100), rng.between(60, 160))
   (seat, seat_side) = (rng.between(50, 300), rng.between(250, 350))
   left_half = [(front, rest_side), (seat, rest_side), (seat, seat_side), (front - 1_600, seat_side)]
-  TurnMap(posts(along, across), mirrored(left_half, 10 * rng.below(4)))
+  TurnMap(posts(along, across), mirrored(left_half, u16(10 * rng.below(4))))
 }
 
 fn main() {

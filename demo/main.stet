@@ -1,23 +1,9 @@
 // Draws where a power chair has room to turn in a small flat, and asks what steering code would.
 
-import turnroom { Chair, Corner, Floor, Pose, Room, TurnMap, half_turn }
+import turnroom { Floor, Pose, Room, TurnMap, half_turn }
+import /test/support/chairs { footplate_chair }
 
 const cell_size = 25
-
-fn power_chair() -> Chair {
-  outline = [
-    Corner { forward: 700, left: 220 },  // The footrests stick out in front.
-    Corner { forward: 400, left: 220 },
-    Corner { forward: 300, left: 320 },
-    Corner { forward: -350, left: 320 },
-    Corner { forward: -350, left: -320 },
-    Corner { forward: 300, left: -320 },
-    Corner { forward: 400, left: -220 },
-    Corner { forward: 700, left: -220 },
-  ]
-
-  Chair(outline, 30)
-}
 
 fn flat() -> Floor {
   var floor = Floor(360, 180, cell_size)
@@ -58,7 +44,7 @@ fn describe(room: Room) -> Text {
 
 fn main() {
   floor = flat()
-  map = TurnMap(floor, power_chair())
+  map = TurnMap(floor, footplate_chair())
   for row in reverse 0..floor.rows / 8 + 1 {
     line = List.filled_by(floor.columns / 4, i => Text(symbol(floor, map, 4 * i + 2, 8 * row + 2)))
     Console.print(line.join(""))

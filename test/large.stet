@@ -1,7 +1,8 @@
 // Makes the widest floor, the tallest and one of 16 million cells out of copies of one walled room,
 // and checks that every cell of each has the headings that it has in that room alone.
 
-import turnroom { Chair, Corner, Floor, TurnMap }
+import turnroom { Floor, TurnMap }
+import ./support/chairs { example_chair }
 
 // This is odd, so the copies fall at every position within a word and a block.
 const room_side = 85
@@ -15,14 +16,7 @@ fn rooms(columns: Int, rows: Int) -> TurnMap {
     }
   }
 
-  outline = [
-    Corner { forward: 700, left: 220 },
-    Corner { forward: -350, left: 320 },
-    Corner { forward: -350, left: -320 },
-    Corner { forward: 700, left: -220 },
-  ]
-
-  TurnMap(floor, Chair(outline, 30))
+  TurnMap(floor, example_chair())
 }
 
 fn main() {

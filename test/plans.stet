@@ -1,20 +1,10 @@
 // Plans turns with the greatest reach on the longest floors, and on the smallest cells, and checks
 // that the answers come in time.
 
-import turnroom { Chair, Corner, Floor, Pose, TurnMap, TurnPlan, half_turn }
+import turnroom { Floor, Pose, TurnMap, TurnPlan, half_turn }
+import ./support/chairs { example_chair }
 
 const greatest_reach = (1 << 31) - 1
-
-fn example_chair() -> Chair {
-  outline = [
-    Corner { forward: 700, left: 220 },
-    Corner { forward: -350, left: 320 },
-    Corner { forward: -350, left: -320 },
-    Corner { forward: 700, left: -220 },
-  ]
-
-  Chair(outline, 30)
-}
 
 fn hallway(columns: Int, rows: Int, cell_size: Int) -> TurnMap {
   var floor = Floor(columns, rows, cell_size)

@@ -1,7 +1,8 @@
 // Asks for turnarounds with the greatest run-on and reach on the longest floors, and checks the
 // answers and that they come in time.
 
-import turnroom { Chair, Corner, Floor, Pose, TurnMap }
+import turnroom { Floor, Pose, TurnMap }
+import ./support/chairs { example_chair }
 
 const greatest_reach = (1 << 31) - 1
 const columns = 65_535
@@ -12,14 +13,7 @@ fn hallway(wide: [(Int, Int)], wall: Int?) -> TurnMap {
   floor.fill(0, 40, columns, 40, :free)
   for (first, count) in wide { floor.fill(first, 0, count, 120, :free) }
   if wall is some(column) { floor.fill(column, 0, 1, 120, :blocked) }
-  outline = [
-    Corner { forward: 700, left: 220 },
-    Corner { forward: -350, left: 320 },
-    Corner { forward: -350, left: -320 },
-    Corner { forward: 700, left: -220 },
-  ]
-
-  TurnMap(floor, Chair(outline, 30))
+  TurnMap(floor, example_chair())
 }
 
 // Returns the best of many tries, since the machine may be busy.
