@@ -4,6 +4,7 @@
 import random
 import turnroom { Chair, Floor, Pose, TurnMap, full_turn, half_turn }
 import /test/support/chairs { mirrored }
+import /test/support/timing { time_of }
 
 const side = 320
 
@@ -45,9 +46,8 @@ fn measure(name: Str, chair: Chair, draw: fn(edit random.Rng) -> Floor) {
       angle = rng.below(full_turn)
       start = Pose { x: rng.between(3_500, 4_500), y: rng.between(3_500, 4_500), angle }
       if not map.is_clear(start) { continue }
-      before = Clock.monotonic()
-      plan = map.plan_turn(start, angle + half_turn, 3_000, 6, true)
-      times.push(Clock.monotonic() - before)
+      (plan, elapsed) = time_of(() => map.plan_turn(start, angle + half_turn, 3_000, 6, true))
+      times.push(elapsed)
       if plan is :planned(_) { plans += 1 }
     }
   }

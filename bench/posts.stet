@@ -4,6 +4,7 @@
 import random
 import turnroom { Floor, Pose, TurnMap, TurnPlan, full_turn }
 import /test/support/chairs { mirrored }
+import /test/support/timing { expect_within, time_of }
 
 // Makes a floor that's 9 m square, with a post at its middle and at every sum of two spacings.
 fn posts(along: (Int, Int), across: (Int, Int)) -> Floor {
@@ -21,11 +22,7 @@ fn posts(along: (Int, Int), across: (Int, Int)) -> Floor {
 
 data Question { name: Text, map: TurnMap, start: Pose, facing: Int }
 
-fn Question.ask(self) -> (TurnPlan, Duration) {
-  before = Clock.monotonic()
-  plan = @map.plan_turn(@start, @facing, 3_000, 6, true)
-  (plan, Clock.monotonic() - before)
-}
+fn Question.ask(self) -> TurnPlan { @map.plan_turn(@start, @facing, 3_000, 6, true) }
 
 // Times work that takes about a tenth of a second on README.md's server when it's busy. Unlike the
 // clock, this is no easier to beat when the machine is quiet, and no harder when it's overloaded.
@@ -40,17 +37,6 @@ fn yardstick(map: TurnMap) -> Duration {
 
   if count == 0 { panic("the chair can turn somewhere") }
   Clock.monotonic() - before
-}
-
-fn Question.expect_within(self, tries: Int, limit: fn() -> Duration) {
-  for _ in 0..tries {
-    (_, elapsed) = @ask()
-    allowed = limit()
-    Console.print("{@name}: {elapsed.ms()} ms of {allowed.ms()}")
-    if elapsed <= allowed { return }
-  }
-
-  panic("{@name} took too long")
 }
 
 // Makes a field of posts, and a chair that's 1.6 m long and has a narrow leg rest.
@@ -86,11 +72,11 @@ fn main() {
   ]
 
   for question in questions {
-    if question.ask().0 != :not_found { panic("{question.name} has no plan") }
-    question.expect_within(10, () => yardstick(questions[0].map))
+    if question.ask() != :not_found { panic("{question.name} has no plan") }
+    _ = expect_within(question.name, 10, () => yardstick(questions[0].map), () => question.ask())
 
     // So many tries outlast the other scripts, which run alongside this one.
-    question.expect_within(1_000, () => 100ms)
+    _ = expect_within(question.name, 1_000, () => 100ms, () => question.ask())
   }
 
   for seed in 0..300 {
@@ -103,8 +89,13 @@ fn main() {
       question.facing = question.start.angle + rng.between(120_000, 240_000)
 
       // Most are so quick that they needn't wait for the yardstick.
-      if question.ask().1 > 40ms {
-        question.expect_within(10, () => yardstick(questions[0].map))
+      if time_of(() => question.ask()).1 > 40ms {
+        _ = expect_within(
+          question.name,
+          10,
+          () => yardstick(questions[0].map),
+          () => question.ask(),
+        )
       }
     }
   }

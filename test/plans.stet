@@ -1,8 +1,9 @@
 // Plans turns with the greatest reach on the longest floors, and on the smallest cells, and checks
 // that the answers come in time.
 
-import turnroom { Floor, Pose, TurnMap, TurnPlan, half_turn }
+import turnroom { Floor, Pose, TurnMap, half_turn }
 import ./support/chairs { example_chair }
+import ./support/timing { expect_within }
 
 const greatest_reach = (1 << 31) - 1
 
@@ -10,19 +11,6 @@ fn hallway(columns: Int, rows: Int, cell_size: Int) -> TurnMap {
   var floor = Floor(columns, rows, cell_size)
   floor.fill(0, 0, columns, rows, :free)
   TurnMap(floor, example_chair())
-}
-
-// A busy machine gets three tries.
-fn timed(name: Str, limit: Duration, ask: fn() -> TurnPlan) -> TurnPlan {
-  for _ in 0..3 {
-    before = Clock.monotonic()
-    plan = ask()
-    elapsed = Clock.monotonic() - before
-    Console.print("{name}: {plan} in {elapsed.ms()} ms")
-    if elapsed <= limit { return plan }
-  }
-
-  panic("{name} took too long")
 }
 
 fn main() {
@@ -36,13 +24,20 @@ fn main() {
     map = hallway(columns, rows, cell_size)
     start = Pose { x: columns * cell_size / 2, y: 600, angle: 0 }
     name = "{columns} cells of {cell_size} mm, with a reach of {reach}"
-    plan = timed(name, limit, () => map.plan_turn(start, half_turn, reach, 6, true))
+    plan =
+      expect_within(name, 3, () => limit, () => map.plan_turn(start, half_turn, reach, 6, true))
     if plan != :not_found { panic("there's no room to turn around") }
   }
 
   // A hall's size doesn't matter if there's room nearby.
   hall = hallway(4_000, 4_000, 25)
   by_wall = Pose { x: 50_000, y: 425, angle: 0 }
-  plan = timed("a hall", 100ms, () => hall.plan_turn(by_wall, half_turn, greatest_reach, 6, true))
+  plan = expect_within(
+    "a hall",
+    3,
+    () => 100ms,
+    () => { hall.plan_turn(by_wall, half_turn, greatest_reach, 6, true) },
+  )
+
   if plan is not :planned(_) { panic("the chair can edge away from the wall") }
 }

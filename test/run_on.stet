@@ -1,8 +1,9 @@
 // Asks for turnarounds with the greatest run-on and reach on the longest floors, and checks the
 // answers and that they come in time.
 
-import turnroom { Floor, Pose, TurnMap }
+import turnroom { Floor, Pose, TurnMap, Turnaround }
 import ./support/chairs { example_chair }
+import ./support/timing { expect_within }
 
 const greatest_reach = (1 << 31) - 1
 const columns = 65_535
@@ -16,17 +17,10 @@ fn hallway(wide: [(Int, Int)], wall: Int?) -> TurnMap {
   TurnMap(floor, example_chair())
 }
 
-// Returns the best of many tries, since the machine may be busy.
-fn time_to_find(map: TurnMap, run_on: Int, expected: Int) -> Duration {
-  var best = 1h
-  for _ in 0..100 {
-    before = Clock.monotonic()
-    found = map.find_turnaround(Pose { x: 2_000, y: 1_500, angle: 0 }, greatest_reach, run_on)
-    best = min(best, Clock.monotonic() - before)
-    if found?.distance != expected { panic("the drive should be {expected}") }
-  }
-
-  best
+fn expect_drive(map: TurnMap, run_on: Int, expected: Int) -> Turnaround {
+  found = map.find_turnaround(Pose { x: 2_000, y: 1_500, angle: 0 }, greatest_reach, run_on)
+  if found is some(way) and way.distance == expected { return way }
+  panic("the drive should be {expected}")
 }
 
 fn main() {
@@ -37,9 +31,12 @@ fn main() {
     ("a hall behind a wall", hallway([(160, columns - 160)], 280), 1_023, 5ms),
     ("a hall", hallway([(160, columns - 160)], none), 1_048_574, 50ms),
   ] {
-    without = time_to_find(map, 0, 2_604)
-    elapsed = time_to_find(map, greatest_reach, 2_604 + extra)
-    Console.print("{name}: {elapsed}, and {without} without a run-on")
-    if elapsed > limit { panic("{name} took too long") }
+    _ = expect_drive(map, 0, 2_604)
+    _ = expect_within(
+      name,
+      100,
+      () => limit,
+      () => expect_drive(map, greatest_reach, 2_604 + extra),
+    )
   }
 }
