@@ -1,4 +1,5 @@
 // Imitates the scan of a building's floor, 100 m square, and routes that a chair takes through it.
+// This is day.stet's floor. The other benchmarks' are in floors.stet.
 
 import random
 import turnroom { Floor, Ground, Pose }

@@ -1,35 +1,10 @@
-// Times making a map and asking it questions, on square floors of 25 mm cells.
-// The optional argument is the number of cells on a side.
+// Times making a map, and each kind of quick question by itself. The poses are scattered over the
+// floor, so most reads miss the cache. The optional argument is the number of cells on a side.
 
 import random
 import turnroom { Floor, Pose, TurnMap }
 import /test/support/chairs { footplate_chair }
-
-const cell_size = 25
-
-// Makes rooms that are 5 m square, each with two doors and some furniture. A scanner's noise is
-// imitated by one unknown cell in each `cells_per_speck`.
-fn building(side: Int, cells_per_speck: Int?) -> Floor {
-  var floor = Floor(side, side, cell_size), rng = random.new(1)
-  floor.fill(0, 0, side, side, :blocked)
-  for row in 0..=side - 200 by 200 {
-    for column in 0..=side - 200 by 200 {
-      floor.fill(column + 4, row + 4, 196, 196, :free)
-      floor.fill(column + rng.between(4, 160), row, 36, 4, :free)
-      floor.fill(column, row + rng.between(4, 160), 4, 36, :free)
-      for _ in 0..3 {
-        (width, height) = (rng.between(10, 50), rng.between(10, 50))
-        floor.fill(column + rng.below(150), row + rng.below(150), width, height, :blocked)
-      }
-    }
-  }
-
-  if cells_per_speck is some(cells) {
-    for _ in 0..side * side / cells { floor.set(rng.below(side), rng.below(side), :unknown) }
-  }
-
-  floor
-}
+import ./floors { cell_size, square_rooms }
 
 // The count of positive answers is printed so that the work can't be optimized away.
 fn time(name: Str, poses: [Pose], ask: fn(Pose) -> Bool) {
@@ -83,7 +58,7 @@ fn main() -> u8 {
     }
   }
 
-  measure("tidy", building(side, none))
-  measure("speckled", building(side, 5_000))
+  measure("tidy", square_rooms(side, none))
+  measure("speckled", square_rooms(side, 5_000))
   0
 }

@@ -5,38 +5,7 @@ import random
 import turnroom { Chair, Floor, Pose, TurnMap, full_turn, half_turn }
 import /test/support/chairs { mirrored }
 import /test/support/timing { time_of }
-
-const side = 320
-
-// The closure is given a cell's place from the floor's middle, along axes that are turned.
-fn drawn(degrees: F64, is_free: fn(F64, F64) -> Bool) -> Floor {
-  (sin, cos) = (degrees.to_radians().sin(), degrees.to_radians().cos())
-  var floor = Floor(side, side, 25)
-  for row in 0..side {
-    for column in 0..side {
-      (x, y) = (F64(25 * (column - side / 2)), F64(25 * (row - side / 2)))
-      if is_free(x * cos + y * sin, y * cos - x * sin) { floor.set(column, row, :free) }
-    }
-  }
-
-  floor
-}
-
-fn hallway(edit rng: random.Rng, length: F64) -> Floor {
-  width = length * (0.9 + 0.25 * rng.float())
-  drawn(90.0 * rng.float(), (_, v) => v.abs() < width / 2.0)
-}
-
-// The rows of posts are at least as far apart as the posts in a row.
-fn posts(edit rng: random.Rng, length: F64) -> Floor {
-  (along, across) = (length * (0.5 + 0.6 * rng.float()), length * (0.7 + 0.5 * rng.float()))
-  shear = rng.float()
-  drawn(90.0 * rng.float(), (u, v) => {
-    row = (v / across).round()
-    place = u / along + row * shear
-    ((place - place.round()) * along).hypot(v - row * across) > 20.0
-  })
-}
+import ./floors { hallway, posts_in_rows }
 
 fn measure(name: Str, chair: Chair, draw: fn(edit random.Rng) -> Floor) {
   var rng = random.new(1), times = List<Duration>(), plans = 0
@@ -65,6 +34,6 @@ fn main() {
     ("reclined", mirrored([(1_000, 250), (-600, 330)], 30), 1_660.0),
   ] {
     measure("{name} chair, hallways", chair, (edit rng) => hallway(edit rng, length))
-    measure("{name} chair, posts", chair, (edit rng) => posts(edit rng, length))
+    measure("{name} chair, posts", chair, (edit rng) => posts_in_rows(edit rng, length))
   }
 }

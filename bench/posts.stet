@@ -2,23 +2,10 @@
 // checks that the answers come within a tenth of a second on a busy machine. test/posts.sh runs it.
 
 import random
-import turnroom { Floor, Pose, TurnMap, TurnPlan, full_turn }
+import turnroom { Pose, TurnMap, TurnPlan, full_turn }
 import /test/support/chairs { mirrored }
 import /test/support/timing { expect_within, time_of }
-
-// Makes a floor that's 9 m square, with a post at its middle and at every sum of two spacings.
-fn posts(along: (Int, Int), across: (Int, Int)) -> Floor {
-  var floor = Floor(360, 360, 25)
-  floor.fill(0, 0, 360, 360, :free)
-  for i in -30..=30 {
-    for j in -30..=30 {
-      (x, y) = (4_500 + along.0 * i + across.0 * j, 4_500 + along.1 * i + across.1 * j)
-      if 0 <= x < 9_000 and 0 <= y < 9_000 { floor.set(x / 25, y / 25, :blocked) }
-    }
-  }
-
-  floor
-}
+import ./floors { posts_on_lattice }
 
 data Question { name: Text, map: TurnMap, start: Pose, facing: Int }
 
@@ -46,7 +33,7 @@ fn random_map(edit rng: random.Rng) -> TurnMap {
   (front, rest_side) = (rng.between(800, 1_100), rng.between(60, 160))
   (seat, seat_side) = (rng.between(50, 300), rng.between(250, 350))
   left_half = [(front, rest_side), (seat, rest_side), (seat, seat_side), (front - 1_600, seat_side)]
-  TurnMap(posts(along, across), mirrored(left_half, u16(10 * rng.below(4))))
+  TurnMap(posts_on_lattice(along, across), mirrored(left_half, u16(10 * rng.below(4))))
 }
 
 fn main() {
@@ -54,7 +41,7 @@ fn main() {
     Question {
       name: "a wide seat",
       map: TurnMap(
-        posts((742, -894), (89, 1_346)),
+        posts_on_lattice((742, -894), (89, 1_346)),
         mirrored([(1_100, 100), (200, 100), (200, 350), (-500, 350)], 0),
       ),
       start: Pose { x: 4_638, y: 4_967, angle: 303_067 },
@@ -63,7 +50,7 @@ fn main() {
     Question {
       name: "a narrow seat",
       map: TurnMap(
-        posts((925, -339), (20, 1_006)),
+        posts_on_lattice((925, -339), (20, 1_006)),
         mirrored([(1_100, 100), (100, 100), (100, 280), (-500, 280)], 10),
       ),
       start: Pose { x: 4_784, y: 4_116, angle: 169_258 },
