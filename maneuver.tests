@@ -61,6 +61,15 @@ test "a path that clips a cell's corner by a millimeter is refused" {
     == :blocked(0)
 }
 
+test "part of a drive that only just misses a corner can be refused, though the whole is approved" {
+  (map, start) = (map_with(25, [(20, 19, 0)]), Pose { x: 7, y: 8, angle: 45_000 })
+  expect map.check_maneuver(start, [:drive(1_007)]) == :clear
+  expect map.check_maneuver(start, [:drive(800)]) == :blocked(0)
+
+  // This is where the chair is after 400 mm.
+  expect map.check_maneuver(Pose { ..start, x: 290, y: 291 }, [:drive(607)]) == :blocked(0)
+}
+
 test "a curve that only bulges into a blocked cell is refused" {
   // It's one piece, which starts and ends 29 mm below row 6 and rises 30 mm in between.
   start = Pose { x: 10_000, y: 59_971, angle: 1_400 }
