@@ -27,7 +27,6 @@ proof fn spot_cell_can_turn(
     == (squared_distance(pose, near) <= reach * reach and map.turnaround(pose) is not none)
 
   index_splits(column, map.cell_size / 2, map.cell_size)
-  half_turns_are_exact(near.angle, map.cells.cell(column, row))
 }
 
 proof fn summaries_settle_a_tile(
@@ -215,6 +214,4 @@ proof fn rank_is_distance(
 
   spot_cell_can_turn(map, column, row, near, reach)
   prove column <= columns.last and row <= rows.last
-  unfold map.is_ranked(columns, near.x)
-  unfold map.is_ranked(rows, near.y)
 }
